@@ -1,0 +1,28 @@
+# Notes
+
+## Open questions about the spec
+- **What does the separation factor measure?** The spec only says that clusters are "small compared
+  with the gap between them". Here the gap between the two bounding boxes is more than `separation`
+  times the longer of their diagonals. Textbooks that compare the gap with a radius would call the
+  same factor twice as large.
+- **Which distance makes the "true count"?** Here it's the F64 that the package's `distance`
+  returns, so the bracket agrees with a brute-force loop over that function, ties included. Exact
+  real arithmetic could disagree about a pair that's within a rounding error of the radius.
+- **Do repeated points count?** The spec only covers "distinct positions". Here repeats are
+  accepted. No cluster pair represents two points at one position, but they are a pair at distance
+  0 for the count, the closest pair and the network.
+
+## Rules that must always hold
+1. Any two points at different positions are in exactly one cluster pair, one on each side.
+2. Both clusters of a pair are small compared with their gap, by the factor that I asked for.
+3. The network has a route between any two points, and it's never longer than the straight
+   distance times the promised stretch.
+4. The true number of pairs within my radius is never outside the two integers that I get.
+5. No two points are closer than the closest pair.
+6. No two points are farther apart than the diameter's upper bound, and its lower bound is the
+   distance between two of my points.
+
+## Other rules
+- 0.0 and -0.0 are the same position.
+- The same points in the same order always give the same answers. If several pairs tie for closest
+  or farthest, which of them is returned isn't promised.
