@@ -1,0 +1,2 @@
+# allpairs
+Covers every pair of points with a short list of well-separated cluster pairs.

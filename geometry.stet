@@ -1,0 +1,76 @@
+// Distances between points, and between the boxes that hold them.
+//
+// Every measure here is the `length` of one offset for each axis, and a larger offset never gives a
+// shorter length, even after rounding. So two boxes bound the distances between their points
+// exactly, and nothing that compares those needs a tolerance.
+
+import arrays
+
+// Outside these lengths, squaring an offset could underflow or overflow.
+const shortest_plain_length = 1e-135
+const longest_plain_length = 1e135
+
+// These are 2^600 and 2^-600, since scaling by a power of two loses no digits.
+const enlarge = 4.149515568880993e180
+const shrink = 2.409919865102884e-181
+
+// A box whose sides are parallel to the axes. It includes its faces.
+pub data Bounds<d> { low: [F64; d], high: [F64; d] }
+
+pub fn Bounds.around<d>(point: [F64; d]) -> Bounds<d> { Bounds { low: point, high: point } }
+
+pub fn Bounds.include<d>(edit self, point: [F64; d]) {
+  for axis in 0..d {
+    if point[axis] < @low[axis] { @low[axis] = point[axis] }
+    if point[axis] > @high[axis] { @high[axis] = point[axis] }
+  }
+}
+
+// Returns the length of the box's diagonal. No two points in it are farther apart.
+pub fn Bounds.width<d>(self) -> F64 { reach(self, self) }
+
+pub fn distance<d>(a: [F64; d], b: [F64; d]) -> F64 {
+  length(arrays.filled_by<d, F64>(axis => larger(a[axis] - b[axis], b[axis] - a[axis])))
+}
+
+// Returns the least distance that a point in one box can be from a point in the other.
+pub fn gap<d>(a: Bounds<d>, b: Bounds<d>) -> F64 {
+  length(arrays.filled_by<d, F64>(axis => {
+    larger(larger(a.low[axis] - b.high[axis], b.low[axis] - a.high[axis]), 0.0)
+  }))
+}
+
+// Returns the greatest distance that a point in one box can be from a point in the other.
+pub fn reach<d>(a: Bounds<d>, b: Bounds<d>) -> F64 {
+  length(arrays.filled_by<d, F64>(axis => {
+    larger(a.high[axis] - b.low[axis], b.high[axis] - a.low[axis])
+  }))
+}
+
+fn length<d>(offsets: [F64; d]) -> F64 {
+  plain = scaled_length(offsets, 1.0)
+
+  // The `min` and `max` keep rounding from putting two lengths out of order across a threshold.
+  if plain < shortest_plain_length {
+    min(scaled_length(offsets, enlarge) * shrink, shortest_plain_length)
+  } else if plain > longest_plain_length {
+    max(scaled_length(offsets, shrink) * enlarge, longest_plain_length)
+  } else {
+    plain
+  }
+}
+
+fn scaled_length<d>(offsets: [F64; d], scale: F64) -> F64 {
+  var sum = 0.0
+  for offset in offsets {
+    scaled = offset * scale
+    sum += scaled * scaled
+  }
+
+  sum.sqrt()
+}
+
+// This is one instruction, where `max` also has to look for a NaN and for the sign of a zero.
+fn larger(a: F64, b: F64) -> F64 {
+  if a > b { a } else { b }
+}
