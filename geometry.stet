@@ -29,6 +29,17 @@ pub fn Bounds.include<d>(edit self, point: [F64; d]) {
 // Returns the length of the box's diagonal. No two points in it are farther apart.
 pub fn Bounds.width<d>(self) -> F64 { reach(self, self) }
 
+// Returns the axis along which the box is longest, or none if the box is a single position.
+pub fn Bounds.longest_axis<d>(self) -> Size? {
+  var longest: Size? = none, longest_side = 0.0
+  for axis in 0..d {
+    side = @high[axis] - @low[axis]
+    if side > longest_side { (longest, longest_side) = (axis, side) }
+  }
+
+  longest
+}
+
 pub fn distance<d>(a: [F64; d], b: [F64; d]) -> F64 {
   length(arrays.filled_by<d, F64>(axis => larger(a[axis] - b[axis], b[axis] - a[axis])))
 }

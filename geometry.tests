@@ -1,3 +1,5 @@
+import ./samples { Finite }
+
 expect enlarge == F64(1).ldexp(600) and shrink == F64(1).ldexp(-600)
 
 expect distance([1.0, 2.0], [4.0, 6.0]) == 5.0
@@ -21,8 +23,6 @@ test "boxes are measured between their nearest and their farthest corners" {
   expect gap(a, b) == 5.0 and gap(b, a) == 5.0 and gap(a, a) == 0.0
   expect reach(a, b) == 17.0 and reach(b, a) == 17.0
 }
-
-type Finite = F64 where it.is_finite()
 
 fn plane_point(pair: (Finite, Finite)) -> [F64; 2] { [pair.0, pair.1] }
 

@@ -1,0 +1,47 @@
+// Sets of points that the tests share.
+
+import arrays
+import random
+
+pub type Finite = F64 where it.is_finite()
+
+pub type Layout =
+  | uniform
+  | lattice  // Many ties and repeats.
+  | clumps   // Tight groups, at several scales.
+  | line
+  | crowding  // Each point is about twice as near the origin as the last, so the tree is deep.
+  | neighboring_floats
+  | subnormal
+  | enormous  // Differences and distances overflow.
+  | any_scale
+
+// A recipe for some points, which a test can take as a generated parameter.
+pub data Sample { layout: Layout, count: Count, seed: u16 }
+
+// Few enough to check every pair and every route.
+pub type Count = Int where 0 <= it <= 40
+
+pub fn Sample.points<d>(self) -> List<[F64; d]> { scatter<d>(@layout, @count, @seed) }
+
+pub fn scatter<d>(layout: Layout, count: Size, seed: Int) -> List<[F64; d]> {
+  var rng = random.new(seed)
+  List.filled_by(count, index => {
+    arrays.filled_by<d, F64>(axis => coordinate(layout, index, axis, edit rng))
+  })
+}
+
+fn coordinate(layout: Layout, index: Int, axis: Int, edit rng: random.Rng) -> F64 {
+  signed = 2.0 * rng.float() - 1.0
+  match layout {
+    :uniform => signed
+    :lattice => F64(rng.below(3)).copysign(signed)
+    :clumps => F64(rng.below(2)) + F64(rng.below(2)) / 30.0 + signed / 900.0
+    :line => F64(index * (axis + 1)) / 10.0
+    :crowding => signed.ldexp(-index)
+    :neighboring_floats => 1.0 + F64(rng.below(12)) * F64.epsilon()
+    :subnormal => F64(rng.between(-20, 20)).ldexp(-1074)
+    :enormous => signed * F64.max_value()
+    :any_scale => signed.ldexp(rng.between(-1074, 1023))
+  }
+}
