@@ -1,10 +1,84 @@
 // Covers every pair of points with a short list of well-separated cluster pairs.
+//
+// A point is an array of d coordinates, and results name it by its index in the list that you gave.
 
 pub module
 
 import ./geometry
+import ./pairing { NodePair }
+import ./split_tree { NodeId, SplitTree }
+
+pub type Problem =
+  | bad_separation(F64)
+  | not_finite(Int)  // The index of the first such point.
+  | too_many_points
+
+Problem is Shown {
+  fn text(self) -> Text {
+    match self {
+      :bad_separation(given) => "the separation has to be finite and at least 1, but it's {given}"
+      :not_finite(index) => "point {index} has a coordinate that isn't finite"
+      :too_many_points => "a cover can't hold more than {split_tree.max_points} points"
+    }
+  }
+}
+
+// Some points, and a list of cluster pairs that represents every two of them at different positions
+// exactly once.
+pub type Cover<d> {
+  pub readonly separation: F64,
+  tree: SplitTree<d>,
+  pairs: List<NodePair>,
+  // The positions that several points share. No cluster pair represents two of those points.
+  repeats: List<NodeId>,
+}
+
+// Two clusters, as the indexes of their points. Each point on the left is at least min_distance and
+// at most max_distance from each point on the right.
+pub data ClusterPair { left: [Int], right: [Int], min_distance: F64, max_distance: F64 }
 
 // Returns the straight-line distance between two points. Every answer in this package is in terms
 // of this function. It's accurate for any finite coordinates, however large or small, and is only
 // infinite if the distance itself is too large for an F64.
 pub fn distance<d>(a: [F64; d], b: [F64; d]) -> F64 { geometry.distance(a, b) }
+
+// Pairs up clusters whose gap is more than `separation` times the width of either. A larger
+// separation gives tighter answers, and takes more pairs.
+pub fn Cover.new<d>(take points: List<[F64; d]>, separation: F64) -> Cover<d> fails Problem {
+  // Below 1, a cluster could be wider than its gap, and hide the closest pair.
+  if not (separation >= 1.0 and separation.is_finite()) { fail :bad_separation(separation) }
+  if points.size > split_tree.max_points { fail :too_many_points }
+  for index, point in points {
+    if not point.all(coordinate => coordinate.is_finite()) { fail :not_finite(index) }
+  }
+
+  tree = SplitTree.new(points)
+  found = pairing.pair_up(tree, separation)
+  Cover { separation, tree, pairs: found.pairs, repeats: found.repeats }
+}
+
+// Returns the points, in the order that they were given.
+pub fn Cover.points<d>(self) -> [[F64; d]] { @tree.points }
+
+pub fn Cover.pair_count<d>(self) -> Size { @pairs.size }
+
+// Returns one of the cluster pairs, in constant time.
+pub fn Cover.pair<d>(self, at: Int) -> ClusterPair {
+  require 0 <= at < @pair_count()
+
+  pair = @pairs[at]
+  ClusterPair {
+    left: @tree.members(pair.left),
+    right: @tree.members(pair.right),
+    min_distance: @gap(pair),
+    max_distance: @reach(pair),
+  }
+}
+
+fn Cover.gap<d>(self, pair: NodePair) -> F64 {
+  geometry.gap(@tree.nodes[pair.left].bounds, @tree.nodes[pair.right].bounds)
+}
+
+fn Cover.reach<d>(self, pair: NodePair) -> F64 {
+  geometry.reach(@tree.nodes[pair.left].bounds, @tree.nodes[pair.right].bounds)
+}

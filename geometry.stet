@@ -82,6 +82,6 @@ fn scaled_length<d>(offsets: [F64; d], scale: F64) -> F64 {
 }
 
 // This is one instruction, where `max` also has to look for a NaN and for the sign of a zero.
-fn larger(a: F64, b: F64) -> F64 {
+pub fn larger(a: F64, b: F64) -> F64 {
   if a > b { a } else { b }
 }

@@ -1,4 +1,4 @@
-import ./samples { Finite }
+import ./tests/samples { Finite }
 
 expect enlarge == F64(1).ldexp(600) and shrink == F64(1).ldexp(-600)
 

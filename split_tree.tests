@@ -1,4 +1,4 @@
-import ./samples { Sample }
+import ./tests/samples { Sample }
 
 test "a box is cut across its longest side, and repeats share a leaf" {
   tree = SplitTree<2>.new([[9.0, 0.0], [0.0, 1.0], [9.0, 0.0], [1.0, 3.0]])

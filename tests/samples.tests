@@ -19,6 +19,16 @@ pub type Layout =
 // A recipe for some points, which a test can take as a generated parameter.
 pub data Sample { layout: Layout, count: Count, seed: u16 }
 
+pub table Spacing | separation: F64 {
+  least           | 1.0
+  loose           | 2.0
+  just_above_two  | 2.000001
+  modest          | 3.0
+  usual           | 6.0
+  tight           | 25.5
+  greatest        | 1.7976931348623157e308
+}
+
 // Few enough to check every pair and every route.
 pub type Count = Int where 0 <= it <= 40
 
