@@ -4,6 +4,8 @@
 
 pub module
 
+part closest
+
 import ./geometry
 import ./pairing { NodePair }
 import ./split_tree { NodeId, SplitTree }
@@ -36,6 +38,9 @@ pub type Cover<d> {
 // Two clusters, as the indexes of their points. Each point on the left is at least min_distance and
 // at most max_distance from each point on the right.
 pub data ClusterPair { left: [Int], right: [Int], min_distance: F64, max_distance: F64 }
+
+// Two different points, with the lower index first, and the distance between them.
+pub data Link { from: Int, to: Int, distance: F64 }
 
 // Returns the straight-line distance between two points. Every answer in this package is in terms
 // of this function. It's accurate for any finite coordinates, however large or small, and is only
@@ -81,4 +86,13 @@ fn Cover.gap<d>(self, pair: NodePair) -> F64 {
 
 fn Cover.reach<d>(self, pair: NodePair) -> F64 {
   geometry.reach(@tree.nodes[pair.left].bounds, @tree.nodes[pair.right].bounds)
+}
+
+fn Cover.link<d>(self, a: Int, b: Int) -> Link {
+  Link { from: min(a, b), to: max(a, b), distance: distance(@tree.points[a], @tree.points[b]) }
+}
+
+// Links the first point of each cluster.
+fn Cover.link_across<d>(self, pair: NodePair) -> Link {
+  @link(@tree.members(pair.left)[0], @tree.members(pair.right)[0])
 }

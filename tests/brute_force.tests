@@ -1,0 +1,18 @@
+// The plain way to answer each question, which looks at every pair of points.
+
+import allpairs { Link, distance }
+
+pub fn all_links<d>(points: [[F64; d]]) -> List<Link> {
+  var links = List<Link>()
+  for to in 0..points.size {
+    for from in 0..to {
+      links.push(Link { from, to, distance: distance(points[from], points[to]) })
+    }
+  }
+
+  links
+}
+
+pub fn all_distances<d>(points: [[F64; d]]) -> List<F64> {
+  all_links(points).map(link => link.distance)
+}
