@@ -4,7 +4,7 @@
 
 pub module
 
-part closest
+part closest, diameter
 
 import ./geometry
 import ./pairing { NodePair }

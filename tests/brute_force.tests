@@ -16,3 +16,8 @@ pub fn all_links<d>(points: [[F64; d]]) -> List<Link> {
 pub fn all_distances<d>(points: [[F64; d]]) -> List<F64> {
   all_links(points).map(link => link.distance)
 }
+
+// Returns length * factor, raised by enough to cover the rounding of a few dozen operations.
+pub fn times_with_slack(length: F64, factor: F64) -> F64 {
+  (length + 4.0 * 5e-324) * factor * (1.0 + 1e-14)
+}
