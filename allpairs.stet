@@ -4,7 +4,7 @@
 
 pub module
 
-part closest, diameter
+part closest, counting, diameter
 
 import ./geometry
 import ./pairing { NodePair }
@@ -14,6 +14,7 @@ pub type Problem =
   | bad_separation(F64)
   | not_finite(Int)  // The index of the first such point.
   | too_many_points
+  | nan_radius
 
 Problem is Shown {
   fn text(self) -> Text {
@@ -21,6 +22,7 @@ Problem is Shown {
       :bad_separation(given) => "the separation has to be finite and at least 1, but it's {given}"
       :not_finite(index) => "point {index} has a coordinate that isn't finite"
       :too_many_points => "a cover can't hold more than {split_tree.max_points} points"
+      :nan_radius => "the radius isn't a number"
     }
   }
 }
