@@ -4,7 +4,7 @@
 
 pub module
 
-part closest, counting, diameter
+part closest, counting, diameter, network
 
 import ./geometry
 import ./pairing { NodePair }
@@ -15,6 +15,8 @@ pub type Problem =
   | not_finite(Int)  // The index of the first such point.
   | too_many_points
   | nan_radius
+  | bad_stretch(F64)
+  | separation_too_small_for_network(F64)
 
 Problem is Shown {
   fn text(self) -> Text {
@@ -23,6 +25,9 @@ Problem is Shown {
       :not_finite(index) => "point {index} has a coordinate that isn't finite"
       :too_many_points => "a cover can't hold more than {split_tree.max_points} points"
       :nan_radius => "the radius isn't a number"
+      :bad_stretch(given) => "the stretch has to be above 1, but it's {given}"
+      :separation_too_small_for_network(given) =>
+        "a network needs a separation above 2, but it's {given}"
     }
   }
 }

@@ -29,6 +29,10 @@ pub fn Bounds.include<d>(edit self, point: [F64; d]) {
 // Returns the length of the box's diagonal. No two points in it are farther apart.
 pub fn Bounds.width<d>(self) -> F64 { reach(self, self) }
 
+pub fn Bounds.center<d>(self) -> [F64; d] {
+  arrays.filled_by<d, F64>(axis => midpoint(@low[axis], @high[axis]))
+}
+
 // Returns the axis along which the box is longest, or none if the box is a single position.
 pub fn Bounds.longest_axis<d>(self) -> Size? {
   var longest: Size? = none, longest_side = 0.0
@@ -80,6 +84,9 @@ fn scaled_length<d>(offsets: [F64; d], scale: F64) -> F64 {
 
   sum.sqrt()
 }
+
+// Each end is halved first, since their sum could overflow.
+pub fn midpoint(low: F64, high: F64) -> F64 { low * 0.5 + high * 0.5 }
 
 // This is one instruction, where `max` also has to look for a NaN and for the sign of a zero.
 pub fn larger(a: F64, b: F64) -> F64 {

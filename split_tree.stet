@@ -64,7 +64,7 @@ fn split<d>(points: [[F64; d]], edit order: List<Int>, edit nodes: List<Node<d>>
 // Returns the middle of a side, which has to be below `high` so that neither half is empty. Between
 // neighboring floats, the middle may round up.
 fn cut_between(low: F64, high: F64) -> F64 {
-  middle = low * 0.5 + high * 0.5
+  middle = geometry.midpoint(low, high)
   if low <= middle < high { middle } else { low }
 }
 
