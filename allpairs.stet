@@ -57,6 +57,8 @@ pub fn distance<d>(a: [F64; d], b: [F64; d]) -> F64 { geometry.distance(a, b) }
 // Pairs up clusters whose gap is more than `separation` times the width of either. A larger
 // separation gives tighter answers, and takes more pairs.
 pub fn Cover.new<d>(take points: List<[F64; d]>, separation: F64) -> Cover<d> fails Problem {
+  require d > 0
+
   // Below 1, a cluster could be wider than its gap, and hide the closest pair.
   if not (separation >= 1.0 and separation.is_finite()) { fail :bad_separation(separation) }
   if points.size > split_tree.max_points { fail :too_many_points }

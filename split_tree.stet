@@ -30,7 +30,7 @@ pub type SplitTree<d> {
 
 // Every coordinate has to be finite.
 pub fn SplitTree.new<d>(take points: List<[F64; d]>) -> SplitTree<d> {
-  require points.size <= max_points
+  require d > 0, points.size <= max_points
 
   var order = List.filled_by(points.size, index => index), nodes = List<Node<d>>()
   if not points.is_empty() { nodes.push(enclose(points, order, 0, points.size)) }
