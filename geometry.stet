@@ -4,8 +4,6 @@
 // shorter length, even after rounding. So two boxes bound the distances between their points
 // exactly, and nothing that compares those needs a tolerance.
 
-import arrays
-
 // Outside these lengths, squaring an offset could underflow or overflow.
 const shortest_plain_length = 1e-135
 const longest_plain_length = 1e135
@@ -29,9 +27,7 @@ pub fn Bounds.include<d>(edit self, point: [F64; d]) {
 // Returns the length of the box's diagonal. No two points in it are farther apart.
 pub fn Bounds.width<d>(self) -> F64 { reach(self, self) }
 
-pub fn Bounds.center<d>(self) -> [F64; d] {
-  arrays.filled_by<d, F64>(axis => midpoint(@low[axis], @high[axis]))
-}
+pub fn Bounds.center<d>(self) -> [F64; d] { per_axis<d>(axis => midpoint(@low[axis], @high[axis])) }
 
 // Returns the axis along which the box is longest, or none if the box is a single position.
 pub fn Bounds.longest_axis<d>(self) -> Size? {
@@ -45,19 +41,19 @@ pub fn Bounds.longest_axis<d>(self) -> Size? {
 }
 
 pub fn distance<d>(a: [F64; d], b: [F64; d]) -> F64 {
-  length(arrays.filled_by<d, F64>(axis => larger(a[axis] - b[axis], b[axis] - a[axis])))
+  length(per_axis<d>(axis => larger(a[axis] - b[axis], b[axis] - a[axis])))
 }
 
 // Returns the least distance that a point in one box can be from a point in the other.
 pub fn gap<d>(a: Bounds<d>, b: Bounds<d>) -> F64 {
-  length(arrays.filled_by<d, F64>(axis => {
+  length(per_axis<d>(axis => {
     larger(larger(a.low[axis] - b.high[axis], b.low[axis] - a.high[axis]), 0.0)
   }))
 }
 
 // Returns the greatest distance that a point in one box can be from a point in the other.
 pub fn reach<d>(a: Bounds<d>, b: Bounds<d>) -> F64 {
-  length(arrays.filled_by<d, F64>(axis => {
+  length(per_axis<d>(axis => {
     larger(a.high[axis] - b.low[axis], b.high[axis] - a.low[axis])
   }))
 }
@@ -83,6 +79,12 @@ fn scaled_length<d>(offsets: [F64; d], scale: F64) -> F64 {
   }
 
   sum.sqrt()
+}
+
+fn per_axis<d>(value_on: fn(Size) -> F64) -> [F64; d] {
+  var values = [0.0; d]
+  for axis in 0..d { values[axis] = value_on(axis) }
+  values
 }
 
 // Each end is halved first, since their sum could overflow.

@@ -34,7 +34,7 @@ test "a distance agrees with hypot" (x: Finite, y: Finite) {
 }
 
 test "two boxes bound the distances between their points" (corners: [(Finite, Finite); 4]) {
-  [p, q, r, s] = arrays.map(corners, plane_point)
+  [p, q, r, s] = corners.map(plane_point) else panic("a corner is missing")
   var a = Bounds.around(p), b = Bounds.around(r)
   a.include(q)
   b.include(s)

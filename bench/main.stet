@@ -1,7 +1,6 @@
 // Times each call on points that are spread evenly through a square or a cube.
 
 import allpairs { Cover }
-import arrays
 import random
 
 fn timed<E>(name: Str, work: fn() -> Text fails E) fails E {
@@ -12,7 +11,10 @@ fn timed<E>(name: Str, work: fn() -> Text fails E) fails E {
 
 fn measure<d>(point_count: Size, separation: F64) {
   var rng = random.new(1)
-  points = List.filled_by(point_count, _ => arrays.filled_by<d, F64>(_ => rng.float()))
+  var points = List.filled(point_count, [0.0; d])
+  for edit point in points {
+    for edit coordinate in point { coordinate = rng.float() }
+  }
 
   start = Clock.monotonic()
   cover = Cover.new(points, separation)

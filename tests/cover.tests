@@ -1,5 +1,4 @@
 import allpairs { Cover, distance }
-import arrays
 import big
 import ./samples { Finite, Layout, Sample, Spacing }
 
@@ -97,8 +96,10 @@ fn check_cover<d>(points: [[F64; d]], separation: F64) {
 fn box_of<d>(points: [[F64; d]], cluster: [Int]) -> ([F64; d], [F64; d]) {
   var low = points[cluster[0]], high = points[cluster[0]]
   for index in cluster {
-    low = arrays.filled_by<d, F64>(axis => min(low[axis], points[index][axis]))
-    high = arrays.filled_by<d, F64>(axis => max(high[axis], points[index][axis]))
+    for axis, coordinate in points[index] {
+      low[axis] = min(low[axis], coordinate)
+      high[axis] = max(high[axis], coordinate)
+    }
   }
 
   (low, high)

@@ -1,6 +1,5 @@
 // Sets of points that the tests share.
 
-import arrays
 import random
 
 pub type Finite = F64 where it.is_finite()
@@ -36,9 +35,14 @@ pub fn Sample.points<d>(self) -> List<[F64; d]> { scatter<d>(@layout, @count, @s
 
 pub fn scatter<d>(layout: Layout, count: Size, seed: Int) -> List<[F64; d]> {
   var rng = random.new(seed)
-  List.filled_by(count, index => {
-    arrays.filled_by<d, F64>(axis => coordinate(layout, index, axis, edit rng))
-  })
+  var points = List.filled(count, [0.0; d])
+  for index in 0..count {
+    for axis in 0..d {
+      points[index][axis] = coordinate(layout, index, axis, edit rng)
+    }
+  }
+
+  points
 }
 
 fn coordinate(layout: Layout, index: Int, axis: Int, edit rng: random.Rng) -> F64 {
