@@ -1,2 +1,61 @@
 # allpairs
-Covers every pair of points with a short list of well-separated cluster pairs.
+Covers every pair of points with a short list of well-separated cluster pairs, and uses it to build a
+sparse network, find the closest pair, and bracket the diameter and the number of nearby pairs. It's
+for many thousands of points in a few dimensions, where looking at every pair is too slow.
+
+Add it with `stet add PATH/TO/THIS/FOLDER geometry/allpairs`.
+
+```stet
+import geometry/allpairs { Cover }
+
+fn main() {
+  points: List<[F64; 2]> = [[0.0, 0.0], [3.0, 4.0], [100.0, 0.0], [100.0, 1.0]]
+  cover = Cover.new(points, 6.0)
+
+  for at in 0..cover.pair_count() {
+    pair = cover.pair(at)
+    Console.print("{pair.left} and {pair.right}")  // [0] and [1], [0, 1] and [2, 3], [2] and [3]
+  }
+
+  network = cover.network()
+  Console.print("{network.links.size} links, stretch {network.stretch}")  // 3 links, stretch 2
+
+  if cover.closest_pair() is some(link) { Console.print("{link.from} and {link.to}") }  // 2 and 3
+
+  nearby = cover.count_within(98.0)
+  Console.print("{nearby.at_least} to {nearby.at_most} pairs")  // 2 to 6 pairs
+}
+```
+
+A point is an array of any finite F64s, and results name it by its index. Points may repeat.
+demo/main.stet is a larger example, which `stet build demo/main.stet -o tmp/demo` builds.
+
+| Call | What it gives, at separation s |
+|-|-|
+| `Cover.new(points, s)` | Cluster pairs whose gap is more than s times the width of either cluster. Gaps and widths are those of bounding boxes. It fails unless s is at least 1, every number is finite and there are at most 2^31 points. |
+| `pair_count()`, `pair(at)` | Each pair's two lists of points, and bounds on the distances between them. |
+| `network()` | Links whose routes are at most (s + 2) / (s - 2) times the straight distance. It fails unless s is above 2. |
+| `closest_pair()` | The closest two points, exactly. |
+| `diameter()` | Two far-apart points, and an upper bound that's at most 1 + 2/s times their distance. |
+| `count_within(radius)` | Two integers around the number of pairs at that distance or less. Only pairs within a factor of 1 + 2/s of the radius are in doubt. It fails if the radius is NaN. |
+| `points()`, `separation` | What the cover was made from. |
+| `separation_for_stretch(t)` | The s that gives a network of stretch t. It fails unless t is above 1. |
+| `distance(a, b)` | The Euclidean distance that all of these go by. |
+
+The brackets and the closest pair hold exactly for what `distance` returns. The factors hold for
+exact lengths, so allow for rounding if you check one by adding up or dividing F64s.
+
+## Choosing a separation
+A larger separation gives tighter answers. The number of pairs grows in step with the points, but
+also roughly as s to the power of the dimensions, so use the least that will do. A pair takes 8
+bytes and a link 24. bench/main.stet gave these times on one core, for evenly spread points:
+
+| Points | Dimensions | s | Cluster pairs | `new` | `network` | Each other answer |
+|-:|-:|-:|-:|-:|-:|-:|
+| 10,000 | 2 | 6 | 1.1 million | 25 ms | 4 ms | 4 ms |
+| 100,000 | 2 | 6 | 13 million | 0.3 s | 0.3 s | 0.06 s |
+| 1,000,000 | 2 | 3 | 42 million | 1.5 s | 1.2 s | 0.2 s |
+| 100,000 | 3 | 3 | 31 million | 0.8 s | 0.2 s | 0.2 s |
+
+## What's proved and what's tested
+Nothing is proved yet. Each promise is tested against brute force.
