@@ -4,6 +4,8 @@
 // shorter length, even after rounding. So two boxes bound the distances between their points
 // exactly, and nothing that compares those needs a tolerance.
 
+part proofs/geometry
+
 // Outside these lengths, squaring an offset could underflow or overflow.
 const shortest_plain_length = 1e-135
 const longest_plain_length = 1e135
@@ -40,22 +42,34 @@ pub fn Bounds.longest_axis<d>(self) -> Size? {
   longest
 }
 
-pub fn distance<d>(a: [F64; d], b: [F64; d]) -> F64 {
-  length(per_axis<d>(axis => larger(a[axis] - b[axis], b[axis] - a[axis])))
-}
+pub fn distance<d>(a: [F64; d], b: [F64; d]) -> F64 { length(offsets_between(a, b)) }
 
 // Returns the least distance that a point in one box can be from a point in the other.
-pub fn gap<d>(a: Bounds<d>, b: Bounds<d>) -> F64 {
-  length(per_axis<d>(axis => {
-    larger(larger(a.low[axis] - b.high[axis], b.low[axis] - a.high[axis]), 0.0)
-  }))
-}
+pub fn gap<d>(a: Bounds<d>, b: Bounds<d>) -> F64 { length(least_offsets(a, b)) }
 
 // Returns the greatest distance that a point in one box can be from a point in the other.
-pub fn reach<d>(a: Bounds<d>, b: Bounds<d>) -> F64 {
-  length(per_axis<d>(axis => {
-    larger(a.high[axis] - b.low[axis], b.high[axis] - a.low[axis])
-  }))
+pub fn reach<d>(a: Bounds<d>, b: Bounds<d>) -> F64 { length(greatest_offsets(a, b)) }
+
+fn offsets_between<d>(a: [F64; d], b: [F64; d]) -> [F64; d] {
+  per_axis<d>(axis => greatest_offset(a[axis], a[axis], b[axis], b[axis]))
+}
+
+fn least_offsets<d>(a: Bounds<d>, b: Bounds<d>) -> [F64; d] {
+  per_axis<d>(axis => least_offset(a.low[axis], a.high[axis], b.low[axis], b.high[axis]))
+}
+
+fn greatest_offsets<d>(a: Bounds<d>, b: Bounds<d>) -> [F64; d] {
+  per_axis<d>(axis => greatest_offset(a.low[axis], a.high[axis], b.low[axis], b.high[axis]))
+}
+
+// Returns how near each other the numbers of two intervals come.
+fn least_offset(a_low: F64, a_high: F64, b_low: F64, b_high: F64) -> F64 {
+  larger(larger(a_low - b_high, b_low - a_high), 0.0)
+}
+
+// Returns how far from each other the numbers of two intervals get.
+fn greatest_offset(a_low: F64, a_high: F64, b_low: F64, b_high: F64) -> F64 {
+  larger(a_high - b_low, b_high - a_low)
 }
 
 fn length<d>(offsets: [F64; d]) -> F64 {
@@ -72,8 +86,12 @@ fn length<d>(offsets: [F64; d]) -> F64 {
 }
 
 fn scaled_length<d>(offsets: [F64; d], scale: F64) -> F64 {
+  claim identical(result, sum_of_squares(offsets, scale, d).sqrt())
+
   var sum = 0.0
-  for offset in offsets {
+  for axis, offset in offsets {
+    invariant identical(sum, sum_of_squares(offsets, scale, axis))
+
     scaled = offset * scale
     sum += scaled * scaled
   }
@@ -82,6 +100,8 @@ fn scaled_length<d>(offsets: [F64; d], scale: F64) -> F64 {
 }
 
 fn per_axis<d>(value_on: fn(Size) -> F64) -> [F64; d] {
+  claim every axis in 0..d { identical(result[axis], value_on(axis)) }
+
   var values = [0.0; d]
   for axis in 0..d { values[axis] = value_on(axis) }
   values
@@ -93,4 +113,18 @@ pub fn midpoint(low: F64, high: F64) -> F64 { low * 0.5 + high * 0.5 }
 // This is one instruction, where `max` also has to look for a NaN and for the sign of a zero.
 pub fn larger(a: F64, b: F64) -> F64 {
   if a > b { a } else { b }
+}
+
+pub spec fn is_finite(point: [F64]) -> Bool {
+  every coordinate in point { coordinate.is_finite() }
+}
+
+pub spec fn Bounds.holds<d>(self, point: [F64; d]) -> Bool {
+  is_finite(@low)
+    and is_finite(@high)
+    and every axis in 0..d { @low[axis] <= point[axis] <= @high[axis] }
+}
+
+pub spec fn Bounds.is_one_position<d>(self) -> Bool {
+  every axis in 0..d { @low[axis] == @high[axis] }
 }

@@ -1,0 +1,168 @@
+part of geometry
+
+// Two boxes bound the distance between any of their points, whatever the rounding.
+pub proof fn boxes_bound_distance<d>(a: Bounds<d>, b: Bounds<d>, p: [F64; d], q: [F64; d]) {
+  require a.holds(p), b.holds(q)
+  claim 0.0 <= gap(a, b) <= distance(p, q) <= reach(a, b)
+
+  prove every axis in 0..d {
+    0.0 <= least_offsets(a, b)[axis] <= offsets_between(p, q)[axis] <= greatest_offsets(a, b)[axis]
+  } by {
+    offsets_are_in_order(a.low[axis], p[axis], a.high[axis], b.low[axis], q[axis], b.high[axis])
+  }
+
+  length_grows(least_offsets(a, b), offsets_between(p, q))
+  length_grows(offsets_between(p, q), greatest_offsets(a, b))
+}
+
+// The gap between two single positions is their distance.
+pub proof fn gap_of_positions<d>(a: Bounds<d>, b: Bounds<d>, p: [F64; d], q: [F64; d]) {
+  require a.holds(p), b.holds(q), a.is_one_position(), b.is_one_position()
+  claim distance(p, q) <= gap(a, b)
+
+  prove every axis in 0..d {
+    0.0 <= offsets_between(p, q)[axis] <= least_offsets(a, b)[axis]
+  } by {
+    offsets_of_positions(a.low[axis], p[axis], a.high[axis], b.low[axis], q[axis], b.high[axis])
+  }
+
+  length_grows(offsets_between(p, q), least_offsets(a, b))
+}
+
+pub proof fn distance_at_one_position<d>(bounds: Bounds<d>, p: [F64; d], q: [F64; d]) {
+  require bounds.holds(p), bounds.holds(q), bounds.is_one_position()
+  claim distance(p, q) == 0.0
+
+  prove every axis in 0..d { offsets_between(p, q)[axis] == 0.0 }
+
+  length_of_zeros(offsets_between(p, q))
+}
+
+pub proof fn distance_is_symmetric<d>(p: [F64; d], q: [F64; d]) {
+  require is_finite(p), is_finite(q)
+  claim 0.0 <= distance(p, q), distance(p, q) == distance(q, p)
+
+  prove every axis in 0..d {
+    0.0 <= offsets_between(p, q)[axis]
+      and offsets_between(p, q)[axis] == offsets_between(q, p)[axis]
+  } by {
+    offsets_are_in_order(p[axis], p[axis], p[axis], q[axis], q[axis], q[axis])
+  }
+
+  length_grows(offsets_between(p, q), offsets_between(q, p))
+  length_grows(offsets_between(q, p), offsets_between(p, q))
+}
+
+proof fn offsets_of_positions(a_low: F64, p: F64, a_high: F64, b_low: F64, q: F64, b_high: F64) {
+  require a_low.is_finite(), a_high.is_finite(), b_low.is_finite(), b_high.is_finite()
+  require a_low <= p <= a_high, b_low <= q <= b_high, a_low == a_high, b_low == b_high
+  claim 0.0 <= greatest_offset(p, p, q, q) <= least_offset(a_low, a_high, b_low, b_high)
+
+  offsets_are_in_order(a_low, p, a_high, b_low, q, b_high)
+  difference_grows(p, a_low, q, b_high)
+  difference_grows(q, b_low, p, a_high)
+}
+
+proof fn offsets_are_in_order(a_low: F64, p: F64, a_high: F64, b_low: F64, q: F64, b_high: F64) {
+  require a_low.is_finite(), a_high.is_finite(), b_low.is_finite(), b_high.is_finite()
+  require a_low <= p <= a_high, b_low <= q <= b_high
+  claim 0.0 <= least_offset(a_low, a_high, b_low, b_high) <= greatest_offset(p, p, q, q)
+  claim greatest_offset(p, p, q, q) <= greatest_offset(a_low, a_high, b_low, b_high)
+
+  difference_grows(a_low, p, b_high, q)
+  difference_grows(b_low, q, a_high, p)
+  difference_grows(p, a_high, q, b_low)
+  difference_grows(q, b_high, p, a_low)
+}
+
+proof fn length_grows<d>(shorter: [F64; d], longer: [F64; d]) {
+  require every axis in 0..d { 0.0 <= shorter[axis] <= longer[axis] }
+  claim 0.0 <= length(shorter) <= length(longer)
+
+  scaled_length_grows(shorter, longer, 1.0)
+  scaled_length_grows(shorter, longer, enlarge)
+  scaled_length_grows(shorter, longer, shrink)
+  product_grows(scaled_length(shorter, enlarge), scaled_length(longer, enlarge), shrink)
+  product_grows(scaled_length(shorter, shrink), scaled_length(longer, shrink), enlarge)
+}
+
+proof fn length_of_zeros<d>(offsets: [F64; d]) {
+  require every axis in 0..d { offsets[axis] == 0.0 }
+  claim length(offsets) == 0.0
+
+  sum_of_zeros(offsets, 1.0, d)
+  sum_of_zeros(offsets, enlarge, d)
+  prove scaled_length(offsets, 1.0) == 0.0
+  prove scaled_length(offsets, enlarge) == 0.0
+  prove scaled_length(offsets, enlarge) * shrink == 0.0
+}
+
+proof fn scaled_length_grows<d>(shorter: [F64; d], longer: [F64; d], scale: F64) {
+  require 0.0 < scale, scale.is_finite()
+  require every axis in 0..d { 0.0 <= shorter[axis] <= longer[axis] }
+  claim 0.0 <= scaled_length(shorter, scale) <= scaled_length(longer, scale)
+
+  sum_grows(shorter, longer, scale, d)
+}
+
+spec fn sum_of_squares(offsets: [F64], scale: F64, count: Int) -> F64 {
+  opaque
+  if not (0 < count <= offsets.size) { return 0.0 }
+  scaled = offsets[count - 1] * scale
+  sum_of_squares(offsets, scale, count - 1) + scaled * scaled
+}
+
+proof fn sum_grows(shorter: [F64], longer: [F64], scale: F64, count: Int) {
+  require 0 <= count <= shorter.size, shorter.size == longer.size, 0.0 < scale, scale.is_finite()
+  require every axis in 0..count { 0.0 <= shorter[axis] <= longer[axis] }
+  claim 0.0 <= sum_of_squares(shorter, scale, count) <= sum_of_squares(longer, scale, count)
+
+  if count > 0 {
+    sum_grows(shorter, longer, scale, count - 1)
+    (a, b) = (shorter[count - 1] * scale, longer[count - 1] * scale)
+    square_grows(a, b)
+    addition_grows(
+      sum_of_squares(shorter, scale, count - 1),
+      sum_of_squares(longer, scale, count - 1),
+      a * a,
+      b * b,
+    )
+  }
+}
+
+proof fn sum_of_zeros(offsets: [F64], scale: F64, count: Int) {
+  require 0 <= count <= offsets.size, scale.is_finite()
+  require every offset in offsets { offset == 0.0 }
+  claim sum_of_squares(offsets, scale, count) == 0.0
+
+  if count > 0 { sum_of_zeros(offsets, scale, count - 1) }
+}
+
+// Rounding keeps each operation's results in order. These change one operand at a time.
+
+proof fn difference_grows(from: F64, larger_from: F64, taken: F64, smaller_taken: F64) {
+  require from.is_finite(), larger_from.is_finite(), taken.is_finite(), smaller_taken.is_finite()
+  require from <= larger_from, smaller_taken <= taken
+  claim from - taken <= larger_from - smaller_taken
+
+  prove from - taken <= larger_from - taken <= larger_from - smaller_taken
+}
+
+proof fn product_grows(a: F64, b: F64, scale: F64) {
+  require 0.0 <= a <= b, 0.0 < scale, scale.is_finite()
+  claim 0.0 <= a * scale <= b * scale
+}
+
+proof fn square_grows(a: F64, b: F64) {
+  require 0.0 <= a <= b
+  claim 0.0 <= a * a <= b * b
+
+  if b.is_finite() { prove a * a <= a * b <= b * b }
+}
+
+proof fn addition_grows(a: F64, larger_a: F64, b: F64, larger_b: F64) {
+  require 0.0 <= a <= larger_a, 0.0 <= b <= larger_b
+  claim 0.0 <= a + b <= larger_a + larger_b
+
+  prove a + b <= larger_a + b <= larger_a + larger_b
+}
