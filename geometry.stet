@@ -20,6 +20,14 @@ pub data Bounds<d> { low: [F64; d], high: [F64; d] }
 pub fn Bounds.around<d>(point: [F64; d]) -> Bounds<d> { Bounds { low: point, high: point } }
 
 pub fn Bounds.include<d>(edit self, point: [F64; d]) {
+  claim every axis in 0..d {
+    identical(@low[axis], if point[axis] < old @low[axis] { point[axis] } else { old @low[axis] })
+      and identical(
+        @high[axis],
+        if point[axis] > old @high[axis] { point[axis] } else { old @high[axis] },
+      )
+  }
+
   for axis in 0..d {
     if point[axis] < @low[axis] { @low[axis] = point[axis] }
     if point[axis] > @high[axis] { @high[axis] = point[axis] }
@@ -33,8 +41,16 @@ pub fn Bounds.center<d>(self) -> [F64; d] { per_axis<d>(axis => midpoint(@low[ax
 
 // Returns the axis along which the box is longest, or none if the box is a single position.
 pub fn Bounds.longest_axis<d>(self) -> Size? {
+  claim if result is some(axis) { axis < d }
+  claim if result is none and @is_valid() { @is_one_position() }
+
   var longest: Size? = none, longest_side = 0.0
   for axis in 0..d {
+    invariant if longest is none { longest_side == 0.0 }
+    invariant if longest is none and @is_valid() {
+      every done in 0..axis { @low[done] == @high[done] }
+    }
+
     side = @high[axis] - @low[axis]
     if side > longest_side { (longest, longest_side) = (axis, side) }
   }
@@ -119,12 +135,19 @@ pub spec fn is_finite(point: [F64]) -> Bool {
   every coordinate in point { coordinate.is_finite() }
 }
 
+pub spec fn Bounds.is_valid<d>(self) -> Bool {
+  is_finite(@low) and is_finite(@high) and every axis in 0..d { @low[axis] <= @high[axis] }
+}
+
 pub spec fn Bounds.holds<d>(self, point: [F64; d]) -> Bool {
-  is_finite(@low)
-    and is_finite(@high)
-    and every axis in 0..d { @low[axis] <= point[axis] <= @high[axis] }
+  @is_valid() and every axis in 0..d { @low[axis] <= point[axis] <= @high[axis] }
 }
 
 pub spec fn Bounds.is_one_position<d>(self) -> Bool {
   every axis in 0..d { @low[axis] == @high[axis] }
+}
+
+// On some axis, this box ends before the other begins.
+pub spec fn Bounds.is_before<d>(self, other: Bounds<d>) -> Bool {
+  any axis in 0..d { @high[axis] < other.low[axis] }
 }
