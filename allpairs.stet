@@ -4,7 +4,7 @@
 
 pub module
 
-part closest, counting, diameter, network
+part closest, counting, diameter, network, laws, proofs/slots
 
 import ./geometry
 import ./pairing { NodePair }
@@ -41,6 +41,8 @@ pub type Cover<d> {
   // The positions that several points share. No cluster pair represents two of those points.
   repeats: List<NodeId>,
 }
+  claim @separation >= 1.0 and @separation.is_finite()
+  claim pairing.is_complete(@tree, @pairs, @repeats, @separation)
 
 // Two clusters, as the indexes of their points. Each point on the left is at least min_distance and
 // at most max_distance from each point on the right.
@@ -58,6 +60,14 @@ pub fn distance<d>(a: [F64; d], b: [F64; d]) -> F64 { geometry.distance(a, b) }
 // separation gives tighter answers, and takes more pairs.
 pub fn Cover.new<d>(take points: List<[F64; d]>, separation: F64) -> Cover<d> fails Problem {
   require d > 0
+  claim succeeds
+    == (1.0 <= separation
+      and separation.is_finite()
+      and old points.size <= 1 << 31
+      and split_tree.all_finite(old points))
+  claim if succeeds {
+    identical(result.points(), old points) and result.separation == separation
+  }
 
   // Below 1, a cluster could be wider than its gap, and hide the closest pair.
   if not (separation >= 1.0 and separation.is_finite()) { fail :bad_separation(separation) }

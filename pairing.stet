@@ -3,6 +3,8 @@
 import ./geometry
 import ./split_tree { Node, NodeId, SplitTree }
 
+part proofs/pairing
+
 // The distance between neighboring floats near zero.
 const least_float = 5e-324
 
@@ -18,11 +20,26 @@ pub data Pairing {
 }
 
 pub fn pair_up<d>(tree: SplitTree<d>, separation: F64) -> Pairing {
+  claim is_complete(tree, result.pairs, result.repeats, separation)
+
   var pairing = Pairing {}, pending = List<NodePair>()
   if not tree.nodes.is_empty() { pending.push(NodePair { left: 0, right: 0 }) }
 
   while pending.pop() is some(pair) {
+    invariant every each in pending { is_pending(tree, each) }
+    invariant every each in pairing.pairs { is_kept(tree, each, separation) }
+    invariant every id in pairing.repeats { is_repeat(tree, id) }
+    invariant every j in 0..tree.order.size {
+      every i in 0..j {
+        times_covered(tree, pending, i, j)
+            + times_covered(tree, pairing.pairs, i, j)
+            + times_covered(tree, within_each(pairing.repeats), i, j)
+          == 1
+      }
+    }
+
     if pair.left == pair.right {
+      proof halves_are_apart(tree, pair.left)
       pair_within(tree, pair.left, edit pending, edit pairing.repeats)
     } else {
       pair_between(tree, pair, separation, edit pending, edit pairing.pairs)
@@ -82,4 +99,55 @@ fn is_well_separated<d>(a: Node<d>, b: Node<d>, separation: F64) -> Bool {
 // clusters are separated in exact arithmetic too, which the network's stretch depends on.
 fn clearance<d>(width: F64, separation: F64) -> F64 {
   (width + 2.0 * least_float) * (1.0 + F64(d + 8) * F64.epsilon()) * separation
+}
+
+// Every two slots are covered exactly once, either by a well-separated pair or by a repeat.
+pub spec fn is_complete<d>(
+  tree: SplitTree<d>,
+  pairs: [NodePair],
+  repeats: [NodeId],
+  separation: F64,
+) -> Bool {
+  (every pair in pairs { is_kept(tree, pair, separation) })
+    and (every id in repeats { is_repeat(tree, id) })
+    and every j in 0..tree.order.size {
+      every i in 0..j {
+        times_covered(tree, pairs, i, j) + times_covered(tree, within_each(repeats), i, j) == 1
+      }
+    }
+}
+
+pub spec fn times_covered<d>(tree: SplitTree<d>, pairs: [NodePair], i: Int, j: Int) -> Int {
+  pairs.count(pair => covers(tree, pair, i, j))
+}
+
+pub spec fn covers<d>(tree: SplitTree<d>, pair: NodePair, i: Int, j: Int) -> Bool {
+  tree.has_slot(pair.left, i) and tree.has_slot(pair.right, j)
+}
+
+pub spec fn within(id: NodeId) -> NodePair { NodePair { left: id, right: id } }
+
+pub spec fn within_each(ids: [NodeId]) -> [NodePair] { ids.map(id => within(id)) }
+
+pub spec fn is_kept<d>(tree: SplitTree<d>, pair: NodePair, separation: F64) -> Bool {
+  are_apart(tree, pair)
+    and is_well_separated(tree.nodes[pair.left], tree.nodes[pair.right], separation)
+}
+
+pub spec fn is_repeat<d>(tree: SplitTree<d>, id: NodeId) -> Bool {
+  id < tree.nodes.size
+    and tree.nodes[id].halves is none
+    and tree.nodes[id].end - tree.nodes[id].start > 1
+}
+
+// The left node's slots come before the right's, and the two share no position.
+pub spec fn are_apart<d>(tree: SplitTree<d>, pair: NodePair) -> Bool {
+  pair.left < tree.nodes.size
+    and pair.right < tree.nodes.size
+    and tree.nodes[pair.left].end <= tree.nodes[pair.right].start
+    and every i in tree.nodes[pair.left].start..tree.nodes[pair.left].end {
+      every j in tree.nodes[pair.right].start..tree.nodes[pair.right].end {
+        tree.point(i) != tree.point(j)
+      }
+    }
 }

@@ -1,11 +1,29 @@
 // This file is only here for its proofs. The package's users can't import it.
+//
+// Generic code is only proved at the sizes where it's used. So this file uses every call and every
+// law, in one to four dimensions.
 
-import ./geometry { Bounds }
+import ./allpairs { Cover }
 
-// Two boxes bound the distance between any of their points, whatever the rounding.
-pub proof fn boxes_bound_distance<d>(a: Bounds<d>, b: Bounds<d>, p: [F64; d], q: [F64; d]) {
-  require a.holds(p), b.holds(q)
-  claim geometry.gap(a, b) <= geometry.distance(p, q) <= geometry.reach(a, b)
+pub fn in_few_dimensions(separation: F64, radius: F64) {
+  use_everything<1>([], separation, radius)
+  use_everything<2>([], separation, radius)
+  use_everything<3>([], separation, radius)
+  use_everything<4>([], separation, radius)
+}
 
-  geometry.boxes_bound_distance(a, b, p, q)
+fn use_everything<d>(points: [[F64; d]], separation: F64, radius: F64) {
+  cover = Cover<d>.new(points, separation)
+  for at in 0..cover.pair_count() { _ = cover.pair(at) }
+  _ = cover.closest_pair()
+  _ = cover.diameter()
+  _ = cover.count_within(radius)
+  _ = cover.network()
+
+  // Citing a law is what has it proved at this size, so keep all three.
+  proof if cover.pair_count() > 0 and cover.pair(0).left.has(0) and cover.pair(0).right.has(1) {
+    allpairs.within_bounds(cover, 0, 0, 1)
+    allpairs.well_separated(cover, 0, 0, 0)
+    allpairs.represented_once(cover, 0, 1)
+  }
 }

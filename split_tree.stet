@@ -188,3 +188,9 @@ pub spec fn are_halves<d>(whole: Node<d>, left: Node<d>, right: Node<d>) -> Bool
     and right.end == whole.end
     and left.bounds.is_before(right.bounds)
 }
+
+pub spec fn SplitTree.point<d>(self, slot: Int) -> [F64; d] { point_at(@points, @order, slot) }
+
+pub spec fn SplitTree.has_slot<d>(self, id: NodeId, slot: Int) -> Bool {
+  id < @nodes.size and @nodes[id].start <= slot < @nodes[id].end
+}

@@ -1,0 +1,69 @@
+part of pairing
+
+spec fn is_pending<d>(tree: SplitTree<d>, pair: NodePair) -> Bool {
+  if pair.left == pair.right { pair.left < tree.nodes.size } else { are_apart(tree, pair) }
+}
+
+proof fn halves_are_apart<d>(tree: SplitTree<d>, id: NodeId) {
+  require id < tree.nodes.size
+  claim if tree.nodes[id].halves is some((left, right)) {
+    are_apart(tree, NodePair { left, right })
+  }
+}
+
+// Any distance inside either node of a pair is small compared with their gap. Unless both are
+// leaves, it's also strictly less than the gap.
+pub proof fn gap_exceeds_inside<d>(
+  tree: SplitTree<d>,
+  pair: NodePair,
+  separation: F64,
+  id: NodeId,
+  i: Int,
+  j: Int,
+) {
+  require 1.0 <= separation, separation.is_finite(), is_kept(tree, pair, separation)
+  require id == pair.left or id == pair.right, tree.has_slot(id, i), tree.has_slot(id, j)
+
+  spec left = tree.nodes[pair.left]
+  spec right = tree.nodes[pair.right]
+  spec inside = geometry.distance(tree.point(i), tree.point(j))
+  claim inside * separation <= geometry.gap(left.bounds, right.bounds)
+  claim if left.halves is not none or right.halves is not none {
+    inside < geometry.gap(left.bounds, right.bounds)
+  }
+
+  bounds = tree.nodes[id].bounds
+  if left.halves is none and right.halves is none {
+    geometry.distance_at_one_position(bounds, tree.point(i), tree.point(j))
+    geometry.boxes_bound_distance(
+      left.bounds,
+      right.bounds,
+      tree.point(left.start),
+      tree.point(right.start),
+    )
+    prove inside * separation == 0.0
+  } else {
+    geometry.boxes_bound_distance(bounds, bounds, tree.point(i), tree.point(j))
+    geometry.boxes_bound_distance(
+      left.bounds,
+      left.bounds,
+      tree.point(left.start),
+      tree.point(left.start),
+    )
+    geometry.boxes_bound_distance(
+      right.bounds,
+      right.bounds,
+      tree.point(right.start),
+      tree.point(right.start),
+    )
+    clearance_is_enough<d>(inside, geometry.larger(left.width, right.width), separation)
+  }
+}
+
+proof fn clearance_is_enough<d>(inside: F64, width: F64, separation: F64) {
+  require 0.0 <= inside <= width, 1.0 <= separation, separation.is_finite()
+  claim inside <= inside * separation <= clearance<d>(width, separation)
+
+  padded = width + 2.0 * least_float
+  prove width <= padded <= padded * (1.0 + F64(d + 8) * F64.epsilon())
+}
