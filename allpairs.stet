@@ -4,7 +4,7 @@
 
 pub module
 
-part closest, counting, diameter, network, laws, proofs/slots
+part closest, counting, diameter, network, laws, proofs/extremes, proofs/slots
 
 import ./geometry
 import ./pairing { NodePair }
@@ -108,10 +108,17 @@ fn Cover.reach<d>(self, pair: NodePair) -> F64 {
 }
 
 fn Cover.link<d>(self, a: Int, b: Int) -> Link {
-  Link { from: min(a, b), to: max(a, b), distance: distance(@tree.points[a], @tree.points[b]) }
+  (from, to) = (min(a, b), max(a, b))
+  Link { from, to, distance: distance(@tree.points[from], @tree.points[to]) }
 }
 
 // Links the first point of each cluster.
 fn Cover.link_across<d>(self, pair: NodePair) -> Link {
   @link(@tree.members(pair.left)[0], @tree.members(pair.right)[0])
+}
+
+// The link joins two different points, and has their distance.
+pub spec fn is_link<d>(points: [[F64; d]], link: Link) -> Bool {
+  0 <= link.from < link.to < points.size
+    and link.distance == distance(points[link.from], points[link.to])
 }

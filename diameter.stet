@@ -6,11 +6,26 @@ pub data Diameter { far_pair: Link, at_most: F64 }
 // Brackets the diameter, or returns none if there are fewer than two points. Apart from rounding,
 // the upper bound is at most 1 + 2 / separation times the lower.
 pub fn Cover.diameter<d>(self) -> Diameter? {
+  claim (result is none) == (@points().size < 2)
+  claim if result is some(found) {
+    is_link(@points(), found.far_pair) and every b in 0..@points().size {
+      every a in 0..b { distance(@points()[a], @points()[b]) <= found.at_most }
+    }
+  }
+
+  proof {
+    every_distance_is_bounded(self)
+    every_pair_has_a_link(self)
+  }
+
   // Any two points will do to start with, and if all share one position, they're the answer.
   if @tree.points.size < 2 { return none }
   var far_pair = @link(0, 1), at_most = 0.0
 
-  for pair in @pairs {
+  for at, pair in @pairs {
+    invariant is_link(@tree.points, far_pair) and 0.0 <= at_most
+    invariant every done in 0..at { @reach(@pairs[done]) <= at_most }
+
     reach = @reach(pair)
     at_most = geometry.larger(at_most, reach)
     if reach > far_pair.distance {
