@@ -4,7 +4,7 @@
 
 pub module
 
-part closest, counting, diameter, network, laws, proofs/extremes, proofs/slots
+part closest, counting, diameter, network, laws, proofs/counting, proofs/extremes, proofs/slots
 
 import ./geometry
 import ./pairing { NodePair }
