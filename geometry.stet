@@ -105,9 +105,7 @@ fn scaled_length<d>(offsets: [F64; d], scale: F64) -> F64 {
   claim identical(result, sum_of_squares(offsets, scale, d).sqrt())
 
   var sum = 0.0
-  for axis, offset in offsets {
-    invariant identical(sum, sum_of_squares(offsets, scale, axis))
-
+  for offset in offsets {
     scaled = offset * scale
     sum += scaled * scaled
   }

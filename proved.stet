@@ -1,7 +1,7 @@
 // This file is only here for its proofs. The package's users can't import it.
 //
 // Generic code is only proved at the sizes where it's used. So this file uses every call and every
-// law, in one to four dimensions.
+// law, in one to four dimensions. Only the sizes matter, since a claim is proved for all arguments.
 
 import ./allpairs { Cover }
 

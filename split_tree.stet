@@ -41,14 +41,13 @@ pub fn SplitTree.new<d>(take points: List<[F64; d]>) -> SplitTree<d> {
   claim identical(result.points, old points)
 
   var order = List.filled_by(points.size, index => index), nodes = List<Node<d>>()
-  prove order == range_list(0, points.size)
   if not points.is_empty() { nodes.push(enclose(points, order, 0, points.size)) }
 
   // The list is its own queue. Recursion could overflow the stack, since points that crowd toward
   // one spot make a tree that's thousands of levels deep.
   var at = 0
   while at < nodes.size {
-    invariant is_permutation(order, range_list(0, points.size))
+    // The nodes before `at` are finished, and splitting a later one moves no point out of them.
     invariant is_growing(points, order, nodes, at)
 
     split(points, edit order, edit nodes, at)
@@ -75,8 +74,6 @@ fn split<d>(points: [[F64; d]], edit order: List<Int>, edit nodes: List<Node<d>>
   nodes.push(enclose(points, order, start, middle))
   nodes.push(enclose(points, order, middle, end))
 
-  spec (left, right) = (nodes[nodes.size - 2], nodes[nodes.size - 1])
-  prove left.bounds.high[axis] <= cut and cut < right.bounds.low[axis]
   proof split_keeps_growing(points, old order, order, old nodes, nodes, at)
 }
 
@@ -107,10 +104,6 @@ fn partition<d>(
   var middle = start
   for slot in start..end {
     invariant start <= middle <= slot
-    invariant is_permutation(order, old order), is_shuffled_within(old order, order, start, end)
-    invariant every done in start..slot {
-      (point_at(points, order, done)[axis] <= cut) == (done < middle)
-    }
 
     if points[order[slot]][axis] <= cut {
       order.swap(middle, slot)
@@ -128,16 +121,12 @@ fn enclose<d>(points: [[F64; d]], order: [Int], start: Size, end: Size) -> Node<
   claim is_sound(points, order, result), is_tight(points, order, start, end, result.bounds)
 
   var bounds = Bounds.around(points[order[start]])
-  prove identical(point_at(points, order, start), bounds.low)
   for slot in start + 1..end {
     invariant slot <= order.size
     invariant every done in start..slot { bounds.holds(point_at(points, order, done)) }
-    invariant is_tight(points, order, start, slot, bounds)
 
-    spec before = bounds
     bounds.include(points[order[slot]])
     prove identical(point_at(points, order, slot), points[order[slot]])
-    prove before.holds(point_at(points, order, start))
     prove bounds.holds(point_at(points, order, slot))
   }
 

@@ -51,10 +51,7 @@ proof fn pairs_add_up<d>(cover: Cover<d>, radius: F64) {
   claim if radius < 0.0 { true_count(tree.points, radius) == 0 }
 
   every_pair = pairing.within_each(cover.repeats) + cover.pairs
-  order_is_a_numbering(tree)
-  prove is_partition(tree, every_pair)
   columns_add_up(tree, radius, every_pair, tree.order.size)
-  prove near_in(tree, radius, every_pair) == near_among(tree.points, radius, tree.order)
   order_is_ignored(tree.points, radius, tree.order, range_list(0, tree.points.size))
   in_given_order(tree.points, radius, tree.points.size)
   if radius < 0.0 {
@@ -79,7 +76,6 @@ proof fn columns_add_up<d>(tree: SplitTree<d>, radius: F64, pairs: [NodePair], e
     prove pairs.sum(pair => near_below(tree, radius, pair, end))
       == pairs.sum(pair => near_below(tree, radius, pair, end - 1))
         + pairs.sum(pair => near_slot(tree, radius, pair, end - 1, end - 1))
-    prove tree.order[..end][..end - 1] == tree.order[..end - 1]
   }
 }
 
@@ -109,7 +105,6 @@ proof fn in_given_order<d>(points: [[F64; d]], radius: F64, size: Int) {
 
   if size > 0 {
     in_given_order(points, radius, size - 1)
-    prove range_list(0, size)[..size - 1] == range_list(0, size - 1)
     count_same(
       range_list(0, size - 1),
       a => are_near(points, radius, a, size - 1),
@@ -144,8 +139,12 @@ proof fn order_is_ignored<d>(points: [[F64; d]], radius: F64, one: [Int], other:
   require split_tree.all_finite(points), is_permutation(one, other)
   claim near_among(points, radius, one) == near_among(points, radius, other)
 
-  both_ways(points, radius, one)
-  both_ways(points, radius, other)
+  // Each count is decided by a sum over its list, and the two sums have the same terms.
+  proof {
+    both_ways(points, radius, one)
+    both_ways(points, radius, other)
+  }
+
   prove every b in one {
     one.count(a => are_near(points, radius, a, b))
       == other.count(a => are_near(points, radius, a, b))
@@ -163,7 +162,6 @@ proof fn both_ways<d>(points: [[F64; d]], radius: F64, indexes: [Int]) {
   if indexes.last() is some(last) {
     earlier = indexes[..indexes.size - 1]
     both_ways(points, radius, earlier)
-    prove indexes == earlier + [last]
     prove every b in earlier {
       indexes.count(a => are_near(points, radius, a, b))
         == earlier.count(a => are_near(points, radius, a, b))
@@ -214,7 +212,6 @@ proof fn pair_step<d>(cover: Cover<d>, radius: F64, at: Int) {
   claim if cover.reach(pair) <= radius { added == represented }
 
   (left, right) = (tree.nodes[pair.left], tree.nodes[pair.right])
-  order_is_a_numbering(tree)
   prove every j in right.start..right.end {
     every i in left.start..left.end {
       if slots_are_near(tree, radius, i, j) {
@@ -228,7 +225,6 @@ proof fn pair_step<d>(cover: Cover<d>, radius: F64, at: Int) {
   }
 
   rectangle(tree, radius, pair, tree.order.size)
-  prove added == near_below(tree, radius, pair, tree.order.size)
 }
 
 spec fn all_are<d>(tree: SplitTree<d>, radius: F64, pair: NodePair, is_near: Bool) -> Bool {

@@ -20,10 +20,7 @@ proof fn every_distance_is_bounded<d>(cover: Cover<d>) {
 
   claim if points.size >= 2 { cover.repeats.size > 0 or cover.pairs.size > 0 }
 
-  if points.size >= 2 {
-    order_is_a_numbering(cover.tree)
-    slot_distance_is_bounded(cover, 0, 1)
-  }
+  if points.size >= 2 { slot_distance_is_bounded(cover, 0, 1) }
 }
 
 proof fn slot_distance_is_bounded<d>(cover: Cover<d>, i: Int, j: Int) {
@@ -34,9 +31,7 @@ proof fn slot_distance_is_bounded<d>(cover: Cover<d>, i: Int, j: Int) {
   if cover.pairs.first_where(pair => pairing.covers(tree, pair, i, j)) is some(pair) {
     slots_are_bounded(cover, pair, i, j)
   } else {
-    prove pairing.times_covered(tree, cover.pairs, i, j) == 0
     prove pairing.times_covered(tree, pairing.within_each(cover.repeats), i, j) == 1
-    prove any id in cover.repeats { pairing.covers(tree, pairing.within(id), i, j) }
     if cover.repeats.first_where(id => pairing.covers(tree, pairing.within(id), i, j)) is some(id) {
       geometry.distance_at_one_position(tree.nodes[id].bounds, tree.point(i), tree.point(j))
     }
@@ -50,7 +45,6 @@ proof fn slots_make_a_link<d>(cover: Cover<d>, i: Int, j: Int) {
   claim is_link(cover.tree.points, link)
   claim link.distance == distance(cover.tree.point(i), cover.tree.point(j))
 
-  order_is_a_numbering(cover.tree)
   geometry.distance_is_symmetric(cover.tree.point(i), cover.tree.point(j))
 }
 
@@ -61,7 +55,6 @@ proof fn repeat_is_a_link<d>(cover: Cover<d>, leaf: NodeId) {
   claim is_link(cover.tree.points, link) and link.distance == 0.0
 
   node = cover.tree.nodes[leaf]
-  slots_make_a_link(cover, node.start, node.start + 1)
   geometry.distance_at_one_position(
     node.bounds,
     cover.tree.point(node.start),
@@ -99,7 +92,6 @@ proof fn least_gap_is_a_distance<d>(cover: Cover<d>, nearest: NodePair) {
     // This can't happen. Two points of the larger cluster would be in a pair with a smaller gap.
     id = if left.halves is not none { nearest.left } else { nearest.right }
     start = tree.nodes[id].start
-    prove split_tree.is_finished(tree.nodes, id) and start + 1 < tree.nodes[id].end
     pairing.gap_exceeds_inside(tree, nearest, cover.separation, id, start, start + 1)
     slot_distance_is_bounded(cover, start, start + 1)
   }

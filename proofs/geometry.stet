@@ -60,7 +60,6 @@ proof fn offsets_of_positions(a_low: F64, p: F64, a_high: F64, b_low: F64, q: F6
 
   offsets_are_in_order(a_low, p, a_high, b_low, q, b_high)
   difference_grows(p, a_low, q, b_high)
-  difference_grows(q, b_low, p, a_high)
 }
 
 proof fn offsets_are_in_order(a_low: F64, p: F64, a_high: F64, b_low: F64, q: F64, b_high: F64) {
@@ -69,10 +68,13 @@ proof fn offsets_are_in_order(a_low: F64, p: F64, a_high: F64, b_low: F64, q: F6
   claim 0.0 <= least_offset(a_low, a_high, b_low, b_high) <= greatest_offset(p, p, q, q)
   claim greatest_offset(p, p, q, q) <= greatest_offset(a_low, a_high, b_low, b_high)
 
-  difference_grows(a_low, p, b_high, q)
-  difference_grows(b_low, q, a_high, p)
-  difference_grows(p, a_high, q, b_low)
-  difference_grows(q, b_high, p, a_low)
+  // Either point may be the greater, and each case needs a bound below and a bound above.
+  proof {
+    difference_grows(a_low, p, b_high, q)
+    difference_grows(b_low, q, a_high, p)
+    difference_grows(p, a_high, q, b_low)
+    difference_grows(q, b_high, p, a_low)
+  }
 }
 
 proof fn length_grows<d>(shorter: [F64; d], longer: [F64; d]) {
@@ -83,7 +85,6 @@ proof fn length_grows<d>(shorter: [F64; d], longer: [F64; d]) {
   scaled_length_grows(shorter, longer, enlarge)
   scaled_length_grows(shorter, longer, shrink)
   product_grows(scaled_length(shorter, enlarge), scaled_length(longer, enlarge), shrink)
-  product_grows(scaled_length(shorter, shrink), scaled_length(longer, shrink), enlarge)
 }
 
 proof fn length_of_zeros<d>(offsets: [F64; d]) {

@@ -19,9 +19,6 @@ proof fn order_is_a_numbering<d>(tree: SplitTree<d>) {
   claim every j in 0..tree.order.size {
     every i in 0..j { tree.order[i] != tree.order[j] }
   }
-
-  permutation_has_same_items(tree.order, range_list(0, tree.points.size))
-  permutation_distinct(tree.order, range_list(0, tree.points.size), index => index)
 }
 
 proof fn membership<d>(tree: SplitTree<d>, id: NodeId, slot: Int) {

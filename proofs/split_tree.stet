@@ -84,10 +84,6 @@ proof fn split_keeps_growing<d>(
       old_nodes[at].end,
     )
   }
-
-  prove every id in 0..nodes.size { is_sound(points, order, nodes[id]) }
-  prove every id in 0..at + 1 { is_finished(nodes, id) }
-  prove is_nested(nodes, at + 1)
 }
 
 proof fn shuffle_keeps_sound<d>(
