@@ -58,4 +58,25 @@ bytes and a link 24. bench/main.stet gave these times on one core, for evenly sp
 | 100,000 | 3 | 3 | 31 million | 0.8 s | 0.2 s | 0.2 s |
 
 ## What's proved and what's tested
-Nothing is proved yet. Each promise is tested against brute force.
+These are proved in one to four dimensions, for any points, with F64 rounding included:
+- `Cover.new` keeps your points, and refuses just the input that's listed above.
+- Two points at different positions are in exactly one cluster pair, and two at the same position are
+  in none.
+- A pair's `min_distance` and `max_distance` hold for all the points that it represents, and
+  `min_distance` is at least s times any distance inside either cluster.
+- The true count of nearby pairs is between the two integers.
+- The closest pair is two of your points, and no two are closer.
+- The diameter's far pair is two of your points, and no two are farther apart than its upper bound.
+
+The proofs are about calls that return. Indexes and integer sums are checked as the code runs.
+
+These are only tested, mostly against brute force, on points that include ties, repeats, and the
+largest and smallest floats:
+- The network's links and its stretch, by finding the shortest routes. network.stet has the argument
+  for the bound.
+- How narrow the two brackets are, and how few the pairs.
+- That clusters are also separated by their bounding boxes, and in exact arithmetic.
+- That `distance` is accurate.
+- Five and six dimensions. More than that are allowed, but save little over looking at every pair.
+
+test/large.stet also checks the answers on 100,000 points.
