@@ -77,6 +77,7 @@ largest and smallest floats:
 - How narrow the two brackets are, and how few the pairs.
 - That clusters are also separated by their bounding boxes, and in exact arithmetic.
 - That `distance` is accurate.
-- Five and six dimensions. More than that are allowed, but save little over looking at every pair.
+- More than four dimensions. The cluster pairs are tested in six, and the closest pair and both
+  brackets in five.
 
 test/large.stet also checks the answers on 100,000 points.
