@@ -29,8 +29,8 @@ pub fn Bounds.include<d>(edit self, point: [F64; d]) {
   }
 
   for axis in 0..d {
-    if point[axis] < @low[axis] { @low[axis] = point[axis] }
-    if point[axis] > @high[axis] { @high[axis] = point[axis] }
+    @low[axis] = smaller(point[axis], @low[axis])
+    @high[axis] = larger(point[axis], @high[axis])
   }
 }
 
@@ -127,6 +127,10 @@ pub fn midpoint(low: F64, high: F64) -> F64 { low * 0.5 + high * 0.5 }
 // This is one instruction, where `max` also has to look for a NaN and for the sign of a zero.
 pub fn larger(a: F64, b: F64) -> F64 {
   if a > b { a } else { b }
+}
+
+pub fn smaller(a: F64, b: F64) -> F64 {
+  if a < b { a } else { b }
 }
 
 pub spec fn is_finite(point: [F64]) -> Bool {

@@ -56,7 +56,7 @@ fn pair_within<d>(
   edit pending: List<NodePair>,
   edit repeats: List<NodeId>,
 ) {
-  if tree.nodes[id].halves is some((left, right)) {
+  if tree.nodes[id].halves() is some((left, right)) {
     pending.push(NodePair { left: right, right })
     pending.push(NodePair { left, right })
     pending.push(NodePair { left, right: left })
@@ -79,18 +79,18 @@ fn pair_between<d>(
 
   if is_well_separated(left, right, separation) {
     pairs.push(pair)
-  } else if left.halves is some((first, second)) and left.width >= right.width {
+  } else if left.halves() is some((first, second)) and left.width >= right.width {
     pending.push(NodePair { ..pair, left: second })
     pending.push(NodePair { ..pair, left: first })
   } else {
-    (first, second) = right.halves else panic("the wider of two close nodes is a leaf")
+    (first, second) = right.halves() else panic("the wider of two close nodes is a leaf")
     pending.push(NodePair { ..pair, right: second })
     pending.push(NodePair { ..pair, right: first })
   }
 }
 
 fn is_well_separated<d>(a: Node<d>, b: Node<d>, separation: F64) -> Bool {
-  if a.halves is none and b.halves is none { return true }
+  if a.halves() is none and b.halves() is none { return true }
   geometry.gap(a.bounds, b.bounds) > clearance<d>(geometry.larger(a.width, b.width), separation)
 }
 
@@ -136,7 +136,7 @@ pub spec fn is_kept<d>(tree: SplitTree<d>, pair: NodePair, separation: F64) -> B
 
 pub spec fn is_repeat<d>(tree: SplitTree<d>, id: NodeId) -> Bool {
   id < tree.nodes.size
-    and tree.nodes[id].halves is none
+    and tree.nodes[id].halves() is none
     and tree.nodes[id].end - tree.nodes[id].start > 1
 }
 

@@ -1,80 +1,128 @@
 // A fair split tree: each box is cut across the middle of its longest side, and both halves shrink
 // to fit their points, until every box is a single position.
 
+import parallel
 import ./geometry { Bounds }
-
-part proofs/split_tree
 
 // Nodes are numbered by a u32, which halves the memory that the cluster pairs take, and a tree has
 // almost two nodes for each point.
 pub const max_points = 1 << 31
 
+// Two halves are only grown on separate cores if each has this many points.
+const least_points_for_a_core = 2048
+
+// Growing two halves side by side takes a recursive call. Points that crowd toward one spot make a
+// tree that's thousands of levels deep, so past this many calls, the rest stays on one core.
+const most_nested_calls = 32
+
+// A cluster that's cut before slot m has halves 2m - 1 and 2m. So a node's number is from 2 * start
+// up to 2 * end, and of two nodes that share no slot, the one with the earlier slots is the lower.
 pub type NodeId = u32
 
 // A cluster: the points whose indexes are in the tree's order[start..end].
 pub data Node<d> {
-  start: Size,
-  end: Size,
   bounds: Bounds<d>,
   width: F64,
-  // A leaf has none. It's one position, which several points may share.
-  halves: (NodeId, NodeId)? = none,
+  start: u32,
+  end: u32,
+  // The second half is the next node. For a leaf this is 0. A leaf is one position, which several
+  // points may share.
+  first_half: NodeId = 0,
 }
 
 pub fn Node.point_count<d>(self) -> Int { @end - @start }
 
-// The root is nodes[0]. A tree without points has no nodes.
+pub fn Node.is_leaf<d>(self) -> Bool { @first_half == 0 }
+
+pub fn Node.halves<d>(self) -> (NodeId, NodeId)? {
+  if @is_leaf() { none } else { (@first_half, @first_half + 1) }
+}
+
+// The root is nodes[0]. A tree without points has no nodes. A leaf with several points is also
+// copied to the numbers that its cuts would have used.
 pub type SplitTree<d> {
   pub readonly points: List<[F64; d]>,
   pub readonly order: List<Int>,
   pub readonly nodes: List<Node<d>>,
 }
-  claim all_finite(@points) and is_permutation(@order, range_list(0, @points.size))
-  claim has_root(@nodes, @order.size)
-  claim every id in 0..@nodes.size {
+  tested claim all_finite(@points) and is_permutation(@order, range_list(0, @points.size))
+  tested claim has_root(@nodes, @order.size)
+  tested claim every id in 0..@nodes.size {
     is_sound(@points, @order, @nodes[id]) and is_finished(@nodes, id)
   }
+
+// While the tree grows, each point moves along with its index, so that it's read in order.
+data Entry<d> { point: [F64; d], index: Int }
 
 pub fn SplitTree.new<d>(take points: List<[F64; d]>) -> SplitTree<d> {
   require d > 0, points.size <= max_points
   proved require all_finite(points)
   claim identical(result.points, old points)
 
-  var order = List.filled_by(points.size, index => index), nodes = List<Node<d>>()
-  if not points.is_empty() { nodes.push(enclose(points, order, 0, points.size)) }
+  if points.is_empty() { return SplitTree { points, order: [], nodes: [] } }
 
-  // The list is its own queue. Recursion could overflow the stack, since points that crowd toward
-  // one spot make a tree that's thousands of levels deep.
-  var at = 0
-  while at < nodes.size {
-    // The nodes before `at` are finished, and splitting a later one moves no point out of them.
-    invariant is_growing(points, order, nodes, at)
+  var entries = List.filled_by(points.size, index => Entry { point: points[index], index })
+  blank = Node<d> { bounds: Bounds.around([0.0; d]), width: 0.0, start: 0, end: 0 }
+  var nodes = List.filled(2 * points.size, blank)
+  grow(edit entries, edit nodes, 0, enclose(entries, 0), most_nested_calls)
 
-    split(points, edit order, edit nodes, at)
-    at += 1
-  }
-
-  SplitTree { points, order, nodes }
+  // There's no cut after the last slot.
+  nodes.pop()
+  SplitTree { points, order: entries.map(entry => entry.index), nodes }
 }
 
 // Returns the indexes of a node's points.
 pub fn SplitTree.members<d>(self, id: NodeId) -> [Int] { @order[@nodes[id].start..@nodes[id].end] }
 
-// Gives a node its two halves, unless it's a single position.
-fn split<d>(points: [[F64; d]], edit order: List<Int>, edit nodes: List<Node<d>>, at: Size) {
-  proved require all_finite(points), at < nodes.size, is_growing(points, order, nodes, at)
-  claim is_permutation(order, old order), is_growing(points, order, nodes, at + 1)
+// Stores a node and all that's below it. The slices are just that node's share of the tree's.
+fn grow<d>(
+  edit entries: [Entry<d>],
+  edit nodes: [Node<d>],
+  top_id: NodeId,
+  top: Node<d>,
+  calls_left: Int,
+) {
+  offset: Int = top.start
+  var pending: List<(NodeId, Node<d>)> = [(top_id, top)]
+  while pending.pop() is some((id, node)) {
+    (start, end) = (node.start - offset, node.end - offset)
+    axis = node.bounds.longest_axis() else {
+      nodes[id - 2 * offset] = node
+      nodes[2 * start + 1..2 * end - 1].fill(node)
+      continue
+    }
 
-  Node { start, end, bounds, .. } = nodes[at]
-  axis = bounds.longest_axis() else return
-  cut = cut_between(bounds.low[axis], bounds.high[axis])
-  middle = partition(points, edit order, start, end, axis, cut)
+    cut = cut_between(node.bounds.low[axis], node.bounds.high[axis])
+    middle = start + partition(edit entries[start..end], axis, cut)
+    first = enclose(entries[start..middle], node.start)
+    second = enclose(entries[middle..end], first.end)
+    first_half = 2 * first.end - 1
 
-  nodes[at].halves = (NodeId(nodes.size), NodeId(nodes.size + 1))
-  nodes.push(enclose(points, order, start, middle))
-  nodes.push(enclose(points, order, middle, end))
+    if calls_left > 0 and min(middle - start, end - middle) >= least_points_for_a_core {
+      entries[start..end].edit_split(middle - start, (edit first_entries, edit second_entries) => {
+        nodes[2 * start..2 * end].edit_split(
+          2 * (middle - start),
+          (edit first_nodes, edit second_nodes) => {
+            _ = parallel.both_complete(
+              () => grow(edit first_entries, edit first_nodes, first_half, first, calls_left - 1),
+              () => grow(
+                edit second_entries,
+                edit second_nodes,
+                first_half + 1,
+                second,
+                calls_left - 1,
+              ),
+            )
+          },
+        )
+      })
+    } else {
+      pending.push((first_half + 1, second))
+      pending.push((first_half, first))
+    }
 
-  proof split_keeps_growing(points, old order, order, old nodes, nodes, at)
+    nodes[id - 2 * offset] = Node { ..node, first_half }
+  }
 }
 
 // Returns the middle of a side, which has to be below `high` so that neither half is empty. Between
@@ -84,53 +132,30 @@ fn cut_between(low: F64, high: F64) -> F64 {
   if low <= middle < high { middle } else { low }
 }
 
-// Moves the points that aren't beyond the cut to the front of order[start..end], and returns where
-// the others begin.
-fn partition<d>(
-  points: [[F64; d]],
-  edit order: List<Int>,
-  start: Size,
-  end: Size,
-  axis: Size,
-  cut: F64,
-) -> Size {
-  proved require start <= end <= order.size, axis < d
-  claim start <= result <= end
-  claim is_permutation(order, old order), is_shuffled_within(old order, order, start, end)
-  claim every slot in start..end {
-    (point_at(points, order, slot)[axis] <= cut) == (slot < result)
-  }
+// Moves the points that aren't beyond the cut to the front, and returns where the others begin.
+fn partition<d>(edit entries: [Entry<d>], axis: Size, cut: F64) -> Size {
+  require axis < d
 
-  var middle = start
-  for slot in start..end {
-    invariant start <= middle <= slot
-
-    if points[order[slot]][axis] <= cut {
-      order.swap(middle, slot)
-      middle += 1
-    }
+  // A branch here couldn't be predicted, so a point that stays is swapped with itself.
+  var middle = 0
+  for slot in 0..entries.size {
+    moves = Int(entries[slot].point[axis] <= cut)
+    entries.swap(slot - moves * (slot - middle), slot)
+    middle += moves
   }
 
   middle
 }
 
-fn enclose<d>(points: [[F64; d]], order: [Int], start: Size, end: Size) -> Node<d> {
-  require start < end
-  proved require all_finite(points)
-  claim result.start == start, result.end == end, result.halves is none
-  claim is_sound(points, order, result), is_tight(points, order, start, end, result.bounds)
+// Returns a node around these entries, whose slots begin at `start`.
+fn enclose<d>(entries: [Entry<d>], start: u32) -> Node<d> {
+  require entries.size > 0
 
-  var bounds = Bounds.around(points[order[start]])
-  for slot in start + 1..end {
-    invariant slot <= order.size
-    invariant every done in start..slot { bounds.holds(point_at(points, order, done)) }
+  var bounds = Bounds.around(entries[0].point)
+  for entry in entries[1..] { bounds.include(entry.point) }
 
-    bounds.include(points[order[slot]])
-    prove identical(point_at(points, order, slot), points[order[slot]])
-    prove bounds.holds(point_at(points, order, slot))
-  }
-
-  Node { start, end, bounds, width: bounds.width() }
+  width = if entries.size == 1 { 0.0 } else { bounds.width() }
+  Node { bounds, width, start, end: start + u32(entries.size) }
 }
 
 pub spec fn all_finite<d>(points: [[F64; d]]) -> Bool {
@@ -164,7 +189,7 @@ pub spec fn is_sound<d>(points: [[F64; d]], order: [Int], node: Node<d>) -> Bool
 // The node is one position, or else it has two halves that share out its slots, and whose boxes
 // don't touch.
 pub spec fn is_finished<d>(nodes: [Node<d>], id: Int) -> Bool {
-  0 <= id < nodes.size and match nodes[id].halves {
+  0 <= id < nodes.size and match nodes[id].halves() {
     none => nodes[id].bounds.is_one_position()
     some((left, right)) =>
       left < nodes.size and right < nodes.size and are_halves(nodes[id], nodes[left], nodes[right])

@@ -6,7 +6,7 @@ spec fn is_pending<d>(tree: SplitTree<d>, pair: NodePair) -> Bool {
 
 proof fn halves_are_apart<d>(tree: SplitTree<d>, id: NodeId) {
   require id < tree.nodes.size
-  claim if tree.nodes[id].halves is some((left, right)) {
+  claim if tree.nodes[id].halves() is some((left, right)) {
     are_apart(tree, NodePair { left, right })
   }
 }
@@ -28,12 +28,12 @@ pub proof fn gap_exceeds_inside<d>(
   spec right = tree.nodes[pair.right]
   spec inside = geometry.distance(tree.point(i), tree.point(j))
   claim inside * separation <= geometry.gap(left.bounds, right.bounds)
-  claim if left.halves is not none or right.halves is not none {
+  claim if left.halves() is not none or right.halves() is not none {
     inside < geometry.gap(left.bounds, right.bounds)
   }
 
   bounds = tree.nodes[id].bounds
-  if left.halves is none and right.halves is none {
+  if left.halves() is none and right.halves() is none {
     geometry.distance_at_one_position(bounds, tree.point(i), tree.point(j))
     geometry.boxes_bound_distance(
       left.bounds,
