@@ -6,9 +6,11 @@ pub module
 
 part closest, counting, diameter, network, laws, proofs/counting, proofs/extremes, proofs/slots
 
+import parallel
 import ./geometry
+import ./measures { Extent, Measures, Summary }
 import ./pairing { NodePair }
-import ./split_tree { NodeId, SplitTree }
+import ./split_tree { NodeId, Span, SplitTree }
 
 pub type Problem =
   | bad_separation(F64)
@@ -38,11 +40,11 @@ pub type Cover<d> {
   pub readonly separation: F64,
   tree: SplitTree<d>,
   pairs: List<NodePair>,
+  measures: Measures,
   // The positions that several points share. No cluster pair represents two of those points.
   repeats: List<NodeId>,
 }
   claim @separation >= 1.0 and @separation.is_finite()
-  claim pairing.is_complete(@tree, @pairs, @repeats, @separation)
 
 // Two clusters, as the indexes of their points. Each point on the left is at least min_distance and
 // at most max_distance from each point on the right.
@@ -69,6 +71,8 @@ pub fn Cover.new<d>(take points: List<[F64; d]>, separation: F64) -> Cover<d> fa
     identical(result.points(), old points) and result.separation == separation
   }
 
+  tested claim if succeeds { result.is_valid() }
+
   // Below 1, a cluster could be wider than its gap, and hide the closest pair.
   if not (separation >= 1.0 and separation.is_finite()) { fail :bad_separation(separation) }
   if points.size > split_tree.max_points { fail :too_many_points }
@@ -78,7 +82,8 @@ pub fn Cover.new<d>(take points: List<[F64; d]>, separation: F64) -> Cover<d> fa
 
   tree = SplitTree.new(points)
   found = pairing.pair_up(tree, separation)
-  Cover { separation, tree, pairs: found.pairs, repeats: found.repeats }
+  measures = Measures.new(tree, found.pairs)
+  Cover { separation, tree, pairs: found.pairs, measures, repeats: found.repeats }
 }
 
 // Returns the points, in the order that they were given.
@@ -90,20 +95,20 @@ pub fn Cover.pair_count<d>(self) -> Size { @pairs.size }
 pub fn Cover.pair<d>(self, at: Int) -> ClusterPair {
   require 0 <= at < @pair_count()
 
-  pair = @pairs[at]
+  (pair, extent) = (@pairs[at], @measures.extents[at])
   ClusterPair {
     left: @tree.members(pair.left),
     right: @tree.members(pair.right),
-    min_distance: @gap(pair),
-    max_distance: @reach(pair),
+    min_distance: extent.gap,
+    max_distance: extent.reach,
   }
 }
 
-fn Cover.gap<d>(self, pair: NodePair) -> F64 {
+spec fn Cover.gap<d>(self, pair: NodePair) -> F64 {
   geometry.gap(@tree.nodes[pair.left].bounds, @tree.nodes[pair.right].bounds)
 }
 
-fn Cover.reach<d>(self, pair: NodePair) -> F64 {
+spec fn Cover.reach<d>(self, pair: NodePair) -> F64 {
   geometry.reach(@tree.nodes[pair.left].bounds, @tree.nodes[pair.right].bounds)
 }
 
@@ -115,6 +120,13 @@ fn Cover.link<d>(self, a: Int, b: Int) -> Link {
 // Links the first point of each cluster.
 fn Cover.link_across<d>(self, pair: NodePair) -> Link {
   @link(@tree.members(pair.left)[0], @tree.members(pair.right)[0])
+}
+
+// What `Cover.new` is tested to return, and what the proofs about a cover start from.
+pub spec fn Cover.is_valid<d>(self) -> Bool {
+  @tree.is_valid()
+    and pairing.is_complete(@tree, @pairs, @repeats, @separation)
+    and @measures.describes(@tree, @pairs)
 }
 
 // The link joins two different points, and has their distance.

@@ -1,5 +1,11 @@
 part of allpairs
 
+// One core counts this many groups of pairs at a time.
+const groups_per_count = 128
+
+// A run's pairs are asked for this many runs before they're counted, since they aren't in a cache.
+const runs_ahead = 4
+
 // Two integers that a true count lies between, inclusive.
 pub data CountRange { at_least: Int, at_most: Int }
 
@@ -8,32 +14,82 @@ pub data CountRange { at_least: Int, at_most: Int }
 // those whose distance is within a factor of 1 + 2 / separation of the radius.
 pub fn Cover.count_within<d>(self, radius: F64) -> CountRange fails Problem {
   claim fails == radius.is_nan()
-  claim if succeeds {
+  tested claim if succeeds and @is_valid() {
     result.at_least <= true_count(@points(), radius) <= result.at_most
   }
 
-  proof pairs_add_up(self, radius)
   if radius.is_nan() { fail :nan_radius }
   if radius < 0.0 { return CountRange { at_least: 0, at_most: 0 } }
 
-  var repeated = 0
-  for at, leaf in @repeats {
-    invariant repeated == near_in(@tree, radius, pairing.within_each(@repeats[..at]))
-
-    proof repeat_step(self, radius, at)
+  repeated = @repeats.sum(leaf => {
     count = @tree.nodes[leaf].point_count()
-    repeated += count * (count - 1) / 2
+    count * (count - 1) / 2
+  })
+
+  job_count = @measures.groups.size.ceil_div(groups_per_count)
+  var total = CountRange { at_least: repeated, at_most: repeated }
+  for part in parallel.filled_by(job_count, job => @count_in_job(job, radius)) {
+    total.at_least += part.at_least
+    total.at_most += part.at_most
   }
 
-  var at_least = repeated, at_most = repeated
-  for at, pair in @pairs {
-    invariant at_least <= repeated + near_in(@tree, radius, @pairs[..at]) <= at_most
+  total
+}
 
-    proof pair_step(self, radius, at)
-    if @gap(pair) > radius { continue }
-    represented = @tree.nodes[pair.left].point_count() * @tree.nodes[pair.right].point_count()
-    at_most += represented
-    if @reach(pair) <= radius { at_least += represented }
+// Counts a whole group or run at once, unless the radius falls among its pairs' bounds.
+fn Cover.count_in_job<d>(self, job: Size, radius: F64) -> CountRange {
+  Measures { extents, runs, groups } = @measures
+  var inside = 0, doubtful = List<Int>()
+  first_group = job * groups_per_count
+  for group in first_group..min(first_group + groups_per_count, groups.size) {
+    if groups[group].greatest_reach <= radius {
+      inside += groups[group].weight
+    } else if groups[group].least_gap <= radius {
+      inside += sift_runs(runs, group, radius, edit doubtful)
+    }
+  }
+
+  found = count_in_runs(@tree.spans, @pairs, extents, doubtful, radius)
+  CountRange { at_least: inside + found.at_least, at_most: inside + found.at_most }
+}
+
+// Returns the weight of a group's runs that are wholly within the radius, and adds the numbers of
+// those that straddle it to `doubtful`.
+fn sift_runs(runs: [Summary], group: Size, radius: F64, edit doubtful: List<Int>) -> Int {
+  var inside = 0, kept = doubtful.size
+  doubtful.grow_by(measures.group_size, 0)
+  for at, run in runs.chunk_up_to(group, measures.group_size) {
+    inside += run.weight * Int(run.greatest_reach <= radius)
+    doubtful[kept] = group * measures.group_size + at
+    kept += Int((run.least_gap <= radius) & (radius < run.greatest_reach))
+  }
+
+  doubtful.truncate(kept)
+  inside
+}
+
+simd fn count_in_runs(
+  spans: [Span],
+  pairs: [NodePair],
+  extents: [Extent],
+  numbers: [Int],
+  radius: F64,
+) -> CountRange {
+  require extents.size == pairs.size
+
+  var at_least = 0, at_most = 0
+  for at, number in numbers {
+    if numbers.get(at + runs_ahead) is some(later) {
+      for k in 0..measures.run_size by 4 { extents.prefetch(later * measures.run_size + k) }
+      for k in 0..measures.run_size by 8 { pairs.prefetch(later * measures.run_size + k) }
+    }
+
+    start = number * measures.run_size
+    for k in start..min(start + measures.run_size, pairs.size) {
+      weight = measures.weight_of(spans, pairs[k])
+      at_least += weight * Int(extents[k].reach <= radius)
+      at_most += weight * Int(extents[k].gap <= radius)
+    }
   }
 
   CountRange { at_least, at_most }

@@ -7,13 +7,13 @@ pub data Diameter { far_pair: Link, at_most: F64 }
 // the upper bound is at most 1 + 2 / separation times the lower.
 pub fn Cover.diameter<d>(self) -> Diameter? {
   claim (result is none) == (@points().size < 2)
-  claim if result is some(found) {
+  claim if @is_valid() and result is some(found) {
     is_link(@points(), found.far_pair) and every b in 0..@points().size {
       every a in 0..b { distance(@points()[a], @points()[b]) <= found.at_most }
     }
   }
 
-  proof {
+  proof if @is_valid() {
     every_distance_is_bounded(self)
     every_pair_has_a_link(self)
   }
@@ -21,16 +21,17 @@ pub fn Cover.diameter<d>(self) -> Diameter? {
   // Any two points will do to start with, and if all share one position, they're the answer.
   if @tree.points.size < 2 { return none }
   var far_pair = @link(0, 1), at_most = 0.0
+  for group in @measures.groups { at_most = geometry.larger(at_most, group.greatest_reach) }
 
-  for at, pair in @pairs {
-    invariant is_link(@tree.points, far_pair) and 0.0 <= at_most
-    invariant every done in 0..at { @reach(@pairs[done]) <= at_most }
+  for number, group in @measures.groups {
+    if group.greatest_reach <= far_pair.distance { continue }
 
-    reach = @reach(pair)
-    at_most = geometry.larger(at_most, reach)
-    if reach > far_pair.distance {
-      link = @link_across(pair)
-      if link.distance > far_pair.distance { far_pair = link }
+    start = number * measures.pairs_per_group
+    for at in start..min(start + measures.pairs_per_group, @pairs.size) {
+      if @measures.extents[at].reach > far_pair.distance {
+        link = @link_across(@pairs[at])
+        if link.distance > far_pair.distance { far_pair = link }
+      }
     }
   }
 

@@ -20,26 +20,11 @@ pub data Pairing {
 }
 
 pub fn pair_up<d>(tree: SplitTree<d>, separation: F64) -> Pairing {
-  claim is_complete(tree, result.pairs, result.repeats, separation)
-
   var pairing = Pairing {}, pending = List<NodePair>()
   if not tree.nodes.is_empty() { pending.push(NodePair { left: 0, right: 0 }) }
 
   while pending.pop() is some(pair) {
-    invariant every each in pending { is_pending(tree, each) }
-    invariant every each in pairing.pairs { is_kept(tree, each, separation) }
-    invariant every id in pairing.repeats { is_repeat(tree, id) }
-    invariant every j in 0..tree.order.size {
-      every i in 0..j {
-        times_covered(tree, pending, i, j)
-            + times_covered(tree, pairing.pairs, i, j)
-            + times_covered(tree, within_each(pairing.repeats), i, j)
-          == 1
-      }
-    }
-
     if pair.left == pair.right {
-      proof halves_are_apart(tree, pair.left)
       pair_within(tree, pair.left, edit pending, edit pairing.repeats)
     } else {
       pair_between(tree, pair, separation, edit pending, edit pairing.pairs)

@@ -38,18 +38,17 @@ pub fn Node.halves<d>(self) -> (NodeId, NodeId)? {
   if @is_leaf() { none } else { (@first_half, @first_half + 1) }
 }
 
+pub data Span { start: u32, count: u32 }
+
 // The root is nodes[0]. A tree without points has no nodes. A leaf with several points is also
 // copied to the numbers that its cuts would have used.
 pub type SplitTree<d> {
   pub readonly points: List<[F64; d]>,
   pub readonly order: List<Int>,
   pub readonly nodes: List<Node<d>>,
+  // Each node's slots again, since reading or counting the pairs needs nothing else of a node.
+  pub readonly spans: List<Span>,
 }
-  tested claim all_finite(@points) and is_permutation(@order, range_list(0, @points.size))
-  tested claim has_root(@nodes, @order.size)
-  tested claim every id in 0..@nodes.size {
-    is_sound(@points, @order, @nodes[id]) and is_finished(@nodes, id)
-  }
 
 // While the tree grows, each point moves along with its index, so that it's read in order.
 data Entry<d> { point: [F64; d], index: Int }
@@ -59,7 +58,7 @@ pub fn SplitTree.new<d>(take points: List<[F64; d]>) -> SplitTree<d> {
   proved require all_finite(points)
   claim identical(result.points, old points)
 
-  if points.is_empty() { return SplitTree { points, order: [], nodes: [] } }
+  if points.is_empty() { return SplitTree { points, order: [], nodes: [], spans: [] } }
 
   var entries = List.filled_by(points.size, index => Entry { point: points[index], index })
   blank = Node<d> { bounds: Bounds.around([0.0; d]), width: 0.0, start: 0, end: 0 }
@@ -68,20 +67,27 @@ pub fn SplitTree.new<d>(take points: List<[F64; d]>) -> SplitTree<d> {
 
   // There's no cut after the last slot.
   nodes.pop()
-  SplitTree { points, order: entries.map(entry => entry.index), nodes }
+  spans = nodes.map(node => Span { start: node.start, count: node.end - node.start })
+  SplitTree { points, order: entries.map(entry => entry.index), nodes, spans }
 }
 
 // Returns the indexes of a node's points.
-pub fn SplitTree.members<d>(self, id: NodeId) -> [Int] { @order[@nodes[id].start..@nodes[id].end] }
+pub fn SplitTree.members<d>(self, id: NodeId) -> [Int] {
+  Span { start, count } = @spans[id]
+  @order[start..Int(start) + count]
+}
 
 // Stores a node and all that's below it. The slices are just that node's share of the tree's.
+// allow(deep-input): it's never more than most_nested_calls deep
 fn grow<d>(
   edit entries: [Entry<d>],
   edit nodes: [Node<d>],
   top_id: NodeId,
   top: Node<d>,
-  calls_left: Int,
+  calls_left: Size,
 ) {
+  decreases calls_left
+
   offset: Int = top.start
   var pending: List<(NodeId, Node<d>)> = [(top_id, top)]
   while pending.pop() is some((id, node)) {
@@ -92,7 +98,7 @@ fn grow<d>(
       continue
     }
 
-    cut = cut_between(node.bounds.low[axis], node.bounds.high[axis])
+    cut = cut_between(node.bounds.sides[axis].low, node.bounds.sides[axis].high)
     middle = start + partition(edit entries[start..end], axis, cut)
     first = enclose(entries[start..middle], node.start)
     second = enclose(entries[middle..end], first.end)
@@ -156,6 +162,19 @@ fn enclose<d>(entries: [Entry<d>], start: u32) -> Node<d> {
 
   width = if entries.size == 1 { 0.0 } else { bounds.width() }
   Node { bounds, width, start, end: start + u32(entries.size) }
+}
+
+pub spec fn SplitTree.is_valid<d>(self) -> Bool {
+  all_finite(@points)
+    and is_permutation(@order, range_list(0, @points.size))
+    and has_root(@nodes, @order.size)
+    and @spans.size == @nodes.size
+    and every id in 0..@nodes.size {
+      is_sound(@points, @order, @nodes[id])
+        and is_finished(@nodes, id)
+        and @spans[id].start == @nodes[id].start
+        and @spans[id].count == @nodes[id].end - @nodes[id].start
+    }
 }
 
 pub spec fn all_finite<d>(points: [[F64; d]]) -> Bool {

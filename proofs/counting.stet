@@ -44,6 +44,8 @@ spec fn slots_below<d>(node: split_tree.Node<d>, end: Int) -> Int {
 }
 
 proof fn pairs_add_up<d>(cover: Cover<d>, radius: F64) {
+  require cover.is_valid()
+
   spec tree = cover.tree
   claim true_count(tree.points, radius)
     == near_in(tree, radius, pairing.within_each(cover.repeats))
@@ -178,6 +180,7 @@ proof fn both_ways<d>(points: [[F64; d]], radius: F64, indexes: [Int]) {
 
 // What one more repeat adds.
 proof fn repeat_step<d>(cover: Cover<d>, radius: F64, at: Int) {
+  require cover.is_valid()
   require 0 <= at < cover.repeats.size, 0.0 <= radius
 
   spec tree = cover.tree
@@ -200,6 +203,7 @@ proof fn repeat_step<d>(cover: Cover<d>, radius: F64, at: Int) {
 
 // What one more cluster pair adds.
 proof fn pair_step<d>(cover: Cover<d>, radius: F64, at: Int) {
+  require cover.is_valid()
   require 0 <= at < cover.pairs.size
 
   spec tree = cover.tree

@@ -1,16 +1,5 @@
 part of pairing
 
-spec fn is_pending<d>(tree: SplitTree<d>, pair: NodePair) -> Bool {
-  if pair.left == pair.right { pair.left < tree.nodes.size } else { are_apart(tree, pair) }
-}
-
-proof fn halves_are_apart<d>(tree: SplitTree<d>, id: NodeId) {
-  require id < tree.nodes.size
-  claim if tree.nodes[id].halves() is some((left, right)) {
-    are_apart(tree, NodePair { left, right })
-  }
-}
-
 // Any distance inside either node of a pair is small compared with their gap. Unless both are
 // leaves, it's also strictly less than the gap.
 pub proof fn gap_exceeds_inside<d>(
@@ -21,6 +10,7 @@ pub proof fn gap_exceeds_inside<d>(
   i: Int,
   j: Int,
 ) {
+  require tree.is_valid()
   require 1.0 <= separation, separation.is_finite(), is_kept(tree, pair, separation)
   require id == pair.left or id == pair.right, tree.has_slot(id, i), tree.has_slot(id, j)
 

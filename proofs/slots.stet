@@ -3,7 +3,7 @@
 part of allpairs
 
 spec fn slot_of<d>(tree: SplitTree<d>, index: Int) -> Int {
-  require 0 <= index < tree.points.size
+  require tree.is_valid(), 0 <= index < tree.points.size
   claim 0 <= result < tree.order.size and tree.order[result] == index
   claim identical(tree.point(result), tree.points[index])
 
@@ -13,6 +13,7 @@ spec fn slot_of<d>(tree: SplitTree<d>, index: Int) -> Int {
 }
 
 proof fn order_is_a_numbering<d>(tree: SplitTree<d>) {
+  require tree.is_valid()
   claim tree.order.size == tree.points.size
   claim every index in tree.order { 0 <= index < tree.points.size }
   claim every index in 0..tree.points.size { tree.order.has(index) }
@@ -22,6 +23,7 @@ proof fn order_is_a_numbering<d>(tree: SplitTree<d>) {
 }
 
 proof fn membership<d>(tree: SplitTree<d>, id: NodeId, slot: Int) {
+  require tree.is_valid()
   require id < tree.nodes.size, 0 <= slot < tree.order.size
   claim tree.members(id).has(tree.order[slot]) == tree.has_slot(id, slot)
 
@@ -32,6 +34,7 @@ proof fn membership<d>(tree: SplitTree<d>, id: NodeId, slot: Int) {
 }
 
 proof fn member_has_slot<d>(tree: SplitTree<d>, id: NodeId, index: Int) {
+  require tree.is_valid()
   require id < tree.nodes.size, tree.members(id).has(index)
   claim 0 <= index < tree.points.size and tree.has_slot(id, slot_of(tree, index))
 
@@ -40,6 +43,7 @@ proof fn member_has_slot<d>(tree: SplitTree<d>, id: NodeId, index: Int) {
 }
 
 proof fn slots_covered_once<d>(cover: Cover<d>, i: Int, j: Int) {
+  require cover.is_valid()
   require 0 <= i <= j < cover.tree.order.size
   claim pairing.times_covered(cover.tree, cover.pairs, i, j)
     == Int(cover.tree.point(i) != cover.tree.point(j))
@@ -56,6 +60,7 @@ proof fn slots_covered_once<d>(cover: Cover<d>, i: Int, j: Int) {
 }
 
 proof fn slots_are_bounded<d>(cover: Cover<d>, pair: NodePair, i: Int, j: Int) {
+  require cover.is_valid()
   require pairing.covers(cover.tree, pair, i, j)
   claim 0.0
     <= cover.gap(pair)
