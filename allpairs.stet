@@ -10,7 +10,7 @@ import parallel
 import ./geometry
 import ./measures { Extent, Measures, Summary }
 import ./pairing { NodePair }
-import ./split_tree { NodeId, Span, SplitTree }
+import ./split_tree { Node, NodeId, Span, SplitTree }
 
 pub type Problem =
   | bad_separation(F64)
@@ -81,9 +81,10 @@ pub fn Cover.new<d>(take points: List<[F64; d]>, separation: F64) -> Cover<d> fa
   }
 
   tree = SplitTree.new(points)
-  found = pairing.pair_up(tree, separation)
-  measures = Measures.new(tree, found.pairs)
-  Cover { separation, tree, pairs: found.pairs, measures, repeats: found.repeats }
+  pairs = pairing.pair_up(tree, separation)
+  measures = Measures.new(tree, pairs)
+  repeats = tree.repeats()
+  Cover { separation, tree, pairs, measures, repeats }
 }
 
 // Returns the points, in the order that they were given.

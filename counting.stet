@@ -1,9 +1,9 @@
 part of allpairs
 
 // One core counts this many groups of pairs at a time.
-const groups_per_count = 128
+const groups_per_count = 64
 
-// A run's pairs are asked for this many runs before they're counted, since they aren't in a cache.
+// A run's sketch is asked for this many runs before it's counted, since it isn't in a cache.
 const runs_ahead = 4
 
 // Two integers that a true count lies between, inclusive.
@@ -38,7 +38,7 @@ pub fn Cover.count_within<d>(self, radius: F64) -> CountRange fails Problem {
 
 // Counts a whole group or run at once, unless the radius falls among its pairs' bounds.
 fn Cover.count_in_job<d>(self, job: Size, radius: F64) -> CountRange {
-  Measures { extents, runs, groups } = @measures
+  (runs, groups) = (@measures.runs[..], @measures.groups[..])
   var inside = 0, doubtful = List<Int>()
   first_group = job * groups_per_count
   for group in first_group..min(first_group + groups_per_count, groups.size) {
@@ -49,7 +49,7 @@ fn Cover.count_in_job<d>(self, job: Size, radius: F64) -> CountRange {
     }
   }
 
-  found = count_in_runs(@tree.spans, @pairs, extents, doubtful, radius)
+  found = count_in_runs(@tree.spans, @pairs, @measures, doubtful, radius)
   CountRange { at_least: inside + found.at_least, at_most: inside + found.at_most }
 }
 
@@ -68,27 +68,30 @@ fn sift_runs(runs: [Summary], group: Size, radius: F64, edit doubtful: List<Int>
   inside
 }
 
+// Counts each run by its sketch, or if that can't tell, by its pairs.
 simd fn count_in_runs(
   spans: [Span],
   pairs: [NodePair],
-  extents: [Extent],
+  measured: Measures,
   numbers: [Int],
   radius: F64,
 ) -> CountRange {
-  require extents.size == pairs.size
-
   var at_least = 0, at_most = 0
   for at, number in numbers {
-    if numbers.get(at + runs_ahead) is some(later) {
-      for k in 0..measures.run_size by 4 { extents.prefetch(later * measures.run_size + k) }
-      for k in 0..measures.run_size by 8 { pairs.prefetch(later * measures.run_size + k) }
+    if numbers.get(at + runs_ahead) is some(later) { measured.sketches.prefetch(later) }
+
+    if measured.sketches[number].weights_within(measured.runs[number], radius)
+        is some((by_reach, by_gap)) {
+      at_least += by_reach
+      at_most += by_gap
+      continue
     }
 
     start = number * measures.run_size
     for k in start..min(start + measures.run_size, pairs.size) {
-      weight = measures.weight_of(spans, pairs[k])
-      at_least += weight * Int(extents[k].reach <= radius)
-      at_most += weight * Int(extents[k].gap <= radius)
+      weight = pairing.weight_of(spans, pairs[k])
+      at_least += weight * Int(measured.extents[k].reach <= radius)
+      at_most += weight * Int(measured.extents[k].gap <= radius)
     }
   }
 

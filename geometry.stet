@@ -15,41 +15,37 @@ const enlarge = 4.149515568880993e180
 const shrink = 2.409919865102884e-181
 
 // A box whose sides are parallel to the axes. It includes its faces.
-pub data Bounds<d> { sides: [Side; d] }
-
 // Vector code loads both ends of a side at once, so they're stored together.
-pub data Side { low: F64, high: F64 }
+pub data Bounds<d> { sides: [[F64; 2]; d] }
 
 pub fn Bounds.around<d>(point: [F64; d]) -> Bounds<d> {
-  var sides = [Side { low: 0.0, high: 0.0 }; d]
-  for axis in 0..d { sides[axis] = Side { low: point[axis], high: point[axis] } }
+  var sides = [[0.0; 2]; d]
+  for axis in 0..d { sides[axis] = [point[axis], point[axis]] }
   Bounds { sides }
 }
 
+pub inline fn Bounds.low<d>(self, axis: Int) -> F64 { @sides[axis][0] }
+
+pub inline fn Bounds.high<d>(self, axis: Int) -> F64 { @sides[axis][1] }
+
 pub fn Bounds.include<d>(edit self, point: [F64; d]) {
   claim every axis in 0..d {
-    identical(
-      @sides[axis].low,
-      if point[axis] < old @sides[axis].low { point[axis] } else { old @sides[axis].low },
-    )
+    identical(@low(axis), if point[axis] < old @low(axis) { point[axis] } else { old @low(axis) })
       and identical(
-        @sides[axis].high,
-        if point[axis] > old @sides[axis].high { point[axis] } else { old @sides[axis].high },
+        @high(axis),
+        if point[axis] > old @high(axis) { point[axis] } else { old @high(axis) },
       )
   }
 
   for axis in 0..d {
-    @sides[axis].low = smaller(point[axis], @sides[axis].low)
-    @sides[axis].high = larger(point[axis], @sides[axis].high)
+    @sides[axis] = [smaller(point[axis], @low(axis)), larger(point[axis], @high(axis))]
   }
 }
 
 // Returns the length of the box's diagonal. No two points in it are farther apart.
 pub fn Bounds.width<d>(self) -> F64 { reach(self, self) }
 
-pub fn Bounds.center<d>(self) -> [F64; d] {
-  per_axis<d>(axis => midpoint(@sides[axis].low, @sides[axis].high))
-}
+pub fn Bounds.center<d>(self) -> [F64; d] { per_axis<d>(axis => midpoint(@low(axis), @high(axis))) }
 
 // Returns the axis along which the box is longest, or none if the box is a single position.
 pub fn Bounds.longest_axis<d>(self) -> Size? {
@@ -60,10 +56,10 @@ pub fn Bounds.longest_axis<d>(self) -> Size? {
   for axis in 0..d {
     invariant if longest is none { longest_side == 0.0 }
     invariant if longest is none and @is_valid() {
-      every done in 0..axis { @sides[done].low == @sides[done].high }
+      every done in 0..axis { @low(done) == @high(done) }
     }
 
-    side = @sides[axis].high - @sides[axis].low
+    side = @high(axis) - @low(axis)
     if side > longest_side { (longest, longest_side) = (axis, side) }
   }
 
@@ -83,25 +79,11 @@ fn offsets_between<d>(a: [F64; d], b: [F64; d]) -> [F64; d] {
 }
 
 fn least_offsets<d>(a: Bounds<d>, b: Bounds<d>) -> [F64; d] {
-  per_axis<d>(
-    axis => least_offset(
-      a.sides[axis].low,
-      a.sides[axis].high,
-      b.sides[axis].low,
-      b.sides[axis].high,
-    )
-  )
+  per_axis<d>(axis => least_offset(a.low(axis), a.high(axis), b.low(axis), b.high(axis)))
 }
 
 fn greatest_offsets<d>(a: Bounds<d>, b: Bounds<d>) -> [F64; d] {
-  per_axis<d>(
-    axis => greatest_offset(
-      a.sides[axis].low,
-      a.sides[axis].high,
-      b.sides[axis].low,
-      b.sides[axis].high,
-    )
-  )
+  per_axis<d>(axis => greatest_offset(a.low(axis), a.high(axis), b.low(axis), b.high(axis)))
 }
 
 // Returns how near each other the numbers of two intervals come.
@@ -117,6 +99,13 @@ fn greatest_offset(a_low: F64, a_high: F64, b_low: F64, b_high: F64) -> F64 {
 // Whether a length is simply the root of its offsets' squares, added up in the order of the axes.
 // Vector code works lengths out that way, and then asks this of what it found.
 pub fn is_plain(length: F64) -> Bool { shortest_plain_length <= length <= longest_plain_length }
+
+// Returns the square whose root is the distance between two points, if that root is plain.
+pub inline fn plain_square<d>(a: [F64; d], b: [F64; d]) -> F64 {
+  var sum = 0.0
+  for axis in 0..d { sum += (a[axis] - b[axis]) * (a[axis] - b[axis]) }
+  sum
+}
 
 fn length<d>(offsets: [F64; d]) -> F64 {
   plain = scaled_length(offsets, 1.0)
@@ -168,20 +157,20 @@ pub spec fn is_finite(point: [F64]) -> Bool {
 }
 
 pub spec fn Bounds.is_valid<d>(self) -> Bool {
-  every side in @sides {
-    side.low.is_finite() and side.high.is_finite() and side.low <= side.high
+  every axis in 0..d {
+    @low(axis).is_finite() and @high(axis).is_finite() and @low(axis) <= @high(axis)
   }
 }
 
 pub spec fn Bounds.holds<d>(self, point: [F64; d]) -> Bool {
-  @is_valid() and every axis in 0..d { @sides[axis].low <= point[axis] <= @sides[axis].high }
+  @is_valid() and every axis in 0..d { @low(axis) <= point[axis] <= @high(axis) }
 }
 
 pub spec fn Bounds.is_one_position<d>(self) -> Bool {
-  every axis in 0..d { @sides[axis].low == @sides[axis].high }
+  every axis in 0..d { @low(axis) == @high(axis) }
 }
 
 // On some axis, this box ends before the other begins.
 pub spec fn Bounds.is_before<d>(self, other: Bounds<d>) -> Bool {
-  any axis in 0..d { @sides[axis].high < other.sides[axis].low }
+  any axis in 0..d { @high(axis) < other.low(axis) }
 }

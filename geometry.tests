@@ -16,9 +16,9 @@ test "a 3-4-5 triangle is exact at every scale that an F64 has" {
 test "boxes are measured between their nearest and their farthest corners" {
   var a = Bounds.around([0.0, 4.0])
   a.include([3.0, 0.0])
-  b = Bounds { sides: [Side { low: 6.0, high: 8.0 }, Side { low: 8.0, high: 15.0 }] }
+  b = Bounds { sides: [[6.0, 8.0], [8.0, 15.0]] }
 
-  expect a == Bounds { sides: [Side { low: 0.0, high: 3.0 }, Side { low: 0.0, high: 4.0 }] }
+  expect a == Bounds { sides: [[0.0, 3.0], [0.0, 4.0]] }
   expect a.width() == 5.0
   expect gap(a, b) == 5.0 and gap(b, a) == 5.0 and gap(a, a) == 0.0
   expect reach(a, b) == 17.0 and reach(b, a) == 17.0

@@ -3,16 +3,17 @@
 import parallel
 import ./geometry { larger, smaller }
 import ./pairing { NodePair }
-import ./split_tree { Node, Span, SplitTree }
+import ./sketch { Sketch }
+import ./split_tree { Node, SplitTree }
 
 // Neighbors in the list of pairs are close together in space, so their bounds are alike. A run is
 // this many pairs in a row, and a group is this many runs.
-pub const run_size = 32
+pub const run_size = 64
 pub const group_size = 32
 pub const pairs_per_group = group_size * run_size
 
 // One core measures this many groups at a time.
-const groups_per_job = 32
+const groups_per_job = 16
 
 const lane_count = 8
 
@@ -22,30 +23,44 @@ pub data Extent { gap: F64, reach: F64 }
 // What some pairs have in common. They represent `weight` pairs of points.
 pub data Summary { least_gap: F64, greatest_reach: F64, weight: Int }
 
-// The last run and the last group may be short.
-pub data Measures { extents: List<Extent>, runs: List<Summary>, groups: List<Summary> }
+// A whole run's extents, laid out for vector code.
+pub data Lengths {
+  gaps: [F64; run_size] = [0.0; run_size],
+  reaches: [F64; run_size] = [0.0; run_size],
+}
+
+// Each run has a sketch and a summary. The last run and the last group may be short.
+pub data Measures {
+  extents: List<Extent>,
+  sketches: List<Sketch>,
+  runs: List<Summary>,
+  groups: List<Summary>,
+}
 
 pub fn Measures.new<d>(tree: SplitTree<d>, pairs: [NodePair]) -> Measures {
   blank = Summary { least_gap: 0.0, greatest_reach: 0.0, weight: 0 }
   var extents = List.filled(pairs.size, Extent { gap: 0.0, reach: 0.0 })
   var runs = List.filled(pairs.size.ceil_div(run_size), blank)
+  var sketches = List.filled(runs.size, Sketch {})
   var groups = List.filled(runs.size.ceil_div(group_size), blank)
 
   parallel.each_index(groups.size.ceil_div(groups_per_job), job => {
     own_pairs = pairs.chunk_up_to(job, groups_per_job * pairs_per_group)
     edit own_extents = extents.chunk_up_to(job, groups_per_job * pairs_per_group)
     edit own_runs = runs.chunk_up_to(job, groups_per_job * group_size)
+    edit own_sketches = sketches.chunk_up_to(job, groups_per_job * group_size)
     for at, edit group in groups.chunk_up_to(job, groups_per_job) {
       group = measure_group(
         tree,
         own_pairs.chunk_up_to(at, pairs_per_group),
         edit own_extents.chunk_up_to(at, pairs_per_group),
         edit own_runs.chunk_up_to(at, group_size),
+        edit own_sketches.chunk_up_to(at, group_size),
       )
     }
   })
 
-  Measures { extents, runs, groups }
+  Measures { extents, sketches, runs, groups }
 }
 
 // Returns where the first pair with the least gap is, or none if there are no pairs.
@@ -55,91 +70,128 @@ pub fn Measures.find_least_gap(self) -> Int? {
   group * pairs_per_group + at
 }
 
-// Returns how many pairs of points a cluster pair represents.
-pub inline fn weight_of(spans: [Span], pair: NodePair) -> Int {
-  spans[pair.left].count * spans[pair.right].count
-}
-
 fn measure_group<d>(
   tree: SplitTree<d>,
   pairs: [NodePair],
   edit extents: [Extent],
   edit runs: [Summary],
+  edit sketches: [Sketch],
 ) -> Summary {
-  if pairs.size % lane_count == 0 {
-    measure_in_lanes(tree.nodes, pairs, edit extents)
-    group = summarize(tree.spans, pairs, extents, edit runs)
-    if geometry.is_plain(group.least_gap) and geometry.is_plain(group.greatest_reach) {
-      return group
-    }
-  }
-
-  for at, pair in pairs {
-    (left, right) = (tree.nodes[pair.left].bounds, tree.nodes[pair.right].bounds)
-    extents[at] = Extent { gap: geometry.gap(left, right), reach: geometry.reach(left, right) }
-  }
-
-  summarize(tree.spans, pairs, extents, edit runs)
-}
-
-// Finds what `geometry.gap` and `geometry.reach` would, for each length that turns out to be plain.
-simd fn measure_in_lanes<d>(nodes: [Node<d>], pairs: [NodePair], edit extents: [Extent]) {
-  require extents.size == pairs.size
-
-  for at in 0..pairs.size / lane_count {
-    row = pairs[at * lane_count..at * lane_count + lane_count]
-    var gaps = [0.0; lane_count], reaches = [0.0; lane_count]
-    for axis in 0..d {
-      var ahead = [0.0; lane_count], behind = [0.0; lane_count]
-      for k in 0..lane_count {
-        ahead[k] =
-          nodes[row[k].left].bounds.sides[axis].low - nodes[row[k].right].bounds.sides[axis].high
-      }
-
-      for k in 0..lane_count {
-        behind[k] =
-          nodes[row[k].right].bounds.sides[axis].low - nodes[row[k].left].bounds.sides[axis].high
-      }
-
-      for k in 0..lane_count {
-        near = larger(larger(ahead[k], behind[k]), 0.0)
-        far = smaller(ahead[k], behind[k])
-        gaps[k] += near * near
-        reaches[k] += far * far
-      }
-    }
-
-    for k in 0..lane_count { (gaps[k], reaches[k]) = (gaps[k].sqrt(), reaches[k].sqrt()) }
-    for k in 0..lane_count {
-      extents[at * lane_count + k] = Extent { gap: gaps[k], reach: reaches[k] }
-    }
-  }
-}
-
-// Summarizes each run, and returns a summary of them all.
-simd fn summarize(
-  spans: [Span],
-  pairs: [NodePair],
-  extents: [Extent],
-  edit runs: [Summary],
-) -> Summary {
-  require extents.size == pairs.size
-
-  var group = Summary.empty()
+  var group = Summary.empty(), lengths = Lengths {}
   for at, edit run in runs {
-    run = Summary.empty()
-    for k in at * run_size..min(at * run_size + run_size, pairs.size) {
-      run.include(Summary {
-        least_gap: extents[k].gap,
-        greatest_reach: extents[k].reach,
-        weight: weight_of(spans, pairs[k]),
-      })
-    }
-
+    own_pairs = pairs.chunk_up_to(at, run_size)
+    edit own_extents = extents.chunk_up_to(at, run_size)
+    run = measure_whole_run(tree, own_pairs, edit lengths, edit own_extents, edit sketches[at])
+      else measure_singly(tree, own_pairs, edit own_extents)
     group.include(run)
   }
 
   group
+}
+
+// Does what `measure_singly` would, and draws the run's sketch. Returns none if the run is short,
+// or has a length that isn't plain.
+fn measure_whole_run<d>(
+  tree: SplitTree<d>,
+  pairs: [NodePair],
+  edit lengths: Lengths,
+  edit extents: [Extent],
+  edit sketch: Sketch,
+) -> Summary? {
+  if pairs.size != run_size { return none }
+
+  find_squares(tree.nodes, pairs, edit lengths.gaps, edit lengths.reaches)
+  (least_gap, greatest_reach) = lengths.take_roots(edit extents)
+  if not (geometry.is_plain(least_gap) and geometry.is_plain(greatest_reach)) { return none }
+
+  var weights = [0; run_size], weight = 0
+  for k, pair in pairs {
+    weights[k] = pairing.weight_of(tree.spans, pair)
+    weight += weights[k]
+  }
+
+  run = Summary { least_gap, greatest_reach, weight }
+  sketch.draw(run, lengths, weights)
+  run
+}
+
+// Adds up the squares of the offsets that `geometry.gap` and `geometry.reach` take the length of.
+simd fn find_squares<d>(
+  nodes: [Node<d>],
+  pairs: [NodePair],
+  edit gaps: [F64],
+  edit reaches: [F64],
+) {
+  require gaps.size == pairs.size, reaches.size == pairs.size
+
+  for row in 0..pairs.size / lane_count {
+    start = row * lane_count
+    var lefts = [0; lane_count], rights = [0; lane_count]
+    for k in 0..lane_count {
+      lefts[k] = pairs[start + k].left
+      rights[k] = pairs[start + k].right
+    }
+
+    var least = [0.0; lane_count], greatest = [0.0; lane_count]
+    for axis in 0..d {
+      var ahead = [0.0; lane_count], behind = [0.0; lane_count]
+      for k in 0..lane_count {
+        ahead[k] = nodes[lefts[k]].bounds.low(axis) - nodes[rights[k]].bounds.high(axis)
+      }
+
+      for k in 0..lane_count {
+        behind[k] = nodes[rights[k]].bounds.low(axis) - nodes[lefts[k]].bounds.high(axis)
+      }
+
+      for k in 0..lane_count {
+        near = larger(larger(ahead[k], behind[k]), 0.0)
+        far = smaller(ahead[k], behind[k])  // Its sign is lost in the square.
+        least[k] += near * near
+        greatest[k] += far * far
+      }
+    }
+
+    for k in 0..lane_count { gaps[start + k] = least[k] }
+    for k in 0..lane_count { reaches[start + k] = greatest[k] }
+  }
+}
+
+// Replaces each square with its root, and stores those. Returns the least gap and greatest reach.
+// This is a loop of its own because slow roots would hold up the loads in `find_squares`.
+simd fn Lengths.take_roots(edit self, edit extents: [Extent]) -> (F64, F64) {
+  require extents.size == run_size
+
+  var least = [F64.infinity(); lane_count], greatest = [0.0; lane_count]
+  for row in 0..run_size / lane_count {
+    start = row * lane_count
+    for k in 0..lane_count { @gaps[start + k] = @gaps[start + k].sqrt() }
+    for k in 0..lane_count { @reaches[start + k] = @reaches[start + k].sqrt() }
+    for k in 0..lane_count { least[k] = smaller(least[k], @gaps[start + k]) }
+    for k in 0..lane_count { greatest[k] = larger(greatest[k], @reaches[start + k]) }
+  }
+
+  for k in 0..run_size { extents[k] = Extent { gap: @gaps[k], reach: @reaches[k] } }
+
+  var least_gap = least[0], greatest_reach = greatest[0]
+  for k in 1..lane_count {
+    least_gap = smaller(least_gap, least[k])
+    greatest_reach = larger(greatest_reach, greatest[k])
+  }
+
+  (least_gap, greatest_reach)
+}
+
+fn measure_singly<d>(tree: SplitTree<d>, pairs: [NodePair], edit extents: [Extent]) -> Summary {
+  var run = Summary.empty()
+  for at, pair in pairs {
+    (left, right) = (tree.nodes[pair.left].bounds, tree.nodes[pair.right].bounds)
+    (gap, reach) = (geometry.gap(left, right), geometry.reach(left, right))
+    extents[at] = Extent { gap, reach }
+    weight = pairing.weight_of(tree.spans, pair)
+    run.include(Summary { least_gap: gap, greatest_reach: reach, weight })
+  }
+
+  run
 }
 
 fn Summary.empty() -> Summary {

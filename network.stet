@@ -1,8 +1,16 @@
 part of allpairs
 
+// One core makes this many links at a time.
+const links_per_job = 1 << 13
+
+const roots_at_once = 64
+
 // Two-way links between the points. The shortest route between any two points is at most `stretch`
 // times as long as the straight line between them.
 pub data Network { links: List<Link>, stretch: F64 }
+
+// The point that a cluster's links end at.
+data Hub<d> { point: [F64; d], index: Int }
 
 // Returns a network with one link for each cluster pair, and one of length 0 for each repeat of a
 // position. Its stretch is (separation + 2) / (separation - 2), so the separation has to be above
@@ -10,11 +18,25 @@ pub data Network { links: List<Link>, stretch: F64 }
 pub fn Cover.network<d>(self) -> Network fails Problem {
   if @separation <= 2.0 { fail :separation_too_small_for_network(@separation) }
 
-  hubs = List.filled_by(@tree.nodes.size, id => @hub(NodeId(id)))
-  var links = @pairs.map(pair => @link(hubs[pair.left], hubs[pair.right]))
+  // With the points in the tree's order, each cluster's are side by side.
+  placed = parallel.map(@tree.order, index => @tree.points[index])
+  hubs = parallel.map(@tree.nodes, node => {
+    slot = node.start + find_hub(placed[node.start..node.end], node)
+    Hub { point: placed[slot], index: @tree.order[slot] }
+  })
+
+  repeat_count = @repeats.sum(leaf => @tree.nodes[leaf].point_count() - 1)
+  var links = List.filled(@pairs.size + repeat_count, Link { from: 0, to: 0, distance: 0.0 })
+  links[..@pairs.size].parallel_chunks(links_per_job, (start, edit chunk) => {
+    link_pairs(hubs, @pairs[start..start + chunk.size], edit chunk)
+  })
+
+  // A leaf's hub is its first point.
+  var next = @pairs.size
   for leaf in @repeats {
-    for index in @tree.members(leaf) {
-      if index != hubs[leaf] { links.push(@link(hubs[leaf], index)) }
+    for index in @tree.members(leaf)[1..] {
+      links[next] = @link(hubs[leaf].index, index)
+      next += 1
     }
   }
 
@@ -32,12 +54,63 @@ pub fn separation_for_stretch(stretch: F64) -> F64 fails Problem {
   separation
 }
 
-// Returns the point that a cluster's links end at. Any of its points would keep the promise, but
-// the one nearest its center makes for shorter detours.
-fn Cover.hub<d>(self, id: NodeId) -> Int {
-  center = @tree.nodes[id].bounds.center()
-  @tree.members(id).min_by(index => distance(@tree.points[index], center))
-    else panic("a cluster has no points")
+// Returns which of a cluster's points is its hub. Any of them would keep the promise, but the one
+// nearest its center makes for shorter detours. If several are as near, it's the first.
+fn find_hub<d>(points: [[F64; d]], node: Node<d>) -> Size {
+  if node.is_leaf() { return 0 }
+
+  // A point whose square is beyond the bar is no nearer than the hub, so most need no root.
+  center = node.bounds.center()
+  var hub: Size = 0, least = F64.infinity(), bar = F64.infinity()
+  for at, point in points {
+    square = geometry.plain_square(point, center)
+    if square > bar { continue }
+
+    is_plain = geometry.is_plain(square.sqrt())
+    length = if is_plain { square.sqrt() } else { distance(point, center) }
+    if length < least {
+      (hub, least, bar) = (at, length, if is_plain { square } else { F64.infinity() })
+    }
+  }
+
+  hub
+}
+
+fn link_between<d>(a: Hub<d>, b: Hub<d>) -> Link {
+  Link {
+    from: min(a.index, b.index),
+    to: max(a.index, b.index),
+    distance: distance(a.point, b.point),
+  }
+}
+
+// Gives each pair the link that `link_between` would, but takes the roots in vector lanes.
+simd fn link_pairs<d>(hubs: [Hub<d>], pairs: [NodePair], edit links: [Link]) {
+  require links.size == pairs.size
+
+  var lengths = [0.0; roots_at_once], done: Size = 0
+  while done + roots_at_once <= pairs.size {
+    own_pairs = pairs[done..done + roots_at_once]
+    edit own_links = links[done..done + roots_at_once]
+    for k, pair in own_pairs {
+      (a, b) = (hubs[pair.left], hubs[pair.right])
+      lengths[k] = geometry.plain_square(a.point, b.point)
+      own_links[k].from = min(a.index, b.index)
+      own_links[k].to = max(a.index, b.index)
+    }
+
+    var plain_count = 0
+    for k in 0..roots_at_once { lengths[k] = lengths[k].sqrt() }
+    for k in 0..roots_at_once { plain_count += Int(geometry.is_plain(lengths[k])) }
+    if plain_count < roots_at_once { break }
+
+    for k in 0..roots_at_once { own_links[k].distance = lengths[k] }
+    done += roots_at_once
+  }
+
+  for at in done..pairs.size {
+    links[at] = link_between(hubs[pairs[at].left], hubs[pairs[at].right])
+  }
 }
 
 // Take two points at distance D, and the pair that represents them, whose clusters are less than

@@ -1,77 +1,193 @@
 // Pairs up a tree's clusters, as in Callahan and Kosaraju's well-separated pair decomposition.
 
+import parallel
+import ./batch { Batch, Candidate, Shape }
 import ./geometry
-import ./split_tree { Node, NodeId, SplitTree }
+import ./split_tree { Node, NodeId, Span, SplitTree }
 
 part proofs/pairing
 
 // The distance between neighboring floats near zero.
 const least_float = 5e-324
 
+// With fewer points than this, setting up batches takes longer than it saves.
+const fewest_points_for_batches = 32
+
+// A batch is given pairs until their weights add up to this, and none that's heavier has to be
+// split there. That bounds its memory, since a pair leads to no more pairs than its weight.
+const batch_weight = 1 << 17
+
+// Batches differ widely in cost, so they're dealt out in turn to a few workers, which evens that
+// out.
+const most_workers = 16
+const least_batches_per_worker = 4
+
+// A worker sets aside room for up to this many pairs at once, which saves moving them as they pile
+// up. Room that isn't written to takes no memory.
+const most_reserved = 1 << 22
+
 // Stands for each pair of points that has one in the left node and one in the right. If both are
 // the same node, it stands for the pairs inside that node.
 pub data NodePair { left: NodeId, right: NodeId }
 
-pub data Pairing {
-  // The well-separated pairs.
-  pairs: List<NodePair> = [],
-  // The leaves that hold more than one point.
-  repeats: List<NodeId> = [],
+// What a worker found. Its nth batch's pairs are found[bounds[n]..bounds[n + 1]].
+data Output { found: List<Candidate> = [], bounds: List<Int> = [0] }
+
+// Returns how many pairs of points a pair of nodes represents.
+pub inline fn weight_of(spans: [Span], pair: NodePair) -> Int {
+  spans[pair.left].count * spans[pair.right].count
 }
 
-pub fn pair_up<d>(tree: SplitTree<d>, separation: F64) -> Pairing {
-  var pairing = Pairing {}, pending = List<NodePair>()
+// Returns the well-separated pairs, in the order that a depth-first search finds them.
+pub fn pair_up<d>(tree: SplitTree<d>, separation: F64) -> List<NodePair> {
+  if tree.points.size >= fewest_points_for_batches and can_batch(tree, separation) {
+    pair_in_batches(tree, separation, batch_weight)
+  } else {
+    descend(tree, separation, 0)
+  }
+}
+
+// Splits pairs one at a time, from the root down. Returns those that are well separated, along with
+// any that weigh no more than `light`, which are left for a batch.
+fn descend<d>(tree: SplitTree<d>, separation: F64, light: Int) -> List<NodePair> {
+  var found = List<NodePair>(), pending = List<NodePair>()
   if not tree.nodes.is_empty() { pending.push(NodePair { left: 0, right: 0 }) }
 
   while pending.pop() is some(pair) {
-    if pair.left == pair.right {
-      pair_within(tree, pair.left, edit pending, edit pairing.repeats)
+    (left, right) = (tree.nodes[pair.left], tree.nodes[pair.right])
+    if left.point_count() * right.point_count() <= light {
+      found.push(pair)
+    } else if pair.left == pair.right {
+      // Two points of a node are both in one half, or one in each.
+      (first, second) = left.halves() else continue
+      pending.push(NodePair { left: second, right: second })
+      pending.push(NodePair { left: first, right: second })
+      pending.push(NodePair { left: first, right: first })
+    } else if is_well_separated(left, right, separation) {
+      found.push(pair)
+    } else if left.width >= right.width {
+      // Two leaves are always well separated, so the wider node has halves.
+      pending.push(NodePair { ..pair, left: left.first_half + 1 })
+      pending.push(NodePair { ..pair, left: left.first_half })
     } else {
-      pair_between(tree, pair, separation, edit pending, edit pairing.pairs)
+      pending.push(NodePair { ..pair, right: right.first_half + 1 })
+      pending.push(NodePair { ..pair, right: right.first_half })
     }
   }
 
-  pairing
+  found
 }
 
-// Two points of a node are both in one half, or one in each.
-fn pair_within<d>(
-  tree: SplitTree<d>,
-  id: NodeId,
-  edit pending: List<NodePair>,
-  edit repeats: List<NodeId>,
-) {
-  if tree.nodes[id].halves() is some((left, right)) {
-    pending.push(NodePair { left: right, right })
-    pending.push(NodePair { left, right })
-    pending.push(NodePair { left, right: left })
-  } else if tree.nodes[id].point_count() > 1 {
-    repeats.push(id)
+// A batch compares the squares of gaps. That's exact if each clearance is a plain length, and short
+// of the longest, since a gap that isn't plain is then on the same side of it either way.
+fn can_batch<d>(tree: SplitTree<d>, separation: F64) -> Bool {
+  var least = F64.infinity()
+  for node in tree.nodes {
+    least = geometry.smaller(least, if node.width > 0.0 { node.width } else { F64.infinity() })
+  }
+
+  geometry.is_plain(clearance<d>(least, separation))
+    and geometry.is_plain(2.0 * clearance<d>(tree.nodes[0].width, separation))
+}
+
+// Gives the same pairs as `descend` does by itself.
+fn pair_in_batches<d>(tree: SplitTree<d>, separation: F64, light: Int) -> List<NodePair> {
+  shapes = parallel.map(tree.nodes, node => Shape {
+    bounds: node.bounds,
+    size: [node.width, limit_of(node, separation)],
+  })
+
+  first_halves = parallel.map(tree.nodes, node => node.first_half)
+  seeds = descend(tree, separation, light)
+  batches = share_out(tree.spans, seeds, light)
+
+  worker_count = min(batches.size.ceil_div(least_batches_per_worker), most_workers)
+  outputs = parallel.filled_by(worker_count, worker => {
+    var work = Batch.new(), output = Output {}
+    if worker_count == most_workers {
+      output.found.reserve(min(batches.size / worker_count * light, most_reserved))
+    }
+
+    for at in worker..batches.size by worker_count {
+      for seed in batches[at] { add_seed(tree, separation, seed, edit work) }
+      work.finish(shapes, first_halves, edit output.found)
+      output.bounds.push(output.found.size)
+    }
+
+    output
+  })
+
+  joined(List.filled_by(batches.size, at => {
+    (output, turn) = (outputs[at % worker_count], at / worker_count)
+    output.found[output.bounds[turn]..output.bounds[turn + 1]]
+  }))
+}
+
+// Divides the seeds into batches. One that isn't light is already well separated.
+fn share_out(spans: [Span], seeds: [NodePair], light: Int) -> List<[NodePair]> {
+  var batches = List<[NodePair]>(), start = 0, total = 0
+  for at, seed in seeds {
+    weight = weight_of(spans, seed)
+    total += if weight <= light { weight } else { 1 }
+    if total >= light or at + 1 == seeds.size {
+      batches.push(seeds[start..at + 1])
+      (start, total) = (at + 1, 0)
+    }
+  }
+
+  batches
+}
+
+fn add_seed<d>(tree: SplitTree<d>, separation: F64, seed: NodePair, edit work: Batch) {
+  if seed.left != seed.right { return add_pair(tree, separation, seed, edit work) }
+
+  // The pairs inside a node are those across each of its cuts. There's no cut inside a leaf.
+  for slot in tree.nodes[seed.left].start + 1..tree.nodes[seed.left].end {
+    second = NodeId(2 * slot)
+    if tree.spans[second].start == slot {
+      add_pair(tree, separation, NodePair { left: second - 1, right: second }, edit work)
+    }
   }
 }
 
-// Keeps a pair that's well separated, and otherwise splits its wider node. Two leaves have no
-// width, so they're always well separated.
-fn pair_between<d>(
-  tree: SplitTree<d>,
-  pair: NodePair,
-  separation: F64,
-  edit pending: List<NodePair>,
-  edit pairs: List<NodePair>,
-) {
-  left = tree.nodes[pair.left]
-  right = tree.nodes[pair.right]
-
-  if is_well_separated(left, right, separation) {
-    pairs.push(pair)
-  } else if left.halves() is some((first, second)) and left.width >= right.width {
-    pending.push(NodePair { ..pair, left: second })
-    pending.push(NodePair { ..pair, left: first })
+fn add_pair<d>(tree: SplitTree<d>, separation: F64, pair: NodePair, edit work: Batch) {
+  (left, right) = (tree.nodes[pair.left], tree.nodes[pair.right])
+  (wider, narrower) = if left.width >= right.width {
+    (pair.left, pair.right)
   } else {
-    (first, second) = right.halves() else panic("the wider of two close nodes is a leaf")
-    pending.push(NodePair { ..pair, right: second })
-    pending.push(NodePair { ..pair, right: first })
+    (pair.right, pair.left)
   }
+
+  work.add(batch.candidate(wider, narrower), is_well_separated(left, right, separation))
+}
+
+fn joined(parts: [[Candidate]]) -> List<NodePair> {
+  var bounds: List<Int> = [0]
+  for at, part in parts { bounds.push(bounds[at] + part.size) }
+
+  var pairs = List.filled(bounds[parts.size], NodePair { left: 0, right: 0 })
+  parallel.parts(edit pairs, bounds, (at, edit own) => unpack(parts[at], edit own))
+  pairs
+}
+
+simd fn unpack(candidates: [Candidate], edit pairs: [NodePair]) {
+  require pairs.size == candidates.size
+
+  for at, pair in candidates {
+    (a, b) = (batch.wider_of(pair), batch.narrower_of(pair))
+    pairs[at] = NodePair { left: min(a, b), right: max(a, b) }
+  }
+}
+
+// Returns the greatest square whose root is within a node's clearance. A leaf needs no clearance.
+fn limit_of<d>(node: Node<d>, separation: F64) -> F64 {
+  if node.is_leaf() { return -1.0 }
+
+  // The root of a rounded square is the number itself. The next float may have that root too, but
+  // the one after it is over an ulp and a half from the exact square, which is too far.
+  needed = clearance<d>(node.width, separation)
+  bits = (needed * needed).bits()
+  F64.from_bits(bits + u64(F64.from_bits(bits + 1).sqrt() <= needed))
 }
 
 fn is_well_separated<d>(a: Node<d>, b: Node<d>, separation: F64) -> Bool {

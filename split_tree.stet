@@ -77,6 +77,17 @@ pub fn SplitTree.members<d>(self, id: NodeId) -> [Int] {
   @order[start..Int(start) + count]
 }
 
+// Returns a leaf for each position that several points share, in the order of their slots.
+pub fn SplitTree.repeats<d>(self) -> List<NodeId> {
+  // An odd node ends at the next slot, unless it's a copy of a leaf.
+  var leaves = List<NodeId>()
+  for id in 1..@spans.size by 2 {
+    if (@spans[id].start == id / 2) & (@spans[id].count > 1) { leaves.push(NodeId(id)) }
+  }
+
+  leaves
+}
+
 // Stores a node and all that's below it. The slices are just that node's share of the tree's.
 // allow(deep-input): it's never more than most_nested_calls deep
 fn grow<d>(
@@ -98,7 +109,7 @@ fn grow<d>(
       continue
     }
 
-    cut = cut_between(node.bounds.sides[axis].low, node.bounds.sides[axis].high)
+    cut = cut_between(node.bounds.low(axis), node.bounds.high(axis))
     middle = start + partition(edit entries[start..end], axis, cut)
     first = enclose(entries[start..middle], node.start)
     second = enclose(entries[middle..end], first.end)

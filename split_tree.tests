@@ -27,8 +27,7 @@ fn check_tree(points: [[F64; 3]]) {
     members = tree.members(NodeId(id))
     for axis in 0..3 {
       values = members.map(index => points[index][axis])
-      expect values.min() == node.bounds.sides[axis].low
-        and values.max() == node.bounds.sides[axis].high
+      expect values.min() == node.bounds.low(axis) and values.max() == node.bounds.high(axis)
     }
 
     if node.halves() is some((left, right)) {

@@ -8,14 +8,7 @@ pub proof fn boxes_bound_distance<d>(a: Bounds<d>, b: Bounds<d>, p: [F64; d], q:
   prove every axis in 0..d {
     0.0 <= least_offsets(a, b)[axis] <= offsets_between(p, q)[axis] <= greatest_offsets(a, b)[axis]
   } by {
-    offsets_are_in_order(
-      a.sides[axis].low,
-      p[axis],
-      a.sides[axis].high,
-      b.sides[axis].low,
-      q[axis],
-      b.sides[axis].high,
-    )
+    offsets_are_in_order(a.low(axis), p[axis], a.high(axis), b.low(axis), q[axis], b.high(axis))
   }
 
   length_grows(least_offsets(a, b), offsets_between(p, q))
@@ -30,14 +23,7 @@ pub proof fn gap_of_positions<d>(a: Bounds<d>, b: Bounds<d>, p: [F64; d], q: [F6
   prove every axis in 0..d {
     0.0 <= offsets_between(p, q)[axis] <= least_offsets(a, b)[axis]
   } by {
-    offsets_of_positions(
-      a.sides[axis].low,
-      p[axis],
-      a.sides[axis].high,
-      b.sides[axis].low,
-      q[axis],
-      b.sides[axis].high,
-    )
+    offsets_of_positions(a.low(axis), p[axis], a.high(axis), b.low(axis), q[axis], b.high(axis))
   }
 
   length_grows(offsets_between(p, q), least_offsets(a, b))

@@ -1,0 +1,246 @@
+// Splits many pairs of nodes side by side, until they're well separated.
+//
+// Following one pair down at a time mispredicts a branch at almost every step. A batch goes breadth
+// first instead, with no branch on a pair's fate, and then puts what it found in depth-first order.
+
+import ./geometry { Bounds, larger }
+import ./split_tree { Node, NodeId }
+
+// A step splits the wider node of a pair, which makes two more pairs. Each of those takes a lane.
+const lane_count = 8
+const steps_per_row = lane_count / 2
+
+// This many rows are planned and then tested together, while they're in the nearest cache.
+const most_rows = 64
+const most_steps = most_rows * steps_per_row
+
+// For each mask of lanes, the lanes that are in it, and then zeros.
+const lanes_in: List<[u8; lane_count]> = List.filled_by(1 << lane_count, mask => {
+  var lanes = [u8(0); lane_count], count = 0
+  for lane in 0..lane_count {
+    if (mask >> lane) & 1 == 1 {
+      lanes[count] = u8(lane)
+      count += 1
+    }
+  }
+
+  lanes
+})
+
+// What a batch reads of a node. Its size is its width and then its limit, which are loaded at once.
+// Two nodes are too close if the square of their gap is within the larger of their limits.
+pub data Shape<d> { bounds: Bounds<d>, size: [F64; 2] }
+
+// Two nodes in one lane. The one that would be split next is in the low half.
+pub type Candidate = u64
+
+pub fn candidate(wider: NodeId, narrower: NodeId) -> Candidate {
+  u64(wider) | (u64(narrower) << 32)
+}
+
+pub fn wider_of(pair: Candidate) -> NodeId { NodeId(pair & 0xffff_ffff) }
+
+pub fn narrower_of(pair: Candidate) -> NodeId { NodeId(pair >> 32) }
+
+// An index into a batch's candidates.
+type Place = u32
+
+// The three lists have the same size. They're kept from one use to the next, and never shrink.
+pub type Batch {
+  // The pairs that were added, and then the two that each step made.
+  candidates: List<Candidate> = [],
+  added: Size = 0,
+  // The places of the candidates that are too close. Step n splits the nth of them.
+  queue: List<Place> = [],
+  queued: Size = 0,
+  // Space for `put_in_order` to work in.
+  counts: List<u32> = [],
+}
+
+pub fn Batch.new() -> Batch { Batch {} }
+
+pub fn Batch.add(edit self, pair: Candidate, is_separated: Bool) {
+  @make_room(@added + 1)
+  @candidates[@added] = pair
+  @queue[@queued] = Place(@added)
+  @added += 1
+  @queued += Int(not is_separated)
+}
+
+// Appends the well-separated pairs that the added ones lead to, in order, and empties the batch.
+pub fn Batch.finish<d>(
+  edit self,
+  shapes: [Shape<d>],
+  first_halves: [NodeId],
+  edit found: List<Candidate>,
+) {
+  var plan = [[NodeId(0); 2]; most_steps], masks = [u8(0); most_rows], done = 0
+  while done < @queued {
+    count = min(@queued - done, most_steps)
+    rows = count.ceil_div(steps_per_row)
+    start = @added + 2 * done
+    end = start + rows * lane_count
+    @make_room(end)
+
+    plan_steps(first_halves, @candidates, @queue[done..done + count], edit plan[..count])
+    take_steps(
+      shapes,
+      plan[..rows * steps_per_row],
+      edit @candidates[start..end],
+      edit masks[..rows],
+    )
+
+    // The last row may end with steps that are left over from an earlier plan.
+    masks[rows - 1] &= u8(0xff) >> (rows * lane_count - 2 * count)
+    @queued += list_places(masks[..rows], start, edit @queue[@queued..])
+    done += count
+  }
+
+  (start, used) = (found.size, @added + 2 * done)
+  found.grow_by(@added + done, 0)
+  put_in_order(@candidates[..used], @queue[..done], edit @counts[..used], edit found[start..])
+  (@added, @queued) = (0, 0)
+}
+
+fn Batch.make_room(edit self, size: Size) {
+  if size > @candidates.size {
+    @candidates.grow_to(size, 0)
+    @queue.grow_to(size, 0)
+    @counts.grow_to(size, 0)
+  }
+}
+
+// Writes, for each step, the first half of the node that it splits and then the other node.
+fn plan_steps(
+  first_halves: [NodeId],
+  candidates: [Candidate],
+  places: [Place],
+  edit plan: [[NodeId; 2]],
+) {
+  require plan.size == places.size
+
+  for step, place in places {
+    pair = candidates[place]
+    plan[step][0] = first_halves[wider_of(pair)]
+    plan[step][1] = narrower_of(pair)
+  }
+}
+
+// Makes each step's two candidates, and a mask for each row of those that are too close.
+simd fn take_steps<d>(
+  shapes: [Shape<d>],
+  plan: [[NodeId; 2]],
+  edit made: [Candidate],
+  edit masks: [u8],
+) {
+  require plan.size == masks.size * steps_per_row, made.size == masks.size * lane_count
+
+  for row in 0..masks.size {
+    steps = plan[row * steps_per_row..row * steps_per_row + steps_per_row]
+    var squares = [0.0; lane_count]
+    for axis in 0..d {
+      var ahead = [0.0; lane_count], behind = [0.0; lane_count]
+      for k in 0..lane_count {
+        ahead[k] = shapes[Int(steps[k / 2][0]) + k % 2].bounds.low(axis)
+          - shapes[steps[k / 2][1]].bounds.high(axis)
+      }
+
+      for k in 0..lane_count {
+        behind[k] = shapes[steps[k / 2][1]].bounds.low(axis)
+          - shapes[Int(steps[k / 2][0]) + k % 2].bounds.high(axis)
+      }
+
+      for k in 0..lane_count {
+        offset = larger(larger(ahead[k], behind[k]), 0.0)
+        squares[k] += offset * offset
+      }
+    }
+
+    var half_widths = [0.0; lane_count], other_widths = [0.0; lane_count]
+    for k in 0..lane_count {
+      half_widths[k] = shapes[Int(steps[k / 2][0]) + k % 2].size[0]
+    }
+
+    for k in 0..lane_count { other_widths[k] = shapes[steps[k / 2][1]].size[0] }
+
+    var limits = [0.0; lane_count]
+    for k in 0..lane_count {
+      limits[k] =
+        larger(shapes[Int(steps[k / 2][0]) + k % 2].size[1], shapes[steps[k / 2][1]].size[1])
+    }
+
+    var halves = [u64(0); lane_count], others = [u64(0); lane_count]
+    for k in 0..lane_count { halves[k] = u64(steps[k / 2][0]) + u64(k % 2) }
+    for k in 0..lane_count { others[k] = steps[k / 2][1] }
+    for k in 0..lane_count {
+      (half, other) = (halves[k], others[k])
+      is_wider = if half < other {
+        half_widths[k] >= other_widths[k]
+      } else {
+        half_widths[k] > other_widths[k]
+      }
+
+      made[row * lane_count + k] = if is_wider {
+        half | (other << 32)
+      } else {
+        other | (half << 32)
+      }
+    }
+
+    var mask: u64 = 0
+    for k in 0..lane_count {
+      mask |= if squares[k] <= limits[k] { u64(1) << k } else { 0 }
+    }
+
+    masks[row] = u8(mask)
+  }
+}
+
+// Writes the places of the lanes that are in the masks, and returns how many there are.
+simd fn list_places(masks: [u8], start: Size, edit places: [Place]) -> Size {
+  require start + masks.size * lane_count < 1 << 31
+
+  var count: Size = 0
+  for row, mask in masks {
+    edit next = places[count..count + lane_count]
+    first = Place(start + row * lane_count)
+    for k in 0..lane_count { next[k] = first + lanes_in[mask][k] }
+    count += mask.count_ones()
+  }
+
+  count
+}
+
+// Writes the candidates that weren't split, in the order that a depth-first search would find them.
+simd fn put_in_order(
+  candidates: [Candidate],
+  queue: [Place],
+  edit counts: [u32],
+  edit found: [Candidate],
+) {
+  require counts.size == candidates.size, 2 * queue.size <= candidates.size
+
+  // Count the pairs that each candidate leads to, from the last step back.
+  added = candidates.size - 2 * queue.size
+  counts.fill(1)
+  for step, place in reverse queue {
+    counts[place] = counts[added + 2 * step] + counts[added + 2 * step + 1]
+  }
+
+  // Then replace each count with where those pairs begin. A candidate that was split is written
+  // too, which saves a branch, and a later step writes over it.
+  var next: u32 = 0
+  for place in 0..added {
+    found[next] = candidates[place]
+    next += replace(edit counts[place], next)
+  }
+
+  for step, place in queue {
+    made = added + 2 * step
+    first = counts[place]
+    second = first + counts[made]
+    (counts[made], counts[made + 1]) = (first, second)
+    found[first] = candidates[made]
+    found[second] = candidates[made + 1]
+  }
+}
