@@ -11,7 +11,7 @@ const lane_count = 8
 const steps_per_row = lane_count / 2
 
 // This many rows are planned and then tested together, while they're in the nearest cache.
-const most_rows = 64
+const most_rows = 32
 const most_steps = most_rows * steps_per_row
 
 // For each mask of lanes, the lanes that are in it, and then zeros.

@@ -4,7 +4,7 @@ part of allpairs
 const groups_per_count = 64
 
 // A run's sketch is asked for this many runs before it's counted, since it isn't in a cache.
-const runs_ahead = 4
+const runs_ahead = 8
 
 // Two integers that a true count lies between, inclusive.
 pub data CountRange { at_least: Int, at_most: Int }

@@ -1,7 +1,7 @@
 part of allpairs
 
 // One core makes this many links at a time.
-const links_per_job = 1 << 13
+const links_per_job = 1 << 17
 
 const roots_at_once = 64
 
@@ -59,21 +59,23 @@ pub fn separation_for_stretch(stretch: F64) -> F64 fails Problem {
 fn find_hub<d>(points: [[F64; d]], node: Node<d>) -> Size {
   if node.is_leaf() { return 0 }
 
-  // A point whose square is beyond the bar is no nearer than the hub, so most need no root.
   center = node.bounds.center()
-  var hub: Size = 0, least = F64.infinity(), bar = F64.infinity()
-  for at, point in points {
-    square = geometry.plain_square(point, center)
-    if square > bar { continue }
-
-    is_plain = geometry.is_plain(square.sqrt())
-    length = if is_plain { square.sqrt() } else { distance(point, center) }
-    if length < least {
-      (hub, least, bar) = (at, length, if is_plain { square } else { F64.infinity() })
-    }
+  var least = F64.infinity()
+  for point in points {
+    least = geometry.smaller(geometry.plain_square(point, center), least)
   }
 
-  hub
+  // Squares that differ a little can have the same root, so only those near the least need theirs.
+  hub = if geometry.is_plain(least.sqrt()) {
+    points.find_where(point => {
+      geometry.plain_square(point, center) <= 1.000001 * least
+        and distance(point, center) == least.sqrt()
+    })
+  } else {
+    points.find_min_by(point => distance(point, center))
+  }
+
+  hub else panic("a cluster has no hub")
 }
 
 fn link_between<d>(a: Hub<d>, b: Hub<d>) -> Link {

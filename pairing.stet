@@ -19,7 +19,7 @@ const batch_weight = 1 << 17
 
 // Batches differ widely in cost, so they're dealt out in turn to a few workers, which evens that
 // out.
-const most_workers = 16
+const most_workers = 8
 const least_batches_per_worker = 4
 
 // A worker sets aside room for up to this many pairs at once, which saves moving them as they pile
