@@ -10,6 +10,7 @@ import parallel
 import ./geometry
 import ./measures { Extent, Measures, Summary }
 import ./pairing { NodePair }
+import ./sketch
 import ./split_tree { Node, NodeId, Span, SplitTree }
 
 pub type Problem =

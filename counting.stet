@@ -78,10 +78,12 @@ simd fn count_in_runs(
 ) -> CountRange {
   var at_least = 0, at_most = 0
   for at, number in numbers {
-    if numbers.get(at + runs_ahead) is some(later) { measured.sketches.prefetch(later) }
+    if numbers.get(at + runs_ahead) is some(later) {
+      for row in 0..sketch.row_count { measured.sketches.prefetch(later * sketch.row_count + row) }
+    }
 
-    if measured.sketches[number].weights_within(measured.runs[number], radius)
-        is some((by_reach, by_gap)) {
+    rows = measured.sketches.chunk(number, sketch.row_count)
+    if sketch.weights_within(rows, measured.runs[number], radius) is some((by_reach, by_gap)) {
       at_least += by_reach
       at_most += by_gap
       continue

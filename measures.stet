@@ -3,7 +3,7 @@
 import parallel
 import ./geometry { larger, smaller }
 import ./pairing { NodePair }
-import ./sketch { Sketch }
+import ./sketch
 import ./split_tree { Node, SplitTree }
 
 // Neighbors in the list of pairs are close together in space, so their bounds are alike. A run is
@@ -11,6 +11,7 @@ import ./split_tree { Node, SplitTree }
 pub const run_size = 64
 pub const group_size = 32
 pub const pairs_per_group = group_size * run_size
+const rows_per_group = group_size * sketch.row_count
 
 // One core measures this many groups at a time.
 const groups_per_job = 16
@@ -32,7 +33,7 @@ pub data Lengths {
 // Each run has a sketch and a summary. The last run and the last group may be short.
 pub data Measures {
   extents: List<Extent>,
-  sketches: List<Sketch>,
+  sketches: List<sketch.Row>,
   runs: List<Summary>,
   groups: List<Summary>,
 }
@@ -41,21 +42,21 @@ pub fn Measures.new<d>(tree: SplitTree<d>, pairs: [NodePair]) -> Measures {
   blank = Summary { least_gap: 0.0, greatest_reach: 0.0, weight: 0 }
   var extents = List.filled(pairs.size, Extent { gap: 0.0, reach: 0.0 })
   var runs = List.filled(pairs.size.ceil_div(run_size), blank)
-  var sketches = List.filled(runs.size, Sketch {})
+  var sketches = List.filled(runs.size * sketch.row_count, [u16(0); run_size])
   var groups = List.filled(runs.size.ceil_div(group_size), blank)
 
   parallel.each_index(groups.size.ceil_div(groups_per_job), job => {
     own_pairs = pairs.chunk_up_to(job, groups_per_job * pairs_per_group)
     edit own_extents = extents.chunk_up_to(job, groups_per_job * pairs_per_group)
     edit own_runs = runs.chunk_up_to(job, groups_per_job * group_size)
-    edit own_sketches = sketches.chunk_up_to(job, groups_per_job * group_size)
+    edit own_sketches = sketches.chunk_up_to(job, groups_per_job * rows_per_group)
     for at, edit group in groups.chunk_up_to(job, groups_per_job) {
       group = measure_group(
         tree,
         own_pairs.chunk_up_to(at, pairs_per_group),
         edit own_extents.chunk_up_to(at, pairs_per_group),
         edit own_runs.chunk_up_to(at, group_size),
-        edit own_sketches.chunk_up_to(at, group_size),
+        edit own_sketches.chunk_up_to(at, rows_per_group),
       )
     }
   })
@@ -75,13 +76,14 @@ fn measure_group<d>(
   pairs: [NodePair],
   edit extents: [Extent],
   edit runs: [Summary],
-  edit sketches: [Sketch],
+  edit sketches: [sketch.Row],
 ) -> Summary {
   var group = Summary.empty(), lengths = Lengths {}
   for at, edit run in runs {
     own_pairs = pairs.chunk_up_to(at, run_size)
     edit own_extents = extents.chunk_up_to(at, run_size)
-    run = measure_whole_run(tree, own_pairs, edit lengths, edit own_extents, edit sketches[at])
+    edit rows = sketches.chunk(at, sketch.row_count)
+    run = measure_whole_run(tree, own_pairs, edit lengths, edit own_extents, edit rows)
       else measure_singly(tree, own_pairs, edit own_extents)
     group.include(run)
   }
@@ -96,7 +98,7 @@ fn measure_whole_run<d>(
   pairs: [NodePair],
   edit lengths: Lengths,
   edit extents: [Extent],
-  edit sketch: Sketch,
+  edit rows: [sketch.Row],
 ) -> Summary? {
   if pairs.size != run_size { return none }
 
@@ -111,7 +113,7 @@ fn measure_whole_run<d>(
   }
 
   run = Summary { least_gap, greatest_reach, weight }
-  sketch.draw(run, lengths, weights)
+  sketch.draw(edit rows, run, lengths, weights)
   run
 }
 

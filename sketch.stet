@@ -3,12 +3,14 @@
 
 import ./measures { Lengths, Summary, run_size }
 
-// Each bound is replaced by its level on the run's scale. A run with no sketch is all zeros.
-pub data Sketch {
-  gap_levels: [u16; run_size] = [0; run_size],
-  reach_levels: [u16; run_size] = [0; run_size],
-  weights: [u16; run_size] = [0; run_size],
-}
+// A sketch is three rows: the level of each pair's gap on the run's scale, the level of its reach,
+// and its weight. If it wasn't drawn, it's all zeros. It isn't one record, since a new list of
+// zeros only comes free if its items are small.
+pub type Row = [u16; run_size]
+pub const row_count = 3
+const gap_row = 0
+const reach_row = 1
+const weight_row = 2
 
 // Maps the lengths from a run's least gap to its greatest reach onto u16s, and keeps their order.
 data Scale { least: F64, levels_per_unit: F64 }
@@ -22,35 +24,37 @@ inline fn Scale.level(self, length: F64) -> u16 {
 }
 
 // Fills in a blank sketch, unless one of the weights is too large for it.
-pub simd fn Sketch.draw(edit self, run: Summary, lengths: Lengths, weights: [Int; run_size]) {
+pub simd fn draw(edit rows: [Row], run: Summary, lengths: Lengths, weights: [Int; run_size]) {
+  require rows.size == row_count
+
   var all_bits = 0
   for weight in weights { all_bits |= weight }
   if all_bits > u16.max_value() { return }
 
   scale = Scale.of(run)
-  for k in 0..run_size { @gap_levels[k] = scale.level(lengths.gaps[k]) }
-  for k in 0..run_size { @reach_levels[k] = scale.level(lengths.reaches[k]) }
-  for k in 0..run_size { @weights[k] = u16(weights[k]) }
+  for k in 0..run_size { rows[gap_row][k] = scale.level(lengths.gaps[k]) }
+  for k in 0..run_size { rows[reach_row][k] = scale.level(lengths.reaches[k]) }
+  for k in 0..run_size { rows[weight_row][k] = u16(weights[k]) }
 }
 
-// Returns the weights of the pairs whose reach and whose gap are within the radius, which has to be
-// on the run's scale. Returns none if the sketch can't tell.
-pub inline fn Sketch.weights_within(self, run: Summary, radius: F64) -> (Int, Int)? {
-  if @weights[0] == 0 { return none }
+// Returns the weights of the pairs whose reach and whose gap are within a radius that's on the
+// run's scale. Returns none if the sketch is blank, or a bound is on the same level as the radius.
+pub inline fn weights_within(rows: [Row], run: Summary, radius: F64) -> (Int, Int)? {
+  require rows.size == row_count
+
+  (gaps, reaches, weights) = (rows[gap_row][..], rows[reach_row][..], rows[weight_row][..])
+  if weights[0] == 0 { return none }
 
   level = Scale.of(run).level(radius)
   var by_reach: u32 = 0, by_gap: u32 = 0, ties: u16 = 0
   for k in 0..run_size {
-    by_reach += if @reach_levels[k] < level { u32(@weights[k]) } else { 0 }
+    by_reach += if reaches[k] < level { u32(weights[k]) } else { 0 }
   }
 
   for k in 0..run_size {
-    by_gap += if @gap_levels[k] < level { u32(@weights[k]) } else { 0 }
+    by_gap += if gaps[k] < level { u32(weights[k]) } else { 0 }
   }
 
-  for k in 0..run_size {
-    ties |= u16((@gap_levels[k] == level) | (@reach_levels[k] == level))
-  }
-
+  for k in 0..run_size { ties |= u16((gaps[k] == level) | (reaches[k] == level)) }
   if ties == 0 { (by_reach, by_gap) } else { none }
 }

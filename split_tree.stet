@@ -60,15 +60,15 @@ pub fn SplitTree.new<d>(take points: List<[F64; d]>) -> SplitTree<d> {
 
   if points.is_empty() { return SplitTree { points, order: [], nodes: [], spans: [] } }
 
-  var entries = List.filled_by(points.size, index => Entry { point: points[index], index })
+  var entries = parallel.filled_by(points.size, index => Entry { point: points[index], index })
   blank = Node<d> { bounds: Bounds.around([0.0; d]), width: 0.0, start: 0, end: 0 }
   var nodes = List.filled(2 * points.size, blank)
   grow(edit entries, edit nodes, 0, enclose(entries, 0), most_nested_calls)
 
   // There's no cut after the last slot.
   nodes.pop()
-  spans = nodes.map(node => Span { start: node.start, count: node.end - node.start })
-  SplitTree { points, order: entries.map(entry => entry.index), nodes, spans }
+  spans = parallel.map(nodes, node => Span { start: node.start, count: node.end - node.start })
+  SplitTree { points, order: parallel.map(entries, entry => entry.index), nodes, spans }
 }
 
 // Returns the indexes of a node's points.
