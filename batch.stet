@@ -4,7 +4,7 @@
 // first instead, with no branch on a pair's fate, and then puts what it found in depth-first order.
 
 import ./geometry { Bounds, larger }
-import ./split_tree { Node, NodeId }
+import ./split_tree { NodeId }
 
 // A step splits the wider node of a pair, which makes two more pairs. Each of those takes a lane.
 const lane_count = 8
@@ -172,6 +172,8 @@ simd fn take_steps<d>(
     var halves = [u64(0); lane_count], others = [u64(0); lane_count]
     for k in 0..lane_count { halves[k] = u64(steps[k / 2][0]) + u64(k % 2) }
     for k in 0..lane_count { others[k] = steps[k / 2][1] }
+
+    // Of two nodes that are as wide, the left one is split, and it has the lower number.
     for k in 0..lane_count {
       (half, other) = (halves[k], others[k])
       is_wider = if half < other {

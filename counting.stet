@@ -15,6 +15,10 @@ pub data CountRange { at_least: Int, at_most: Int }
 pub fn Cover.count_within<d>(self, radius: F64) -> CountRange fails Problem {
   claim fails == radius.is_nan()
   tested claim if succeeds and @is_valid() {
+    (result.at_least, result.at_most) == @plain_count(radius)
+  }
+
+  tested claim if succeeds and @is_valid() {
     result.at_least <= true_count(@points(), radius) <= result.at_most
   }
 
@@ -98,6 +102,38 @@ simd fn count_in_runs(
   }
 
   CountRange { at_least, at_most }
+}
+
+// The bracket that `count_within` has to return, found by looking at every cluster pair.
+pub spec fn Cover.plain_count<d>(self, radius: F64) -> (Int, Int) {
+  require @is_valid(), not radius.is_nan()
+  claim result.0 <= true_count(@points(), radius) <= result.1
+
+  proof pairs_add_up(self, radius)
+
+  if radius < 0.0 { return (0, 0) }
+
+  var repeated = 0
+  for at, leaf in @repeats {
+    invariant repeated == near_in(@tree, radius, pairing.within_each(@repeats[..at]))
+
+    proof repeat_step(self, radius, at)
+    count = @tree.nodes[leaf].point_count()
+    repeated += count * (count - 1) / 2
+  }
+
+  var at_least = repeated, at_most = repeated
+  for at, pair in @pairs {
+    invariant at_least <= repeated + near_in(@tree, radius, @pairs[..at]) <= at_most
+
+    proof pair_step(self, radius, at)
+    if @gap(pair) > radius { continue }
+    represented = @tree.nodes[pair.left].point_count() * @tree.nodes[pair.right].point_count()
+    at_most += represented
+    if @reach(pair) <= radius { at_least += represented }
+  }
+
+  (at_least, at_most)
 }
 
 // What looking at every pair of points would find.

@@ -20,14 +20,17 @@ pub fn Cover.diameter<d>(self) -> Diameter? {
 
   // Any two points will do to start with, and if all share one position, they're the answer.
   if @tree.points.size < 2 { return none }
-  var far_pair = @link(0, 1), at_most = 0.0
-  for group in @measures.groups { at_most = geometry.larger(at_most, group.greatest_reach) }
+  var far_pair = @link(0, 1)
 
   for number, group in @measures.groups {
+    invariant if @is_valid() { is_link(@tree.points, far_pair) }
+
     if group.greatest_reach <= far_pair.distance { continue }
 
     start = number * measures.pairs_per_group
     for at in start..min(start + measures.pairs_per_group, @pairs.size) {
+      invariant if @is_valid() { is_link(@tree.points, far_pair) }
+
       if @measures.extents[at].reach > far_pair.distance {
         link = @link_across(@pairs[at])
         if link.distance > far_pair.distance { far_pair = link }
@@ -35,5 +38,5 @@ pub fn Cover.diameter<d>(self) -> Diameter? {
     }
   }
 
-  Diameter { far_pair, at_most }
+  Diameter { far_pair, at_most: @measures.greatest_reach() }
 }

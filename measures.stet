@@ -64,11 +64,35 @@ pub fn Measures.new<d>(tree: SplitTree<d>, pairs: [NodePair]) -> Measures {
   Measures { extents, sketches, runs, groups }
 }
 
+// Returns the greatest reach of any pair, or 0 if there are none.
+pub fn Measures.greatest_reach(self) -> F64 {
+  claim if @has_true_groups() {
+    0.0 <= result and every extent in @extents { extent.reach <= result }
+  }
+
+  var greatest = 0.0
+  for done, group in @groups {
+    invariant if @has_true_groups() {
+      0.0 <= greatest and every at in 0..done { @groups[at].greatest_reach <= greatest }
+    }
+
+    greatest = larger(greatest, group.greatest_reach)
+  }
+
+  greatest
+}
+
 // Returns where the first pair with the least gap is, or none if there are no pairs.
 pub fn Measures.find_least_gap(self) -> Int? {
+  claim if @has_true_groups() { (result is none) == @extents.is_empty() }
+  claim if @has_true_groups() and result is some(at) {
+    0 <= at < @extents.size and every extent in @extents { @extents[at].gap <= extent.gap }
+  }
+
   group = try @groups.find_min_by(summary => summary.least_gap)
-  at = try @extents.chunk_up_to(group, pairs_per_group).find_min_by(extent => extent.gap)
-  group * pairs_per_group + at
+  start = group * pairs_per_group
+  end = min(start + pairs_per_group, @extents.size)
+  start + try @extents[start..end].find_min_by(extent => extent.gap)
 }
 
 fn measure_group<d>(
@@ -206,15 +230,26 @@ fn Summary.include(edit self, other: Summary) {
   @weight += other.weight
 }
 
-// Each extent is its pair's, and each run and group is summarized truly.
+// Each extent is its pair's, and the groups bound them. The rest is only used for counting, and is
+// tested through that.
 pub spec fn Measures.describes<d>(self, tree: SplitTree<d>, pairs: [NodePair]) -> Bool {
   @extents.size == pairs.size
-    and @runs.size == pairs.size.ceil_div(run_size)
-    and @groups.size == @runs.size.ceil_div(group_size)
     and (every at in 0..pairs.size { is_extent_of(tree, pairs[at], @extents[at]) })
-    and (every at in 0..@runs.size { @summarizes(tree, pairs, @runs[at], at * run_size, run_size) })
-    and every at in 0..@groups.size {
-      @summarizes(tree, pairs, @groups[at], at * pairs_per_group, pairs_per_group)
+    and @has_true_groups()
+}
+
+// Each group's bounds hold for all of its pairs, and one of them has its least gap.
+pub spec fn Measures.has_true_groups(self) -> Bool {
+  @groups.size == @extents.size.ceil_div(pairs_per_group)
+    and (every at in 0..@extents.size {
+      @groups[at / pairs_per_group].least_gap <= @extents[at].gap
+        and @extents[at].reach <= @groups[at / pairs_per_group].greatest_reach
+    })
+    and every group in 0..@groups.size {
+      any at in group * pairs_per_group..min((group + 1) * pairs_per_group, @extents.size) {
+        @extents[at].gap == @groups[group].least_gap
+          and @extents[at].reach <= @groups[group].greatest_reach
+      }
     }
 }
 
@@ -229,24 +264,4 @@ spec fn is_extent_of<d>(tree: SplitTree<d>, pair: NodePair, extent: Extent) -> B
       extent.reach,
       geometry.reach(tree.nodes[pair.left].bounds, tree.nodes[pair.right].bounds),
     )
-}
-
-spec fn Measures.summarizes<d>(
-  self,
-  tree: SplitTree<d>,
-  pairs: [NodePair],
-  summary: Summary,
-  start: Int,
-  size: Int,
-) -> Bool {
-  end = min(start + size, pairs.size)
-  0 <= start < end <= @extents.size
-    and (every at in start..end {
-      summary.least_gap <= @extents[at].gap and @extents[at].reach <= summary.greatest_reach
-    })
-    and (any at in start..end { summary.least_gap == @extents[at].gap })
-    and (any at in start..end { summary.greatest_reach == @extents[at].reach })
-    and summary.weight == pairs[start..end].sum(pair => {
-      Int(tree.spans.get(pair.left)?.count else 0) * Int(tree.spans.get(pair.right)?.count else 0)
-    })
 }

@@ -30,7 +30,7 @@ pub data Node<d> {
   first_half: NodeId = 0,
 }
 
-pub fn Node.point_count<d>(self) -> Int { @end - @start }
+pub fn Node.point_count<d>(self) -> Int { Int(@end) - @start }
 
 pub fn Node.is_leaf<d>(self) -> Bool { @first_half == 0 }
 

@@ -180,8 +180,7 @@ proof fn both_ways<d>(points: [[F64; d]], radius: F64, indexes: [Int]) {
 
 // What one more repeat adds.
 proof fn repeat_step<d>(cover: Cover<d>, radius: F64, at: Int) {
-  require cover.is_valid()
-  require 0 <= at < cover.repeats.size, 0.0 <= radius
+  require cover.is_valid(), 0 <= at < cover.repeats.size, 0.0 <= radius
 
   spec tree = cover.tree
   spec count = tree.nodes[cover.repeats[at]].point_count()
@@ -203,8 +202,7 @@ proof fn repeat_step<d>(cover: Cover<d>, radius: F64, at: Int) {
 
 // What one more cluster pair adds.
 proof fn pair_step<d>(cover: Cover<d>, radius: F64, at: Int) {
-  require cover.is_valid()
-  require 0 <= at < cover.pairs.size
+  require cover.is_valid(), 0 <= at < cover.pairs.size
 
   spec tree = cover.tree
   spec pair = cover.pairs[at]
@@ -258,7 +256,7 @@ proof fn column<d>(tree: SplitTree<d>, radius: F64, pair: NodePair, j: Int, end:
 }
 
 proof fn rectangle<d>(tree: SplitTree<d>, radius: F64, pair: NodePair, end: Int) {
-  require pairing.are_apart(tree, pair)
+  require tree.is_valid(), pairing.are_apart(tree, pair)
 
   spec covered = tree.nodes[pair.left].point_count() * slots_below(tree.nodes[pair.right], end)
   claim 0 <= near_below(tree, radius, pair, end) <= covered

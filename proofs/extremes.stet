@@ -26,8 +26,7 @@ proof fn every_distance_is_bounded<d>(cover: Cover<d>) {
 }
 
 proof fn slot_distance_is_bounded<d>(cover: Cover<d>, i: Int, j: Int) {
-  require cover.is_valid()
-  require 0 <= i < j < cover.tree.order.size
+  require cover.is_valid(), 0 <= i < j < cover.tree.order.size
   claim is_bounded(cover, distance(cover.tree.point(i), cover.tree.point(j)))
 
   tree = cover.tree
@@ -42,8 +41,7 @@ proof fn slot_distance_is_bounded<d>(cover: Cover<d>, i: Int, j: Int) {
 }
 
 proof fn slots_make_a_link<d>(cover: Cover<d>, i: Int, j: Int) {
-  require cover.is_valid()
-  require 0 <= i < j < cover.tree.order.size
+  require cover.is_valid(), 0 <= i < j < cover.tree.order.size
 
   spec link = cover.link(cover.tree.order[i], cover.tree.order[j])
   claim is_link(cover.tree.points, link)
@@ -53,8 +51,7 @@ proof fn slots_make_a_link<d>(cover: Cover<d>, i: Int, j: Int) {
 }
 
 proof fn repeat_is_a_link<d>(cover: Cover<d>, leaf: NodeId) {
-  require cover.is_valid()
-  require pairing.is_repeat(cover.tree, leaf)
+  require cover.is_valid(), pairing.is_repeat(cover.tree, leaf)
 
   spec link = cover.link(cover.tree.members(leaf)[0], cover.tree.members(leaf)[1])
   claim is_link(cover.tree.points, link) and link.distance == 0.0

@@ -23,8 +23,7 @@ proof fn order_is_a_numbering<d>(tree: SplitTree<d>) {
 }
 
 proof fn membership<d>(tree: SplitTree<d>, id: NodeId, slot: Int) {
-  require tree.is_valid()
-  require id < tree.nodes.size, 0 <= slot < tree.order.size
+  require tree.is_valid(), id < tree.nodes.size, 0 <= slot < tree.order.size
   claim tree.members(id).has(tree.order[slot]) == tree.has_slot(id, slot)
 
   order_is_a_numbering(tree)
@@ -34,8 +33,7 @@ proof fn membership<d>(tree: SplitTree<d>, id: NodeId, slot: Int) {
 }
 
 proof fn member_has_slot<d>(tree: SplitTree<d>, id: NodeId, index: Int) {
-  require tree.is_valid()
-  require id < tree.nodes.size, tree.members(id).has(index)
+  require tree.is_valid(), id < tree.nodes.size, tree.members(id).has(index)
   claim 0 <= index < tree.points.size and tree.has_slot(id, slot_of(tree, index))
 
   order_is_a_numbering(tree)
@@ -43,8 +41,7 @@ proof fn member_has_slot<d>(tree: SplitTree<d>, id: NodeId, index: Int) {
 }
 
 proof fn slots_covered_once<d>(cover: Cover<d>, i: Int, j: Int) {
-  require cover.is_valid()
-  require 0 <= i <= j < cover.tree.order.size
+  require cover.is_valid(), 0 <= i <= j < cover.tree.order.size
   claim pairing.times_covered(cover.tree, cover.pairs, i, j)
     == Int(cover.tree.point(i) != cover.tree.point(j))
 
@@ -60,8 +57,7 @@ proof fn slots_covered_once<d>(cover: Cover<d>, i: Int, j: Int) {
 }
 
 proof fn slots_are_bounded<d>(cover: Cover<d>, pair: NodePair, i: Int, j: Int) {
-  require cover.is_valid()
-  require pairing.covers(cover.tree, pair, i, j)
+  require cover.is_valid(), pairing.covers(cover.tree, pair, i, j)
   claim 0.0
     <= cover.gap(pair)
     <= distance(cover.tree.point(i), cover.tree.point(j))

@@ -18,7 +18,7 @@ fn main() {
   measure<2>("subnormal", spread.map(point => scaled(point, -1030)), 6.0)
   measure<2>("one tiny distance", spread + [[0.0, 0.0], [1e-200, 0.0]], 6.0)
   measure("every pair apart", spread[..2000], 1e9)
-  measure<8>("8 dimensions", List.filled_by(2000, _ => random_point<8>(edit rng)), 3.0)
+  measure<4>("4 dimensions", List.filled_by(4000, _ => random_point<4>(edit rng)), 3.0)
 }
 
 fn scaled(point: [F64; 2], exponent: Int) -> [F64; 2] {
@@ -36,7 +36,7 @@ fn measure<d>(name: Str, points: [[F64; d]], separation: F64, rounds: Int = 1) {
   var total = 0.0
   start = Clock.monotonic()
   for _ in 0..rounds {
-    cover = Cover<d>.new(points, separation)
+    cover = Cover<d>.new(copy points, separation)
     span = cover.diameter() else panic("there are too few points")
     for at in 0..cover.pair_count() { total += cover.pair(at).min_distance / span.at_most }
     total += cover.network().links.sum(link => link.distance / span.at_most)
