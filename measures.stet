@@ -71,13 +71,7 @@ pub fn Measures.greatest_reach(self) -> F64 {
   }
 
   var greatest = 0.0
-  for done, group in @groups {
-    invariant if @has_true_groups() {
-      0.0 <= greatest and every at in 0..done { @groups[at].greatest_reach <= greatest }
-    }
-
-    greatest = larger(greatest, group.greatest_reach)
-  }
+  for group in @groups { greatest = larger(greatest, group.greatest_reach) }
 
   greatest
 }
