@@ -24,5 +24,5 @@
 
 ## Other rules
 - 0.0 and -0.0 are the same position.
-- The same points in the same order always give the same answers. If several pairs tie for closest
-  or farthest, which of them is returned isn't promised.
+- The same points in the same order always give the same answers, on any number of cores. If several
+  pairs tie for closest or farthest, which of them is returned isn't promised.

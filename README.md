@@ -47,37 +47,51 @@ exact lengths, so allow for rounding if you check one by adding up or dividing F
 
 ## Choosing a separation
 A larger separation gives tighter answers. The number of pairs grows in step with the points, but
-also roughly as s to the power of the dimensions, so use the least that will do. A pair takes 8
-bytes and a link 24. bench/main.stet gave these times on one core, for evenly spread points:
+also roughly as s to the power of the dimensions, so use the least that will do. A cover takes about
+30 bytes for each pair, and a network 24 more while you keep it. A cover stores each pair's bounds,
+which makes reading and counting quick, so reuse one for all of your questions.
+
+`new`, `network` and `count_within` use several cores, and give the same answers on any number of
+them. bench/main.stet gave these times on four, for evenly spread points:
 
 | Points | Dimensions | s | Cluster pairs | `new` | `network` | Each other answer |
 |-:|-:|-:|-:|-:|-:|-:|
-| 10,000 | 2 | 6 | 1.1 million | 25 ms | 4 ms | 4 ms |
-| 100,000 | 2 | 6 | 13 million | 0.3 s | 0.3 s | 0.06 s |
-| 1,000,000 | 2 | 3 | 42 million | 1.5 s | 1.2 s | 0.2 s |
-| 100,000 | 3 | 3 | 31 million | 0.8 s | 0.2 s | 0.2 s |
+| 10,000 | 2 | 6 | 1.1 million | 15 ms | 2 ms | under 1 ms |
+| 100,000 | 2 | 6 | 13 million | 85 ms | 20 ms | under 1 ms |
+| 1,000,000 | 2 | 3 | 42 million | 0.3 s | 0.1 s | up to 2 ms |
+| 100,000 | 3 | 3 | 31 million | 0.17 s | 45 ms | up to 3 ms |
+
+Pairing up is a few times slower if some cluster's width times s is below 1e-135 or near or above
+1e135. bench/unusual times such inputs, and bench/surveys a realistic mix of calls.
 
 ## What's proved and what's tested
 These are proved in one to four dimensions, for any points, with F64 rounding included:
 - `Cover.new` keeps your points, and refuses just the input that's listed above.
+- `count_within` refuses just a NaN.
+
+These are proved in the same way of any *valid* cover: one whose tree, pairs and stored bounds are as
+`Cover.is_valid` says. That `Cover.new` makes a valid one is only tested.
 - Two points at different positions are in exactly one cluster pair, and two at the same position are
   in none.
 - A pair's `min_distance` and `max_distance` hold for all the points that it represents, and
   `min_distance` is at least s times any distance inside either cluster.
-- The true count of nearby pairs is between the two integers.
 - The closest pair is two of your points, and no two are closer.
 - The diameter's far pair is two of your points, and no two are farther apart than its upper bound.
+- Going through every cluster pair gives two integers that the true count of nearby pairs is between.
+  `count_within` skips most pairs, and that it gives those same integers is only tested.
 
 The proofs are about calls that return. Indexes and integer sums are checked as the code runs.
 
-These are only tested, mostly against brute force, on points that include ties, repeats, and the
+These are also only tested, mostly against brute force, on points that include ties, repeats, and the
 largest and smallest floats:
 - The network's links and its stretch, by finding the shortest routes. network.stet has the argument
   for the bound.
 - How narrow the two brackets are, and how few the pairs.
 - That clusters are also separated by their bounding boxes, and in exact arithmetic.
 - That `distance` is accurate.
-- More than four dimensions. The cluster pairs are tested in six, and the closest pair and both
-  brackets in five.
+- That every answer, and the order of the pairs, members and links, is exactly that of the plain
+  version in tests/plain.tests.
+- More than four dimensions. The cluster pairs are tested in six, and the other answers in five.
 
-test/large.stet also checks the answers on 100,000 points.
+test/large.stet also checks the rules on 100,000 points. test/surveys.stet checks every answer for up
+to 200,000 points against recorded ones, on real threads.
