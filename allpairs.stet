@@ -126,9 +126,7 @@ fn Cover.link_across<d>(self, pair: NodePair) -> Link {
 
 // What `Cover.new` is tested to return, and what the proofs about a cover start from.
 pub spec fn Cover.is_valid<d>(self) -> Bool {
-  @tree.is_valid()
-    and pairing.is_complete(@tree, @pairs, @repeats, @separation)
-    and @measures.describes(@tree, @pairs)
+  pairing.is_complete(@tree, @pairs, @repeats, @separation) and @measures.describes(@tree, @pairs)
 }
 
 // The link joins two different points, and has their distance.

@@ -19,6 +19,10 @@ const shrink = 2.409919865102884e-181
 pub data Bounds<d> { sides: [[F64; 2]; d] }
 
 pub fn Bounds.around<d>(point: [F64; d]) -> Bounds<d> {
+  claim every axis in 0..d {
+    identical(result.low(axis), point[axis]) and identical(result.high(axis), point[axis])
+  }
+
   var sides = [[0.0; 2]; d]
   for axis in 0..d { sides[axis] = [point[axis], point[axis]] }
   Bounds { sides }
@@ -49,7 +53,7 @@ pub fn Bounds.center<d>(self) -> [F64; d] { per_axis<d>(axis => midpoint(@low(ax
 
 // Returns the axis along which the box is longest, or none if the box is a single position.
 pub fn Bounds.longest_axis<d>(self) -> Size? {
-  claim if result is some(axis) { axis < d }
+  claim if result is some(axis) { axis < d and @low(axis) < @high(axis) }
   claim if result is none and @is_valid() { @is_one_position() }
 
   var longest: Size? = none, longest_side = 0.0

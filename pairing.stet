@@ -59,7 +59,8 @@ fn descend<d>(tree: SplitTree<d>, separation: F64, light: Int) -> List<NodePair>
       found.push(pair)
     } else if pair.left == pair.right {
       // Two points of a node are both in one half, or one in each.
-      (first, second) = left.halves() else continue
+      if left.is_leaf() { continue }
+      (first, second) = (left.first_half, left.first_half + 1)
       pending.push(NodePair { left: second, right: second })
       pending.push(NodePair { left: first, right: second })
       pending.push(NodePair { left: first, right: first })
@@ -191,7 +192,7 @@ fn limit_of<d>(node: Node<d>, separation: F64) -> F64 {
 }
 
 fn is_well_separated<d>(a: Node<d>, b: Node<d>, separation: F64) -> Bool {
-  if a.halves() is none and b.halves() is none { return true }
+  if a.is_leaf() and b.is_leaf() { return true }
   geometry.gap(a.bounds, b.bounds) > clearance<d>(geometry.larger(a.width, b.width), separation)
 }
 
@@ -237,7 +238,7 @@ pub spec fn is_kept<d>(tree: SplitTree<d>, pair: NodePair, separation: F64) -> B
 
 pub spec fn is_repeat<d>(tree: SplitTree<d>, id: NodeId) -> Bool {
   id < tree.nodes.size
-    and tree.nodes[id].halves() is none
+    and tree.nodes[id].is_leaf()
     and tree.nodes[id].end - tree.nodes[id].start > 1
 }
 

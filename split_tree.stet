@@ -4,6 +4,8 @@
 import parallel
 import ./geometry { Bounds }
 
+part proofs/split_tree
+
 // Nodes are numbered by a u32, which halves the memory that the cluster pairs take, and a tree has
 // almost two nodes for each point.
 pub const max_points = 1 << 31
@@ -34,10 +36,6 @@ pub fn Node.point_count<d>(self) -> Int { Int(@end) - @start }
 
 pub fn Node.is_leaf<d>(self) -> Bool { @first_half == 0 }
 
-pub fn Node.halves<d>(self) -> (NodeId, NodeId)? {
-  if @is_leaf() { none } else { (@first_half, @first_half + 1) }
-}
-
 pub data Span { start: u32, count: u32 }
 
 // The root is nodes[0]. A tree without points has no nodes. A leaf with several points is also
@@ -49,26 +47,38 @@ pub type SplitTree<d> {
   // Each node's slots again, since reading or counting the pairs needs nothing else of a node.
   pub readonly spans: List<Span>,
 }
+  claim @points.size <= max_points, all_finite(@points)
+  claim is_permutation(@order, range_list(0, @points.size)), has_root(@nodes, @order.size)
+  claim are_spans(@spans, @nodes), is_tree(@points, @order, @nodes)
 
 // While the tree grows, each point moves along with its index, so that it's read in order.
 data Entry<d> { point: [F64; d], index: Int }
+
+// A node that's stored, but hasn't been cut yet. These are indexes into the slices being grown.
+data Task { at: Size, start: Size, end: Size }
 
 pub fn SplitTree.new<d>(take points: List<[F64; d]>) -> SplitTree<d> {
   require d > 0, points.size <= max_points
   proved require all_finite(points)
   claim identical(result.points, old points)
+  claim terminates
+  claim never panics except ["deep recursion"]
 
   if points.is_empty() { return SplitTree { points, order: [], nodes: [], spans: [] } }
 
   var entries = parallel.filled_by(points.size, index => Entry { point: points[index], index })
   blank = Node<d> { bounds: Bounds.around([0.0; d]), width: 0.0, start: 0, end: 0 }
   var nodes = List.filled(2 * points.size, blank)
-  grow(edit entries, edit nodes, 0, enclose(entries, 0), most_nested_calls)
+  spec given = entries
+  grow(edit entries, edit nodes, 0, 0, most_nested_calls)
+  order = parallel.map(entries, entry => entry.index)
+  proof entries_give_an_order(points, given, entries, order)
+  proof grown_is_a_tree(points, order, entries, nodes)
 
   // There's no cut after the last slot.
   nodes.pop()
   spans = parallel.map(nodes, node => Span { start: node.start, count: node.end - node.start })
-  SplitTree { points, order: parallel.map(entries, entry => entry.index), nodes, spans }
+  SplitTree { points, order, nodes, spans }
 }
 
 // Returns the indexes of a node's points.
@@ -88,58 +98,156 @@ pub fn SplitTree.repeats<d>(self) -> List<NodeId> {
   leaves
 }
 
-// Stores a node and all that's below it. The slices are just that node's share of the tree's.
+// Stores a node around these entries as nodes[top], and all that's below it. The slices are just
+// that node's share of the tree's, and `offset` is its first slot.
 // allow(deep-input): it's never more than most_nested_calls deep
 fn grow<d>(
   edit entries: [Entry<d>],
   edit nodes: [Node<d>],
-  top_id: NodeId,
-  top: Node<d>,
+  offset: Size,
+  top: Size,
   calls_left: Size,
 ) {
-  decreases calls_left
+  // The prover can't follow a `proved require` through a recursion on several cores, so these run.
+  require entries.size > 0, nodes.size == 2 * entries.size, offset + entries.size <= max_points
+  require top == 0 or top == nodes.size - 1
+  require entries.all(entry => entry.point.all(coordinate => coordinate.is_finite()))
+  decreases 2 * calls_left + 1
 
-  offset: Int = top.start
-  var pending: List<(NodeId, Node<d>)> = [(top_id, top)]
-  while pending.pop() is some((id, node)) {
-    (start, end) = (node.start - offset, node.end - offset)
-    axis = node.bounds.longest_axis() else {
-      nodes[id - 2 * offset] = node
-      nodes[2 * start + 1..2 * end - 1].fill(node)
-      continue
+  spec whole = Task { at: top, start: 0, end: (old entries).size }
+  claim is_built(old entries, entries, old nodes, nodes, offset, whole)
+
+  nodes[top] = enclose(entries, u32(offset))
+
+  spec first_nodes = nodes
+  var pending: List<Task> = [Task { at: top, start: 0, end: entries.size }]
+  while not pending.is_empty() {
+    invariant is_confined(old entries, entries, first_nodes, nodes, whole)
+    invariant is_growing(entries, nodes, offset, whole, pending)
+    decreases work_in(pending)
+
+    spec (entries_before, nodes_before, tasks) = (entries, nodes, pending)
+    task = pending.pop() else never
+    if grow_one(edit entries, edit nodes, offset, task, calls_left) is some(middle) {
+      pending.push(task.second_half(middle))
+      pending.push(task.first_half(middle))
+      proof after_cutting(
+        entries_before, entries, nodes_before, nodes, offset, whole, tasks, middle,
+      )
+    } else {
+      proof after_growing(entries_before, entries, nodes_before, nodes, offset, whole, tasks)
     }
 
-    cut = cut_between(node.bounds.low(axis), node.bounds.high(axis))
-    middle = start + partition(edit entries[start..end], axis, cut)
-    first = enclose(entries[start..middle], node.start)
-    second = enclose(entries[middle..end], first.end)
-    first_half = 2 * first.end - 1
+    proof confined_twice(
+      old entries,
+      entries_before,
+      entries,
+      first_nodes,
+      nodes_before,
+      nodes,
+      whole,
+      task,
+    )
+  }
 
-    if calls_left > 0 and min(middle - start, end - middle) >= least_points_for_a_core {
-      entries[start..end].edit_split(middle - start, (edit first_entries, edit second_entries) => {
-        nodes[2 * start..2 * end].edit_split(
-          2 * (middle - start),
-          (edit first_nodes, edit second_nodes) => {
-            _ = parallel.both_complete(
-              () => grow(edit first_entries, edit first_nodes, first_half, first, calls_left - 1),
-              () => grow(
-                edit second_entries,
-                edit second_nodes,
-                first_half + 1,
-                second,
-                calls_left - 1,
-              ),
-            )
-          },
+  proof stays_tight(old entries, entries, nodes[top].bounds)
+}
+
+// Cuts a node, and returns where its second half begins. Returns none if that leaves nothing to do,
+// since the node is a leaf, or its halves were large enough to grow on separate cores.
+// allow(deep-input): it's never more than most_nested_calls deep
+inline fn grow_one<d>(
+  edit entries: [Entry<d>],
+  edit nodes: [Node<d>],
+  offset: Size,
+  task: Task,
+  calls_left: Size,
+) -> Size? {
+  decreases 2 * calls_left
+  proved require are_shares(entries, nodes, offset), is_waiting(entries, nodes, offset, task)
+  claim is_confined(old entries, entries, old nodes, nodes, task)
+  claim match result {
+    some(middle) => is_cut(entries, nodes, offset, task, middle)
+    none => is_grown(entries, nodes, offset, task)
+  }
+
+  Task { start, end, .. } = task
+  middle = try divide(edit entries, edit nodes, offset, task)
+
+  spec (divided_entries, divided_nodes) = (entries, nodes)
+  if calls_left > 0 and min(middle - start, end - middle) >= least_points_for_a_core {
+    size = middle - start
+    entries[start..end].edit_split(size, (edit first_entries, edit second_entries) => {
+      nodes[2 * start..2 * end].edit_split(2 * size, (edit first_nodes, edit second_nodes) => {
+        _ = parallel.both_complete(
+          () => grow(
+            edit first_entries,
+            edit first_nodes,
+            offset + start,
+            2 * size - 1,
+            calls_left - 1,
+          ),
+          () => grow(edit second_entries, edit second_nodes, offset + middle, 0, calls_left - 1),
         )
       })
-    } else {
-      pending.push((first_half + 1, second))
-      pending.push((first_half, first))
-    }
+    })
 
-    nodes[id - 2 * offset] = Node { ..node, first_half }
+    proof halves_are_grown(divided_entries, entries, divided_nodes, nodes, offset, task, middle)
+    return none
   }
+
+  nodes[2 * middle - 1] = enclose(entries[start..middle], u32(offset + start))
+  nodes[2 * middle] = enclose(entries[middle..end], u32(offset + middle))
+  proof halves_finish_a_node(entries, nodes, offset, task, middle)
+  middle
+}
+
+// Shares a node's entries out between its halves, and returns where the second begins. If it's a
+// single position, makes it a leaf and returns none.
+inline fn divide<d>(
+  edit entries: [Entry<d>],
+  edit nodes: [Node<d>],
+  offset: Size,
+  task: Task,
+) -> Size? {
+  proved require are_shares(entries, nodes, offset), is_waiting(entries, nodes, offset, task)
+  claim is_confined(old entries, entries, old nodes, nodes, task)
+  claim match result {
+    some(middle) => is_divided(entries, nodes, offset, task, middle)
+    none => is_grown(entries, nodes, offset, task)
+  }
+
+  Task { at, start, end } = task
+  node = nodes[at]
+  axis = node.bounds.longest_axis() else {
+    nodes[2 * start + 1..2 * end - 1].fill(node)
+    return none
+  }
+
+  cut = cut_between(node.bounds.low(axis), node.bounds.high(axis))
+  middle = start + partition(edit entries[start..end], axis, cut)
+  proof sides_have_points(
+    (old entries)[start..end],
+    entries[start..end],
+    node.bounds,
+    axis,
+    cut,
+    middle - start,
+  )
+  nodes[at].first_half = NodeId(2 * (offset + middle) - 1)
+  middle
+}
+
+fn Task.first_half(self, middle: Size) -> Task {
+  require 0 < middle <= max_points
+
+  Task { at: 2 * middle - 1, start: @start, end: middle }
+}
+
+fn Task.second_half(self, middle: Size) -> Task {
+  require middle <= max_points
+
+  Task { at: 2 * middle, start: middle, end: @end }
 }
 
 // Returns the middle of a side, which has to be below `high` so that neither half is empty. Between
@@ -152,10 +260,15 @@ fn cut_between(low: F64, high: F64) -> F64 {
 // Moves the points that aren't beyond the cut to the front, and returns where the others begin.
 fn partition<d>(edit entries: [Entry<d>], axis: Size, cut: F64) -> Size {
   require axis < d
+  claim result <= entries.size, is_permutation(entries, old entries)
+  claim every slot, entry in entries { (entry.point[axis] <= cut) == (slot < result) }
 
   // A branch here couldn't be predicted, so a point that stays is swapped with itself.
   var middle = 0
   for slot in 0..entries.size {
+    invariant 0 <= middle <= slot, is_permutation(entries, old entries)
+    invariant every done in 0..slot { (entries[done].point[axis] <= cut) == (done < middle) }
+
     moves = Int(entries[slot].point[axis] <= cut)
     entries.swap(slot - moves * (slot - middle), slot)
     middle += moves
@@ -166,26 +279,37 @@ fn partition<d>(edit entries: [Entry<d>], axis: Size, cut: F64) -> Size {
 
 // Returns a node around these entries, whose slots begin at `start`.
 fn enclose<d>(entries: [Entry<d>], start: u32) -> Node<d> {
-  require entries.size > 0
+  require entries.size > 0, start + entries.size <= max_points
+  proved require every entry in entries { geometry.is_finite(entry.point) }
+  claim result.is_leaf(), fits(result, entries, start)
 
   var bounds = Bounds.around(entries[0].point)
-  for entry in entries[1..] { bounds.include(entry.point) }
+  for slot in 1..entries.size {
+    invariant all_inside(entries[..slot], bounds), is_tight(entries[..slot], bounds)
 
+    spec before = bounds
+    bounds.include(entries[slot].point)
+    proof one_more_inside(entries, slot, before, bounds)
+  }
+
+  proof geometry.width_is_a_length(bounds, entries[0].point)
   width = if entries.size == 1 { 0.0 } else { bounds.width() }
   Node { bounds, width, start, end: start + u32(entries.size) }
 }
 
-pub spec fn SplitTree.is_valid<d>(self) -> Bool {
-  all_finite(@points)
-    and is_permutation(@order, range_list(0, @points.size))
-    and has_root(@nodes, @order.size)
-    and @spans.size == @nodes.size
-    and every id in 0..@nodes.size {
-      is_sound(@points, @order, @nodes[id])
-        and is_finished(@nodes, id)
-        and @spans[id].start == @nodes[id].start
-        and @spans[id].count == @nodes[id].end - @nodes[id].start
-    }
+// Each node holds its points, has its halves, and is numbered as NodeId says.
+pub spec fn is_tree<d>(points: [[F64; d]], order: [Int], nodes: [Node<d>]) -> Bool {
+  opaque
+
+  nodes.size == max(2 * order.size - 1, 0) and every id in 0..nodes.size {
+    is_sound(points, order, nodes[id]) and is_finished(nodes, id) and is_numbered(nodes, id)
+  }
+}
+
+pub spec fn are_spans<d>(spans: [Span], nodes: [Node<d>]) -> Bool {
+  spans.size == nodes.size and every id in 0..nodes.size {
+    spans[id].start == nodes[id].start and spans[id].count == nodes[id].end - nodes[id].start
+  }
 }
 
 pub spec fn all_finite<d>(points: [[F64; d]]) -> Bool {
@@ -212,18 +336,35 @@ pub spec fn has_root<d>(nodes: [Node<d>], point_count: Int) -> Bool {
 // The node has some points, its box holds them all, and its width is that box's.
 pub spec fn is_sound<d>(points: [[F64; d]], order: [Int], node: Node<d>) -> Bool {
   node.start < node.end <= order.size
-    and identical(node.width, node.bounds.width())
+    and node.width == node.bounds.width()
     and every slot in node.start..node.end { node.bounds.holds(point_at(points, order, slot)) }
 }
 
 // The node is one position, or else it has two halves that share out its slots, and whose boxes
 // don't touch.
 pub spec fn is_finished<d>(nodes: [Node<d>], id: Int) -> Bool {
-  0 <= id < nodes.size and match nodes[id].halves() {
-    none => nodes[id].bounds.is_one_position()
-    some((left, right)) =>
-      left < nodes.size and right < nodes.size and are_halves(nodes[id], nodes[left], nodes[right])
-  }
+  require 0 <= id < nodes.size
+
+  node = nodes[id]
+  if node.is_leaf() { return node.bounds.is_one_position() }
+  node.first_half + 1 < nodes.size
+    and are_halves(node, nodes[node.first_half], nodes[node.first_half + 1])
+}
+
+// The node's number is among those of its slots. It's cut where its halves' numbers say, or else
+// it's copied to the numbers between its slots.
+pub spec fn is_numbered<d>(nodes: [Node<d>], id: Int) -> Bool {
+  require 0 <= id < nodes.size
+
+  node = nodes[id]
+  2 * node.start <= id < 2 * node.end
+    and if node.is_leaf() {
+      every other in 2 * node.start + 1..2 * node.end - 1 {
+        other < nodes.size and identical(nodes[other], node)
+      }
+    } else {
+      node.first_half < nodes.size and node.first_half == 2 * nodes[node.first_half].end - 1
+    }
 }
 
 pub spec fn are_halves<d>(whole: Node<d>, left: Node<d>, right: Node<d>) -> Bool {

@@ -30,7 +30,8 @@ fn check_tree(points: [[F64; 3]]) {
       expect values.min() == node.bounds.low(axis) and values.max() == node.bounds.high(axis)
     }
 
-    if node.halves() is some((left, right)) {
+    if not node.is_leaf() {
+      (left, right) = (node.first_half, node.first_half + 1)
       expect tree.members(left) + tree.members(right) == members
       expect geometry.gap(tree.nodes[left].bounds, tree.nodes[right].bounds) > 0.0
     } else {

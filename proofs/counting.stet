@@ -196,8 +196,19 @@ proof fn repeat_step<d>(cover: Cover<d>, radius: F64, at: Int) {
   }
 
   triangle(tree, radius, leaf, tree.order.size)
-  prove pairing.within_each(cover.repeats[..at + 1])
-    == pairing.within_each(cover.repeats[..at]) + [pairing.within(leaf)]
+  prove slots_below(tree.nodes[leaf], tree.order.size) == count
+  prove near_below(tree, radius, pairing.within(leaf), tree.order.size) == count * (count - 1) / 2
+  one_more_repeat(tree, radius, cover.repeats, at)
+}
+
+proof fn one_more_repeat<d>(tree: SplitTree<d>, radius: F64, repeats: [NodeId], at: Int) {
+  require 0 <= at < repeats.size
+  claim near_in(tree, radius, pairing.within_each(repeats[..at + 1]))
+    == near_in(tree, radius, pairing.within_each(repeats[..at]))
+      + near_below(tree, radius, pairing.within(repeats[at]), tree.order.size)
+
+  prove pairing.within_each(repeats[..at + 1])
+    == pairing.within_each(repeats[..at]) + [pairing.within(repeats[at])]
 }
 
 // What one more cluster pair adds.
@@ -256,7 +267,7 @@ proof fn column<d>(tree: SplitTree<d>, radius: F64, pair: NodePair, j: Int, end:
 }
 
 proof fn rectangle<d>(tree: SplitTree<d>, radius: F64, pair: NodePair, end: Int) {
-  require tree.is_valid(), pairing.are_apart(tree, pair)
+  require pairing.are_apart(tree, pair)
 
   spec covered = tree.nodes[pair.left].point_count() * slots_below(tree.nodes[pair.right], end)
   claim 0 <= near_below(tree, radius, pair, end) <= covered

@@ -84,7 +84,7 @@ proof fn least_gap_is_a_distance<d>(cover: Cover<d>, nearest: NodePair) {
 
   tree = cover.tree
   (left, right) = (tree.nodes[nearest.left], tree.nodes[nearest.right])
-  if left.halves() is none and right.halves() is none {
+  if left.is_leaf() and right.is_leaf() {
     slots_make_a_link(cover, left.start, right.start)
     geometry.gap_of_positions(
       left.bounds,
@@ -94,7 +94,7 @@ proof fn least_gap_is_a_distance<d>(cover: Cover<d>, nearest: NodePair) {
     )
   } else {
     // This can't happen. Two points of the larger cluster would be in a pair with a smaller gap.
-    id = if left.halves() is not none { nearest.left } else { nearest.right }
+    id = if not left.is_leaf() { nearest.left } else { nearest.right }
     start = tree.nodes[id].start
     pairing.gap_exceeds_inside(tree, nearest, cover.separation, id, start, start + 1)
     slot_distance_is_bounded(cover, start, start + 1)

@@ -38,6 +38,18 @@ pub proof fn distance_at_one_position<d>(bounds: Bounds<d>, p: [F64; d], q: [F64
   length_of_zeros(offsets_between(p, q))
 }
 
+pub proof fn width_is_a_length<d>(bounds: Bounds<d>, point: [F64; d]) {
+  require bounds.holds(point)
+  claim 0.0 <= bounds.width()
+  claim if bounds.is_one_position() { bounds.width() == 0.0 } by {
+    prove every axis in 0..d { greatest_offsets(bounds, bounds)[axis] == 0.0 }
+
+    length_of_zeros(greatest_offsets(bounds, bounds))
+  }
+
+  boxes_bound_distance(bounds, bounds, point, point)
+}
+
 pub proof fn distance_is_symmetric<d>(p: [F64; d], q: [F64; d]) {
   require is_finite(p), is_finite(q)
   claim 0.0 <= distance(p, q), distance(p, q) == distance(q, p)

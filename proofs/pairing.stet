@@ -10,7 +10,6 @@ pub proof fn gap_exceeds_inside<d>(
   i: Int,
   j: Int,
 ) {
-  require tree.is_valid()
   require 1.0 <= separation, separation.is_finite(), is_kept(tree, pair, separation)
   require id == pair.left or id == pair.right, tree.has_slot(id, i), tree.has_slot(id, j)
 
@@ -18,12 +17,12 @@ pub proof fn gap_exceeds_inside<d>(
   spec right = tree.nodes[pair.right]
   spec inside = geometry.distance(tree.point(i), tree.point(j))
   claim inside * separation <= geometry.gap(left.bounds, right.bounds)
-  claim if left.halves() is not none or right.halves() is not none {
+  claim if not left.is_leaf() or not right.is_leaf() {
     inside < geometry.gap(left.bounds, right.bounds)
   }
 
   bounds = tree.nodes[id].bounds
-  if left.halves() is none and right.halves() is none {
+  if left.is_leaf() and right.is_leaf() {
     geometry.distance_at_one_position(bounds, tree.point(i), tree.point(j))
     geometry.boxes_bound_distance(
       left.bounds,

@@ -3,7 +3,7 @@
 part of allpairs
 
 spec fn slot_of<d>(tree: SplitTree<d>, index: Int) -> Int {
-  require tree.is_valid(), 0 <= index < tree.points.size
+  require 0 <= index < tree.points.size
   claim 0 <= result < tree.order.size and tree.order[result] == index
   claim identical(tree.point(result), tree.points[index])
 
@@ -13,7 +13,6 @@ spec fn slot_of<d>(tree: SplitTree<d>, index: Int) -> Int {
 }
 
 proof fn order_is_a_numbering<d>(tree: SplitTree<d>) {
-  require tree.is_valid()
   claim tree.order.size == tree.points.size
   claim every index in tree.order { 0 <= index < tree.points.size }
   claim every index in 0..tree.points.size { tree.order.has(index) }
@@ -23,7 +22,7 @@ proof fn order_is_a_numbering<d>(tree: SplitTree<d>) {
 }
 
 proof fn membership<d>(tree: SplitTree<d>, id: NodeId, slot: Int) {
-  require tree.is_valid(), id < tree.nodes.size, 0 <= slot < tree.order.size
+  require id < tree.nodes.size, 0 <= slot < tree.order.size
   claim tree.members(id).has(tree.order[slot]) == tree.has_slot(id, slot)
 
   order_is_a_numbering(tree)
@@ -33,7 +32,7 @@ proof fn membership<d>(tree: SplitTree<d>, id: NodeId, slot: Int) {
 }
 
 proof fn member_has_slot<d>(tree: SplitTree<d>, id: NodeId, index: Int) {
-  require tree.is_valid(), id < tree.nodes.size, tree.members(id).has(index)
+  require id < tree.nodes.size, tree.members(id).has(index)
   claim 0 <= index < tree.points.size and tree.has_slot(id, slot_of(tree, index))
 
   order_is_a_numbering(tree)
