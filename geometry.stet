@@ -10,6 +10,9 @@ part proofs/geometry
 const shortest_plain_length = 1e-135
 const longest_plain_length = 1e135
 
+// The distance between neighboring floats near zero.
+pub const least_float = 5e-324
+
 // These are 2^600 and 2^-600, since scaling by a power of two loses no digits.
 const enlarge = 4.149515568880993e180
 const shrink = 2.409919865102884e-181

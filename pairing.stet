@@ -2,13 +2,10 @@
 
 import parallel
 import ./batch { Batch, Candidate, Shape }
-import ./geometry
+import ./geometry { least_float }
 import ./split_tree { Node, NodeId, Span, SplitTree }
 
 part proofs/pairing
-
-// The distance between neighboring floats near zero.
-const least_float = 5e-324
 
 // With fewer points than this, setting up batches takes longer than it saves.
 const fewest_points_for_batches = 32
@@ -211,7 +208,7 @@ pub spec fn is_complete<d>(
   separation: F64,
 ) -> Bool {
   (every pair in pairs { is_kept(tree, pair, separation) })
-    and (every id in repeats { is_repeat(tree, id) })
+    and (every id in repeats { split_tree.is_repeat(tree, id) })
     and every j in 0..tree.order.size {
       every i in 0..j {
         times_covered(tree, pairs, i, j) + times_covered(tree, within_each(repeats), i, j) == 1
@@ -234,12 +231,6 @@ pub spec fn within_each(ids: [NodeId]) -> [NodePair] { ids.map(id => within(id))
 pub spec fn is_kept<d>(tree: SplitTree<d>, pair: NodePair, separation: F64) -> Bool {
   are_apart(tree, pair)
     and is_well_separated(tree.nodes[pair.left], tree.nodes[pair.right], separation)
-}
-
-pub spec fn is_repeat<d>(tree: SplitTree<d>, id: NodeId) -> Bool {
-  id < tree.nodes.size
-    and tree.nodes[id].is_leaf()
-    and tree.nodes[id].end - tree.nodes[id].start > 1
 }
 
 // The left node's slots come before the right's, and the two share no position.

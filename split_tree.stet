@@ -4,7 +4,7 @@
 import parallel
 import ./geometry { Bounds }
 
-part proofs/split_tree
+part proofs/split_tree, proofs/nodes
 
 // Nodes are numbered by a u32, which halves the memory that the cluster pairs take, and a tree has
 // almost two nodes for each point.
@@ -49,6 +49,7 @@ pub type SplitTree<d> {
 }
   claim @points.size <= max_points, all_finite(@points)
   claim is_permutation(@order, range_list(0, @points.size)), has_root(@nodes, @order.size)
+  claim @nodes.size == max(2 * @order.size - 1, 0), @order.size == @points.size
   claim are_spans(@spans, @nodes), is_tree(@points, @order, @nodes)
 
 // While the tree grows, each point moves along with its index, so that it's read in order.
@@ -89,12 +90,18 @@ pub fn SplitTree.members<d>(self, id: NodeId) -> [Int] {
 
 // Returns a leaf for each position that several points share, in the order of their slots.
 pub fn SplitTree.repeats<d>(self) -> List<NodeId> {
+  claim are_repeats(self, result)
+
   // An odd node ends at the next slot, unless it's a copy of a leaf.
   var leaves = List<NodeId>()
-  for id in 1..@spans.size by 2 {
-    if (@spans[id].start == id / 2) & (@spans[id].count > 1) { leaves.push(NodeId(id)) }
+  for slot in 0..@spans.size / 2 {
+    invariant are_first_copies(self, leaves, slot)
+
+    id = 2 * slot + 1
+    if (@spans[id].start == slot) & (@spans[id].count > 1) { leaves.push(NodeId(id)) }
   }
 
+  proof first_copies_are_repeats(self, leaves)
   leaves
 }
 
@@ -301,7 +308,7 @@ fn enclose<d>(entries: [Entry<d>], start: u32) -> Node<d> {
 pub spec fn is_tree<d>(points: [[F64; d]], order: [Int], nodes: [Node<d>]) -> Bool {
   opaque
 
-  nodes.size == max(2 * order.size - 1, 0) and every id in 0..nodes.size {
+  every id in 0..nodes.size {
     is_sound(points, order, nodes[id]) and is_finished(nodes, id) and is_numbered(nodes, id)
   }
 }
@@ -363,7 +370,9 @@ pub spec fn is_numbered<d>(nodes: [Node<d>], id: Int) -> Bool {
         other < nodes.size and identical(nodes[other], node)
       }
     } else {
-      node.first_half < nodes.size and node.first_half == 2 * nodes[node.first_half].end - 1
+      (id == 2 * node.start or id == 2 * node.end - 1)
+        and node.first_half < nodes.size
+        and node.first_half == 2 * nodes[node.first_half].end - 1
     }
 }
 
@@ -378,4 +387,20 @@ pub spec fn SplitTree.point<d>(self, slot: Int) -> [F64; d] { point_at(@points, 
 
 pub spec fn SplitTree.has_slot<d>(self, id: NodeId, slot: Int) -> Bool {
   id < @nodes.size and @nodes[id].start <= slot < @nodes[id].end
+}
+
+pub spec fn is_repeat<d>(tree: SplitTree<d>, id: NodeId) -> Bool {
+  id < tree.nodes.size
+    and tree.nodes[id].is_leaf()
+    and tree.nodes[id].end - tree.nodes[id].start > 1
+}
+
+// Any two slots at one position are together in exactly one of these leaves.
+pub spec fn are_repeats<d>(tree: SplitTree<d>, leaves: [NodeId]) -> Bool {
+  (every id in leaves { is_repeat(tree, id) }) and every j in 0..tree.order.size {
+    every i in 0..j {
+      leaves.count(id => tree.has_slot(id, i) and tree.has_slot(id, j))
+        == Int(tree.point(i) == tree.point(j))
+    }
+  }
 }

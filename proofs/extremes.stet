@@ -51,7 +51,7 @@ proof fn slots_make_a_link<d>(cover: Cover<d>, i: Int, j: Int) {
 }
 
 proof fn repeat_is_a_link<d>(cover: Cover<d>, leaf: NodeId) {
-  require cover.is_valid(), pairing.is_repeat(cover.tree, leaf)
+  require cover.is_valid(), split_tree.is_repeat(cover.tree, leaf)
 
   spec link = cover.link(cover.tree.members(leaf)[0], cover.tree.members(leaf)[1])
   claim is_link(cover.tree.points, link) and link.distance == 0.0

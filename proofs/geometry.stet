@@ -50,6 +50,58 @@ pub proof fn width_is_a_length<d>(bounds: Bounds<d>, point: [F64; d]) {
   boxes_bound_distance(bounds, bounds, point, point)
 }
 
+// Two different positions are never so close that their distance is rounded to 0.
+pub proof fn distance_is_positive<d>(p: [F64; d], q: [F64; d]) {
+  require is_finite(p), is_finite(q), p != q
+  claim distance(p, q) > 0.0
+
+  offsets = offsets_between(p, q)
+  prove every axis in 0..d {
+    0.0 <= offsets[axis] and (p[axis] == q[axis] or least_float <= offsets[axis])
+  } by {
+    offsets_are_in_order(p[axis], p[axis], p[axis], q[axis], q[axis], q[axis])
+  }
+
+  prove every axis in 0..d {
+    if least_float <= offsets[axis] { length(offsets) > 0.0 }
+  } by {
+    length_is_positive(offsets, axis)
+  }
+}
+
+proof fn length_is_positive<d>(offsets: [F64; d], axis: Int) {
+  require 0 <= axis < d, least_float <= offsets[axis], every offset in offsets { 0.0 <= offset }
+  claim length(offsets) > 0.0
+
+  (least, scaled) = (least_float * enlarge, offsets[axis] * enlarge)
+  product_grows(least_float, offsets[axis], enlarge)
+  square_grows(least, scaled)
+  sum_has_its_terms(offsets, enlarge, axis, d)
+  root_grows(least * least, sum_of_squares(offsets, enlarge, d))
+  product_grows((least * least).sqrt(), scaled_length(offsets, enlarge), shrink)
+  scaled_length_grows(offsets, offsets, 1.0)
+  scaled_length_grows(offsets, offsets, shrink)
+}
+
+proof fn sum_has_its_terms(offsets: [F64], scale: F64, axis: Int, count: Int) {
+  require 0 <= axis < count <= offsets.size, 0.0 < scale, scale.is_finite()
+  require every offset in offsets { 0.0 <= offset }
+  claim (offsets[axis] * scale) * (offsets[axis] * scale) <= sum_of_squares(offsets, scale, count)
+
+  sum_grows(offsets, offsets, scale, count - 1)
+  last = offsets[count - 1] * scale
+  square_grows(last, last)
+  addition_grows(0.0, sum_of_squares(offsets, scale, count - 1), last * last, last * last)
+  addition_grows(
+    sum_of_squares(offsets, scale, count - 1),
+    sum_of_squares(offsets, scale, count - 1),
+    0.0,
+    last * last,
+  )
+  unfold sum_of_squares(offsets, scale, count)
+  if axis < count - 1 { sum_has_its_terms(offsets, scale, axis, count - 1) }
+}
+
 pub proof fn distance_is_symmetric<d>(p: [F64; d], q: [F64; d]) {
   require is_finite(p), is_finite(q)
   claim 0.0 <= distance(p, q), distance(p, q) == distance(q, p)
@@ -116,6 +168,7 @@ proof fn scaled_length_grows<d>(shorter: [F64; d], longer: [F64; d], scale: F64)
   claim 0.0 <= scaled_length(shorter, scale) <= scaled_length(longer, scale)
 
   sum_grows(shorter, longer, scale, d)
+  root_grows(sum_of_squares(shorter, scale, d), sum_of_squares(longer, scale, d))
 }
 
 spec fn sum_of_squares(offsets: [F64], scale: F64, count: Int) -> F64 {
@@ -171,6 +224,11 @@ proof fn square_grows(a: F64, b: F64) {
   claim 0.0 <= a * a <= b * b
 
   if b.is_finite() { prove a * a <= a * b <= b * b }
+}
+
+pub proof fn root_grows(a: F64, b: F64) {
+  require 0.0 <= a <= b
+  claim 0.0 <= a.sqrt() <= b.sqrt()
 }
 
 proof fn addition_grows(a: F64, larger_a: F64, b: F64, larger_b: F64) {

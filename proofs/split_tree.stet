@@ -63,7 +63,8 @@ spec fn is_done<d>(entries: [Entry<d>], nodes: [Node<d>], offset: Int, at: Int) 
       node.bounds.is_one_position()
         and every other in 2 * start + 1..2 * end - 1 { identical(nodes[other], node) }
     } else {
-      2 * start < half < 2 * end - 2
+      (at == 2 * start or at == 2 * end - 1)
+        and 2 * start < half < 2 * end - 2
         and node.first_half == 2 * nodes[half].end - 1
         and are_halves(node, nodes[half], nodes[half + 1])
     }
