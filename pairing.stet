@@ -5,7 +5,7 @@ import ./batch { Batch, Candidate, Shape }
 import ./geometry { least_float }
 import ./split_tree { Node, NodeId, Span, SplitTree }
 
-part proofs/pairing
+part proofs/pairing, proofs/descent
 
 // With fewer points than this, setting up batches takes longer than it saves.
 const fewest_points_for_batches = 32
@@ -47,33 +47,73 @@ pub fn pair_up<d>(tree: SplitTree<d>, separation: F64) -> List<NodePair> {
 // Splits pairs one at a time, from the root down. Returns those that are well separated, along with
 // any that weigh no more than `light`, which are left for a batch.
 fn descend<d>(tree: SplitTree<d>, separation: F64, light: Int) -> List<NodePair> {
+  claim expanded(tree, separation, result) == all_pairs(tree, separation)
+  claim every pair in result { is_seed(tree, separation, light, pair) }
+
   var found = List<NodePair>(), pending = List<NodePair>()
   if not tree.nodes.is_empty() { pending.push(NodePair { left: 0, right: 0 }) }
 
-  while pending.pop() is some(pair) {
-    (left, right) = (tree.nodes[pair.left], tree.nodes[pair.right])
-    if left.point_count() * right.point_count() <= light {
-      found.push(pair)
-    } else if pair.left == pair.right {
-      // Two points of a node are both in one half, or one in each.
-      if left.is_leaf() { continue }
-      (first, second) = (left.first_half, left.first_half + 1)
-      pending.push(NodePair { left: second, right: second })
-      pending.push(NodePair { left: first, right: second })
-      pending.push(NodePair { left: first, right: first })
-    } else if is_well_separated(left, right, separation) {
-      found.push(pair)
-    } else if left.width >= right.width {
-      // Two leaves are always well separated, so the wider node has halves.
-      pending.push(NodePair { ..pair, left: left.first_half + 1 })
-      pending.push(NodePair { ..pair, left: left.first_half })
-    } else {
-      pending.push(NodePair { ..pair, right: right.first_half + 1 })
-      pending.push(NodePair { ..pair, right: right.first_half })
-    }
+  while not pending.is_empty() {
+    invariant every pair in pending { is_open(tree, pair) }
+    invariant every pair in found { is_seed(tree, separation, light, pair) }
+    invariant expanded(tree, separation, found) + stacked(tree, separation, pending)
+      == all_pairs(tree, separation)
+    decreases work_in(tree, pending)
+
+    spec (found_before, pending_before) = (found, pending)
+    pair = pending.pop() else never
+    if not split(tree, separation, light, pair, edit pending) { found.push(pair) }
+    proof one_more_expanded(tree, separation, found_before, pair)
+    proof unfold stacked(tree, separation, pending_before)
   }
 
   found
+}
+
+// Pushes the pairs that this one is made of, from last to first. Returns false if it's to be kept.
+inline fn split<d>(
+  tree: SplitTree<d>,
+  separation: F64,
+  light: Int,
+  pair: NodePair,
+  edit pending: List<NodePair>,
+) -> Bool {
+  proved require is_open(tree, pair), every other in pending { is_open(tree, other) }
+  claim every other in pending { is_open(tree, other) }
+  claim work_in(tree, pending) < work_in(tree, old pending + [pair])
+  claim if result {
+    stacked(tree, separation, pending)
+      == pairs_for(tree, separation, pair) + stacked(tree, separation, old pending)
+  } else {
+    pending == old pending and is_seed(tree, separation, light, pair)
+  }
+
+  proof pair_is_split(tree, separation, pair)
+  proof stack_grows(tree, separation, pending, parts_of(tree, pair))
+
+  (left, right) = (tree.nodes[pair.left], tree.nodes[pair.right])
+  if left.point_count() * right.point_count() <= light { return false }
+
+  if pair.left == pair.right {
+    // Two points of a node are both in one half, or one in each.
+    if left.is_leaf() { return true }
+    (first, second) = (left.first_half, left.first_half + 1)
+    pending.push(NodePair { left: second, right: second })
+    pending.push(NodePair { left: first, right: second })
+    pending.push(NodePair { left: first, right: first })
+  } else if is_well_separated(left, right, separation) {
+    return false
+  } else if left.width >= right.width {
+    // Two leaves are always well separated, so the wider node has halves.
+    pending.push(NodePair { ..pair, left: left.first_half + 1 })
+    pending.push(NodePair { ..pair, left: left.first_half })
+  } else {
+    pending.push(NodePair { ..pair, right: right.first_half + 1 })
+    pending.push(NodePair { ..pair, right: right.first_half })
+  }
+
+  prove pending == old pending + parts_of(tree, pair).reversed()
+  true
 }
 
 // A batch compares the squares of gaps. That's exact if each clearance is a plain length, and short
@@ -243,4 +283,84 @@ pub spec fn are_apart<d>(tree: SplitTree<d>, pair: NodePair) -> Bool {
         tree.point(i) != tree.point(j)
       }
     }
+}
+
+// The pairs that a depth-first search from the root finds, in order.
+pub spec fn all_pairs<d>(tree: SplitTree<d>, separation: F64) -> [NodePair] {
+  pairs_for(tree, separation, within(0))
+}
+
+// The same for a search from one pair.
+pub spec fn pairs_for<d>(tree: SplitTree<d>, separation: F64, pair: NodePair) -> [NodePair] {
+  opaque
+
+  decreases weight(tree.spans, pair)
+
+  if not is_open(tree, pair) { return [] }
+  if is_final(tree, separation, pair) { return [pair] }
+
+  proof parts_are_lighter(tree, separation, pair)
+  match parts_of(tree, pair) {
+    [a, b] => pairs_for(tree, separation, a) + pairs_for(tree, separation, b)
+    [a, b, c] => pairs_for(tree, separation, a)
+      + pairs_for(tree, separation, b)
+      + pairs_for(tree, separation, c)
+    else => []
+  }
+}
+
+// The pair is one node twice, or else the left node's slots come before the right's.
+pub spec fn is_open<d>(tree: SplitTree<d>, pair: NodePair) -> Bool {
+  pair.left < tree.nodes.size
+    and pair.right < tree.nodes.size
+    and (pair.left == pair.right or tree.nodes[pair.left].end <= tree.nodes[pair.right].start)
+}
+
+pub spec fn is_final<d>(tree: SplitTree<d>, separation: F64, pair: NodePair) -> Bool {
+  opaque
+
+  is_open(tree, pair)
+    and pair.left != pair.right
+    and is_well_separated(tree.nodes[pair.left], tree.nodes[pair.right], separation)
+}
+
+// What a pair that isn't final is split into.
+pub spec fn parts_of<d>(tree: SplitTree<d>, pair: NodePair) -> [NodePair] {
+  require is_open(tree, pair)
+
+  (left, right) = (tree.nodes[pair.left], tree.nodes[pair.right])
+  proof {
+    split_tree.node_is_numbered(tree, pair.left)
+    split_tree.node_is_numbered(tree, pair.right)
+  }
+
+  if pair.left == pair.right {
+    (first, second) = (left.first_half, NodeId(left.first_half + 1))
+    if left.is_leaf() {
+      []
+    } else {
+      [within(first), NodePair { left: first, right: second }, within(second)]
+    }
+  } else if left.width >= right.width {
+    [
+      NodePair { ..pair, left: left.first_half },
+      NodePair { ..pair, left: NodeId(left.first_half + 1) },
+    ]
+  } else {
+    [
+      NodePair { ..pair, right: right.first_half },
+      NodePair { ..pair, right: NodeId(right.first_half + 1) },
+    ]
+  }
+}
+
+// How many pairs of points a pair of nodes represents.
+pub spec fn weight(spans: [Span], pair: NodePair) -> Int {
+  claim result >= 0
+
+  if pair.left < spans.size and pair.right < spans.size {
+    spans[pair.left].count * spans[pair.right].count
+  } else {
+    0
+  }
 }
