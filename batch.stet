@@ -6,6 +6,8 @@
 import ./geometry { Bounds, larger }
 import ./split_tree { NodeId }
 
+part proofs/lanes
+
 // A step splits the wider node of a pair, which makes two more pairs. Each of those takes a lane.
 const lane_count = 8
 const steps_per_row = lane_count / 2
@@ -15,10 +17,10 @@ const most_rows = 32
 const most_steps = most_rows * steps_per_row
 
 // For each mask of lanes, the lanes that are in it, and then zeros.
-const lanes_in: List<[u8; lane_count]> = List.filled_by(1 << lane_count, mask => {
+const lanes_in: LaneTable = List.filled_by(1 << lane_count, mask => {
   var lanes = [u8(0); lane_count], count = 0
   for lane in 0..lane_count {
-    if (mask >> lane) & 1 == 1 {
+    if has_lane(u8(mask), lane) {
       lanes[count] = u8(lane)
       count += 1
     }
@@ -35,6 +37,8 @@ pub data Shape<d> { bounds: Bounds<d>, size: [F64; 2] }
 pub type Candidate = u64
 
 pub fn candidate(wider: NodeId, narrower: NodeId) -> Candidate {
+  claim wider_of(result) == wider and narrower_of(result) == narrower
+
   u64(wider) | (u64(narrower) << 32)
 }
 
@@ -134,80 +138,136 @@ simd fn take_steps<d>(
   edit masks: [u8],
 ) {
   require plan.size == masks.size * steps_per_row, made.size == masks.size * lane_count
+  proved require is_plan(plan, shapes.size)
+  claim every lane in 0..made.size {
+    is_taken(shapes, plan, lane, made[lane], is_marked(masks, lane))
+  }
 
   for row in 0..masks.size {
+    invariant every lane in 0..row * lane_count {
+      is_taken(shapes, plan, lane, made[lane], is_marked(masks, lane))
+    }
+
     steps = plan[row * steps_per_row..row * steps_per_row + steps_per_row]
-    var squares = [0.0; lane_count]
-    for axis in 0..d {
-      var ahead = [0.0; lane_count], behind = [0.0; lane_count]
-      for k in 0..lane_count {
-        ahead[k] = shapes[Int(steps[k / 2][0]) + k % 2].bounds.low(axis)
-          - shapes[steps[k / 2][1]].bounds.high(axis)
-      }
-
-      for k in 0..lane_count {
-        behind[k] = shapes[steps[k / 2][1]].bounds.low(axis)
-          - shapes[Int(steps[k / 2][0]) + k % 2].bounds.high(axis)
-      }
-
-      for k in 0..lane_count {
-        offset = larger(larger(ahead[k], behind[k]), 0.0)
-        squares[k] += offset * offset
-      }
-    }
-
-    var half_widths = [0.0; lane_count], other_widths = [0.0; lane_count]
-    for k in 0..lane_count {
-      half_widths[k] = shapes[Int(steps[k / 2][0]) + k % 2].size[0]
-    }
-
-    for k in 0..lane_count { other_widths[k] = shapes[steps[k / 2][1]].size[0] }
-
-    var limits = [0.0; lane_count]
-    for k in 0..lane_count {
-      limits[k] =
-        larger(shapes[Int(steps[k / 2][0]) + k % 2].size[1], shapes[steps[k / 2][1]].size[1])
-    }
-
-    var halves = [u64(0); lane_count], others = [u64(0); lane_count]
-    for k in 0..lane_count { halves[k] = u64(steps[k / 2][0]) + u64(k % 2) }
-    for k in 0..lane_count { others[k] = steps[k / 2][1] }
-
-    // Of two nodes that are as wide, the left one is split, and it has the lower number.
-    for k in 0..lane_count {
-      (half, other) = (halves[k], others[k])
-      is_wider = if half < other {
-        half_widths[k] >= other_widths[k]
-      } else {
-        half_widths[k] > other_widths[k]
-      }
-
-      made[row * lane_count + k] = if is_wider {
-        half | (other << 32)
-      } else {
-        other | (half << 32)
-      }
-    }
-
-    var mask: u64 = 0
-    for k in 0..lane_count {
-      mask |= if squares[k] <= limits[k] { u64(1) << k } else { 0 }
-    }
-
-    masks[row] = u8(mask)
+    squares = gap_squares(shapes, steps)
+    lanes = candidates_for(shapes, steps)
+    for k in 0..lane_count { made[row * lane_count + k] = lanes[k] }
+    masks[row] = close_lanes(shapes, steps, squares)
+    proof row_is_taken(shapes, plan, row, lanes, masks[row])
   }
 }
 
+inline fn gap_squares<d>(shapes: [Shape<d>], steps: [[NodeId; 2]]) -> [F64; lane_count] {
+  require steps.size == steps_per_row
+  proved require is_plan(steps, shapes.size)
+  claim every k in 0..lane_count { identical(result[k], square_in(shapes, steps, k, d)) }
+
+  var squares = [0.0; lane_count]
+  for axis in 0..d {
+    invariant every k in 0..lane_count { identical(squares[k], square_in(shapes, steps, k, axis)) }
+
+    var ahead = [0.0; lane_count], behind = [0.0; lane_count]
+    for k in 0..lane_count {
+      ahead[k] = shapes[Int(steps[k / 2][0]) + k % 2].bounds.low(axis)
+        - shapes[steps[k / 2][1]].bounds.high(axis)
+    }
+
+    for k in 0..lane_count {
+      behind[k] = shapes[steps[k / 2][1]].bounds.low(axis)
+        - shapes[Int(steps[k / 2][0]) + k % 2].bounds.high(axis)
+    }
+
+    for k in 0..lane_count {
+      offset = larger(larger(ahead[k], behind[k]), 0.0)
+      squares[k] += offset * offset
+    }
+  }
+
+  squares
+}
+
+inline fn candidates_for<d>(shapes: [Shape<d>], steps: [[NodeId; 2]]) -> [Candidate; lane_count] {
+  require steps.size == steps_per_row
+  proved require is_plan(steps, shapes.size)
+  claim every k in 0..lane_count { is_candidate_in(shapes, steps, k, result[k]) }
+
+  var half_widths = [0.0; lane_count], other_widths = [0.0; lane_count]
+  for k in 0..lane_count {
+    half_widths[k] = shapes[Int(steps[k / 2][0]) + k % 2].size[0]
+  }
+
+  for k in 0..lane_count { other_widths[k] = shapes[steps[k / 2][1]].size[0] }
+
+  var halves = [u64(0); lane_count], others = [u64(0); lane_count]
+  for k in 0..lane_count { halves[k] = u64(steps[k / 2][0]) + u64(k % 2) }
+  for k in 0..lane_count { others[k] = steps[k / 2][1] }
+
+  // Of two nodes that are as wide, the left one is split, and it has the lower number.
+  var lanes = [u64(0); lane_count]
+  for k in 0..lane_count {
+    invariant every done in 0..k { is_candidate_in(shapes, steps, done, lanes[done]) }
+
+    (half, other) = (halves[k], others[k])
+    is_wider = if half < other {
+      half_widths[k] >= other_widths[k]
+    } else {
+      half_widths[k] > other_widths[k]
+    }
+
+    lanes[k] = if is_wider { half | (other << 32) } else { other | (half << 32) }
+  }
+
+  lanes
+}
+
+inline fn close_lanes<d>(
+  shapes: [Shape<d>],
+  steps: [[NodeId; 2]],
+  squares: [F64; lane_count],
+) -> u8 {
+  require steps.size == steps_per_row
+  proved require is_plan(steps, shapes.size)
+  claim every k in 0..lane_count {
+    has_lane(result, k) == (squares[k] <= limit_in(shapes, steps, k))
+  }
+
+  var limits = [0.0; lane_count]
+  for k in 0..lane_count {
+    limits[k] =
+      larger(shapes[Int(steps[k / 2][0]) + k % 2].size[1], shapes[steps[k / 2][1]].size[1])
+  }
+
+  mask_within(squares, limits)
+}
+
+inline fn mask_within(squares: [F64; lane_count], limits: [F64; lane_count]) -> u8 {
+  claim every k in 0..lane_count { has_lane(result, k) == (squares[k] <= limits[k]) }
+
+  var mask: u64 = 0
+  for k in 0..lane_count {
+    mask |= if squares[k] <= limits[k] { u64(1) << k } else { 0 }
+  }
+
+  u8(mask)
+}
+
+fn has_lane(mask: u8, lane: Int) -> Bool { 0 <= lane < lane_count and (mask >> lane) & 1 == 1 }
+
 // Writes the places of the lanes that are in the masks, and returns how many there are.
 simd fn list_places(masks: [u8], start: Size, edit places: [Place]) -> Size {
-  require start + masks.size * lane_count < 1 << 31
+  require start + masks.size * lane_count < 1 << 31, masks.size * lane_count <= places.size
+  claim result <= masks.size * lane_count, are_listed(masks, masks.size, start, places[..result])
 
   var count: Size = 0
   for row, mask in masks {
+    invariant count <= row * lane_count, are_listed(masks, row, start, places[..count])
+
+    spec listed = places[..count]
     edit next = places[count..count + lane_count]
     first = Place(start + row * lane_count)
     for k in 0..lane_count { next[k] = first + lanes_in[mask][k] }
     count += mask.count_ones()
+    proof one_more_row(masks, row, start, listed, places[..count])
   }
 
   count

@@ -181,3 +181,10 @@ pub spec fn Bounds.is_one_position<d>(self) -> Bool {
 pub spec fn Bounds.is_before<d>(self, other: Bounds<d>) -> Bool {
   any axis in 0..d { @high(axis) < other.low(axis) }
 }
+
+// The squares of two boxes' least offsets on the first few axes, added up in order.
+pub spec fn gap_square<d>(a: Bounds<d>, b: Bounds<d>, axes: Int) -> F64 {
+  if not (0 < axes <= d) { return 0.0 }
+  offset = least_offset(a.low(axes - 1), a.high(axes - 1), b.low(axes - 1), b.high(axes - 1))
+  gap_square(a, b, axes - 1) + offset * offset
+}

@@ -117,6 +117,51 @@ pub proof fn distance_is_symmetric<d>(p: [F64; d], q: [F64; d]) {
   length_grows(offsets_between(q, p), offsets_between(p, q))
 }
 
+// A gap can be compared with a plain length by its square, even if the gap isn't plain itself.
+pub proof fn gap_by_square<d>(a: Bounds<d>, b: Bounds<d>, needed: F64) {
+  require a.is_valid(), b.is_valid(), is_plain(needed), is_plain(2.0 * needed)
+
+  spec square = gap_square(a, b, d)
+  claim 0.0 <= square, identical(square, gap_square(b, a, d))
+  claim (gap(a, b) > needed) == (square.sqrt() > needed)
+
+  gap_square_is_a_sum(a, b, d)
+  scaled_length_grows(least_offsets(a, b), least_offsets(a, b), enlarge)
+  scaled_length_grows(least_offsets(a, b), least_offsets(a, b), shrink)
+  product_grows(
+    scaled_length(least_offsets(a, b), enlarge),
+    scaled_length(least_offsets(a, b), enlarge),
+    shrink,
+  )
+  product_grows(
+    scaled_length(least_offsets(a, b), shrink),
+    scaled_length(least_offsets(a, b), shrink),
+    enlarge,
+  )
+  sum_grows(least_offsets(a, b), least_offsets(a, b), 1.0, d)
+  prove needed < longest_plain_length
+}
+
+proof fn gap_square_is_a_sum<d>(a: Bounds<d>, b: Bounds<d>, axes: Int) {
+  require a.is_valid(), b.is_valid(), 0 <= axes <= d
+  claim identical(gap_square(a, b, axes), sum_of_squares(least_offsets(a, b), 1.0, axes))
+  claim identical(gap_square(a, b, axes), gap_square(b, a, axes))
+
+  unfold sum_of_squares(least_offsets(a, b), 1.0, axes)
+  if axes > 0 {
+    gap_square_is_a_sum(a, b, axes - 1)
+    axis = axes - 1
+    offset = least_offset(a.low(axis), a.high(axis), b.low(axis), b.high(axis))
+    prove identical(least_offsets(a, b)[axis], offset)
+    prove identical(least_offsets(a, b)[axis] * 1.0, offset)
+    unfold gap_square(a, b, axes)
+    prove identical(
+      least_offset(a.low(axis), a.high(axis), b.low(axis), b.high(axis)),
+      least_offset(b.low(axis), b.high(axis), a.low(axis), a.high(axis)),
+    )
+  }
+}
+
 proof fn offsets_of_positions(a_low: F64, p: F64, a_high: F64, b_low: F64, q: F64, b_high: F64) {
   require a_low.is_finite(), a_high.is_finite(), b_low.is_finite(), b_high.is_finite()
   require a_low <= p <= a_high, b_low <= q <= b_high, a_low == a_high, b_low == b_high
