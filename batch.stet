@@ -4,9 +4,10 @@
 // first instead, with no branch on a pair's fate, and then puts what it found in depth-first order.
 
 import ./geometry { Bounds, larger }
+import ./pairing { NodePair }
 import ./split_tree { NodeId }
 
-part proofs/lanes
+part proofs/lanes, proofs/forest
 
 // A step splits the wider node of a pair, which makes two more pairs. Each of those takes a lane.
 const lane_count = 8
@@ -45,6 +46,12 @@ pub fn candidate(wider: NodeId, narrower: NodeId) -> Candidate {
 pub fn wider_of(pair: Candidate) -> NodeId { NodeId(pair & 0xffff_ffff) }
 
 pub fn narrower_of(pair: Candidate) -> NodeId { NodeId(pair >> 32) }
+
+// Of two nodes that share no slot, the left one has the lower number.
+pub inline fn unpacked(pair: Candidate) -> NodePair {
+  (a, b) = (wider_of(pair), narrower_of(pair))
+  NodePair { left: min(a, b), right: max(a, b) }
+}
 
 // An index into a batch's candidates.
 type Place = u32
@@ -102,7 +109,13 @@ pub fn Batch.finish<d>(
 
   (start, used) = (found.size, @added + 2 * done)
   found.grow_by(@added + done, 0)
-  put_in_order(@candidates[..used], @queue[..done], edit @counts[..used], edit found[start..])
+  put_in_order(
+    @candidates[..used],
+    @queue[..done],
+    edit @counts[..used],
+    edit found[start..],
+    proof_only([]),
+  )
   (@added, @queued) = (0, 0)
 }
 
@@ -150,10 +163,15 @@ simd fn take_steps<d>(
 
     steps = plan[row * steps_per_row..row * steps_per_row + steps_per_row]
     squares = gap_squares(shapes, steps)
-    lanes = candidates_for(shapes, steps)
-    for k in 0..lane_count { made[row * lane_count + k] = lanes[k] }
+    make_candidates(shapes, steps, edit made[row * lane_count..row * lane_count + lane_count])
     masks[row] = close_lanes(shapes, steps, squares)
-    proof row_is_taken(shapes, plan, row, lanes, masks[row])
+    proof row_is_taken(
+      shapes,
+      plan,
+      row,
+      made[row * lane_count..row * lane_count + lane_count],
+      masks[row],
+    )
   }
 }
 
@@ -186,10 +204,10 @@ inline fn gap_squares<d>(shapes: [Shape<d>], steps: [[NodeId; 2]]) -> [F64; lane
   squares
 }
 
-inline fn candidates_for<d>(shapes: [Shape<d>], steps: [[NodeId; 2]]) -> [Candidate; lane_count] {
-  require steps.size == steps_per_row
+inline fn make_candidates<d>(shapes: [Shape<d>], steps: [[NodeId; 2]], edit lanes: [Candidate]) {
+  require steps.size == steps_per_row, lanes.size == lane_count
   proved require is_plan(steps, shapes.size)
-  claim every k in 0..lane_count { is_candidate_in(shapes, steps, k, result[k]) }
+  claim every k in 0..lane_count { is_candidate_in(shapes, steps, k, lanes[k]) }
 
   var half_widths = [0.0; lane_count], other_widths = [0.0; lane_count]
   for k in 0..lane_count {
@@ -203,7 +221,6 @@ inline fn candidates_for<d>(shapes: [Shape<d>], steps: [[NodeId; 2]]) -> [Candid
   for k in 0..lane_count { others[k] = steps[k / 2][1] }
 
   // Of two nodes that are as wide, the left one is split, and it has the lower number.
-  var lanes = [u64(0); lane_count]
   for k in 0..lane_count {
     invariant every done in 0..k { is_candidate_in(shapes, steps, done, lanes[done]) }
 
@@ -214,10 +231,9 @@ inline fn candidates_for<d>(shapes: [Shape<d>], steps: [[NodeId; 2]]) -> [Candid
       half_widths[k] > other_widths[k]
     }
 
-    lanes[k] = if is_wider { half | (other << 32) } else { other | (half << 32) }
+    // A guard on this shift would keep the loop out of vectors. The claim shows that it can't wrap.
+    lanes[k] = if is_wider { half | (other << 32) } else { other | (half <<% 32) }
   }
-
-  lanes
 }
 
 inline fn close_lanes<d>(
@@ -279,13 +295,27 @@ simd fn put_in_order(
   queue: [Place],
   edit counts: [u32],
   edit found: [Candidate],
+  leads: ProofOnly<List<List<NodePair>>>,
 ) {
   require counts.size == candidates.size, 2 * queue.size <= candidates.size
 
+  spec roots = candidates.size - 2 * queue.size
+  spec wanted = joined(leads, roots)
+  proved require is_forest(leads, queue, roots, queue.size), are_leaves(leads, candidates)
+  proved require found.size == wanted.size < 1 << 32
+  claim every at in 0..found.size { unpacked(found[at]) == wanted[at] }
+
   // Count the pairs that each candidate leads to, from the last step back.
   added = candidates.size - 2 * queue.size
+  proof none_leads_to_more(leads, queue, added)
   counts.fill(1)
   for step, place in reverse queue {
+    invariant every at in 0..counts.size {
+      counts[at] == leads[at].size or any earlier in 0..step { queue[earlier] == at }
+    }
+
+    prove counts[added + 2 * step] == leads[added + 2 * step].size
+    prove counts[added + 2 * step + 1] == leads[added + 2 * step + 1].size
     counts[place] = counts[added + 2 * step] + counts[added + 2 * step + 1]
   }
 
@@ -293,16 +323,42 @@ simd fn put_in_order(
   // too, which saves a branch, and a later step writes over it.
   var next: u32 = 0
   for place in 0..added {
+    invariant next == joined(leads, place).size
+    invariant are_placed(leads, wanted, counts, place),
+      are_found(leads, wanted, counts, found, 0, place, next)
+
+    spec (old_counts, old_found) = (counts, found)
+    proof root_is_wanted(leads, place, added)
+    prove counts[place] == leads[place].size > 0
     found[next] = candidates[place]
     next += replace(edit counts[place], next)
+    proof one_more_root(leads, wanted, candidates, old_counts, counts, old_found, found, place)
   }
 
   for step, place in queue {
+    invariant are_placed(leads, wanted, counts, added + 2 * step)
+    invariant are_found(
+      leads,
+      wanted,
+      counts,
+      found,
+      unsplit_from(queue, step),
+      added + 2 * step,
+      wanted.size,
+    )
+
+    spec (old_counts, old_found) = (counts, found)
     made = added + 2 * step
+    proof halves_are_wanted(leads, wanted, queue, counts, added, step)
     first = counts[place]
     second = first + counts[made]
     (counts[made], counts[made + 1]) = (first, second)
     found[first] = candidates[made]
     found[second] = candidates[made + 1]
+    proof one_more_step(
+      leads, wanted, candidates, queue, old_counts, counts, old_found, found, step,
+    )
   }
+
+  proof all_are_found(leads, wanted, queue, counts, found, added)
 }

@@ -211,10 +211,7 @@ fn joined(parts: [[Candidate]]) -> List<NodePair> {
 simd fn unpack(candidates: [Candidate], edit pairs: [NodePair]) {
   require pairs.size == candidates.size
 
-  for at, pair in candidates {
-    (a, b) = (batch.wider_of(pair), batch.narrower_of(pair))
-    pairs[at] = NodePair { left: min(a, b), right: max(a, b) }
-  }
+  for at, pair in candidates { pairs[at] = batch.unpacked(pair) }
 }
 
 // Returns the greatest square whose root is within a node's clearance. A leaf needs no clearance.

@@ -75,12 +75,15 @@ proof fn row_is_taken<d>(
   shapes: [Shape<d>],
   plan: [[NodeId; 2]],
   row: Int,
-  lanes: [Candidate; lane_count],
+  lanes: [Candidate],
   mask: u8,
 ) {
   spec steps = plan[row * steps_per_row..row * steps_per_row + steps_per_row]
 
-  require 0 <= row, (row + 1) * steps_per_row <= plan.size, is_plan(plan, shapes.size)
+  require lanes.size == lane_count,
+    0 <= row,
+    (row + 1) * steps_per_row <= plan.size,
+    is_plan(plan, shapes.size)
   require every k in 0..lane_count { is_candidate_in(shapes, steps, k, lanes[k]) }
   require every k in 0..lane_count {
     has_lane(mask, k) == (square_in(shapes, steps, k, d) <= limit_in(shapes, steps, k))
