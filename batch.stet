@@ -5,9 +5,9 @@
 
 import ./geometry { Bounds, larger }
 import ./pairing { NodePair }
-import ./split_tree { NodeId }
+import ./split_tree { NodeId, SplitTree }
 
-part proofs/lanes, proofs/forest
+part proofs/batch, proofs/forest, proofs/lanes
 
 // A step splits the wider node of a pair, which makes two more pairs. Each of those takes a lane.
 const lane_count = 8
@@ -56,7 +56,10 @@ pub inline fn unpacked(pair: Candidate) -> NodePair {
 // An index into a batch's candidates.
 type Place = u32
 
-// The three lists have the same size. They're kept from one use to the next, and never shrink.
+// The most pairs that one batch may lead to, which keeps its places within a Place.
+pub const most_pairs = 1 << 29
+
+// The three lists are kept from one use to the next, and never shrink.
 pub type Batch {
   // The pairs that were added, and then the two that each step made.
   candidates: List<Candidate> = [],
@@ -67,15 +70,27 @@ pub type Batch {
   // Space for `put_in_order` to work in.
   counts: List<u32> = [],
 }
+  claim @queue.size == @candidates.size, @counts.size == @candidates.size
 
 pub fn Batch.new() -> Batch { Batch {} }
 
-pub fn Batch.add(edit self, pair: Candidate, is_separated: Bool) {
+pub fn Batch.add<d>(edit self, pair: Candidate, is_separated: Bool, search: ProofOnly<Search<d>>) {
+  proved require @is_ready(search), search.has(pair)
+  proved require is_separated == pairing.is_final(search.tree, search.separation, unpacked(pair))
+  proved require (@leads_to(search) + search.leads(pair)).size <= most_pairs
+  claim @is_ready(search), @leads_to(search) == (old self).leads_to(search) + search.leads(pair)
+
+  spec (candidates, queue) = (@candidates[..@added], @queue[..@queued])
+  proof one_more_added(search, candidates, queue, pair)
+
   @make_room(@added + 1)
   @candidates[@added] = pair
   @queue[@queued] = Place(@added)
   @added += 1
   @queued += Int(not is_separated)
+
+  prove @candidates[..@added] == candidates + [pair]
+  prove @queue[..@queued] == if is_separated { queue } else { queue + [Place(candidates.size)] }
 }
 
 // Appends the well-separated pairs that the added ones lead to, in order, and empties the batch.
@@ -84,39 +99,108 @@ pub fn Batch.finish<d>(
   shapes: [Shape<d>],
   first_halves: [NodeId],
   edit found: List<Candidate>,
+  search: ProofOnly<Search<d>>,
 ) {
-  var plan = [[NodeId(0); 2]; most_steps], masks = [u8(0); most_rows], done = 0
+  spec wanted = (old self).leads_to(search)
+  proved require @is_ready(search), search.is_shown_by(shapes, first_halves)
+  claim @is_ready(search), @leads_to(search) == []
+  claim found.size == (old found).size + wanted.size and found[..(old found).size] == old found
+  claim are_packed(found[(old found).size..], wanted)
+
+  var plan = [[NodeId(0); 2]; most_steps], masks = [u8(0); most_rows], done: Size = 0
   while done < @queued {
-    count = min(@queued - done, most_steps)
-    rows = count.ceil_div(steps_per_row)
-    start = @added + 2 * done
-    end = start + rows * lane_count
-    @make_room(end)
+    invariant @is_at(search, done, wanted), @added == old @added
+    invariant every step in plan {
+      step == [0, 0] or (step[0] + 1 < shapes.size and step[1] < shapes.size)
+    }
 
-    plan_steps(first_halves, @candidates, @queue[done..done + count], edit plan[..count])
-    take_steps(
-      shapes,
-      plan[..rows * steps_per_row],
-      edit @candidates[start..end],
-      edit masks[..rows],
-    )
+    decreases most_pairs - done
 
-    // The last row may end with steps that are left over from an earlier plan.
-    masks[rows - 1] &= u8(0xff) >> (rows * lane_count - 2 * count)
-    @queued += list_places(masks[..rows], start, edit @queue[@queued..])
-    done += count
+    done += @advance(shapes, first_halves, done, edit plan, edit masks, search, proof_only(wanted))
   }
 
   (start, used) = (found.size, @added + 2 * done)
+  spec leads = search.leads_of(@candidates[..used])
+  proof all_are_split(search, @candidates[..used], @queue[..@queued], @added, done, wanted)
   found.grow_by(@added + done, 0)
   put_in_order(
     @candidates[..used],
     @queue[..done],
     edit @counts[..used],
     edit found[start..],
-    proof_only([]),
+    proof_only(leads),
   )
   (@added, @queued) = (0, 0)
+  proof empty_is_ready(search)
+}
+
+// Takes as many of the steps after `done` as one plan holds, and returns how many that was.
+inline fn Batch.advance<d>(
+  edit self,
+  shapes: [Shape<d>],
+  first_halves: [NodeId],
+  done: Size,
+  edit plan: [[NodeId; 2]; most_steps],
+  edit masks: [u8; most_rows],
+  search: ProofOnly<Search<d>>,
+  wanted: ProofOnly<List<NodePair>>,
+) -> Size {
+  proved require done < @queued,
+    @is_at(search, done, wanted),
+    search.is_shown_by(shapes, first_halves)
+  proved require every step in plan {
+    step == [0, 0] or (step[0] + 1 < shapes.size and step[1] < shapes.size)
+  }
+
+  claim 0 < result,
+    done + result <= most_pairs,
+    @added == old @added,
+    @is_at(search, done + result, wanted)
+  claim is_plan(plan, shapes.size)
+
+  spec (candidates, queue) = (@candidates[..@added + 2 * done], @queue[..@queued])
+  proof queued_can_be_split(search, shapes, first_halves, candidates, queue, @added, done, wanted)
+
+  count = min(@queued - done, most_steps)
+  rows = count.ceil_div(steps_per_row)
+  start = @added + 2 * done
+  end = start + rows * lane_count
+  @make_room(end)
+
+  plan_steps(first_halves, @candidates, @queue[done..done + count], edit plan[..count])
+  prove every step in 0..count {
+    is_planned(first_halves, candidates[queue[done + step]], plan[step])
+  }
+
+  prove is_plan(plan, shapes.size)
+  take_steps(shapes, plan[..rows * steps_per_row], edit @candidates[start..end], edit masks[..rows])
+
+  // The last row may end with steps that are left over from an earlier plan.
+  spec all_masks = masks[..rows]
+  keep_lanes(edit masks[..rows], 2 * count)
+  listed = list_places(masks[..rows], start, edit @queue[@queued..])
+
+  spec (made, places) = (@candidates[start..start + 2 * count], @queue[@queued..@queued + listed])
+  prove every lane in 0..2 * count {
+    is_taken(shapes, plan[..rows * steps_per_row], lane, made[lane], is_marked(all_masks, lane))
+  }
+
+  proof steps_are_taken(
+    search,
+    shapes,
+    first_halves,
+    candidates,
+    queue,
+    done,
+    plan[..rows * steps_per_row],
+    made,
+    all_masks,
+  )
+  proof lanes_are_queued(search, made, masks[..rows], start, places)
+  proof forest_grows(search, candidates, queue, @added, done, wanted, made, places)
+  @queued += listed
+  prove @candidates[..start + 2 * count] == candidates + made, @queue[..@queued] == queue + places
+  count
 }
 
 fn Batch.make_room(edit self, size: Size) {
@@ -124,6 +208,20 @@ fn Batch.make_room(edit self, size: Size) {
     @candidates.grow_to(size, 0)
     @queue.grow_to(size, 0)
     @counts.grow_to(size, 0)
+  }
+}
+
+// Clears all but the first `count` lanes, which have to end in the last row.
+inline fn keep_lanes(edit masks: [u8], count: Size) {
+  require 0 < count, 0 <= masks.size * lane_count - count < lane_count
+  claim every lane: Int {
+    is_marked(masks, lane) == (lane < count and is_marked(old masks, lane))
+  }
+
+  (last, spare) = (masks.size - 1, masks.size * lane_count - count)
+  masks[last] &= u8(0xff) >> spare
+  prove every k in 0..lane_count {
+    has_lane(masks[last], k) == (k < lane_count - spare and has_lane((old masks)[last], k))
   }
 }
 
@@ -135,6 +233,11 @@ fn plan_steps(
   edit plan: [[NodeId; 2]],
 ) {
   require plan.size == places.size
+  proved require every place in places {
+    place < candidates.size and wider_of(candidates[place]) < first_halves.size
+  }
+
+  claim every step, place in places { is_planned(first_halves, candidates[place], plan[step]) }
 
   for step, place in places {
     pair = candidates[place]
@@ -303,7 +406,7 @@ simd fn put_in_order(
   spec wanted = joined(leads, roots)
   proved require is_forest(leads, queue, roots, queue.size), are_leaves(leads, candidates)
   proved require found.size == wanted.size < 1 << 32
-  claim every at in 0..found.size { unpacked(found[at]) == wanted[at] }
+  claim are_packed(found, wanted)
 
   // Count the pairs that each candidate leads to, from the last step back.
   added = candidates.size - 2 * queue.size
@@ -361,4 +464,10 @@ simd fn put_in_order(
   }
 
   proof all_are_found(leads, wanted, queue, counts, found, added)
+}
+
+// The candidates are these pairs.
+pub spec fn are_packed(candidates: [Candidate], pairs: [NodePair]) -> Bool {
+  candidates.size == pairs.size
+    and every at in 0..pairs.size { unpacked(candidates[at]) == pairs[at] }
 }

@@ -1,11 +1,11 @@
 // Pairs up a tree's clusters, as in Callahan and Kosaraju's well-separated pair decomposition.
 
 import parallel
-import ./batch { Batch, Candidate, Shape }
-import ./geometry { least_float }
+import ./batch { Batch, Candidate, Search, Shape }
+import ./geometry { Bounds, least_float }
 import ./split_tree { Node, NodeId, Span, SplitTree }
 
-part proofs/pairing, proofs/descent
+part proofs/descent, proofs/limits, proofs/pairing, proofs/seeds
 
 // With fewer points than this, setting up batches takes longer than it saves.
 const fewest_points_for_batches = 32
@@ -37,10 +37,17 @@ pub inline fn weight_of(spans: [Span], pair: NodePair) -> Int {
 
 // Returns the well-separated pairs, in the order that a depth-first search finds them.
 pub fn pair_up<d>(tree: SplitTree<d>, separation: F64) -> List<NodePair> {
+  proved require 1.0 <= separation, separation.is_finite()
+  claim result == all_pairs(tree, separation)
+  claim terminates
+  claim never panics
+
   if tree.points.size >= fewest_points_for_batches and can_batch(tree, separation) {
     pair_in_batches(tree, separation, batch_weight)
   } else {
-    descend(tree, separation, 0)
+    found = descend(tree, separation, 0)
+    proof finals_lead_to_themselves(tree, separation, found)
+    found
   }
 }
 
@@ -119,17 +126,22 @@ inline fn split<d>(
 // A batch compares the squares of gaps. That's exact if each clearance is a plain length, and short
 // of the longest, since a gap that isn't plain is then on the same side of it either way.
 fn can_batch<d>(tree: SplitTree<d>, separation: F64) -> Bool {
-  var least = F64.infinity()
-  for node in tree.nodes {
-    least = geometry.smaller(least, if node.width > 0.0 { node.width } else { F64.infinity() })
-  }
+  claim result == every node in tree.nodes { has_a_limit(node, separation) }
 
-  geometry.is_plain(clearance<d>(least, separation))
-    and geometry.is_plain(2.0 * clearance<d>(tree.nodes[0].width, separation))
+  tree.nodes.all(node => has_a_limit(node, separation))
+}
+
+inline fn has_a_limit<d>(node: Node<d>, separation: F64) -> Bool {
+  needed = clearance<d>(node.width, separation)
+  node.is_leaf() | (geometry.is_plain(needed) & geometry.is_plain(2.0 * needed))
 }
 
 // Gives the same pairs as `descend` does by itself.
 fn pair_in_batches<d>(tree: SplitTree<d>, separation: F64, light: Int) -> List<NodePair> {
+  require 0 < light <= batch_weight
+  proved require 1.0 <= separation, separation.is_finite(), can_batch(tree, separation)
+  claim result == all_pairs(tree, separation)
+
   shapes = parallel.map(tree.nodes, node => Shape {
     bounds: node.bounds,
     size: [node.width, limit_of(node, separation)],
@@ -137,35 +149,52 @@ fn pair_in_batches<d>(tree: SplitTree<d>, separation: F64, light: Int) -> List<N
 
   first_halves = parallel.map(tree.nodes, node => node.first_half)
   seeds = descend(tree, separation, light)
-  batches = share_out(tree.spans, seeds, light)
+  batches = share_out(tree, seeds, light)
+
+  spec search = Search { tree, separation }
+  prove search.is_shown_by(shapes, first_halves) by {
+    unfold search.is_shown_by(shapes, first_halves)
+  }
+
+  proof batches_are_small(tree, separation, light, seeds, batches)
 
   worker_count = min(batches.size.ceil_div(least_batches_per_worker), most_workers)
   outputs = parallel.filled_by(worker_count, worker => {
-    var work = Batch.new(), output = Output {}
-    if worker_count == most_workers {
-      output.found.reserve(min(batches.size / worker_count * light, most_reserved))
+    room = if worker_count == most_workers {
+      min(batches.size / worker_count * light, most_reserved)
+    } else {
+      0
     }
 
-    for at in worker..batches.size by worker_count {
-      for seed in batches[at] { add_seed(tree, separation, seed, edit work) }
-      work.finish(shapes, first_halves, edit output.found)
-      output.bounds.push(output.found.size)
-    }
-
-    output
+    take_turns(tree, separation, shapes, first_halves, batches, worker, worker_count, room)
   })
 
-  joined(List.filled_by(batches.size, at => {
-    (output, turn) = (outputs[at % worker_count], at / worker_count)
-    output.found[output.bounds[turn]..output.bounds[turn + 1]]
-  }))
+  proof turns_are_batches(tree, separation, batches, outputs)
+  parts = List.filled_by(batches.size, at => outputs[at % worker_count].batch(at / worker_count))
+  spec wanted = batches.map(own => expanded(tree, separation, own))
+  proof batches_add_up(tree, separation, seeds, batches)
+  joined(parts, proof_only(wanted))
 }
 
 // Divides the seeds into batches. One that isn't light is already well separated.
-fn share_out(spans: [Span], seeds: [NodePair], light: Int) -> List<[NodePair]> {
+fn share_out<d>(tree: SplitTree<d>, seeds: [NodePair], light: Int) -> List<[NodePair]> {
+  from seeds
+
+  require 0 < light <= batch_weight
+  proved require every seed in seeds { is_open(tree, seed) }
+  claim result.flat_map(own => own) == seeds
+  claim every own in result { cost_of(tree.spans, own, light) < 2 * light }
+
   var batches = List<[NodePair]>(), start = 0, total = 0
   for at, seed in seeds {
-    weight = weight_of(spans, seed)
+    invariant 0 <= start <= at,
+      batches.flat_map(own => own) == seeds[..start],
+      start == at or at < seeds.size
+    invariant total == cost_of(tree.spans, seeds[start..at], light) < light
+    invariant every own in batches { cost_of(tree.spans, own, light) < 2 * light }
+
+    proof weight_is_bounded(tree, seed)
+    weight = weight_of(tree.spans, seed)
     total += if weight <= light { weight } else { 1 }
     if total >= light or at + 1 == seeds.size {
       batches.push(seeds[start..at + 1])
@@ -176,11 +205,80 @@ fn share_out(spans: [Span], seeds: [NodePair], light: Int) -> List<[NodePair]> {
   batches
 }
 
-fn add_seed<d>(tree: SplitTree<d>, separation: F64, seed: NodePair, edit work: Batch) {
-  if seed.left != seed.right { return add_pair(tree, separation, seed, edit work) }
+// Runs one worker's batches, having set aside room for this many pairs.
+fn take_turns<d>(
+  tree: SplitTree<d>,
+  separation: F64,
+  shapes: [Shape<d>],
+  first_halves: [NodeId],
+  batches: [[NodePair]],
+  worker: Size,
+  worker_count: Size,
+  room: Size,
+) -> Output {
+  require worker < worker_count <= most_workers, room <= most_reserved
 
-  // The pairs inside a node are those across each of its cuts. There's no cut inside a leaf.
-  for slot in tree.nodes[seed.left].start + 1..tree.nodes[seed.left].end {
+  spec search = Search { tree, separation }
+  proved require search.is_shown_by(shapes, first_halves),
+    every own in batches { is_batch(tree, separation, own) }
+  claim has_turns(tree, separation, batches, result, worker, worker_count)
+  claim worker + (result.bounds.size - 1) * worker_count >= batches.size
+
+  var work = Batch.new(), output = Output {}, at = worker
+  output.found.reserve(room)
+  proof batch.new_is_ready(search)
+  while at < batches.size {
+    invariant work.is_ready(search), work.leads_to(search) == []
+    invariant at == worker + (output.bounds.size - 1) * worker_count
+    invariant has_turns(tree, separation, batches, output, worker, worker_count)
+    decreases batches.size - at
+
+    spec before = output
+    add_seeds(tree, separation, batches[at], edit work)
+    work.finish(shapes, first_halves, edit output.found, proof_only(search))
+    output.bounds.push(output.found.size)
+    proof one_more_turn(tree, separation, batches, before, output, worker, worker_count)
+    at += worker_count
+  }
+
+  output
+}
+
+fn add_seeds<d>(tree: SplitTree<d>, separation: F64, seeds: [NodePair], edit work: Batch) {
+  spec search = Search { tree, separation }
+  proved require is_batch(tree, separation, seeds),
+    work.is_ready(search),
+    work.leads_to(search) == []
+  claim work.is_ready(search), work.leads_to(search) == expanded(tree, separation, seeds)
+
+  for at, seed in seeds {
+    invariant work.is_ready(search),
+      work.leads_to(search) == expanded(tree, separation, seeds[..at])
+
+    proof one_more_seed(tree, separation, seeds, at)
+    if seed.left == seed.right {
+      add_cuts(tree, separation, seed.left, edit work)
+    } else {
+      add_pair(tree, separation, seed, edit work)
+    }
+  }
+}
+
+// The pairs inside a node are those across each of its cuts. There's no cut inside a leaf.
+inline fn add_cuts<d>(tree: SplitTree<d>, separation: F64, id: NodeId, edit work: Batch) {
+  spec search = Search { tree, separation }
+  spec wanted = (old work).leads_to(search) + pairs_for(tree, separation, within(id))
+  proved require id < tree.nodes.size, work.is_ready(search), wanted.size <= batch.most_pairs
+  claim work.is_ready(search), work.leads_to(search) == wanted
+
+  proof cuts_make_a_node(tree, separation, id)
+  Node { start, end, .. } = tree.nodes[id]
+  for slot in Int(start) + 1..end {
+    invariant work.is_ready(search)
+    invariant work.leads_to(search)
+      == (old work).leads_to(search) + across_cuts(tree, separation, start + 1, slot)
+
+    proof one_more_cut(tree, separation, id, slot)
     second = NodeId(2 * slot)
     if tree.spans[second].start == slot {
       add_pair(tree, separation, NodePair { left: second - 1, right: second }, edit work)
@@ -189,40 +287,104 @@ fn add_seed<d>(tree: SplitTree<d>, separation: F64, seed: NodePair, edit work: B
 }
 
 fn add_pair<d>(tree: SplitTree<d>, separation: F64, pair: NodePair, edit work: Batch) {
+  spec search = Search { tree, separation }
+  spec wanted = (old work).leads_to(search) + pairs_for(tree, separation, pair)
+  proved require is_open(tree, pair), pair.left != pair.right
+  proved require work.is_ready(search), wanted.size <= batch.most_pairs
+  claim work.is_ready(search), work.leads_to(search) == wanted
+
   (left, right) = (tree.nodes[pair.left], tree.nodes[pair.right])
-  (wider, narrower) = if left.width >= right.width {
-    (pair.left, pair.right)
+  packed = if left.width >= right.width {
+    batch.candidate(pair.left, pair.right)
   } else {
-    (pair.right, pair.left)
+    batch.candidate(pair.right, pair.left)
   }
 
-  work.add(batch.candidate(wider, narrower), is_well_separated(left, right, separation))
+  proof {
+    split_tree.node_is_numbered(tree, pair.left)
+    split_tree.node_is_numbered(tree, pair.right)
+    prove batch.unpacked(packed) == pair
+    unfold search.has(packed)
+    unfold is_final(tree, separation, pair)
+  }
+
+  work.add<d>(packed, is_well_separated(left, right, separation), proof_only(search))
 }
 
-fn joined(parts: [[Candidate]]) -> List<NodePair> {
+fn Output.batch(self, turn: Size) -> [Candidate] {
+  proved require turn + 1 < @bounds.size and 0 <= @bounds[turn] <= @bounds[turn + 1] <= @found.size
+
+  @found[@bounds[turn]..@bounds[turn + 1]]
+}
+
+fn joined(parts: [[Candidate]], wanted: ProofOnly<List<List<NodePair>>>) -> List<NodePair> {
+  proved require wanted.size == parts.size, joined_up_to(wanted, wanted.size).size <= 1 << 62
+  proved require every at, part in parts { batch.are_packed(part, wanted[at]) }
+  claim result == joined_up_to(wanted, wanted.size)
+
   var bounds: List<Int> = [0]
-  for at, part in parts { bounds.push(bounds[at] + part.size) }
+  for at, part in parts {
+    invariant bounds.size == at + 1,
+      every done in 0..at + 1 { bounds[done] == joined_up_to(wanted, done).size }
+
+    proof joined_only_grows(wanted, at + 1, wanted.size)
+    bounds.push(bounds[at] + part.size)
+  }
+
+  prove every at in 0..parts.size {
+    0 <= bounds[at] and bounds[at + 1] == bounds[at] + parts[at].size <= bounds[parts.size]
+  } by {
+    joined_only_grows(wanted, at + 1, wanted.size)
+  }
 
   var pairs = List.filled(bounds[parts.size], NodePair { left: 0, right: 0 })
-  parallel.parts(edit pairs, bounds, (at, edit own) => unpack(parts[at], edit own))
+  parallel.parts(edit pairs, bounds, (at, edit own) => {
+    invariant pairs[..bounds[at]] == joined_up_to(wanted, at)
+
+    unpack(parts[at], edit own)
+  })
+
   pairs
 }
 
 simd fn unpack(candidates: [Candidate], edit pairs: [NodePair]) {
   require pairs.size == candidates.size
+  claim batch.are_packed(candidates, pairs)
 
   for at, pair in candidates { pairs[at] = batch.unpacked(pair) }
 }
 
 // Returns the greatest square whose root is within a node's clearance. A leaf needs no clearance.
 fn limit_of<d>(node: Node<d>, separation: F64) -> F64 {
+  proved require has_a_limit(node, separation)
+  claim is_limit(node, separation, result)
+
   if node.is_leaf() { return -1.0 }
 
   // The root of a rounded square is the number itself. The next float may have that root too, but
   // the one after it is over an ulp and a half from the exact square, which is too far.
   needed = clearance<d>(node.width, separation)
-  bits = (needed * needed).bits()
-  F64.from_bits(bits + u64(F64.from_bits(bits + 1).sqrt() <= needed))
+  proof square_is_in_range(needed)
+  var bits = (needed * needed).bits()
+  bits += u64(F64.from_bits(bits + 1).sqrt() <= needed)
+
+  // So these loops never move it. They're what lets a proof know that.
+  while F64.from_bits(bits).sqrt() > needed {
+    invariant bits < F64.infinity().bits()
+    decreases bits
+
+    bits -= 1
+  }
+
+  while F64.from_bits(bits + 1).sqrt() <= needed {
+    invariant bits < F64.infinity().bits(), F64.from_bits(bits).sqrt() <= needed
+    decreases F64.infinity().bits() - bits
+
+    bits += 1
+  }
+
+  proof limit_is_last(needed, bits)
+  F64.from_bits(bits)
 }
 
 fn is_well_separated<d>(a: Node<d>, b: Node<d>, separation: F64) -> Bool {

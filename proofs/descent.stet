@@ -151,6 +151,30 @@ pub proof fn pairs_are_final<d>(tree: SplitTree<d>, separation: F64, pair: NodeP
   }
 }
 
+pub proof fn two_nodes_lead_to<d>(tree: SplitTree<d>, separation: F64, pair: NodePair) {
+  require is_open(tree, pair), pair.left != pair.right
+
+  spec found = pairs_for(tree, separation, pair)
+  spec parts = parts_of(tree, pair)
+  claim if is_final(tree, separation, pair) {
+    found == [pair]
+  } else {
+    found.size > 1
+      and parts.size == 2
+      and is_open(tree, parts[0])
+      and is_open(tree, parts[1])
+      and found == pairs_for(tree, separation, parts[0]) + pairs_for(tree, separation, parts[1])
+  }
+
+  unfold pairs_for(tree, separation, pair)
+  if not is_final(tree, separation, pair) {
+    parts_are_lighter(tree, separation, pair)
+    parts_are_in_order(tree, separation, pair)
+    pairs_are_final(tree, separation, parts[0])
+    pairs_are_final(tree, separation, parts[1])
+  }
+}
+
 pub proof fn parts_are_in_order<d>(tree: SplitTree<d>, separation: F64, pair: NodePair) {
   require is_open(tree, pair), not is_final(tree, separation, pair)
   claim if pair.left != pair.right {
@@ -199,6 +223,19 @@ proof fn covered_once<d>(tree: SplitTree<d>, separation: F64, pair: NodePair, i:
 
   if parts.size == 0 and covers(tree, pair, i, j) {
     split_tree.leaf_is_one_position(tree, pair.left, i, j)
+  }
+}
+
+pub proof fn all_pairs_are_final<d>(tree: SplitTree<d>, separation: F64) {
+  spec pairs = all_pairs(tree, separation)
+  claim every pair in pairs { is_final(tree, separation, pair) }
+  claim pairs.size <= pairs.sum(pair => weight(tree.spans, pair)) <= 1 << 62
+
+  if tree.nodes.size == 0 {
+    unfold pairs_for(tree, separation, within(0))
+  } else {
+    pairs_are_final(tree, separation, within(0))
+    weight_is_bounded(tree, within(0))
   }
 }
 

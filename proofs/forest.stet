@@ -54,7 +54,7 @@ spec fn steps_queued(leads: [List<NodePair>], queue: [Place], count: Int) -> Int
 }
 
 // Each step adds one pair, so the pairs that the roots lead to limit the size of a batch.
-pub proof fn steps_add_up(leads: [List<NodePair>], queue: [Place], added: Int, done: Int) {
+proof fn steps_add_up(leads: [List<NodePair>], queue: [Place], added: Int, done: Int) {
   require is_forest(leads, queue, added, done)
   claim added + queue.size <= joined(leads, added).size
   claim if done == queue.size { added + done == joined(leads, added).size }

@@ -259,12 +259,12 @@ proof fn difference_grows(from: F64, larger_from: F64, taken: F64, smaller_taken
   prove from - taken <= larger_from - taken <= larger_from - smaller_taken
 }
 
-proof fn product_grows(a: F64, b: F64, scale: F64) {
+pub proof fn product_grows(a: F64, b: F64, scale: F64) {
   require 0.0 <= a <= b, 0.0 < scale, scale.is_finite()
   claim 0.0 <= a * scale <= b * scale
 }
 
-proof fn square_grows(a: F64, b: F64) {
+pub proof fn square_grows(a: F64, b: F64) {
   require 0.0 <= a <= b
   claim 0.0 <= a * a <= b * b
 

@@ -1,0 +1,483 @@
+// Why a batch finds what a depth-first search from each added pair would.
+
+part of batch
+
+// What a batch is searching, which its code only sees as shapes.
+pub spec data Search<d> { tree: SplitTree<d>, separation: F64 }
+
+pub spec fn Search.leads<d>(self, pair: Candidate) -> [NodePair] {
+  pairing.pairs_for(@tree, @separation, unpacked(pair))
+}
+
+spec fn Search.leads_of<d>(self, candidates: [Candidate]) -> [List<NodePair>] {
+  claim result.size == candidates.size
+  claim every at in 0..candidates.size { result[at] == @leads(candidates[at]) }
+
+  candidates.map(pair => @leads(pair))
+}
+
+// The candidate is two nodes that share no slot, and names the one that a search would split.
+pub spec fn Search.has<d>(self, pair: Candidate) -> Bool {
+  opaque
+
+  NodePair { left, right } = unpacked(pair)
+  left != right
+    and pairing.is_open(@tree, unpacked(pair))
+    and wider_of(pair)
+      == if @tree.nodes[left].width >= @tree.nodes[right].width { left } else { right }
+}
+
+pub spec fn Search.is_shown_by<d>(self, shapes: [Shape<d>], first_halves: [NodeId]) -> Bool {
+  opaque
+
+  1.0 <= @separation
+    and @separation.is_finite()
+    and shapes.size == @tree.nodes.size
+    and first_halves.size == shapes.size
+    and every id, node in @tree.nodes {
+      identical(shapes[id].bounds, node.bounds)
+        and identical(shapes[id].size[0], node.width)
+        and pairing.is_limit(node, @separation, shapes[id].size[1])
+        and first_halves[id] == node.first_half
+    }
+}
+
+// The candidates make a forest whose roots lead to the wanted pairs.
+spec fn Search.is_at<d>(
+  self,
+  candidates: [Candidate],
+  queue: [Place],
+  added: Int,
+  done: Int,
+  wanted: [NodePair],
+) -> Bool {
+  opaque
+
+  (every pair in candidates { @has(pair) })
+    and is_forest(@leads_of(candidates), queue, added, done)
+    and joined(@leads_of(candidates), added) == wanted
+    and wanted.size <= most_pairs
+}
+
+spec fn Batch.is_at<d>(self, search: Search<d>, done: Int, wanted: [NodePair]) -> Bool {
+  0 <= done <= @queued
+    and @queued <= @queue.size
+    and @added + 2 * done <= @candidates.size
+    and search.is_at(@candidates[..@added + 2 * done], @queue[..@queued], @added, done, wanted)
+}
+
+// The pairs that the added ones lead to.
+pub spec fn Batch.leads_to<d>(self, search: Search<d>) -> [NodePair] {
+  if @added > @candidates.size { return [] }
+  joined(search.leads_of(@candidates[..@added]), @added)
+}
+
+// No step has been taken yet.
+pub spec fn Batch.is_ready<d>(self, search: Search<d>) -> Bool {
+  @is_at(search, 0, @leads_to(search))
+}
+
+pub proof fn new_is_ready<d>(search: Search<d>) {
+  claim Batch.new().is_ready(search) and Batch.new().leads_to(search) == []
+
+  empty_is_ready(search)
+}
+
+proof fn empty_is_ready<d>(search: Search<d>) {
+  claim search.is_at([], [], 0, 0, [])
+
+  unfold search.is_at([], [], 0, 0, [])
+}
+
+spec fn is_planned(first_halves: [NodeId], pair: Candidate, step: [NodeId; 2]) -> Bool {
+  wider_of(pair) < first_halves.size
+    and step[0] == first_halves[wider_of(pair)]
+    and step[1] == narrower_of(pair)
+}
+
+proof fn final_leads_to_itself<d>(search: Search<d>, pair: Candidate) {
+  require search.has(pair)
+  claim search.leads(pair).size >= 1
+  claim pairing.is_final(search.tree, search.separation, unpacked(pair))
+    == (search.leads(pair).size == 1)
+  claim if search.leads(pair).size == 1 { search.leads(pair)[0] == unpacked(pair) }
+
+  unfold search.has(pair)
+  pairing.two_nodes_lead_to(search.tree, search.separation, unpacked(pair))
+}
+
+proof fn joined_ignores_the_rest(leads: [List<NodePair>], longer: [List<NodePair>], count: Int) {
+  require 0 <= count <= leads.size <= longer.size, every at in 0..count { leads[at] == longer[at] }
+  claim joined(leads, count) == joined(longer, count)
+
+  if count > 0 { joined_ignores_the_rest(leads, longer, count - 1) }
+}
+
+proof fn one_more_added<d>(
+  search: Search<d>,
+  candidates: [Candidate],
+  queue: [Place],
+  pair: Candidate,
+) {
+  spec added = candidates.size
+  spec wanted = joined(search.leads_of(candidates), added)
+  spec is_final = pairing.is_final(search.tree, search.separation, unpacked(pair))
+
+  require search.is_at(candidates, queue, added, 0, wanted), search.has(pair)
+  require (wanted + search.leads(pair)).size <= most_pairs
+
+  claim queue.size <= added < most_pairs
+  claim joined(search.leads_of(candidates + [pair]), added + 1) == wanted + search.leads(pair)
+  claim added < most_pairs
+    and search.is_at(
+      candidates + [pair],
+      if is_final { queue } else { queue + [Place(added)] },
+      added + 1,
+      0,
+      wanted + search.leads(pair),
+    )
+
+  unfold search.is_at(candidates, queue, added, 0, wanted)
+  final_leads_to_itself(search, pair)
+  steps_add_up(search.leads_of(candidates), queue, added, 0)
+  queue_is_short(queue, added)
+  joined_ignores_the_rest(search.leads_of(candidates), search.leads_of(candidates + [pair]), added)
+  queue_grows(
+    search.leads_of(candidates),
+    queue,
+    search.leads_of(candidates + [pair]),
+    if is_final { [] } else { [Place(added)] },
+  )
+}
+
+proof fn queue_is_short(queue: [Place], end: Int) {
+  require is_rising(queue), 0 <= end, every place in queue { place < end }
+  decreases queue.size
+  claim queue.size <= end
+
+  if queue.last() is some(last) { queue_is_short(queue[..queue.size - 1], last) }
+}
+
+// These are the places from `start` on that lead to more than one pair, in order.
+spec fn are_queued(leads: [List<NodePair>], start: Int, places: [Place]) -> Bool {
+  is_rising(places)
+    and (every place in places {
+      start <= place < start + leads.size and leads[place - start].size > 1
+    })
+    and every at in 0..leads.size {
+      leads[at].size == 1 or any place in places { place == start + at }
+    }
+}
+
+proof fn queue_grows(
+  leads: [List<NodePair>],
+  queue: [Place],
+  longer: [List<NodePair>],
+  places: [Place],
+) {
+  require is_queue(leads, queue),
+    leads.size <= longer.size,
+    every at in 0..leads.size { leads[at] == longer[at] }
+  require are_queued(longer[leads.size..], leads.size, places)
+  claim is_queue(longer, queue + places)
+
+  prove every at in leads.size..longer.size {
+    longer[at].size == 1 or any place in places { place == at }
+  } by {
+    prove longer[leads.size..][at - leads.size] == longer[at]
+  }
+}
+
+proof fn queued_can_be_split<d>(
+  search: Search<d>,
+  shapes: [Shape<d>],
+  first_halves: [NodeId],
+  candidates: [Candidate],
+  queue: [Place],
+  added: Int,
+  done: Int,
+  wanted: [NodePair],
+) {
+  require search.is_at(candidates, queue, added, done, wanted),
+    search.is_shown_by(shapes, first_halves)
+  claim added + queue.size <= most_pairs, queue.size <= candidates.size
+  claim first_halves.size == shapes.size <= 1 << 32
+  claim every place in queue {
+    place < candidates.size
+      and search.is_made(candidates[place], true)
+      and can_be_split(first_halves, candidates[place])
+  } by {
+    unfold search.is_at(candidates, queue, added, done, wanted)
+    close_can_be_split(search, shapes, first_halves, candidates[place])
+  }
+
+  unfold search.is_at(candidates, queue, added, done, wanted)
+  unfold search.is_shown_by(shapes, first_halves)
+  steps_add_up(search.leads_of(candidates), queue, added, done)
+  queue_is_short(queue, candidates.size)
+}
+
+spec fn can_be_split(first_halves: [NodeId], pair: Candidate) -> Bool {
+  wider_of(pair) < first_halves.size
+    and narrower_of(pair) < first_halves.size
+    and first_halves[wider_of(pair)] + 1 < first_halves.size
+}
+
+proof fn close_can_be_split<d>(
+  search: Search<d>,
+  shapes: [Shape<d>],
+  first_halves: [NodeId],
+  pair: Candidate,
+) {
+  require search.is_shown_by(shapes, first_halves), search.has(pair), search.leads(pair).size > 1
+  claim can_be_split(first_halves, pair)
+
+  final_leads_to_itself(search, pair)
+  unfold search.has(pair)
+  unfold search.is_shown_by(shapes, first_halves)
+  pairing.wider_has_halves(search.tree, search.separation, unpacked(pair))
+  split_tree.node_is_numbered(search.tree, wider_of(pair))
+}
+
+// A lane that's given the two nodes of this pair, in either order, makes its candidate.
+proof fn lane_is_right<d>(
+  search: Search<d>,
+  shapes: [Shape<d>],
+  first_halves: [NodeId],
+  plan: [[NodeId; 2]],
+  lane: Int,
+  made: Candidate,
+  is_close: Bool,
+  pair: NodePair,
+) {
+  require search.is_shown_by(shapes, first_halves), is_taken(shapes, plan, lane, made, is_close)
+  require pairing.is_open(search.tree, pair), pair.left < pair.right, 0 <= lane < 2 * plan.size
+  require min(half_in(plan, lane), other_in(plan, lane)) == pair.left
+  require max(half_in(plan, lane), other_in(plan, lane)) == pair.right
+  claim unpacked(made) == pair, search.has(made), is_close == (search.leads(made).size > 1)
+
+  unfold is_taken(shapes, plan, lane, made, is_close)
+  unfold search.is_shown_by(shapes, first_halves)
+  split_tree.only_a_leaf_has_no_width(search.tree, pair.left)
+  split_tree.only_a_leaf_has_no_width(search.tree, pair.right)
+  prove unpacked(made) == pair
+  prove search.has(made) by { unfold search.has(made) }
+  final_leads_to_itself(search, made)
+  pairing.limits_decide(
+    search.tree,
+    search.separation,
+    pair,
+    shapes[pair.left].size[1],
+    shapes[pair.right].size[1],
+  )
+}
+
+// The two candidates share out what `pair` leads to.
+spec fn Search.is_split<d>(self, pair: Candidate, first: Candidate, second: Candidate) -> Bool {
+  @leads(pair) == @leads(first) + @leads(second)
+}
+
+spec fn Search.is_made<d>(self, pair: Candidate, is_close: Bool) -> Bool {
+  @has(pair) and @leads(pair).size >= 1 and is_close == (@leads(pair).size > 1)
+}
+
+proof fn step_is_right<d>(
+  search: Search<d>,
+  shapes: [Shape<d>],
+  first_halves: [NodeId],
+  pair: Candidate,
+  plan: [[NodeId; 2]],
+  step: Int,
+  made: [Candidate],
+  masks: [u8],
+) {
+  require search.is_shown_by(shapes, first_halves), search.has(pair), search.leads(pair).size > 1
+  require 0 <= step < plan.size,
+    2 * step + 1 < made.size,
+    is_planned(first_halves, pair, plan[step])
+  require is_taken(shapes, plan, 2 * step, made[2 * step], is_marked(masks, 2 * step))
+  require is_taken(shapes, plan, 2 * step + 1, made[2 * step + 1], is_marked(masks, 2 * step + 1))
+  claim search.is_split(pair, made[2 * step], made[2 * step + 1])
+  claim search.is_made(made[2 * step], is_marked(masks, 2 * step))
+  claim search.is_made(made[2 * step + 1], is_marked(masks, 2 * step + 1))
+
+  final_leads_to_itself(search, pair)
+  unfold search.has(pair)
+  pairing.two_nodes_lead_to(search.tree, search.separation, unpacked(pair))
+  pairing.parts_are_in_order(search.tree, search.separation, unpacked(pair))
+  prove plan[step][0] == search.tree.nodes[wider_of(pair)].first_half by {
+    unfold search.is_shown_by(shapes, first_halves)
+  }
+
+  parts = pairing.parts_of(search.tree, unpacked(pair))
+  lane_is_right(
+    search,
+    shapes,
+    first_halves,
+    plan,
+    2 * step,
+    made[2 * step],
+    is_marked(masks, 2 * step),
+    parts[0],
+  )
+  lane_is_right(
+    search,
+    shapes,
+    first_halves,
+    plan,
+    2 * step + 1,
+    made[2 * step + 1],
+    is_marked(masks, 2 * step + 1),
+    parts[1],
+  )
+  final_leads_to_itself(search, made[2 * step])
+  final_leads_to_itself(search, made[2 * step + 1])
+}
+
+spec fn Search.are_split<d>(
+  self,
+  candidates: [Candidate],
+  queue: [Place],
+  done: Int,
+  made: [Candidate],
+) -> Bool {
+  0 <= done
+    and made.size % 2 == 0
+    and done + made.size / 2 <= queue.size
+    and every step in 0..made.size / 2 {
+      queue[done + step] < candidates.size
+        and @is_split(candidates[queue[done + step]], made[2 * step], made[2 * step + 1])
+    }
+}
+
+proof fn steps_are_taken<d>(
+  search: Search<d>,
+  shapes: [Shape<d>],
+  first_halves: [NodeId],
+  candidates: [Candidate],
+  queue: [Place],
+  done: Int,
+  plan: [[NodeId; 2]],
+  made: [Candidate],
+  masks: [u8],
+) {
+  spec count = made.size / 2
+
+  require search.is_shown_by(shapes, first_halves),
+    made.size % 2 == 0,
+    count <= plan.size,
+    0 <= done,
+    done + count <= queue.size
+  require every place in queue {
+    place < candidates.size and search.is_made(candidates[place], true)
+  }
+
+  require every step in 0..count {
+    is_planned(first_halves, candidates[queue[done + step]], plan[step])
+  }
+
+  require every lane in 0..made.size {
+    is_taken(shapes, plan, lane, made[lane], is_marked(masks, lane))
+  }
+
+  claim search.are_split(candidates, queue, done, made)
+  claim every lane in 0..made.size { search.is_made(made[lane], is_marked(masks, lane)) } by {
+    step_is_right(
+      search,
+      shapes,
+      first_halves,
+      candidates[queue[done + lane / 2]],
+      plan,
+      lane / 2,
+      made,
+      masks,
+    )
+    cases lane % 2 == 0
+  }
+
+  prove every step in 0..count {
+    search.is_split(candidates[queue[done + step]], made[2 * step], made[2 * step + 1])
+  } by {
+    step_is_right(
+      search,
+      shapes,
+      first_halves,
+      candidates[queue[done + step]],
+      plan,
+      step,
+      made,
+      masks,
+    )
+  }
+}
+
+proof fn lanes_are_queued<d>(
+  search: Search<d>,
+  made: [Candidate],
+  masks: [u8],
+  start: Int,
+  places: [Place],
+) {
+  require are_listed(masks, masks.size, start, places)
+  require every lane in 0..made.size { search.is_made(made[lane], is_marked(masks, lane)) }
+  require every lane in made.size..masks.size * lane_count { not is_marked(masks, lane) }
+  claim are_queued(search.leads_of(made), start, places)
+}
+
+proof fn forest_grows<d>(
+  search: Search<d>,
+  candidates: [Candidate],
+  queue: [Place],
+  added: Int,
+  done: Int,
+  wanted: [NodePair],
+  made: [Candidate],
+  places: [Place],
+) {
+  require search.is_at(candidates, queue, added, done, wanted),
+    search.are_split(candidates, queue, done, made)
+  require are_queued(search.leads_of(made), candidates.size, places),
+    every pair in made { search.has(pair) }
+  claim search.is_at(candidates + made, queue + places, added, done + made.size / 2, wanted)
+
+  unfold search.is_at(candidates, queue, added, done, wanted)
+  unfold search.is_at(candidates + made, queue + places, added, done + made.size / 2, wanted)
+  (leads, longer) = (search.leads_of(candidates), search.leads_of(candidates + made))
+  prove longer == leads + search.leads_of(made)
+  queue_grows(leads, queue, longer, places)
+  joined_ignores_the_rest(leads, longer, added)
+  prove every step in done..done + made.size / 2 {
+    queue[step] < added + 2 * done
+      and longer[queue[step]] == longer[added + 2 * step] + longer[added + 2 * step + 1]
+  } by {
+    prove search.is_split(
+      candidates[queue[done + (step - done)]],
+      made[2 * (step - done)],
+      made[2 * (step - done) + 1],
+    )
+  }
+}
+
+proof fn all_are_split<d>(
+  search: Search<d>,
+  candidates: [Candidate],
+  queue: [Place],
+  added: Int,
+  done: Int,
+  wanted: [NodePair],
+) {
+  spec leads = search.leads_of(candidates)
+
+  require search.is_at(candidates, queue, added, done, wanted), done == queue.size
+
+  claim is_forest(leads, queue, added, done), are_leaves(leads, candidates)
+  claim joined(leads, added) == wanted, added + done == wanted.size <= most_pairs
+
+  unfold search.is_at(candidates, queue, added, done, wanted)
+  steps_add_up(leads, queue, added, done)
+  prove every at in 0..leads.size {
+    if leads[at].size == 1 { leads[at][0] == unpacked(candidates[at]) }
+  } by {
+    final_leads_to_itself(search, candidates[at])
+  }
+}
