@@ -83,6 +83,7 @@ pub fn Cover.new<d>(take points: List<[F64; d]>, separation: F64) -> Cover<d> fa
 
   tree = SplitTree.new(points)
   pairs = pairing.pair_up(tree, separation)
+  proof pairing.all_pairs_are_final(tree, separation)
   measures = Measures.new(tree, pairs)
   repeats = tree.repeats()
   Cover { separation, tree, pairs, measures, repeats }

@@ -109,8 +109,19 @@ pub fn is_plain(length: F64) -> Bool { shortest_plain_length <= length <= longes
 
 // Returns the square whose root is the distance between two points, if that root is plain.
 pub inline fn plain_square<d>(a: [F64; d], b: [F64; d]) -> F64 {
+  claim 0.0 <= result or not is_finite(a) or not is_finite(b)
+  claim if is_plain(result.sqrt()) { identical(result.sqrt(), distance(a, b)) }
+
   var sum = 0.0
-  for axis in 0..d { sum += (a[axis] - b[axis]) * (a[axis] - b[axis]) }
+  for axis in 0..d {
+    invariant identical(sum, sum_of_squares(offsets_between(a, b), 1.0, axis))
+
+    offset = larger(a[axis] - b[axis], b[axis] - a[axis])
+    proof one_more_square(offsets_between(a, b), axis, offset)
+    sum += offset * offset
+  }
+
+  proof if is_finite(a) and is_finite(b) { square_is_a_number(a, b) }
   sum
 }
 
@@ -187,4 +198,11 @@ pub spec fn gap_square<d>(a: Bounds<d>, b: Bounds<d>, axes: Int) -> F64 {
   if not (0 < axes <= d) { return 0.0 }
   offset = least_offset(a.low(axes - 1), a.high(axes - 1), b.low(axes - 1), b.high(axes - 1))
   gap_square(a, b, axes - 1) + offset * offset
+}
+
+// The same for their greatest offsets.
+pub spec fn reach_square<d>(a: Bounds<d>, b: Bounds<d>, axes: Int) -> F64 {
+  if not (0 < axes <= d) { return 0.0 }
+  offset = greatest_offset(a.low(axes - 1), a.high(axes - 1), b.low(axes - 1), b.high(axes - 1))
+  reach_square(a, b, axes - 1) + offset * offset
 }

@@ -126,20 +126,47 @@ inline fn split<d>(
 // A batch compares the squares of gaps. That's exact if each clearance is a plain length, and short
 // of the longest, since a gap that isn't plain is then on the same side of it either way.
 fn can_batch<d>(tree: SplitTree<d>, separation: F64) -> Bool {
-  claim result == every node in tree.nodes { has_a_limit(node, separation) }
+  proved require 1.0 <= separation, separation.is_finite()
+  claim if result {
+    every node in tree.nodes { has_a_limit(node, separation) }
+  }
 
-  tree.nodes.all(node => has_a_limit(node, separation))
+  var least = F64.infinity(), greatest = 0.0
+  for at, node in tree.nodes {
+    invariant 0.0 <= least and 0.0 <= greatest
+    invariant every done in 0..at {
+      tree.nodes[done].is_leaf() or least <= tree.nodes[done].width <= greatest
+    }
+
+    proof split_tree.only_a_leaf_has_no_width(tree, at)
+    least = geometry.smaller(least, if node.width > 0.0 { node.width } else { F64.infinity() })
+    greatest = geometry.larger(greatest, node.width)
+  }
+
+  prove every node in tree.nodes {
+    if can_square(clearance<d>(least, separation))
+        and can_square(clearance<d>(greatest, separation)) {
+      has_a_limit(node, separation)
+    }
+  } by {
+    if not node.is_leaf() {
+      can_square_between<d>(least, node.width, greatest, separation)
+    }
+  }
+
+  can_square(clearance<d>(least, separation)) and can_square(clearance<d>(greatest, separation))
 }
 
-inline fn has_a_limit<d>(node: Node<d>, separation: F64) -> Bool {
-  needed = clearance<d>(node.width, separation)
-  node.is_leaf() | (geometry.is_plain(needed) & geometry.is_plain(2.0 * needed))
+fn can_square(needed: F64) -> Bool {
+  geometry.is_plain(needed) and geometry.is_plain(2.0 * needed)
 }
 
 // Gives the same pairs as `descend` does by itself.
 fn pair_in_batches<d>(tree: SplitTree<d>, separation: F64, light: Int) -> List<NodePair> {
   require 0 < light <= batch_weight
-  proved require 1.0 <= separation, separation.is_finite(), can_batch(tree, separation)
+  proved require 1.0 <= separation,
+    separation.is_finite(),
+    every node in tree.nodes { has_a_limit(node, separation) }
   claim result == all_pairs(tree, separation)
 
   shapes = parallel.map(tree.nodes, node => Shape {
@@ -522,4 +549,10 @@ pub spec fn weight(spans: [Span], pair: NodePair) -> Int {
   } else {
     0
   }
+}
+
+pub spec fn total_weight(spans: [Span], pairs: [NodePair]) -> Int {
+  claim result >= 0
+
+  pairs.sum(pair => weight(spans, pair))
 }

@@ -1,7 +1,9 @@
 // A run of pairs in a quarter of the space, which is nearly always enough to count it exactly.
 // Counting is limited by how fast memory can be read, so this makes it about three times as fast.
 
-import ./measures { Lengths, Summary, run_size }
+import ./measures { Extent, Lengths, Summary, run_size }
+import ./pairing { NodePair }
+import ./split_tree { Span }
 
 // A sketch is three rows: the level of each pair's gap on the run's scale, the level of its reach,
 // and its weight. If it wasn't drawn, it's all zeros. It isn't one record, since a new list of
@@ -26,9 +28,18 @@ inline fn Scale.level(self, length: F64) -> u16 {
 // Fills in a blank sketch, unless one of the weights is too large for it.
 pub simd fn draw(edit rows: [Row], run: Summary, lengths: Lengths, weights: [Int; run_size]) {
   require rows.size == row_count
+  proved require every weight in weights { weight > 0 }
+  claim rows == old rows or every k in 0..run_size {
+    has_pair(rows, run, k, lengths.gaps[k], lengths.reaches[k], weights[k])
+  }
 
   var all_bits = 0
-  for weight in weights { all_bits |= weight }
+  for k, weight in weights {
+    invariant 0 <= all_bits, every done in 0..k { weights[done] <= all_bits }
+
+    all_bits |= weight
+  }
+
   if all_bits > u16.max_value() { return }
 
   scale = Scale.of(run)
@@ -57,4 +68,31 @@ pub inline fn weights_within(rows: [Row], run: Summary, radius: F64) -> (Int, In
 
   for k in 0..run_size { ties |= u16((gaps[k] == level) | (reaches[k] == level)) }
   if ties == 0 { (by_reach, by_gap) } else { none }
+}
+
+pub spec fn are_blank(rows: [Row]) -> Bool {
+  every row in rows { row[0] == 0 }
+}
+
+// The sketch is blank, or else it has each of a whole run's pairs.
+pub spec fn is_sketch(
+  rows: [Row],
+  run: Summary,
+  spans: [Span],
+  pairs: [NodePair],
+  extents: [Extent],
+) -> Bool {
+  rows.size == row_count
+    and (rows[weight_row][0] == 0
+      or (pairs.size == run_size and extents.size == run_size and every k in 0..run_size {
+        has_pair(rows, run, k, extents[k].gap, extents[k].reach, pairing.weight(spans, pairs[k]))
+      }))
+}
+
+pub spec fn has_pair(rows: [Row], run: Summary, k: Int, gap: F64, reach: F64, weight: Int) -> Bool {
+  require rows.size == row_count, 0 <= k < run_size
+
+  rows[gap_row][k] == Scale.of(run).level(gap)
+    and rows[reach_row][k] == Scale.of(run).level(reach)
+    and rows[weight_row][k] == weight
 }

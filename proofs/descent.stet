@@ -228,8 +228,8 @@ proof fn covered_once<d>(tree: SplitTree<d>, separation: F64, pair: NodePair, i:
 
 pub proof fn all_pairs_are_final<d>(tree: SplitTree<d>, separation: F64) {
   spec pairs = all_pairs(tree, separation)
-  claim every pair in pairs { is_final(tree, separation, pair) }
-  claim pairs.size <= pairs.sum(pair => weight(tree.spans, pair)) <= 1 << 62
+  claim every pair in pairs { is_final(tree, separation, pair) and is_open(tree, pair) }
+  claim pairs.size <= total_weight(tree.spans, pairs) <= 1 << 62
 
   if tree.nodes.size == 0 {
     unfold pairs_for(tree, separation, within(0))

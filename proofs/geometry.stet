@@ -142,6 +142,85 @@ pub proof fn gap_by_square<d>(a: Bounds<d>, b: Bounds<d>, needed: F64) {
   prove needed < longest_plain_length
 }
 
+// Roots that are plain are the gap and the reach themselves.
+pub proof fn plain_roots<d>(a: Bounds<d>, b: Bounds<d>, least: F64, greatest: F64) {
+  require a.is_valid(), b.is_valid()
+
+  spec gap_root = gap_square(a, b, d).sqrt()
+  spec reach_root = reach_square(a, b, d).sqrt()
+  claim 0.0 <= gap_root <= reach_root
+  claim if is_plain(least) and is_plain(greatest) and least <= gap_root and reach_root <= greatest {
+    identical(gap_root, gap(a, b)) and identical(reach_root, reach(a, b))
+  }
+
+  gap_square_is_a_sum(a, b, d)
+  reach_square_is_a_sum(a, b, d)
+  least_offsets_are_less(a, b)
+  scaled_length_grows(least_offsets(a, b), greatest_offsets(a, b), 1.0)
+}
+
+pub proof fn gap_is_within_reach<d>(a: Bounds<d>, b: Bounds<d>) {
+  require a.is_valid(), b.is_valid()
+  claim 0.0 <= gap(a, b) <= reach(a, b)
+
+  least_offsets_are_less(a, b)
+  length_grows(least_offsets(a, b), greatest_offsets(a, b))
+}
+
+proof fn least_offsets_are_less<d>(a: Bounds<d>, b: Bounds<d>) {
+  require a.is_valid(), b.is_valid()
+  claim every axis in 0..d {
+    0.0 <= least_offsets(a, b)[axis] <= greatest_offsets(a, b)[axis]
+  } by {
+    offsets_are_in_order(
+      a.low(axis),
+      a.low(axis),
+      a.high(axis),
+      b.low(axis),
+      b.low(axis),
+      b.high(axis),
+    )
+  }
+}
+
+proof fn square_is_a_number<d>(p: [F64; d], q: [F64; d]) {
+  require is_finite(p), is_finite(q)
+  claim 0.0 <= sum_of_squares(offsets_between(p, q), 1.0, d)
+
+  prove every axis in 0..d { 0.0 <= offsets_between(p, q)[axis] } by {
+    offsets_are_in_order(p[axis], p[axis], p[axis], q[axis], q[axis], q[axis])
+  }
+
+  sum_grows(offsets_between(p, q), offsets_between(p, q), 1.0, d)
+}
+
+proof fn one_more_square(offsets: [F64], axis: Int, offset: F64) {
+  require 0 <= axis < offsets.size, identical(offsets[axis], offset)
+  claim identical(
+    sum_of_squares(offsets, 1.0, axis + 1),
+    sum_of_squares(offsets, 1.0, axis) + offset * offset,
+  )
+
+  unfold sum_of_squares(offsets, 1.0, axis + 1)
+  prove identical(offsets[axis] * 1.0, offset)
+}
+
+proof fn reach_square_is_a_sum<d>(a: Bounds<d>, b: Bounds<d>, axes: Int) {
+  require 0 <= axes <= d
+  claim identical(reach_square(a, b, axes), sum_of_squares(greatest_offsets(a, b), 1.0, axes))
+
+  unfold reach_square(a, b, axes)
+  if axes > 0 {
+    reach_square_is_a_sum(a, b, axes - 1)
+    axis = axes - 1
+    one_more_square(
+      greatest_offsets(a, b),
+      axis,
+      greatest_offset(a.low(axis), a.high(axis), b.low(axis), b.high(axis)),
+    )
+  }
+}
+
 proof fn gap_square_is_a_sum<d>(a: Bounds<d>, b: Bounds<d>, axes: Int) {
   require a.is_valid(), b.is_valid(), 0 <= axes <= d
   claim identical(gap_square(a, b, axes), sum_of_squares(least_offsets(a, b), 1.0, axes))

@@ -2,6 +2,10 @@
 
 part of pairing
 
+spec fn has_a_limit<d>(node: Node<d>, separation: F64) -> Bool {
+  node.is_leaf() or can_square(clearance<d>(node.width, separation))
+}
+
 pub spec fn is_limit<d>(node: Node<d>, separation: F64, limit: F64) -> Bool {
   opaque
 
@@ -48,6 +52,18 @@ proof fn clearance_grows<d>(narrower: F64, wider: F64, separation: F64) {
     (narrower + 2.0 * least_float, wider + 2.0 * least_float, 1.0 + F64(d + 8) * F64.epsilon())
   geometry.product_grows(a, b, margin)
   geometry.product_grows(a * margin, b * margin, separation)
+}
+
+proof fn can_square_between<d>(least: F64, width: F64, greatest: F64, separation: F64) {
+  require 0.0 <= least <= width <= greatest, 1.0 <= separation, separation.is_finite()
+  require can_square(clearance<d>(least, separation)),
+    can_square(clearance<d>(greatest, separation))
+  claim can_square(clearance<d>(width, separation))
+
+  clearance_grows<d>(least, width, separation)
+  clearance_grows<d>(width, greatest, separation)
+  geometry.product_grows(clearance<d>(least, separation), clearance<d>(width, separation), 2.0)
+  geometry.product_grows(clearance<d>(width, separation), clearance<d>(greatest, separation), 2.0)
 }
 
 pub proof fn limits_decide<d>(
