@@ -46,6 +46,8 @@ pub type Cover<d> {
   repeats: List<NodeId>,
 }
   claim @separation >= 1.0 and @separation.is_finite()
+  claim pairing.is_complete(@tree, @pairs, @repeats, @separation)
+  claim measures.can_measure(@tree, @pairs) and @measures.describes(@tree, @pairs)
 
 // Two clusters, as the indexes of their points. Each point on the left is at least min_distance and
 // at most max_distance from each point on the right.
@@ -72,7 +74,8 @@ pub fn Cover.new<d>(take points: List<[F64; d]>, separation: F64) -> Cover<d> fa
     identical(result.points(), old points) and result.separation == separation
   }
 
-  tested claim if succeeds { result.is_valid() }
+  claim terminates
+  claim never panics except ["deep recursion"]
 
   // Below 1, a cluster could be wider than its gap, and hide the closest pair.
   if not (separation >= 1.0 and separation.is_finite()) { fail :bad_separation(separation) }
@@ -86,6 +89,7 @@ pub fn Cover.new<d>(take points: List<[F64; d]>, separation: F64) -> Cover<d> fa
   proof pairing.all_pairs_are_final(tree, separation)
   measures = Measures.new(tree, pairs)
   repeats = tree.repeats()
+  proof pairing.all_pairs_are_complete(tree, separation, repeats)
   Cover { separation, tree, pairs, measures, repeats }
 }
 
@@ -125,7 +129,7 @@ fn Cover.link_across<d>(self, pair: NodePair) -> Link {
   @link(@tree.members(pair.left)[0], @tree.members(pair.right)[0])
 }
 
-// What `Cover.new` is tested to return, and what the proofs about a cover start from.
+// This is true of every cover, so a proof doesn't have to assume it.
 pub spec fn Cover.is_valid<d>(self) -> Bool {
   pairing.is_complete(@tree, @pairs, @repeats, @separation) and @measures.describes(@tree, @pairs)
 }

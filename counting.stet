@@ -14,11 +14,9 @@ pub data CountRange { at_least: Int, at_most: Int }
 // those whose distance is within a factor of 1 + 2 / separation of the radius.
 pub fn Cover.count_within<d>(self, radius: F64) -> CountRange fails Problem {
   claim fails == radius.is_nan()
-  tested claim if succeeds and @is_valid() {
-    (result.at_least, result.at_most) == @plain_count(radius)
-  }
+  tested claim if succeeds { (result.at_least, result.at_most) == @plain_count(radius) }
 
-  tested claim if succeeds and @is_valid() {
+  tested claim if succeeds {
     result.at_least <= true_count(@points(), radius) <= result.at_most
   }
 
@@ -106,7 +104,7 @@ simd fn count_in_runs(
 
 // The bracket that `count_within` has to return, found by looking at every cluster pair.
 pub spec fn Cover.plain_count<d>(self, radius: F64) -> (Int, Int) {
-  require @is_valid(), not radius.is_nan()
+  require not radius.is_nan()
   claim result.0 <= true_count(@points(), radius) <= result.1
 
   proof pairs_add_up(self, radius)

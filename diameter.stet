@@ -7,13 +7,13 @@ pub data Diameter { far_pair: Link, at_most: F64 }
 // the upper bound is at most 1 + 2 / separation times the lower.
 pub fn Cover.diameter<d>(self) -> Diameter? {
   claim (result is none) == (@points().size < 2)
-  claim if @is_valid() and result is some(found) {
+  claim if result is some(found) {
     is_link(@points(), found.far_pair) and every b in 0..@points().size {
       every a in 0..b { distance(@points()[a], @points()[b]) <= found.at_most }
     }
   }
 
-  proof if @is_valid() {
+  proof {
     every_distance_is_bounded(self)
     every_pair_has_a_link(self)
   }
@@ -23,13 +23,13 @@ pub fn Cover.diameter<d>(self) -> Diameter? {
   var far_pair = @link(0, 1)
 
   for number, group in @measures.groups {
-    invariant if @is_valid() { is_link(@tree.points, far_pair) }
+    invariant is_link(@tree.points, far_pair)
 
     if group.greatest_reach <= far_pair.distance { continue }
 
     start = number * measures.pairs_per_group
     for at in start..min(start + measures.pairs_per_group, @pairs.size) {
-      invariant if @is_valid() { is_link(@tree.points, far_pair) }
+      invariant is_link(@tree.points, far_pair)
 
       if @measures.extents[at].reach > far_pair.distance {
         link = @link_across(@pairs[at])

@@ -1,11 +1,11 @@
-// What's true of every valid cover's cluster pairs, in terms of its public methods.
+// What's true of every cover's cluster pairs, in terms of its public methods.
 
 part of allpairs
 
 // Two points at different positions are in exactly one cluster pair, with one on each side. Two at
 // the same position are in none.
 pub proof fn represented_once<d>(cover: Cover<d>, a: Int, b: Int) {
-  require cover.is_valid(), 0 <= a < cover.points().size, 0 <= b < cover.points().size
+  require 0 <= a < cover.points().size, 0 <= b < cover.points().size
   claim range_list(0, cover.pair_count()).count(at => represents(cover.pair(at), a, b))
     == Int(cover.points()[a] != cover.points()[b])
 
@@ -32,7 +32,6 @@ pub proof fn represented_once<d>(cover: Cover<d>, a: Int, b: Int) {
 
 // A pair's bounds hold for any two points that it represents.
 pub proof fn within_bounds<d>(cover: Cover<d>, at: Int, a: Int, b: Int) {
-  require cover.is_valid()
   require 0 <= at < cover.pair_count(), cover.pair(at).left.has(a), cover.pair(at).right.has(b)
   claim 0 <= a < cover.points().size
     and 0 <= b < cover.points().size
@@ -47,7 +46,7 @@ pub proof fn within_bounds<d>(cover: Cover<d>, at: Int, a: Int, b: Int) {
 
 // The gap between two clusters is at least `separation` times any distance inside either.
 pub proof fn well_separated<d>(cover: Cover<d>, at: Int, a: Int, b: Int) {
-  require cover.is_valid(), 0 <= at < cover.pair_count()
+  require 0 <= at < cover.pair_count()
   require (cover.pair(at).left.has(a) and cover.pair(at).left.has(b))
     or (cover.pair(at).right.has(a) and cover.pair(at).right.has(b))
   claim 0 <= a < cover.points().size

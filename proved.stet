@@ -21,10 +21,7 @@ fn use_everything<d>(points: [[F64; d]], separation: F64, radius: F64) {
   _ = cover.network()
 
   // Citing a law is what has it proved at this size, so keep all four.
-  proof if cover.is_valid()
-      and cover.pair_count() > 0
-      and cover.pair(0).left.has(0)
-      and cover.pair(0).right.has(1) {
+  proof if cover.pair_count() > 0 and cover.pair(0).left.has(0) and cover.pair(0).right.has(1) {
     allpairs.within_bounds(cover, 0, 0, 1)
     allpairs.well_separated(cover, 0, 0, 0)
     allpairs.represented_once(cover, 0, 1)

@@ -44,8 +44,6 @@ spec fn slots_below<d>(node: split_tree.Node<d>, end: Int) -> Int {
 }
 
 proof fn pairs_add_up<d>(cover: Cover<d>, radius: F64) {
-  require cover.is_valid()
-
   spec tree = cover.tree
   claim true_count(tree.points, radius)
     == near_in(tree, radius, pairing.within_each(cover.repeats))
@@ -180,7 +178,7 @@ proof fn both_ways<d>(points: [[F64; d]], radius: F64, indexes: [Int]) {
 
 // What one more repeat adds.
 proof fn repeat_step<d>(cover: Cover<d>, radius: F64, at: Int) {
-  require cover.is_valid(), 0 <= at < cover.repeats.size, 0.0 <= radius
+  require 0 <= at < cover.repeats.size, 0.0 <= radius
 
   spec tree = cover.tree
   spec count = tree.nodes[cover.repeats[at]].point_count()
@@ -213,7 +211,7 @@ proof fn one_more_repeat<d>(tree: SplitTree<d>, radius: F64, repeats: [NodeId], 
 
 // What one more cluster pair adds.
 proof fn pair_step<d>(cover: Cover<d>, radius: F64, at: Int) {
-  require cover.is_valid(), 0 <= at < cover.pairs.size
+  require 0 <= at < cover.pairs.size
 
   spec tree = cover.tree
   spec pair = cover.pairs[at]

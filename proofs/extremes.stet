@@ -9,8 +9,6 @@ spec fn is_bounded<d>(cover: Cover<d>, length: F64) -> Bool {
 }
 
 proof fn every_distance_is_bounded<d>(cover: Cover<d>) {
-  require cover.is_valid()
-
   spec points = cover.tree.points
   claim every b in 0..points.size {
     every a in 0..b { is_bounded(cover, distance(points[a], points[b])) }
@@ -26,7 +24,7 @@ proof fn every_distance_is_bounded<d>(cover: Cover<d>) {
 }
 
 proof fn slot_distance_is_bounded<d>(cover: Cover<d>, i: Int, j: Int) {
-  require cover.is_valid(), 0 <= i < j < cover.tree.order.size
+  require 0 <= i < j < cover.tree.order.size
   claim is_bounded(cover, distance(cover.tree.point(i), cover.tree.point(j)))
 
   tree = cover.tree
@@ -41,7 +39,7 @@ proof fn slot_distance_is_bounded<d>(cover: Cover<d>, i: Int, j: Int) {
 }
 
 proof fn slots_make_a_link<d>(cover: Cover<d>, i: Int, j: Int) {
-  require cover.is_valid(), 0 <= i < j < cover.tree.order.size
+  require 0 <= i < j < cover.tree.order.size
 
   spec link = cover.link(cover.tree.order[i], cover.tree.order[j])
   claim is_link(cover.tree.points, link)
@@ -51,7 +49,7 @@ proof fn slots_make_a_link<d>(cover: Cover<d>, i: Int, j: Int) {
 }
 
 proof fn repeat_is_a_link<d>(cover: Cover<d>, leaf: NodeId) {
-  require cover.is_valid(), split_tree.is_repeat(cover.tree, leaf)
+  require split_tree.is_repeat(cover.tree, leaf)
 
   spec link = cover.link(cover.tree.members(leaf)[0], cover.tree.members(leaf)[1])
   claim is_link(cover.tree.points, link) and link.distance == 0.0
@@ -65,7 +63,6 @@ proof fn repeat_is_a_link<d>(cover: Cover<d>, leaf: NodeId) {
 }
 
 proof fn every_pair_has_a_link<d>(cover: Cover<d>) {
-  require cover.is_valid()
   claim every pair in cover.pairs {
     is_link(cover.tree.points, cover.link_across(pair))
       and 0.0 <= cover.gap(pair) <= cover.reach(pair)
@@ -77,7 +74,6 @@ proof fn every_pair_has_a_link<d>(cover: Cover<d>) {
 }
 
 proof fn least_gap_is_a_distance<d>(cover: Cover<d>, nearest: NodePair) {
-  require cover.is_valid()
   require cover.repeats.size == 0, pairing.is_kept(cover.tree, nearest, cover.separation)
   require every pair in cover.pairs { cover.gap(nearest) <= cover.gap(pair) }
   claim cover.link_across(nearest).distance <= cover.gap(nearest)

@@ -40,7 +40,7 @@ proof fn member_has_slot<d>(tree: SplitTree<d>, id: NodeId, index: Int) {
 }
 
 proof fn slots_covered_once<d>(cover: Cover<d>, i: Int, j: Int) {
-  require cover.is_valid(), 0 <= i <= j < cover.tree.order.size
+  require 0 <= i <= j < cover.tree.order.size
   claim pairing.times_covered(cover.tree, cover.pairs, i, j)
     == Int(cover.tree.point(i) != cover.tree.point(j))
 
@@ -56,7 +56,7 @@ proof fn slots_covered_once<d>(cover: Cover<d>, i: Int, j: Int) {
 }
 
 proof fn slots_are_bounded<d>(cover: Cover<d>, pair: NodePair, i: Int, j: Int) {
-  require cover.is_valid(), pairing.covers(cover.tree, pair, i, j)
+  require pairing.covers(cover.tree, pair, i, j)
   claim 0.0
     <= cover.gap(pair)
     <= distance(cover.tree.point(i), cover.tree.point(j))
