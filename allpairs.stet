@@ -4,7 +4,15 @@
 
 pub module
 
-part closest, counting, diameter, network, laws, proofs/counting, proofs/extremes, proofs/slots
+part closest
+part counting
+part diameter
+part network
+part laws
+part proofs/counting
+part proofs/skipping
+part proofs/extremes
+part proofs/slots
 
 import parallel
 import ./geometry

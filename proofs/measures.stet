@@ -113,7 +113,7 @@ proof fn one_more_weight<d>(tree: SplitTree<d>, pairs: [NodePair], at: Int) {
   weights_are_shared(tree.spans, pairs, at, at + 1)
 }
 
-proof fn pair_has_an_extent<d>(tree: SplitTree<d>, pair: NodePair) {
+pub proof fn pair_has_an_extent<d>(tree: SplitTree<d>, pair: NodePair) {
   spec left = tree.nodes[pair.left].bounds
   spec right = tree.nodes[pair.right].bounds
 
