@@ -4,15 +4,8 @@
 
 pub module
 
-part closest
-part counting
-part diameter
-part network
-part laws
-part proofs/counting
-part proofs/skipping
-part proofs/extremes
-part proofs/slots
+part closest, counting, diameter, network, laws
+part proofs/counting, proofs/extremes, proofs/network, proofs/routes, proofs/skipping, proofs/slots
 
 import parallel
 import ./geometry
@@ -109,6 +102,12 @@ pub fn Cover.pair_count<d>(self) -> Size { @pairs.size }
 // Returns one of the cluster pairs, in constant time.
 pub fn Cover.pair<d>(self, at: Int) -> ClusterPair {
   require 0 <= at < @pair_count()
+  claim never panics
+
+  proof {
+    split_tree.node_is_numbered(@tree, @pairs[at].left)
+    split_tree.node_is_numbered(@tree, @pairs[at].right)
+  }
 
   (pair, extent) = (@pairs[at], @measures.extents[at])
   ClusterPair {

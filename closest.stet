@@ -10,6 +10,9 @@ pub fn Cover.closest_pair<d>(self) -> Link? {
     }
   }
 
+  claim terminates
+  claim never panics
+
   proof every_distance_is_bounded(self)
   if @repeats.first() is some(leaf) {
     proof repeat_is_a_link(self, leaf)

@@ -13,6 +13,9 @@ pub fn Cover.diameter<d>(self) -> Diameter? {
     }
   }
 
+  claim terminates
+  claim never panics
+
   proof {
     every_distance_is_bounded(self)
     every_pair_has_a_link(self)
