@@ -4,7 +4,7 @@
 // shorter length, even after rounding. So two boxes bound the distances between their points
 // exactly, and nothing that compares those needs a tolerance.
 
-part proofs/geometry
+part proofs/geometry, proofs/triangle
 
 // Outside these lengths, squaring an offset could underflow or overflow.
 const shortest_plain_length = 1e-135
@@ -205,4 +205,13 @@ pub spec fn reach_square<d>(a: Bounds<d>, b: Bounds<d>, axes: Int) -> F64 {
   if not (0 < axes <= d) { return 0.0 }
   offset = greatest_offset(a.low(axes - 1), a.high(axes - 1), b.low(axes - 1), b.high(axes - 1))
   reach_square(a, b, axes - 1) + offset * offset
+}
+
+// The prover only follows rounding errors below 1e60, and the triangle inequality needs squares.
+pub spec fn is_moderate(point: [F64]) -> Bool {
+  every coordinate in point { -1e20 <= coordinate <= 1e20 }
+}
+
+pub spec fn Bounds.is_moderate<d>(self) -> Bool {
+  every axis in 0..d { -1e20 <= @low(axis) <= @high(axis) <= 1e20 }
 }

@@ -309,7 +309,10 @@ pub spec fn is_tree<d>(points: [[F64; d]], order: [Int], nodes: [Node<d>]) -> Bo
   opaque
 
   every id in 0..nodes.size {
-    is_sound(points, order, nodes[id]) and is_finished(nodes, id) and is_numbered(nodes, id)
+    is_sound(points, order, nodes[id])
+      and is_snug(points, order, nodes[id])
+      and is_finished(nodes, id)
+      and is_numbered(nodes, id)
   }
 }
 
@@ -345,6 +348,20 @@ pub spec fn is_sound<d>(points: [[F64; d]], order: [Int], node: Node<d>) -> Bool
   node.start < node.end <= order.size
     and node.width == node.bounds.width()
     and every slot in node.start..node.end { node.bounds.holds(point_at(points, order, slot)) }
+}
+
+// Each face of the node's box touches one of its points.
+pub spec fn is_snug<d>(points: [[F64; d]], order: [Int], node: Node<d>) -> Bool {
+  opaque
+
+  every axis in 0..d {
+    (any slot in node.start..node.end {
+      point_at(points, order, slot)[axis] == node.bounds.low(axis)
+    })
+      and any slot in node.start..node.end {
+        point_at(points, order, slot)[axis] == node.bounds.high(axis)
+      }
+  }
 }
 
 // The node is one position, or else it has two halves that share out its slots, and whose boxes

@@ -50,6 +50,18 @@ pub proof fn only_a_leaf_has_no_width<d>(tree: SplitTree<d>, id: Int) {
   }
 }
 
+pub proof fn box_is_moderate<d>(tree: SplitTree<d>, id: Int) {
+  require 0 <= id < tree.nodes.size, every point in tree.points { geometry.is_moderate(point) }
+  claim tree.nodes[id].bounds.is_moderate()
+
+  node_is_valid(tree, id)
+  prove is_snug(tree.points, tree.order, tree.nodes[id])
+  unfold is_snug(tree.points, tree.order, tree.nodes[id])
+  prove every slot in tree.nodes[id].start..tree.nodes[id].end {
+    geometry.is_moderate(tree.point(slot))
+  }
+}
+
 pub proof fn halves_differ<d>(tree: SplitTree<d>, id: Int, i: Int, j: Int) {
   require 0 <= id < tree.nodes.size, not tree.nodes[id].is_leaf()
 

@@ -59,6 +59,7 @@ spec fn is_done<d>(entries: [Entry<d>], nodes: [Node<d>], offset: Int, at: Int) 
     and 2 * start <= at < 2 * end
     and node.width == node.bounds.width()
     and all_inside(entries[start..end], node.bounds)
+    and is_tight(entries[start..end], node.bounds)
     and if node.is_leaf() {
       node.bounds.is_one_position()
         and every other in 2 * start + 1..2 * end - 1 { identical(nodes[other], node) }
@@ -107,6 +108,7 @@ spec fn is_divided<d>(
     and nodes[task.at].first_half == 2 * (offset + middle) - 1
     and nodes[task.at].width == nodes[task.at].bounds.width()
     and all_inside(task.entries_in(entries), nodes[task.at].bounds)
+    and is_tight(task.entries_in(entries), nodes[task.at].bounds)
     and are_parted(entries[task.start..middle], entries[middle..task.end])
 }
 
@@ -303,7 +305,7 @@ proof fn stays_done<d>(
     prove identical(entries[start..end], old_entries[start..end])
   }
 
-  prove all_inside(entries[start..end], nodes[at].bounds)
+  stays_tight(old_entries[start..end], entries[start..end], nodes[at].bounds)
 }
 
 proof fn shuffle_widens<d>(
@@ -436,7 +438,7 @@ proof fn halves_are_grown<d>(
   )
   prove is_permutation(task.entries_in(entries), task.entries_in(old_entries))
   prove identical(nodes[task.at], old_nodes[task.at])
-  prove all_inside(task.entries_in(entries), nodes[task.at].bounds)
+  stays_tight(task.entries_in(old_entries), task.entries_in(entries), nodes[task.at].bounds)
   stays_parted(
     first.entries_in(old_entries),
     first.entries_in(entries),
@@ -551,7 +553,7 @@ proof fn sides_have_points<d>(
   require axis < d, bounds.low(axis) <= cut < bounds.high(axis)
   require every slot, entry in after { (entry.point[axis] <= cut) == (slot < middle) }
   claim 0 < middle < after.size and are_parted(after[..middle], after[middle..])
-  claim all_inside(after, bounds)
+  claim all_inside(after, bounds), is_tight(after, bounds)
   claim every entry in after { geometry.is_finite(entry.point) }
 
   prove any entry in after { entry.point[axis] == bounds.low(axis) }
@@ -611,11 +613,15 @@ proof fn grown_is_a_tree<d>(
   claim is_tree(points, order, kept)
 
   prove every id in 0..kept.size {
-    is_sound(points, order, kept[id]) and is_finished(kept, id) and is_numbered(kept, id)
+    is_sound(points, order, kept[id])
+      and is_snug(points, order, kept[id])
+      and is_finished(kept, id)
+      and is_numbered(kept, id)
   } by {
     prove is_done(entries, nodes, 0, id)
     unfold is_done(entries, nodes, 0, id)
     node = nodes[id]
+    unfold is_snug(points, order, node)
     prove every slot in node.start..node.end {
       node.bounds.holds(point_at(points, order, slot))
     } by {
