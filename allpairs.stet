@@ -6,6 +6,7 @@ pub module
 
 part closest, counting, diameter, network, laws
 part proofs/counting, proofs/extremes, proofs/network, proofs/routes, proofs/skipping, proofs/slots
+part proofs/widths
 
 import parallel
 import ./geometry
@@ -145,4 +146,17 @@ pub spec fn Cover.is_valid<d>(self) -> Bool {
 pub spec fn is_link<d>(points: [[F64; d]], link: Link) -> Bool {
   0 <= link.from < link.to < points.size
     and link.distance == distance(points[link.from], points[link.to])
+}
+
+// The claims about a factor are proved for such points. Beyond them, the prover can't follow the
+// rounding errors.
+pub spec fn is_moderate<d>(points: [[F64; d]]) -> Bool {
+  d <= 16 and every point in points {
+    every coordinate in point { -1e20 <= coordinate <= 1e20 }
+  }
+}
+
+// A length times 1 + 2 / separation, and a little more for rounding.
+pub spec fn widened(length: F64, separation: F64) -> F64 {
+  length * ((1.0 + 2.0 / separation) * (1.0 + 1e-9)) + 1e-25
 }

@@ -20,6 +20,17 @@ pub fn Cover.count_within<d>(self, radius: F64) -> CountRange fails Problem {
     result.at_least <= true_count(@points(), radius) <= result.at_most
   }
 
+  // No pair counts as possible beyond the widened radius, and each counts as certain if its own
+  // widened distance is within the radius.
+  claim if succeeds and radius < 0.0 { result.at_most == 0 }
+  claim if succeeds and 0.0 <= radius and is_moderate(@points()) {
+    result.at_most <= true_count(@points(), widened(radius, @separation)) and every inner: F64 {
+      if 0.0 <= inner and widened(inner, @separation) <= radius {
+        true_count(@points(), inner) <= result.at_least
+      }
+    }
+  }
+
   claim terminates
   claim never panics
 
@@ -44,6 +55,7 @@ pub fn Cover.count_within<d>(self, radius: F64) -> CountRange fails Problem {
   }
 
   proof counts_stop(query, job_count * pairs_per_count)
+  proof if is_moderate(@points()) { count_is_narrow(self, radius) }
   total
 }
 

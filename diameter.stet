@@ -13,6 +13,10 @@ pub fn Cover.diameter<d>(self) -> Diameter? {
     }
   }
 
+  claim if is_moderate(@points()) and result is some(found) {
+    found.at_most <= widened(found.far_pair.distance, @separation)
+  }
+
   claim terminates
   claim never panics
 
@@ -23,16 +27,21 @@ pub fn Cover.diameter<d>(self) -> Diameter? {
 
   // Any two points will do to start with, and if all share one position, they're the answer.
   if @tree.points.size < 2 { return none }
+  proof geometry.distance_is_symmetric(@tree.points[0], @tree.points[1])
   var far_pair = @link(0, 1)
 
   for number, group in @measures.groups {
-    invariant is_link(@tree.points, far_pair)
+    invariant is_link(@tree.points, far_pair), 0.0 <= far_pair.distance
+    invariant every done in 0..min(number * measures.pairs_per_group, @pairs.size) {
+      @measures.extents[done].gap <= far_pair.distance
+    }
 
     if group.greatest_reach <= far_pair.distance { continue }
 
     start = number * measures.pairs_per_group
     for at in start..min(start + measures.pairs_per_group, @pairs.size) {
-      invariant is_link(@tree.points, far_pair)
+      invariant is_link(@tree.points, far_pair), 0.0 <= far_pair.distance
+      invariant every done in 0..at { @measures.extents[done].gap <= far_pair.distance }
 
       if @measures.extents[at].reach > far_pair.distance {
         link = @link_across(@pairs[at])
@@ -41,5 +50,7 @@ pub fn Cover.diameter<d>(self) -> Diameter? {
     }
   }
 
-  Diameter { far_pair, at_most: @measures.greatest_reach() }
+  at_most = @measures.greatest_reach()
+  proof if is_moderate(@points()) { diameter_is_narrow(self, far_pair.distance, at_most) }
+  Diameter { far_pair, at_most }
 }

@@ -73,6 +73,15 @@ pub proof fn well_separated<d>(cover: Cover<d>, at: Int, a: Int, b: Int) {
   )
 }
 
+// A pair's two bounds are within a factor of 1 + 2 / separation.
+pub proof fn narrow_bounds<d>(cover: Cover<d>, at: Int) {
+  require is_moderate(cover.points()), 0 <= at < cover.pair_count()
+  claim 0.0 <= cover.pair(at).min_distance <= 1e22
+  claim cover.pair(at).max_distance <= widened(cover.pair(at).min_distance, cover.separation)
+
+  pair_is_narrow(cover, at)
+}
+
 pub spec fn represents(pair: ClusterPair, a: Int, b: Int) -> Bool {
   (pair.left.has(a) and pair.right.has(b)) or (pair.left.has(b) and pair.right.has(a))
 }

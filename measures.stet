@@ -82,6 +82,8 @@ pub fn Measures.greatest_reach(self) -> F64 {
     0.0 <= result and every extent in @extents { extent.reach <= result }
   }
 
+  claim result == 0.0 or any group in @groups { identical(result, group.greatest_reach) }
+
   var greatest = 0.0
   for group in @groups { greatest = larger(greatest, group.greatest_reach) }
 

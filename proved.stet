@@ -20,11 +20,12 @@ fn use_everything<d>(points: [[F64; d]], separation: F64, radius: F64) {
   _ = cover.count_within(radius)
   _ = cover.network()
 
-  // Citing a law is what has it proved at this size, so keep all four.
+  // Citing a law is what has it proved at this size, so keep them all.
   proof if cover.pair_count() > 0 and cover.pair(0).left.has(0) and cover.pair(0).right.has(1) {
     allpairs.within_bounds(cover, 0, 0, 1)
     allpairs.well_separated(cover, 0, 0, 0)
     allpairs.represented_once(cover, 0, 1)
+    if allpairs.is_moderate(cover.points()) { allpairs.narrow_bounds(cover, 0) }
     _ = cover.plain_count(1.0)
   }
 }

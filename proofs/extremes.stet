@@ -65,7 +65,7 @@ proof fn repeat_is_a_link<d>(cover: Cover<d>, leaf: NodeId) {
 proof fn every_pair_has_a_link<d>(cover: Cover<d>) {
   claim every pair in cover.pairs {
     is_link(cover.tree.points, cover.link_across(pair))
-      and 0.0 <= cover.gap(pair) <= cover.reach(pair)
+      and 0.0 <= cover.gap(pair) <= cover.link_across(pair).distance <= cover.reach(pair)
   } by {
     (i, j) = (cover.tree.nodes[pair.left].start, cover.tree.nodes[pair.right].start)
     slots_make_a_link(cover, i, j)

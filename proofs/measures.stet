@@ -309,3 +309,16 @@ proof fn groups_are_true(measures: Measures, spans: [Span], pairs: [NodePair]) {
     )
   }
 }
+
+pub proof fn group_has_its_reach(measures: Measures, spans: [Span], pairs: [NodePair], at: Int) {
+  require measures.can_count(spans, pairs), 0 <= at < measures.groups.size
+  claim any extent in measures.extents { extent.reach == measures.groups[at].greatest_reach }
+
+  unfold measures.can_count(spans, pairs)
+  unfold summarizes(
+    measures.groups[at],
+    spans,
+    chunk(pairs, at, pairs_per_group),
+    chunk(measures.extents, at, pairs_per_group),
+  )
+}

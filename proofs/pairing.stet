@@ -56,3 +56,32 @@ proof fn clearance_is_enough<d>(inside: F64, width: F64, separation: F64) {
   padded = width + 2.0 * least_float
   prove width <= padded <= padded * (1.0 + F64(d + 8) * F64.epsilon())
 }
+
+// Both nodes of a final pair are narrow, compared with their gap.
+pub proof fn gap_exceeds_widths<d>(tree: SplitTree<d>, pair: NodePair, separation: F64) {
+  require 1.0 <= separation, separation.is_finite(), is_kept(tree, pair, separation)
+
+  spec (left, right) = (tree.nodes[pair.left], tree.nodes[pair.right])
+  spec gap = geometry.gap(left.bounds, right.bounds)
+  claim left.bounds.width() * separation <= gap, right.bounds.width() * separation <= gap
+
+  split_tree.node_is_valid(tree, pair.left)
+  split_tree.node_is_valid(tree, pair.right)
+  split_tree.only_a_leaf_has_no_width(tree, pair.left)
+  split_tree.only_a_leaf_has_no_width(tree, pair.right)
+  geometry.gap_is_within_reach(left.bounds, right.bounds)
+  if left.is_leaf() and right.is_leaf() {
+    prove left.bounds.width() * separation == 0.0, right.bounds.width() * separation == 0.0
+  } else {
+    clearance_is_enough<d>(
+      left.bounds.width(),
+      geometry.larger(left.width, right.width),
+      separation,
+    )
+    clearance_is_enough<d>(
+      right.bounds.width(),
+      geometry.larger(left.width, right.width),
+      separation,
+    )
+  }
+}
