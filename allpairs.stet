@@ -6,6 +6,7 @@ pub module
 
 part closest, counting, diameter, network, laws
 part proofs/counting, proofs/extremes, proofs/network, proofs/routes, proofs/skipping, proofs/slots
+part proofs/stretch
 part proofs/widths
 
 import parallel

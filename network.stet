@@ -41,6 +41,22 @@ pub fn Cover.network<d>(self) -> Network fails Problem {
     }
   }
 
+  // The promised stretch is the formula's, or the next float up.
+  spec formula = 1.0 + 4.0 / (@separation - 2.0)
+  claim if succeeds { formula <= result.stretch <= next_up(formula) }
+
+  // Some route keeps that promise, to within a millionth for rounding.
+  claim if succeeds and @separation >= 2.01 and is_moderate(@points()) and is_spread(@points()) {
+    every a, from in @points() {
+      every b, to in @points() {
+        any route: Route {
+          route.joins(result.links, a, b)
+            and route.length(result.links) <= result.stretch * 1.000001 * distance(from, to)
+        }
+      }
+    }
+  }
+
   claim terminates
   claim never panics
 
@@ -54,6 +70,11 @@ pub fn Cover.network<d>(self) -> Network fails Problem {
   @link_repeats(edit links[@pairs.size..])
   proof links_make_a_network(self, links)
   proof every_route_is_found(self, links)
+  proof stretch_is_the_formula(@separation)
+  proof if @separation >= 2.01 and is_moderate(@points()) and is_spread(@points()) {
+    every_route_is_short(self, links)
+  }
+
   Network { links, stretch: stretch_at(@separation) }
 }
 
@@ -299,6 +320,21 @@ pub spec fn Route.joins(self, links: [Link], from: Int, to: Int) -> Bool {
     :follow(at) => 0 <= at < links.size and has_ends(links[at], from, to)
     :by_way_of(point, first, second) =>
       first.joins(links, from, point) and second.joins(links, point, to)
+  }
+}
+
+pub spec fn Route.length(self, links: [Link]) -> F64 {
+  match self {
+    :stay => 0.0
+    :follow(at) => if 0 <= at < links.size { links[at].distance } else { F64.infinity() }
+    :by_way_of(_, first, second) => first.length(links) + second.length(links)
+  }
+}
+
+// No two positions are so close that their distance is lost in the proofs' margin for underflow.
+pub spec fn is_spread<d>(points: [[F64; d]]) -> Bool {
+  every a in points {
+    every b in points { a == b or 1e-15 <= distance(a, b) }
   }
 }
 

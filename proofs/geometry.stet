@@ -355,7 +355,7 @@ pub proof fn root_grows(a: F64, b: F64) {
   claim 0.0 <= a.sqrt() <= b.sqrt()
 }
 
-proof fn addition_grows(a: F64, larger_a: F64, b: F64, larger_b: F64) {
+pub proof fn addition_grows(a: F64, larger_a: F64, b: F64, larger_b: F64) {
   require 0.0 <= a <= larger_a, 0.0 <= b <= larger_b
   claim 0.0 <= a + b <= larger_a + larger_b
 

@@ -164,14 +164,19 @@ spec fn route_in_leaf<d>(cover: Cover<d>, links: [Link], leaf: NodeId, slot: Int
     slot < tree.order.size
 
   spec (first, own) = (tree.order[tree.nodes[leaf].start], tree.order[slot])
-  claim result.joins(links, first, own), result.joins(links, own, first)
+  claim result.joins(links, first, own),
+    result.joins(links, own, first),
+    result.length(links) == 0.0
 
   (order, start) = (cover.tree.order, cover.tree.nodes[leaf].start)
   if slot == start { return :stay }
 
   proof unfold is_network(cover, links)
   prove has_link(links, order[start], order[slot])
-  :follow(links.find_where(link => has_ends(link, order[start], order[slot])) else never)
+  at = links.find_where(link => has_ends(link, order[start], order[slot])) else never
+  proof copy_is_a_link(cover, leaf, slot - start)
+  prove is_link(cover.tree.points, links[at])
+  :follow(at)
 }
 
 // Goes between two points at one position, by way of the first point there.
@@ -182,7 +187,7 @@ spec fn Cover.route_in_place<d>(self, links: [Link], a: Int, b: Int) -> Route {
     has_point(self, a),
     has_point(self, b),
     @tree.points[a] == @tree.points[b]
-  claim result.joins(links, a, b)
+  claim result.joins(links, a, b), result.length(links) == 0.0
 
   if a == b { return :stay }
 
