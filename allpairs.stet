@@ -62,7 +62,11 @@ pub data Link { from: Int, to: Int, distance: F64 }
 // Returns the straight-line distance between two points. Every answer in this package is in terms
 // of this function. It's accurate for any finite coordinates, however large or small, and is only
 // infinite if the distance itself is too large for an F64.
-pub fn distance<d>(a: [F64; d], b: [F64; d]) -> F64 { geometry.distance(a, b) }
+pub fn distance<d>(a: [F64; d], b: [F64; d]) -> F64 {
+  claim never panics
+
+  geometry.distance(a, b)
+}
 
 // Pairs up clusters whose gap is more than `separation` times the width of either. A larger
 // separation gives tighter answers, and takes more pairs.

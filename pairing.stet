@@ -405,7 +405,7 @@ fn limit_of<d>(node: Node<d>, separation: F64) -> F64 {
 
   while F64.from_bits(bits + 1).sqrt() <= needed {
     invariant bits < F64.infinity().bits(), F64.from_bits(bits).sqrt() <= needed
-    decreases F64.infinity().bits() - bits
+    decreases u64.max_value() - bits
 
     bits += 1
   }

@@ -67,19 +67,52 @@ pub fn SplitTree.new<d>(take points: List<[F64; d]>) -> SplitTree<d> {
 
   if points.is_empty() { return SplitTree { points, order: [], nodes: [], spans: [] } }
 
-  var entries = parallel.filled_by(points.size, index => Entry { point: points[index], index })
+  var entries = entries_for(points)
   blank = Node<d> { bounds: Bounds.around([0.0; d]), width: 0.0, start: 0, end: 0 }
   var nodes = List.filled(2 * points.size, blank)
   spec given = entries
   grow(edit entries, edit nodes, 0, 0, most_nested_calls)
-  order = parallel.map(entries, entry => entry.index)
+  order = order_of(entries)
   proof entries_give_an_order(points, given, entries, order)
   proof grown_is_a_tree(points, order, entries, nodes)
 
   // There's no cut after the last slot.
   nodes.pop()
-  spans = parallel.map(nodes, node => Span { start: node.start, count: node.end - node.start })
+  spans = spans_of(nodes)
   SplitTree { points, order, nodes, spans }
+}
+
+// These parallel loops have their own claims, so that a caller's `never panics` can rely on them.
+
+fn entries_for<d>(points: [[F64; d]]) -> List<Entry<d>> {
+  proved require all_finite(points)
+  claim result.size == points.size
+  claim every index, entry in result {
+    entry.index == index and identical(entry.point, points[index])
+  }
+
+  claim result.all(entry => entry.point.all(coordinate => coordinate.is_finite()))
+  claim terminates
+  claim never panics
+
+  parallel.filled_by(points.size, index => Entry { point: points[index], index })
+}
+
+fn order_of<d>(entries: [Entry<d>]) -> List<Int> {
+  claim result == entries.map(entry => entry.index)
+  claim terminates
+  claim never panics
+
+  parallel.map(entries, entry => entry.index)
+}
+
+fn spans_of<d>(nodes: [Node<d>]) -> List<Span> {
+  proved require every node in nodes { node.start < node.end }
+  claim are_spans(result, nodes)
+  claim terminates
+  claim never panics
+
+  parallel.map(nodes, node => Span { start: node.start, count: node.end - node.start })
 }
 
 // Returns the indexes of a node's points.

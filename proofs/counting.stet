@@ -86,15 +86,26 @@ proof fn column_adds_up<d>(tree: SplitTree<d>, radius: F64, pairs: [NodePair], j
 
   if end > 0 {
     column_adds_up(tree, radius, pairs, j, end - 1)
-    prove pairs.sum(pair => near_slot(tree, radius, pair, j, end))
-        == pairs.sum(pair => near_slot(tree, radius, pair, j, end - 1))
-          + if slots_are_near(tree, radius, end - 1, j) {
-            pairing.times_covered(tree, pairs, end - 1, j)
-          } else {
-            0
-          } by {
-      cases slots_are_near(tree, radius, end - 1, j)
-    }
+    one_more_slot(tree, radius, pairs, j, end)
+  }
+}
+
+proof fn one_more_slot<d>(tree: SplitTree<d>, radius: F64, pairs: [NodePair], j: Int, end: Int) {
+  require 0 < end
+
+  spec added = if slots_are_near(tree, radius, end - 1, j) {
+    pairing.times_covered(tree, pairs, end - 1, j)
+  } else {
+    0
+  }
+
+  claim pairs.sum(pair => near_slot(tree, radius, pair, j, end))
+    == pairs.sum(pair => near_slot(tree, radius, pair, j, end - 1)) + added
+
+  if pairs.last() is some(last) {
+    one_more_slot(tree, radius, pairs[..pairs.size - 1], j, end)
+    prove pairs == pairs[..pairs.size - 1] + [last]
+    unfold near_slot(tree, radius, last, j, end)
   }
 }
 

@@ -281,6 +281,8 @@ proof fn length_of_zeros<d>(offsets: [F64; d]) {
 
   sum_of_zeros(offsets, 1.0, d)
   sum_of_zeros(offsets, enlarge, d)
+  root_of_zero(sum_of_squares(offsets, 1.0, d))
+  root_of_zero(sum_of_squares(offsets, enlarge, d))
   prove scaled_length(offsets, 1.0) == 0.0
   prove scaled_length(offsets, enlarge) == 0.0
   prove scaled_length(offsets, enlarge) * shrink == 0.0
@@ -348,6 +350,11 @@ pub proof fn square_grows(a: F64, b: F64) {
   claim 0.0 <= a * a <= b * b
 
   if b.is_finite() { prove a * a <= a * b <= b * b }
+}
+
+proof fn root_of_zero(square: F64) {
+  require square == 0.0
+  claim square.sqrt() == 0.0
 }
 
 pub proof fn root_grows(a: F64, b: F64) {

@@ -610,7 +610,7 @@ proof fn grown_is_a_tree<d>(
   require is_grown(entries, nodes, 0, Task { at: 0, start: 0, end: entries.size })
   require every slot, entry in entries { identical(entry.point, point_at(points, order, slot)) }
 
-  claim is_tree(points, order, kept)
+  claim is_tree(points, order, kept), every node in kept { node.start < node.end }
 
   prove every id in 0..kept.size {
     is_sound(points, order, kept[id])
