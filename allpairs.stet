@@ -139,6 +139,13 @@ fn Cover.link<d>(self, a: Int, b: Int) -> Link {
 
 // Links the first point of each cluster.
 fn Cover.link_across<d>(self, pair: NodePair) -> Link {
+  proved require pair.left < @tree.nodes.size, pair.right < @tree.nodes.size
+
+  proof {
+    split_tree.node_is_numbered(@tree, pair.left)
+    split_tree.node_is_numbered(@tree, pair.right)
+  }
+
   @link(@tree.members(pair.left)[0], @tree.members(pair.right)[0])
 }
 

@@ -92,8 +92,9 @@ pub fn Measures.greatest_reach(self) -> F64 {
 
 // Returns where the first pair with the least gap is, or none if there are no pairs.
 pub fn Measures.find_least_gap(self) -> Int? {
-  claim if @has_true_groups() { (result is none) == @extents.is_empty() }
-  claim if @has_true_groups() and result is some(at) {
+  proved require @has_true_groups()
+  claim (result is none) == @extents.is_empty()
+  claim if result is some(at) {
     0 <= at < @extents.size and every extent in @extents { @extents[at].gap <= extent.gap }
   }
 

@@ -169,11 +169,7 @@ fn pair_in_batches<d>(tree: SplitTree<d>, separation: F64, light: Int) -> List<N
     every node in tree.nodes { has_a_limit(node, separation) }
   claim result == all_pairs(tree, separation)
 
-  shapes = parallel.map(tree.nodes, node => Shape {
-    bounds: node.bounds,
-    size: [node.width, limit_of(node, separation)],
-  })
-
+  shapes = shapes_of(tree.nodes, separation)
   first_halves = parallel.map(tree.nodes, node => node.first_half)
   seeds = descend(tree, separation, light)
   batches = share_out(tree, seeds, light)
@@ -201,6 +197,23 @@ fn pair_in_batches<d>(tree: SplitTree<d>, separation: F64, light: Int) -> List<N
   spec wanted = batches.map(own => expanded(tree, separation, own))
   proof batches_add_up(tree, separation, seeds, batches)
   joined(parts, proof_only(wanted))
+}
+
+fn shapes_of<d>(nodes: [Node<d>], separation: F64) -> List<Shape<d>> {
+  proved require every node in nodes { has_a_limit(node, separation) }
+  claim result.size == nodes.size and every id, shape in result {
+    identical(shape.bounds, nodes[id].bounds)
+      and identical(shape.size[0], nodes[id].width)
+      and is_limit(nodes[id], separation, shape.size[1])
+  }
+
+  claim terminates
+  claim never panics
+
+  parallel.filled_by(nodes.size, id => Shape {
+    bounds: nodes[id].bounds,
+    size: [nodes[id].width, limit_of(nodes[id], separation)],
+  })
 }
 
 // Divides the seeds into batches. One that isn't light is already well separated.

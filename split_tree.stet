@@ -117,6 +117,9 @@ fn spans_of<d>(nodes: [Node<d>]) -> List<Span> {
 
 // Returns the indexes of a node's points.
 pub fn SplitTree.members<d>(self, id: NodeId) -> [Int] {
+  proved require id < @nodes.size
+
+  proof node_is_numbered(self, id)
   Span { start, count } = @spans[id]
   @order[start..Int(start) + count]
 }
