@@ -1,0 +1,64 @@
+#!/bin/sh
+# Checks that a program which adds this package can prove its own claims from the laws, with nothing
+# assumed about the cover. It uses six dimensions, since proved.stet stops at four. Run it from the
+# package's folder.
+set -eu
+
+package=$(pwd)
+work=$(mktemp -d)
+trap 'rm -rf "$work"' EXIT
+cd "$work"
+stet new . tool empty
+stet add "$package" geometry/allpairs
+
+cat > src/main.stet <<'END'
+import geometry/allpairs { Cover, distance }
+
+fn nearby(points: [[F64; 6]]) -> Int {
+  claim if succeeds { result >= allpairs.true_count(points, 1.0) }
+
+  Cover<6>.new(points, 6.0).count_within(1.0).at_most
+}
+
+fn spacing(points: [[F64; 6]]) -> F64 {
+  require points.size >= 2
+  claim if succeeds { result <= distance(points[0], points[1]) }
+
+  cover = Cover<6>.new(points, 6.0)
+  (cover.closest_pair() else never).distance
+}
+
+fn first_gap(points: [[F64; 6]]) -> F64? {
+  claim if succeeds and result is some(gap) {
+    any a in points { any b in points { gap <= distance(a, b) } }
+  }
+
+  cover = Cover<6>.new(points, 6.0)
+  if cover.pair_count() == 0 { return none }
+
+  pair = cover.pair(0)
+  if pair.left.is_empty() or pair.right.is_empty() { return none }
+
+  proof allpairs.within_bounds(cover, 0, pair.left[0], pair.right[0])
+  pair.min_distance
+}
+
+fn ask(cover: Cover<6>, radius: F64) -> Int {
+  claim terminates
+  claim never panics
+
+  proof if cover.points().size >= 2 { allpairs.represented_once(cover, 0, 1) }
+  _ = cover.network()
+  _ = cover.closest_pair()
+  _ = cover.diameter()
+  cover.count_within(radius).at_most
+}
+
+fn main() {
+  points = [[0.0; 6], [3.0; 6]]
+  Console.print("{nearby(points)} {spacing(points)} {first_gap(points) else 0.0}")
+  Console.print("{ask(Cover<6>.new(points, 6.0), 1.0)}")
+}
+END
+
+stet prove --thorough
