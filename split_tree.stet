@@ -53,7 +53,8 @@ pub type SplitTree<d> {
   claim are_spans(@spans, @nodes), is_tree(@points, @order, @nodes)
 
 // While the tree grows, each point moves along with its index, so that it's read in order.
-data Entry<d> { point: [F64; d], index: Int }
+type Entry<d> { point: [F64; d], index: Int }
+  claim geometry.is_finite(@point)
 
 // A node that's stored, but hasn't been cut yet. These are indexes into the slices being grown.
 data Task { at: Size, start: Size, end: Size }
@@ -91,7 +92,6 @@ fn entries_for<d>(points: [[F64; d]]) -> List<Entry<d>> {
     entry.index == index and identical(entry.point, points[index])
   }
 
-  claim result.all(entry => entry.point.all(coordinate => coordinate.is_finite()))
   claim terminates
   claim never panics
 
@@ -154,7 +154,6 @@ fn grow<d>(
   // The prover can't follow a `proved require` through a recursion on several cores, so these run.
   require entries.size > 0, nodes.size == 2 * entries.size, offset + entries.size <= max_points
   require top == 0 or top == nodes.size - 1
-  require entries.all(entry => entry.point.all(coordinate => coordinate.is_finite()))
   decreases 2 * calls_left + 1
 
   spec whole = Task { at: top, start: 0, end: (old entries).size }
