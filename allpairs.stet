@@ -110,11 +110,6 @@ pub fn Cover.pair<d>(self, at: Int) -> ClusterPair {
   require 0 <= at < @pair_count()
   claim never panics
 
-  proof {
-    split_tree.node_is_numbered(@tree, @pairs[at].left)
-    split_tree.node_is_numbered(@tree, @pairs[at].right)
-  }
-
   (pair, extent) = (@pairs[at], @measures.extents[at])
   ClusterPair {
     left: @tree.members(pair.left),
@@ -140,11 +135,6 @@ fn Cover.link<d>(self, a: Int, b: Int) -> Link {
 // Links the first point of each cluster.
 fn Cover.link_across<d>(self, pair: NodePair) -> Link {
   proved require pair.left < @tree.nodes.size, pair.right < @tree.nodes.size
-
-  proof {
-    split_tree.node_is_numbered(@tree, pair.left)
-    split_tree.node_is_numbered(@tree, pair.right)
-  }
 
   @link(@tree.members(pair.left)[0], @tree.members(pair.right)[0])
 }

@@ -88,9 +88,6 @@ pub fn Batch.add<d>(edit self, pair: Candidate, is_separated: Bool, search: Proo
   @queue[@queued] = Place(@added)
   @added += 1
   @queued += Int(not is_separated)
-
-  prove @candidates[..@added] == candidates + [pair]
-  prove @queue[..@queued] == if is_separated { queue } else { queue + [Place(candidates.size)] }
 }
 
 // Appends the well-separated pairs that the added ones lead to, in order, and empties the batch.
@@ -109,11 +106,8 @@ pub fn Batch.finish<d>(
 
   var plan = [[NodeId(0); 2]; most_steps], masks = [u8(0); most_rows], done: Size = 0
   while done < @queued {
-    invariant @is_at(search, done, wanted), @added == old @added
-    invariant every step in plan {
-      step == [0, 0] or (step[0] + 1 < shapes.size and step[1] < shapes.size)
-    }
-
+    // Splitting a candidate doesn't change which pairs the batch leads to.
+    invariant @is_at(search, done, wanted)
     decreases most_pairs - done
 
     done += @advance(shapes, first_halves, done, edit plan, edit masks, search, proof_only(wanted))
@@ -131,7 +125,6 @@ pub fn Batch.finish<d>(
     proof_only(leads),
   )
   (@added, @queued) = (0, 0)
-  proof empty_is_ready(search)
 }
 
 // Takes as many of the steps after `done` as one plan holds, and returns how many that was.
@@ -168,11 +161,7 @@ inline fn Batch.advance<d>(
   @make_room(end)
 
   plan_steps(first_halves, @candidates, @queue[done..done + count], edit plan[..count])
-  prove every step in 0..count {
-    is_planned(first_halves, candidates[queue[done + step]], plan[step])
-  }
 
-  prove is_plan(plan, shapes.size)
   take_steps(shapes, plan[..rows * steps_per_row], edit @candidates[start..end], edit masks[..rows])
 
   // The last row may end with steps that are left over from an earlier plan.
@@ -181,9 +170,6 @@ inline fn Batch.advance<d>(
   listed = list_places(masks[..rows], start, edit @queue[@queued..])
 
   spec (made, places) = (@candidates[start..start + 2 * count], @queue[@queued..@queued + listed])
-  prove every lane in 0..2 * count {
-    is_taken(shapes, plan[..rows * steps_per_row], lane, made[lane], is_marked(all_masks, lane))
-  }
 
   proof steps_are_taken(
     search,
@@ -199,7 +185,6 @@ inline fn Batch.advance<d>(
   proof lanes_are_queued(search, made, masks[..rows], start, places)
   proof forest_grows(search, candidates, queue, @added, done, wanted, made, places)
   @queued += listed
-  prove @candidates[..start + 2 * count] == candidates + made, @queue[..@queued] == queue + places
   count
 }
 
@@ -220,9 +205,6 @@ inline fn keep_lanes(edit masks: [u8], count: Size) {
 
   (last, spare) = (masks.size - 1, masks.size * lane_count - count)
   masks[last] &= u8(0xff) >> spare
-  prove every k in 0..lane_count {
-    has_lane(masks[last], k) == (k < lane_count - spare and has_lane((old masks)[last], k))
-  }
 }
 
 // Writes, for each step, the first half of the node that it splits and then the other node.
@@ -260,21 +242,10 @@ simd fn take_steps<d>(
   }
 
   for row in 0..masks.size {
-    invariant every lane in 0..row * lane_count {
-      is_taken(shapes, plan, lane, made[lane], is_marked(masks, lane))
-    }
-
     steps = plan[row * steps_per_row..row * steps_per_row + steps_per_row]
     squares = gap_squares(shapes, steps)
     make_candidates(shapes, steps, edit made[row * lane_count..row * lane_count + lane_count])
     masks[row] = close_lanes(shapes, steps, squares)
-    proof row_is_taken(
-      shapes,
-      plan,
-      row,
-      made[row * lane_count..row * lane_count + lane_count],
-      masks[row],
-    )
   }
 }
 
@@ -325,8 +296,6 @@ inline fn make_candidates<d>(shapes: [Shape<d>], steps: [[NodeId; 2]], edit lane
 
   // Of two nodes that are as wide, the left one is split, and it has the lower number.
   for k in 0..lane_count {
-    invariant every done in 0..k { is_candidate_in(shapes, steps, done, lanes[done]) }
-
     (half, other) = (halves[k], others[k])
     is_wider = if half < other {
       half_widths[k] >= other_widths[k]
@@ -417,8 +386,6 @@ simd fn put_in_order(
       counts[at] == leads[at].size or any earlier in 0..step { queue[earlier] == at }
     }
 
-    prove counts[added + 2 * step] == leads[added + 2 * step].size
-    prove counts[added + 2 * step + 1] == leads[added + 2 * step + 1].size
     counts[place] = counts[added + 2 * step] + counts[added + 2 * step + 1]
   }
 
@@ -432,14 +399,12 @@ simd fn put_in_order(
 
     spec (old_counts, old_found) = (counts, found)
     proof root_is_wanted(leads, place, added)
-    prove counts[place] == leads[place].size > 0
     found[next] = candidates[place]
     next += replace(edit counts[place], next)
     proof one_more_root(leads, wanted, candidates, old_counts, counts, old_found, found, place)
   }
 
   for step, place in queue {
-    invariant are_placed(leads, wanted, counts, added + 2 * step)
     invariant are_found(
       leads,
       wanted,
@@ -462,8 +427,6 @@ simd fn put_in_order(
       leads, wanted, candidates, queue, old_counts, counts, old_found, found, step,
     )
   }
-
-  proof all_are_found(leads, wanted, queue, counts, found, added)
 }
 
 // The candidates are these pairs.

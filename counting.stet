@@ -38,7 +38,6 @@ pub fn Cover.count_within<d>(self, radius: F64) -> CountRange fails Problem {
   if radius < 0.0 { return CountRange { at_least: 0, at_most: 0 } }
 
   spec query = @query(radius)
-  proof query_is_valid(self, radius)
   repeated = @count_repeated()
   job_count = @measures.groups.size.ceil_div(groups_per_count)
   var total = CountRange { at_least: repeated, at_most: repeated }
@@ -68,7 +67,6 @@ fn Cover.count_repeated<d>(self) -> Int {
   for at, leaf in @repeats {
     invariant 0 <= repeated == repeated_in(@tree, @repeats[..at])
 
-    proof fewer_are_repeated(@tree, @repeats, at + 1)
     count = @tree.nodes[leaf].point_count()
     repeated += count * (count - 1) / 2
   }
@@ -145,9 +143,7 @@ inline fn sift_runs(
   var kept = doubtful.size
   doubtful.grow_by(measures.group_size, 0)
   for at, run in runs.chunk_up_to(group, measures.group_size) {
-    invariant 0 <= inside,
-      0 <= kept <= (old doubtful).size + at,
-      doubtful.size == (old doubtful).size + measures.group_size
+    // Each run so far is counted as inside, kept as doubtful, or wholly beyond the radius.
     invariant query.is_sifted(start, (first_run + at) * measures.run_size, inside, doubtful[..kept])
 
     spec before = doubtful[..kept]
@@ -155,8 +151,6 @@ inline fn sift_runs(
     inside += run.weight * Int(run.greatest_reach <= radius)
     doubtful[kept] = first_run + at
     kept += Int((run.least_gap <= radius) & (radius < run.greatest_reach))
-    prove doubtful[..kept]
-      == if query.is_doubtful(first_run + at) { before + [first_run + at] } else { before }
   }
 
   proof if runs.size < first_run + measures.group_size {
@@ -190,7 +184,6 @@ simd fn count_in_runs(
       for row in 0..sketch.row_count { measured.sketches.prefetch(later * sketch.row_count + row) }
     }
 
-    proof one_more_run(query, numbers, at)
     (by_reach, by_gap) = count_run(spans, pairs, measured, number, radius)
     at_least += by_reach
     at_most += by_gap

@@ -27,7 +27,6 @@ pub fn Cover.diameter<d>(self) -> Diameter? {
 
   // Any two points will do to start with, and if all share one position, they're the answer.
   if @tree.points.size < 2 { return none }
-  proof geometry.distance_is_symmetric(@tree.points[0], @tree.points[1])
   var far_pair = @link(0, 1)
 
   for number, group in @measures.groups {

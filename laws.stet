@@ -15,18 +15,14 @@ pub proof fn represented_once<d>(cover: Cover<d>, a: Int, b: Int) {
       == pairing.covers(cover.tree, cover.pairs[at], min(i, j), max(i, j))
   } by {
     pair = cover.pairs[at]
+
+    // A point is in a cluster just if its slot is in that node's range.
     membership(cover.tree, pair.left, i)
     membership(cover.tree, pair.left, j)
     membership(cover.tree, pair.right, i)
     membership(cover.tree, pair.right, j)
   }
 
-  prove range_list(0, cover.pair_count()).count(at => represents(cover.pair(at), a, b))
-    == range_list(0, cover.pairs.size)
-      .count(at => pairing.covers(cover.tree, cover.pairs[at], min(i, j), max(i, j)))
-  prove range_list(0, cover.pairs.size)
-      .count(at => pairing.covers(cover.tree, cover.pairs[at], min(i, j), max(i, j)))
-    == pairing.times_covered(cover.tree, cover.pairs, min(i, j), max(i, j))
   slots_covered_once(cover, min(i, j), max(i, j))
 }
 
@@ -39,6 +35,7 @@ pub proof fn within_bounds<d>(cover: Cover<d>, at: Int, a: Int, b: Int) {
       <= distance(cover.points()[a], cover.points()[b])
       <= cover.pair(at).max_distance
 
+  // Each point has a slot in its node, and so lies in that node's box.
   member_has_slot(cover.tree, cover.pairs[at].left, a)
   member_has_slot(cover.tree, cover.pairs[at].right, b)
   slots_are_bounded(cover, cover.pairs[at], slot_of(cover.tree, a), slot_of(cover.tree, b))
@@ -61,6 +58,7 @@ pub proof fn well_separated<d>(cover: Cover<d>, at: Int, a: Int, b: Int) {
     pair.right
   }
 
+  // Both points lie in that one node's box.
   member_has_slot(cover.tree, id, a)
   member_has_slot(cover.tree, id, b)
   pairing.gap_exceeds_inside(

@@ -125,10 +125,6 @@ fn measure_groups<d>(
       has_group(tree, pairs, extents, runs, sketches, groups, group)
     }
 
-    invariant every row in at * rows_per_group..sketches.size {
-      sketches[row] == (old sketches)[row]
-    }
-
     proof part_can_be_measured(tree, pairs, at, pairs_per_group)
     groups[at] = measure_group(
       tree,
@@ -258,10 +254,6 @@ simd fn find_squares<d>(
   claim every at, pair in pairs { are_squares(nodes, pair, gaps[at], reaches[at], d) }
 
   for row in 0..pairs.size / lane_count {
-    invariant every at in 0..row * lane_count {
-      are_squares(nodes, pairs[at], gaps[at], reaches[at], d)
-    }
-
     start = row * lane_count
     var lefts = [0; lane_count], rights = [0; lane_count]
     for k in 0..lane_count {

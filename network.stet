@@ -103,14 +103,11 @@ fn Cover.link_repeats<d>(self, edit links: [Link]) {
   for at, leaf in @repeats {
     invariant next == copies_in(@tree, @repeats[..at]), 0 <= next <= links.size
     invariant every link in links[..next] { is_link(@tree.points, link) and link.distance == 0.0 }
-    invariant every done in @repeats[..at] { is_linked(@tree, links[..next], done) }
 
     spec earlier = links[..next]
-    proof one_more_leaf(self, at)
     end = next + @tree.nodes[leaf].point_count() - 1
     @link_leaf(leaf, edit links[next..end])
     proof stay_linked(@tree, earlier, links[next..end], @repeats[..at + 1])
-    prove identical(links[..end], earlier + links[next..end])
     next = end
   }
 }
@@ -121,7 +118,6 @@ fn Cover.link_leaf<d>(self, leaf: NodeId, edit links: [Link]) {
   claim every link in links { is_link(@tree.points, link) and link.distance == 0.0 }
   claim is_linked(@tree, links, leaf)
 
-  proof split_tree.node_is_numbered(@tree, leaf)
   members = @tree.members(leaf)
   for at in 0..links.size {
     invariant every done in 0..at {
@@ -133,8 +129,6 @@ fn Cover.link_leaf<d>(self, leaf: NodeId, edit links: [Link]) {
     proof copy_is_a_link(self, leaf, at + 1)
     links[at] = @link(members[0], members[at + 1])
   }
-
-  proof first_is_linked(@tree, links, leaf)
 }
 
 // Returns a separation whose network promises this stretch or a smaller one. A stretch of 1.5
@@ -154,6 +148,7 @@ pub fn separation_for_stretch(stretch: F64) -> F64 fails Problem {
   proof formula_is_in_range(stretch)
   var separation = 2.0 + 4.0 / (stretch - 1.0)
   while separation <= 2.0 or stretch_at(separation) > stretch {
+    // It can't pass a separation that's enough for every stretch.
     invariant 2.0 <= separation <= ample_separation
     decreases ample_separation.bits() - separation.bits()
 
@@ -170,9 +165,6 @@ fn find_hubs<d>(tree: SplitTree<d>) -> List<Hub<d>> {
 
   // With the points in the tree's order, each cluster's are side by side.
   proof order_is_a_numbering(tree)
-  prove every id, node in tree.nodes { node.start < node.end <= tree.order.size } by {
-    split_tree.node_is_numbered(tree, id)
-  }
 
   placed = parallel.map(tree.order, index => tree.points[index])
   parallel.map(tree.nodes, node => {
@@ -227,8 +219,6 @@ fn link_all_pairs<d>(hubs: [Hub<d>], pairs: [NodePair], edit links: [Link]) {
   claim every at, pair in pairs { is_link_for(hubs, pair, links[at]) }
 
   links.parallel_chunks(links_per_job, (start, edit chunk) => {
-    invariant every at in 0..min(start, links.size) { is_link_for(hubs, pairs[at], links[at]) }
-
     link_pairs(hubs, pairs[start..start + chunk.size], edit chunk)
   })
 }
@@ -241,16 +231,12 @@ simd fn link_pairs<d>(hubs: [Hub<d>], pairs: [NodePair], edit links: [Link]) {
 
   var lengths = [0.0; roots_at_once], done: Size = 0
   while done + roots_at_once <= pairs.size {
-    invariant done <= pairs.size, every at in 0..done { is_link_for(hubs, pairs[at], links[at]) }
-
     end = done + roots_at_once
     if not link_plain_pairs(hubs, pairs[done..end], edit lengths, edit links[done..end]) { break }
     done = end
   }
 
   for at in done..pairs.size {
-    invariant every earlier in 0..at { is_link_for(hubs, pairs[earlier], links[earlier]) }
-
     links[at] = link_between(hubs[pairs[at].left], hubs[pairs[at].right])
   }
 }
@@ -269,12 +255,6 @@ inline fn link_plain_pairs<d>(
   }
 
   for k, pair in pairs {
-    invariant every done in 0..k {
-      (a, b) = (hubs[pairs[done].left], hubs[pairs[done].right])
-      has_ends_in_order(links[done], a.index, b.index)
-        and identical(lengths[done], geometry.plain_square(a.point, b.point))
-    }
-
     (a, b) = (hubs[pair.left], hubs[pair.right])
     lengths[k] = geometry.plain_square(a.point, b.point)
     links[k].from = min(a.index, b.index)

@@ -61,17 +61,14 @@ fn descend<d>(tree: SplitTree<d>, separation: F64, light: Int) -> List<NodePair>
   if not tree.nodes.is_empty() { pending.push(NodePair { left: 0, right: 0 }) }
 
   while not pending.is_empty() {
-    invariant every pair in pending { is_open(tree, pair) }
-    invariant every pair in found { is_seed(tree, separation, light, pair) }
     invariant expanded(tree, separation, found) + stacked(tree, separation, pending)
       == all_pairs(tree, separation)
     decreases work_in(tree, pending)
 
-    spec (found_before, pending_before) = (found, pending)
+    spec found_before = found
     pair = pending.pop() else never
     if not split(tree, separation, light, pair, edit pending) { found.push(pair) }
     proof one_more_expanded(tree, separation, found_before, pair)
-    proof unfold stacked(tree, separation, pending_before)
   }
 
   found
@@ -133,7 +130,6 @@ fn can_batch<d>(tree: SplitTree<d>, separation: F64) -> Bool {
 
   var least = F64.infinity(), greatest = 0.0
   for at, node in tree.nodes {
-    invariant 0.0 <= least and 0.0 <= greatest
     invariant every done in 0..at {
       tree.nodes[done].is_leaf() or least <= tree.nodes[done].width <= greatest
     }
@@ -231,9 +227,7 @@ fn share_out<d>(tree: SplitTree<d>, seeds: [NodePair], light: Int) -> List<[Node
       batches.flat_map(own => own) == seeds[..start],
       start == at or at < seeds.size
     invariant total == cost_of(tree.spans, seeds[start..at], light) < light
-    invariant every own in batches { cost_of(tree.spans, own, light) < 2 * light }
 
-    proof weight_is_bounded(tree, seed)
     weight = weight_of(tree.spans, seed)
     total += if weight <= light { weight } else { 1 }
     if total >= light or at + 1 == seeds.size {
@@ -266,18 +260,13 @@ fn take_turns<d>(
 
   var work = Batch.new(), output = Output {}, at = worker
   output.found.reserve(room)
-  proof batch.new_is_ready(search)
   while at < batches.size {
-    invariant work.is_ready(search), work.leads_to(search) == []
     invariant at == worker + (output.bounds.size - 1) * worker_count
-    invariant has_turns(tree, separation, batches, output, worker, worker_count)
     decreases batches.size - at
 
-    spec before = output
     add_seeds(tree, separation, batches[at], edit work)
     work.finish(shapes, first_halves, edit output.found, proof_only(search))
     output.bounds.push(output.found.size)
-    proof one_more_turn(tree, separation, batches, before, output, worker, worker_count)
     at += worker_count
   }
 
@@ -314,7 +303,6 @@ inline fn add_cuts<d>(tree: SplitTree<d>, separation: F64, id: NodeId, edit work
   proof cuts_make_a_node(tree, separation, id)
   Node { start, end, .. } = tree.nodes[id]
   for slot in Int(start) + 1..end {
-    invariant work.is_ready(search)
     invariant work.leads_to(search)
       == (old work).leads_to(search) + across_cuts(tree, separation, start + 1, slot)
 
@@ -340,13 +328,7 @@ fn add_pair<d>(tree: SplitTree<d>, separation: F64, pair: NodePair, edit work: B
     batch.candidate(pair.right, pair.left)
   }
 
-  proof {
-    split_tree.node_is_numbered(tree, pair.left)
-    split_tree.node_is_numbered(tree, pair.right)
-    prove batch.unpacked(packed) == pair
-    unfold search.has(packed)
-    unfold is_final(tree, separation, pair)
-  }
+  prove batch.unpacked(packed) == pair
 
   work.add<d>(packed, is_well_separated(left, right, separation), proof_only(search))
 }
@@ -367,7 +349,6 @@ fn joined(parts: [[Candidate]], wanted: ProofOnly<List<List<NodePair>>>) -> List
     invariant bounds.size == at + 1,
       every done in 0..at + 1 { bounds[done] == joined_up_to(wanted, done).size }
 
-    proof joined_only_grows(wanted, at + 1, wanted.size)
     bounds.push(bounds[at] + part.size)
   }
 

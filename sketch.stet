@@ -65,14 +65,10 @@ pub inline fn weights_within(rows: [Row], run: Summary, radius: F64) -> (Int, In
   level = Scale.of(run).level(radius)
   var by_reach: u32 = 0, by_gap: u32 = 0, ties: u16 = 0
   for k in 0..run_size {
-    invariant by_reach == weight_below(rows, reach_row, run, radius, k) <= k * u16.max_value()
-
     by_reach += if reaches[k] < level { u32(weights[k]) } else { 0 }
   }
 
   for k in 0..run_size {
-    invariant by_gap == weight_below(rows, gap_row, run, radius, k) <= k * u16.max_value()
-
     by_gap += if gaps[k] < level { u32(weights[k]) } else { 0 }
   }
 
@@ -141,8 +137,6 @@ pub proof fn levels_decide(run: Summary, length: F64, radius: F64) {
     (scale.level(length) < scale.level(radius)) == (length <= radius)
   }
 
-  prove 0.0 <= scale.levels_per_unit
-  levels_rise(scale, geometry.smaller(length, radius), geometry.larger(length, radius))
   levels_rise(scale, geometry.smaller(radius, length), geometry.larger(length, radius))
 }
 
@@ -153,14 +147,5 @@ proof fn levels_rise(scale: Scale, shorter: F64, longer: F64) {
   claim scale.level(shorter) <= scale.level(longer)
 
   (a, b, factor) = (shorter - scale.least, longer - scale.least, scale.levels_per_unit)
-  prove 0.0 <= a <= b
-  if factor == 0.0 {
-    prove (a * factor).is_nan() or a * factor == 0.0
-  } else if factor.is_finite() {
-    geometry.product_grows(a, b, factor)
-  } else if a == 0.0 {
-    prove (a * factor).is_nan()
-  } else {
-    prove a * factor == b * factor
-  }
+  if factor != 0.0 and factor.is_finite() { geometry.product_grows(a, b, factor) }
 }

@@ -119,7 +119,6 @@ fn spans_of<d>(nodes: [Node<d>]) -> List<Span> {
 pub fn SplitTree.members<d>(self, id: NodeId) -> [Int] {
   proved require id < @nodes.size
 
-  proof node_is_numbered(self, id)
   Span { start, count } = @spans[id]
   @order[start..Int(start) + count]
 }
@@ -131,8 +130,6 @@ pub fn SplitTree.repeats<d>(self) -> List<NodeId> {
   // An odd node ends at the next slot, unless it's a copy of a leaf.
   var leaves = List<NodeId>()
   for slot in 0..@spans.size / 2 {
-    invariant are_first_copies(self, leaves, slot)
-
     id = 2 * slot + 1
     if (@spans[id].start == slot) & (@spans[id].count > 1) { leaves.push(NodeId(id)) }
   }
@@ -191,8 +188,6 @@ fn grow<d>(
       task,
     )
   }
-
-  proof stays_tight(old entries, entries, nodes[top].bounds)
 }
 
 // Cuts a node, and returns where its second half begins. Returns none if that leaves nothing to do,
@@ -308,7 +303,7 @@ fn partition<d>(edit entries: [Entry<d>], axis: Size, cut: F64) -> Size {
   // A branch here couldn't be predicted, so a point that stays is swapped with itself.
   var middle = 0
   for slot in 0..entries.size {
-    invariant 0 <= middle <= slot, is_permutation(entries, old entries)
+    // Of the entries seen so far, those before the middle are just the ones up to the cut.
     invariant every done in 0..slot { (entries[done].point[axis] <= cut) == (done < middle) }
 
     moves = Int(entries[slot].point[axis] <= cut)

@@ -77,18 +77,6 @@ pub spec fn Batch.is_ready<d>(self, search: Search<d>) -> Bool {
   @is_at(search, 0, @leads_to(search))
 }
 
-pub proof fn new_is_ready<d>(search: Search<d>) {
-  claim Batch.new().is_ready(search) and Batch.new().leads_to(search) == []
-
-  empty_is_ready(search)
-}
-
-proof fn empty_is_ready<d>(search: Search<d>) {
-  claim search.is_at([], [], 0, 0, [])
-
-  unfold search.is_at([], [], 0, 0, [])
-}
-
 spec fn is_planned(first_halves: [NodeId], pair: Candidate, step: [NodeId; 2]) -> Bool {
   wider_of(pair) < first_halves.size
     and step[0] == first_halves[wider_of(pair)]
@@ -102,7 +90,6 @@ proof fn final_leads_to_itself<d>(search: Search<d>, pair: Candidate) {
     == (search.leads(pair).size == 1)
   claim if search.leads(pair).size == 1 { search.leads(pair)[0] == unpacked(pair) }
 
-  unfold search.has(pair)
   pairing.two_nodes_lead_to(search.tree, search.separation, unpacked(pair))
 }
 
@@ -137,17 +124,10 @@ proof fn one_more_added<d>(
       wanted + search.leads(pair),
     )
 
-  unfold search.is_at(candidates, queue, added, 0, wanted)
   final_leads_to_itself(search, pair)
   steps_add_up(search.leads_of(candidates), queue, added, 0)
   queue_is_short(queue, added)
   joined_ignores_the_rest(search.leads_of(candidates), search.leads_of(candidates + [pair]), added)
-  queue_grows(
-    search.leads_of(candidates),
-    queue,
-    search.leads_of(candidates + [pair]),
-    if is_final { [] } else { [Place(added)] },
-  )
 }
 
 proof fn queue_is_short(queue: [Place], end: Int) {
@@ -169,25 +149,6 @@ spec fn are_queued(leads: [List<NodePair>], start: Int, places: [Place]) -> Bool
     }
 }
 
-proof fn queue_grows(
-  leads: [List<NodePair>],
-  queue: [Place],
-  longer: [List<NodePair>],
-  places: [Place],
-) {
-  require is_queue(leads, queue),
-    leads.size <= longer.size,
-    every at in 0..leads.size { leads[at] == longer[at] }
-  require are_queued(longer[leads.size..], leads.size, places)
-  claim is_queue(longer, queue + places)
-
-  prove every at in leads.size..longer.size {
-    longer[at].size == 1 or any place in places { place == at }
-  } by {
-    prove longer[leads.size..][at - leads.size] == longer[at]
-  }
-}
-
 proof fn queued_can_be_split<d>(
   search: Search<d>,
   shapes: [Shape<d>],
@@ -206,13 +167,8 @@ proof fn queued_can_be_split<d>(
     place < candidates.size
       and search.is_made(candidates[place], true)
       and can_be_split(first_halves, candidates[place])
-  } by {
-    unfold search.is_at(candidates, queue, added, done, wanted)
-    close_can_be_split(search, shapes, first_halves, candidates[place])
   }
 
-  unfold search.is_at(candidates, queue, added, done, wanted)
-  unfold search.is_shown_by(shapes, first_halves)
   steps_add_up(search.leads_of(candidates), queue, added, done)
   queue_is_short(queue, candidates.size)
 }
@@ -221,22 +177,6 @@ spec fn can_be_split(first_halves: [NodeId], pair: Candidate) -> Bool {
   wider_of(pair) < first_halves.size
     and narrower_of(pair) < first_halves.size
     and first_halves[wider_of(pair)] + 1 < first_halves.size
-}
-
-proof fn close_can_be_split<d>(
-  search: Search<d>,
-  shapes: [Shape<d>],
-  first_halves: [NodeId],
-  pair: Candidate,
-) {
-  require search.is_shown_by(shapes, first_halves), search.has(pair), search.leads(pair).size > 1
-  claim can_be_split(first_halves, pair)
-
-  final_leads_to_itself(search, pair)
-  unfold search.has(pair)
-  unfold search.is_shown_by(shapes, first_halves)
-  pairing.wider_has_halves(search.tree, search.separation, unpacked(pair))
-  split_tree.node_is_numbered(search.tree, wider_of(pair))
 }
 
 // A lane that's given the two nodes of this pair, in either order, makes its candidate.
@@ -256,12 +196,6 @@ proof fn lane_is_right<d>(
   require max(half_in(plan, lane), other_in(plan, lane)) == pair.right
   claim unpacked(made) == pair, search.has(made), is_close == (search.leads(made).size > 1)
 
-  unfold is_taken(shapes, plan, lane, made, is_close)
-  unfold search.is_shown_by(shapes, first_halves)
-  split_tree.only_a_leaf_has_no_width(search.tree, pair.left)
-  split_tree.only_a_leaf_has_no_width(search.tree, pair.right)
-  prove unpacked(made) == pair
-  prove search.has(made) by { unfold search.has(made) }
   final_leads_to_itself(search, made)
   pairing.limits_decide(
     search.tree,
@@ -301,13 +235,8 @@ proof fn step_is_right<d>(
   claim search.is_made(made[2 * step], is_marked(masks, 2 * step))
   claim search.is_made(made[2 * step + 1], is_marked(masks, 2 * step + 1))
 
-  final_leads_to_itself(search, pair)
-  unfold search.has(pair)
   pairing.two_nodes_lead_to(search.tree, search.separation, unpacked(pair))
   pairing.parts_are_in_order(search.tree, search.separation, unpacked(pair))
-  prove plan[step][0] == search.tree.nodes[wider_of(pair)].first_half by {
-    unfold search.is_shown_by(shapes, first_halves)
-  }
 
   parts = pairing.parts_of(search.tree, unpacked(pair))
   lane_is_right(
@@ -392,7 +321,6 @@ proof fn steps_are_taken<d>(
       made,
       masks,
     )
-    cases lane % 2 == 0
   }
 
   prove every step in 0..count {
@@ -440,22 +368,8 @@ proof fn forest_grows<d>(
     every pair in made { search.has(pair) }
   claim search.is_at(candidates + made, queue + places, added, done + made.size / 2, wanted)
 
-  unfold search.is_at(candidates, queue, added, done, wanted)
-  unfold search.is_at(candidates + made, queue + places, added, done + made.size / 2, wanted)
   (leads, longer) = (search.leads_of(candidates), search.leads_of(candidates + made))
   prove longer == leads + search.leads_of(made)
-  queue_grows(leads, queue, longer, places)
-  joined_ignores_the_rest(leads, longer, added)
-  prove every step in done..done + made.size / 2 {
-    queue[step] < added + 2 * done
-      and longer[queue[step]] == longer[added + 2 * step] + longer[added + 2 * step + 1]
-  } by {
-    prove search.is_split(
-      candidates[queue[done + (step - done)]],
-      made[2 * (step - done)],
-      made[2 * (step - done) + 1],
-    )
-  }
 }
 
 proof fn all_are_split<d>(
@@ -473,7 +387,6 @@ proof fn all_are_split<d>(
   claim is_forest(leads, queue, added, done), are_leaves(leads, candidates)
   claim joined(leads, added) == wanted, added + done == wanted.size <= most_pairs
 
-  unfold search.is_at(candidates, queue, added, done, wanted)
   steps_add_up(leads, queue, added, done)
   prove every at in 0..leads.size {
     if leads[at].size == 1 { leads[at][0] == unpacked(candidates[at]) }

@@ -102,11 +102,7 @@ proof fn one_more_slot<d>(tree: SplitTree<d>, radius: F64, pairs: [NodePair], j:
   claim pairs.sum(pair => near_slot(tree, radius, pair, j, end))
     == pairs.sum(pair => near_slot(tree, radius, pair, j, end - 1)) + added
 
-  if pairs.last() is some(last) {
-    one_more_slot(tree, radius, pairs[..pairs.size - 1], j, end)
-    prove pairs == pairs[..pairs.size - 1] + [last]
-    unfold near_slot(tree, radius, last, j, end)
-  }
+  if pairs.last() is some(last) { one_more_slot(tree, radius, pairs[..pairs.size - 1], j, end) }
 }
 
 proof fn in_given_order<d>(points: [[F64; d]], radius: F64, size: Int) {
@@ -197,7 +193,6 @@ proof fn repeat_step<d>(cover: Cover<d>, radius: F64, at: Int) {
     == near_in(tree, radius, pairing.within_each(cover.repeats[..at])) + count * (count - 1) / 2
 
   leaf = cover.repeats[at]
-  order_is_a_numbering(tree)
   prove every j in tree.nodes[leaf].start..tree.nodes[leaf].end {
     every i in tree.nodes[leaf].start..tree.nodes[leaf].end { slots_are_near(tree, radius, i, j) }
   } by {
@@ -206,18 +201,6 @@ proof fn repeat_step<d>(cover: Cover<d>, radius: F64, at: Int) {
 
   triangle(tree, radius, leaf, tree.order.size)
   prove slots_below(tree.nodes[leaf], tree.order.size) == count
-  prove near_below(tree, radius, pairing.within(leaf), tree.order.size) == count * (count - 1) / 2
-  one_more_repeat(tree, radius, cover.repeats, at)
-}
-
-proof fn one_more_repeat<d>(tree: SplitTree<d>, radius: F64, repeats: [NodeId], at: Int) {
-  require 0 <= at < repeats.size
-  claim near_in(tree, radius, pairing.within_each(repeats[..at + 1]))
-    == near_in(tree, radius, pairing.within_each(repeats[..at]))
-      + near_below(tree, radius, pairing.within(repeats[at]), tree.order.size)
-
-  prove pairing.within_each(repeats[..at + 1])
-    == pairing.within_each(repeats[..at]) + [pairing.within(repeats[at])]
 }
 
 // What one more cluster pair adds.

@@ -43,11 +43,7 @@ proof fn stack_grows<d>(
     == expanded(tree, separation, parts) + stacked(tree, separation, pending)
   claim work_in(tree, pending + parts.reversed()) == work_in(tree, pending) + work_in(tree, parts)
 
-  if parts.size > 0 {
-    stack_grows(tree, separation, pending, parts[1..])
-    prove pending + parts.reversed() == (pending + parts[1..].reversed()) + [parts[0]]
-    prove parts == [parts[0]] + parts[1..]
-  }
+  if parts.size > 0 { stack_grows(tree, separation, pending, parts[1..]) }
 }
 
 proof fn parts_are_lighter<d>(tree: SplitTree<d>, separation: F64, pair: NodePair) {
@@ -103,7 +99,6 @@ pub proof fn weight_is_bounded<d>(tree: SplitTree<d>, pair: NodePair) {
   claim weight(tree.spans, pair)
     == tree.nodes[pair.left].point_count() * tree.nodes[pair.right].point_count()
 
-  split_tree.node_is_numbered(tree, pair.left)
   split_tree.node_is_numbered(tree, pair.right)
 }
 
@@ -166,12 +161,9 @@ pub proof fn two_nodes_lead_to<d>(tree: SplitTree<d>, separation: F64, pair: Nod
       and found == pairs_for(tree, separation, parts[0]) + pairs_for(tree, separation, parts[1])
   }
 
-  unfold pairs_for(tree, separation, pair)
   if not is_final(tree, separation, pair) {
     parts_are_lighter(tree, separation, pair)
     parts_are_in_order(tree, separation, pair)
-    pairs_are_final(tree, separation, parts[0])
-    pairs_are_final(tree, separation, parts[1])
   }
 }
 
@@ -183,15 +175,6 @@ pub proof fn parts_are_in_order<d>(tree: SplitTree<d>, separation: F64, pair: No
 
   wider_has_halves(tree, separation, pair)
   split_tree.node_is_numbered(tree, pair.left)
-  split_tree.node_is_numbered(tree, pair.right)
-  prove if pair.left != pair.right {
-    every part in parts_of(tree, pair) { part.left < part.right }
-  } by {
-    prove every part in parts_of(tree, pair) { part.left < part.right } by {
-      split_tree.node_is_numbered(tree, part.left)
-      split_tree.node_is_numbered(tree, part.right)
-    }
-  }
 }
 
 // Two slots that a pair has are in just one of the pairs that it leads to, unless they share a
@@ -202,12 +185,10 @@ proof fn covered_once<d>(tree: SplitTree<d>, separation: F64, pair: NodePair, i:
   claim times_covered(tree, pairs_for(tree, separation, pair), i, j)
     == Int(covers(tree, pair, i, j) and (pair.left != pair.right or tree.point(i) != tree.point(j)))
 
-  unfold pairs_for(tree, separation, pair)
   if is_final(tree, separation, pair) { return }
 
   parts = parts_of(tree, pair)
   parts_are_lighter(tree, separation, pair)
-  parts_are_in_order(tree, separation, pair)
   wider_has_halves(tree, separation, pair)
   split_tree.node_is_numbered(tree, pair.left)
   split_tree.node_is_numbered(tree, pair.right)
@@ -231,12 +212,7 @@ pub proof fn all_pairs_are_final<d>(tree: SplitTree<d>, separation: F64) {
   claim every pair in pairs { is_final(tree, separation, pair) and is_open(tree, pair) }
   claim pairs.size <= total_weight(tree.spans, pairs) <= 1 << 62
 
-  if tree.nodes.size == 0 {
-    unfold pairs_for(tree, separation, within(0))
-  } else {
-    pairs_are_final(tree, separation, within(0))
-    weight_is_bounded(tree, within(0))
-  }
+  if tree.nodes.size > 0 { pairs_are_final(tree, separation, within(0)) }
 }
 
 pub proof fn all_pairs_are_complete<d>(tree: SplitTree<d>, separation: F64, repeats: [NodeId]) {
@@ -267,7 +243,6 @@ pub proof fn all_pairs_are_complete<d>(tree: SplitTree<d>, separation: F64, repe
         tree.point(i) != tree.point(j)
       }
     } by {
-      prove covers(tree, pair, i, j)
       prove times_covered(tree, pairs, i, j) > 0
     }
   }

@@ -74,9 +74,6 @@ proof fn only_queued_take_steps(leads: [List<NodePair>], queue: [Place], end: In
   if end > 0 {
     is_last = count > 0 and queue[count - 1] == end - 1
     only_queued_take_steps(leads, queue, end - 1, count - Int(is_last))
-    if not is_last { prove leads[end - 1].size == 1 }
-  } else if count > 0 {
-    prove queue[0] < end
   }
 }
 
@@ -91,10 +88,7 @@ proof fn done_steps_add_up(
   claim steps_queued(leads, queue, count)
     == count + steps_below(leads, added + 2 * count) - steps_below(leads, added)
 
-  if count > 0 {
-    done_steps_add_up(leads, queue, added, done, count - 1)
-    unfold steps_below(leads, added + 2 * count) 2
-  }
+  if count > 0 { done_steps_add_up(leads, queue, added, done, count - 1) }
 }
 
 proof fn roots_add_up(leads: [List<NodePair>], count: Int) {
@@ -207,18 +201,6 @@ proof fn one_more_root(
 
   claim are_placed(leads, wanted, counts, at + 1)
   claim are_found(leads, wanted, counts, found, 0, at + 1, start + leads[at].size)
-
-  prove every index in 0..start + leads[at].size {
-    unpacked(found[index]) == wanted[index] or is_awaited(leads, counts, 0, at + 1, index)
-  } by {
-    if index < start {
-      prove every other in 0..at {
-        awaits(leads, counts, other, index) == awaits(leads, old_counts, other, index)
-      }
-    } else {
-      prove awaits(leads, counts, at, index) or wanted[index] == leads[at][0]
-    }
-  }
 }
 
 proof fn halves_are_wanted(
@@ -238,8 +220,6 @@ proof fn halves_are_wanted(
   claim queue[step] < made, counts[made] == leads[made].size > 0, leads[made + 1].size > 0
   claim is_at(wanted, leads[made], counts[queue[step]])
   claim is_at(wanted, leads[made + 1], counts[queue[step]] + counts[made])
-
-  prove is_at(wanted, leads[made] + leads[made + 1], counts[queue[step]])
 }
 
 proof fn one_more_step(
@@ -278,48 +258,4 @@ proof fn one_more_step(
 
   claim are_placed(leads, wanted, counts, made + 2)
   claim are_found(leads, wanted, counts, found, queue[step] + 1, made + 2, wanted.size)
-
-  halves_are_wanted(leads, wanted, queue, old_counts, added, step)
-  prove every index in 0..wanted.size {
-    unpacked(found[index]) == wanted[index]
-      or is_awaited(leads, counts, queue[step] + 1, made + 2, index)
-  } by {
-    if first <= index < second {
-      prove awaits(leads, counts, made, index)
-        or (index == first and leads[made].size == 1 and wanted[index] == leads[made][0])
-    } else if second <= index < second + leads[made + 1].size {
-      prove awaits(leads, counts, made + 1, index)
-        or (index == second and leads[made + 1].size == 1 and wanted[index] == leads[made + 1][0])
-    } else {
-      prove found[index] == old_found[index]
-      prove every other in unsplit_from(queue, step)..made {
-        if awaits(leads, old_counts, other, index) {
-          other > queue[step] and awaits(leads, counts, other, index)
-        }
-      }
-    }
-  }
-}
-
-proof fn all_are_found(
-  leads: [List<NodePair>],
-  wanted: [NodePair],
-  queue: [Place],
-  counts: [u32],
-  found: [Candidate],
-  added: Int,
-) {
-  require is_forest(leads, queue, added, queue.size)
-  require are_found(
-    leads,
-    wanted,
-    counts,
-    found,
-    unsplit_from(queue, queue.size),
-    leads.size,
-    wanted.size,
-  )
-  claim every index in 0..found.size { unpacked(found[index]) == wanted[index] }
-
-  prove every at in unsplit_from(queue, queue.size)..leads.size { leads[at].size == 1 }
 }

@@ -74,7 +74,6 @@ proof fn length_is_positive<d>(offsets: [F64; d], axis: Int) {
   claim length(offsets) > 0.0
 
   (least, scaled) = (least_float * enlarge, offsets[axis] * enlarge)
-  product_grows(least_float, offsets[axis], enlarge)
   square_grows(least, scaled)
   sum_has_its_terms(offsets, enlarge, axis, d)
   root_grows(least * least, sum_of_squares(offsets, enlarge, d))
@@ -133,13 +132,7 @@ pub proof fn gap_by_square<d>(a: Bounds<d>, b: Bounds<d>, needed: F64) {
     scaled_length(least_offsets(a, b), enlarge),
     shrink,
   )
-  product_grows(
-    scaled_length(least_offsets(a, b), shrink),
-    scaled_length(least_offsets(a, b), shrink),
-    enlarge,
-  )
   sum_grows(least_offsets(a, b), least_offsets(a, b), 1.0, d)
-  prove needed < longest_plain_length
 }
 
 // Roots that are plain are the gap and the reach themselves.
@@ -201,7 +194,6 @@ proof fn one_more_square(offsets: [F64], axis: Int, offset: F64) {
     sum_of_squares(offsets, 1.0, axis) + offset * offset,
   )
 
-  unfold sum_of_squares(offsets, 1.0, axis + 1)
   prove identical(offsets[axis] * 1.0, offset)
 }
 
@@ -209,7 +201,6 @@ proof fn reach_square_is_a_sum<d>(a: Bounds<d>, b: Bounds<d>, axes: Int) {
   require 0 <= axes <= d
   claim identical(reach_square(a, b, axes), sum_of_squares(greatest_offsets(a, b), 1.0, axes))
 
-  unfold reach_square(a, b, axes)
   if axes > 0 {
     reach_square_is_a_sum(a, b, axes - 1)
     axis = axes - 1
@@ -226,14 +217,11 @@ proof fn gap_square_is_a_sum<d>(a: Bounds<d>, b: Bounds<d>, axes: Int) {
   claim identical(gap_square(a, b, axes), sum_of_squares(least_offsets(a, b), 1.0, axes))
   claim identical(gap_square(a, b, axes), gap_square(b, a, axes))
 
-  unfold sum_of_squares(least_offsets(a, b), 1.0, axes)
   if axes > 0 {
     gap_square_is_a_sum(a, b, axes - 1)
     axis = axes - 1
     offset = least_offset(a.low(axis), a.high(axis), b.low(axis), b.high(axis))
-    prove identical(least_offsets(a, b)[axis], offset)
     prove identical(least_offsets(a, b)[axis] * 1.0, offset)
-    unfold gap_square(a, b, axes)
     prove identical(
       least_offset(a.low(axis), a.high(axis), b.low(axis), b.high(axis)),
       least_offset(b.low(axis), b.high(axis), a.low(axis), a.high(axis)),
@@ -279,12 +267,8 @@ proof fn length_of_zeros<d>(offsets: [F64; d]) {
   require every axis in 0..d { offsets[axis] == 0.0 }
   claim length(offsets) == 0.0
 
-  sum_of_zeros(offsets, 1.0, d)
   sum_of_zeros(offsets, enlarge, d)
   root_of_zero(sum_of_squares(offsets, 1.0, d))
-  root_of_zero(sum_of_squares(offsets, enlarge, d))
-  prove scaled_length(offsets, 1.0) == 0.0
-  prove scaled_length(offsets, enlarge) == 0.0
   prove scaled_length(offsets, enlarge) * shrink == 0.0
 }
 

@@ -71,35 +71,6 @@ spec fn is_marked(masks: [u8], lane: Int) -> Bool {
   0 <= lane < masks.size * lane_count and has_lane(masks[lane / lane_count], lane % lane_count)
 }
 
-proof fn row_is_taken<d>(
-  shapes: [Shape<d>],
-  plan: [[NodeId; 2]],
-  row: Int,
-  lanes: [Candidate],
-  mask: u8,
-) {
-  spec steps = plan[row * steps_per_row..row * steps_per_row + steps_per_row]
-
-  require lanes.size == lane_count,
-    0 <= row,
-    (row + 1) * steps_per_row <= plan.size,
-    is_plan(plan, shapes.size)
-  require every k in 0..lane_count { is_candidate_in(shapes, steps, k, lanes[k]) }
-  require every k in 0..lane_count {
-    has_lane(mask, k) == (square_in(shapes, steps, k, d) <= limit_in(shapes, steps, k))
-  }
-
-  claim every lane in row * lane_count..(row + 1) * lane_count {
-    is_taken(shapes, plan, lane, lanes[lane % lane_count], has_lane(mask, lane % lane_count))
-  } by {
-    k = lane % lane_count
-    prove half_in(plan, lane) == half_in(steps, k), other_in(plan, lane) == other_in(steps, k)
-    prove is_candidate_in(shapes, steps, k, lanes[k])
-    prove has_lane(mask, k) == (square_in(shapes, steps, k, d) <= limit_in(shapes, steps, k))
-    unfold is_taken(shapes, plan, lane, lanes[k], has_lane(mask, k))
-  }
-}
-
 spec fn is_rising(places: [Place]) -> Bool {
   every later in 0..places.size {
     every earlier in 0..later { places[earlier] < places[later] }
@@ -129,8 +100,6 @@ fn lists_each_mask(table: [[u8; lane_count]]) -> Bool {
 
   if table.size != 1 << lane_count { return false }
   for mask, lanes in table {
-    invariant every done in 0..mask { lists_lanes(u8(done), table[done]) }
-
     if not lists_lanes(u8(mask), lanes) { return false }
   }
 
@@ -151,8 +120,6 @@ fn lists_lanes(mask: u8, lanes: [u8; lane_count]) -> Bool {
 
 proof fn table_lists_lanes(mask: u8) {
   claim lanes_in.size == 1 << lane_count and lists_lanes(mask, lanes_in[mask])
-
-  prove lists_each_mask(lanes_in)
 }
 
 proof fn one_more_row(masks: [u8], row: Int, start: Int, listed: [Place], places: [Place]) {
@@ -176,8 +143,5 @@ proof fn one_more_row(masks: [u8], row: Int, start: Int, listed: [Place], places
     if is_marked(masks, lane) {
       any place in places { place == start + lane }
     }
-  } by {
-    prove has_lane(mask, lane % lane_count)
-    prove any k in 0..mask.count_ones() { places[listed.size + k] == start + lane }
   }
 }

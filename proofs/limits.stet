@@ -24,7 +24,6 @@ proof fn square_is_in_range(needed: F64) {
   claim 0.0 < needed * needed <= 1e271
 
   geometry.square_grows(1e-135, needed)
-  geometry.square_grows(needed, 1e135)
 }
 
 proof fn limit_is_last(needed: F64, bits: u64) {
@@ -35,13 +34,6 @@ proof fn limit_is_last(needed: F64, bits: u64) {
     not (F64.from_bits(bits + 1).sqrt() <= needed)
 
   claim is_last_square(needed, limit)
-
-  prove every square: F64 {
-    if 0.0 <= square { (square <= limit) == (square.sqrt() <= needed) }
-  } by {
-    if 0.0 <= square <= limit { geometry.root_grows(square, limit) }
-    if limit < square { geometry.root_grows(F64.from_bits(bits + 1), square) }
-  }
 }
 
 proof fn clearance_grows<d>(narrower: F64, wider: F64, separation: F64) {
@@ -51,7 +43,6 @@ proof fn clearance_grows<d>(narrower: F64, wider: F64, separation: F64) {
   (a, b, margin) =
     (narrower + 2.0 * least_float, wider + 2.0 * least_float, 1.0 + F64(d + 8) * F64.epsilon())
   geometry.product_grows(a, b, margin)
-  geometry.product_grows(a * margin, b * margin, separation)
 }
 
 proof fn can_square_between<d>(least: F64, width: F64, greatest: F64, separation: F64) {
@@ -62,7 +53,6 @@ proof fn can_square_between<d>(least: F64, width: F64, greatest: F64, separation
 
   clearance_grows<d>(least, width, separation)
   clearance_grows<d>(width, greatest, separation)
-  geometry.product_grows(clearance<d>(least, separation), clearance<d>(width, separation), 2.0)
   geometry.product_grows(clearance<d>(width, separation), clearance<d>(greatest, separation), 2.0)
 }
 

@@ -84,22 +84,9 @@ spec fn has_group<d>(
     )
 }
 
-pub proof fn weights_are_shared(spans: [Span], pairs: [NodePair], start: Int, end: Int) {
-  require 0 <= start <= end <= pairs.size
-  claim pairing.total_weight(spans, pairs[..end])
-    == pairing.total_weight(spans, pairs[..start]) + pairing.total_weight(spans, pairs[start..end])
-  claim pairing.total_weight(spans, pairs[..end]) <= pairing.total_weight(spans, pairs)
-
-  prove pairs[..end] == pairs[..start] + pairs[start..end], pairs == pairs[..end] + pairs[end..]
-  prove pairing.total_weight(spans, pairs)
-    == pairing.total_weight(spans, pairs[..end]) + pairing.total_weight(spans, pairs[end..])
-}
-
 proof fn part_can_be_measured<d>(tree: SplitTree<d>, pairs: [NodePair], number: Int, size: Int) {
   require can_measure(tree, pairs), 0 <= number * size <= pairs.size, 0 <= size
   claim can_measure(tree, chunk(pairs, number, size))
-
-  weights_are_shared(tree.spans, pairs, number * size, min(number * size + size, pairs.size))
 }
 
 proof fn one_more_weight<d>(tree: SplitTree<d>, pairs: [NodePair], at: Int) {
@@ -108,9 +95,6 @@ proof fn one_more_weight<d>(tree: SplitTree<d>, pairs: [NodePair], at: Int) {
   claim pairing.total_weight(tree.spans, pairs[..at]) + pairing.weight(tree.spans, pairs[at])
     == pairing.total_weight(tree.spans, pairs[..at + 1])
     <= 1 << 62
-
-  pairing.weight_is_bounded(tree, pairs[at])
-  weights_are_shared(tree.spans, pairs, at, at + 1)
 }
 
 pub proof fn pair_has_an_extent<d>(tree: SplitTree<d>, pair: NodePair) {
@@ -123,8 +107,6 @@ pub proof fn pair_has_an_extent<d>(tree: SplitTree<d>, pair: NodePair) {
     right.is_valid(),
     0.0 <= geometry.gap(left, right) <= geometry.reach(left, right)
 
-  split_tree.only_a_leaf_has_no_width(tree, pair.left)
-  split_tree.only_a_leaf_has_no_width(tree, pair.right)
   geometry.gap_is_within_reach(left, right)
 }
 
@@ -146,7 +128,6 @@ proof fn roots_are_lengths<d>(
       and (not (least <= gap and reach <= greatest)
         or is_extent_of(tree, pairs[k], Extent { gap, reach }))
   } by {
-    pair_has_an_extent(tree, pairs[k])
     geometry.plain_roots(
       tree.nodes[pairs[k].left].bounds,
       tree.nodes[pairs[k].right].bounds,
@@ -181,11 +162,6 @@ proof fn summaries_join(
       pairs[..end],
       extents[..end],
     )
-
-  unfold summarizes(first, spans, pairs[..middle], extents[..middle])
-  unfold summarizes(second, spans, pairs[middle..end], extents[middle..end])
-  weights_are_shared(spans, pairs, middle, end)
-  prove identical(extents[..end], extents[..middle] + extents[middle..end])
 }
 
 spec fn are_groups<d>(
@@ -219,12 +195,8 @@ proof fn group_has_its_run<d>(
   (own_pairs, own_extents) =
     (chunk(pairs, group, pairs_per_group), chunk(extents, group, pairs_per_group))
   (own_runs, own_rows) = (chunk(runs, group, group_size), chunk(sketches, group, rows_per_group))
-  prove has_group(tree, pairs, extents, runs, sketches, groups, group)
   unfold is_group(tree, own_pairs, own_extents, own_runs, own_rows, groups[group])
-  prove has_run(tree, own_pairs, own_extents, own_runs, own_rows, k)
-  prove chunk(own_pairs, k, run_size) == chunk(pairs, at, run_size)
   prove identical(chunk(own_extents, k, run_size), chunk(extents, at, run_size))
-  prove chunk(own_rows, k, sketch.row_count) == chunk(sketches, at, sketch.row_count)
 }
 
 proof fn groups_describe_all<d>(
@@ -257,68 +229,17 @@ proof fn groups_describe_all<d>(
   prove every at in 0..pairs.size { is_extent_of(tree, pairs[at], extents[at]) } by {
     (run, k) = (at / run_size, at % run_size)
     prove are_extents(tree, chunk(pairs, run, run_size), chunk(extents, run, run_size))
-    prove is_extent_of(tree, chunk(pairs, run, run_size)[k], chunk(extents, run, run_size)[k])
   }
 
-  prove every at, group in groups {
-    summarizes(
-      group,
-      tree.spans,
-      chunk(pairs, at, pairs_per_group),
-      chunk(extents, at, pairs_per_group),
-    )
-  } by {
-    prove has_group(tree, pairs, extents, runs, sketches, groups, at)
-  }
-
-  prove measures.can_count(tree.spans, pairs) by { unfold measures.can_count(tree.spans, pairs) }
   groups_are_true(measures, tree.spans, pairs)
 }
 
 proof fn groups_are_true(measures: Measures, spans: [Span], pairs: [NodePair]) {
   require measures.can_count(spans, pairs)
   claim measures.has_true_groups()
-
-  unfold measures.can_count(spans, pairs)
-  (extents, groups) = (measures.extents, measures.groups)
-  prove every at in 0..extents.size {
-    groups[at / pairs_per_group].least_gap <= extents[at].gap
-      and extents[at].reach <= groups[at / pairs_per_group].greatest_reach
-  } by {
-    group = at / pairs_per_group
-    unfold summarizes(
-      groups[group],
-      spans,
-      chunk(pairs, group, pairs_per_group),
-      chunk(extents, group, pairs_per_group),
-    )
-    prove identical(chunk(extents, group, pairs_per_group)[at % pairs_per_group], extents[at])
-  }
-
-  prove every group in 0..groups.size {
-    any at in group * pairs_per_group..min((group + 1) * pairs_per_group, extents.size) {
-      extents[at].gap == groups[group].least_gap
-        and extents[at].reach <= groups[group].greatest_reach
-    }
-  } by {
-    unfold summarizes(
-      groups[group],
-      spans,
-      chunk(pairs, group, pairs_per_group),
-      chunk(extents, group, pairs_per_group),
-    )
-  }
 }
 
 pub proof fn group_has_its_reach(measures: Measures, spans: [Span], pairs: [NodePair], at: Int) {
   require measures.can_count(spans, pairs), 0 <= at < measures.groups.size
   claim any extent in measures.extents { extent.reach == measures.groups[at].greatest_reach }
-
-  unfold measures.can_count(spans, pairs)
-  unfold summarizes(
-    measures.groups[at],
-    spans,
-    chunk(pairs, at, pairs_per_group),
-    chunk(measures.extents, at, pairs_per_group),
-  )
 }

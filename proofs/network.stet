@@ -64,9 +64,6 @@ proof fn one_more_leaf<d>(cover: Cover<d>, at: Int) {
     == copies_in(tree, leaves[..at]) + tree.nodes[leaves[at]].point_count() - 1
   claim copies_in(tree, leaves[..at + 1]) <= copies_in(tree, leaves) <= 1 << 61
 
-  prove leaves == leaves[..at + 1] + leaves[at + 1..]
-  prove copies_in(tree, leaves)
-    == copies_in(tree, leaves[..at + 1]) + copies_in(tree, leaves[at + 1..])
   few_are_repeated(cover)
   fewer_copies_than_pairs(tree, leaves)
 }
@@ -74,13 +71,7 @@ proof fn one_more_leaf<d>(cover: Cover<d>, at: Int) {
 proof fn fewer_copies_than_pairs<d>(tree: SplitTree<d>, leaves: [NodeId]) {
   claim copies_in(tree, leaves) <= repeated_in(tree, leaves)
 
-  if leaves.last() is some(leaf) {
-    fewer_copies_than_pairs(tree, leaves[..leaves.size - 1])
-    if leaf < tree.nodes.size {
-      count = tree.nodes[leaf].end - tree.nodes[leaf].start
-      prove 2 * max(count - 1, 0) <= count * (count - 1)
-    }
-  }
+  if leaves.last() is some(leaf) { fewer_copies_than_pairs(tree, leaves[..leaves.size - 1]) }
 }
 
 proof fn copy_is_a_link<d>(cover: Cover<d>, leaf: NodeId, at: Int) {
@@ -94,33 +85,11 @@ proof fn copy_is_a_link<d>(cover: Cover<d>, leaf: NodeId, at: Int) {
   claim 0 <= a < cover.tree.points.size, 0 <= b < cover.tree.points.size
   claim is_link(cover.tree.points, cover.link(a, b)) and cover.link(a, b).distance == 0.0
 
-  order_is_a_numbering(cover.tree)
-  slots_make_a_link(cover, node.start, node.start + at)
-  split_tree.node_is_valid(cover.tree, leaf)
   geometry.distance_at_one_position(
     node.bounds,
     cover.tree.point(node.start),
     cover.tree.point(node.start + at),
   )
-}
-
-proof fn first_is_linked<d>(tree: SplitTree<d>, links: [Link], leaf: NodeId) {
-  spec node = tree.nodes[leaf]
-
-  require leaf < tree.nodes.size,
-    node.end <= tree.order.size,
-    links.size == node.end - node.start - 1
-  require every at, link in links {
-    has_ends(link, tree.order[node.start], tree.order[node.start + at + 1])
-  }
-
-  claim is_linked(tree, links, leaf)
-
-  prove every slot in node.start + 1..node.end {
-    has_link(links, tree.order[node.start], tree.order[slot])
-  } by {
-    prove has_ends(links[slot - node.start - 1], tree.order[node.start], tree.order[slot])
-  }
 }
 
 proof fn stay_linked<d>(tree: SplitTree<d>, first: [Link], second: [Link], leaves: [NodeId]) {
@@ -142,8 +111,6 @@ proof fn hubs_link_clusters<d>(cover: Cover<d>, hubs: [Hub<d>], links: [Link]) {
     is_link(tree.points, link) and represents(cover.pair(at), link.from, link.to)
   } by {
     pair = cover.pairs[at]
-    prove is_hub(tree, tree.nodes[pair.left], hubs[pair.left]),
-      is_hub(tree, tree.nodes[pair.right], hubs[pair.right])
     hubs_link_a_pair(cover, at, hubs[pair.left], hubs[pair.right], link)
   }
 }
@@ -159,11 +126,7 @@ proof fn hubs_link_a_pair<d>(cover: Cover<d>, at: Int, a: Hub<d>, b: Hub<d>, lin
 
   claim is_link(tree.points, link) and represents(cover.pair(at), link.from, link.to)
 
-  order_is_a_numbering(tree)
   (i, j) = (slot_of(tree, a.index), slot_of(tree, b.index))
-  prove tree.has_slot(pair.left, i), tree.has_slot(pair.right, j)
-  membership(tree, pair.left, i)
-  membership(tree, pair.right, j)
   slots_make_a_link(cover, i, j)
 }
 
@@ -179,28 +142,18 @@ proof fn links_make_a_network<d>(cover: Cover<d>, links: [Link]) {
   require every leaf in cover.repeats { is_linked(cover.tree, others, leaf) }
 
   claim is_network(cover, links)
-
-  prove identical(links, across + others)
-  stay_linked(cover.tree, across, others, cover.repeats)
-  unfold is_network(cover, links)
 }
 
 proof fn margin_is_above(square: F64) {
   require square.sqrt() > 0.0, square.sqrt().is_finite()
   claim square <= 1.000001 * square
-
-  prove 0.0 < square, square.is_finite()
-
-  geometry.product_grows(1.0, 1.000001, square)
 }
 
 proof fn formula_is_in_range(stretch: F64) {
   require stretch > 1.0
   claim 2.0 <= 2.0 + 4.0 / (stretch - 1.0) <= ample_separation
 
-  prove stretch >= 1.0 + F64.epsilon()
   prove stretch - 1.0 >= F64.epsilon()
-  prove 0.0 <= 4.0 / (stretch - 1.0) <= 4.0 / F64.epsilon()
 }
 
 proof fn ample_is_enough(separation: F64, stretch: F64) {

@@ -25,12 +25,6 @@ pub proof fn node_is_numbered<d>(tree: SplitTree<d>, id: Int) {
       and tree.nodes[node.first_half + 1].end == node.end
       and node.first_half + 1 == 2 * tree.nodes[node.first_half].end
   }
-
-  node_is_valid(tree, id)
-  if not node.is_leaf() {
-    node_is_valid(tree, node.first_half)
-    node_is_valid(tree, node.first_half + 1)
-  }
 }
 
 pub proof fn only_a_leaf_has_no_width<d>(tree: SplitTree<d>, id: Int) {
@@ -39,8 +33,6 @@ pub proof fn only_a_leaf_has_no_width<d>(tree: SplitTree<d>, id: Int) {
   spec node = tree.nodes[id]
   claim node.bounds.is_valid(), 0.0 <= node.width, node.is_leaf() == (node.width == 0.0)
 
-  node_is_valid(tree, id)
-  node_is_numbered(tree, id)
   (first, last) = (tree.point(node.start), tree.point(node.end - 1))
   geometry.width_is_a_length(node.bounds, first)
   if not node.is_leaf() {
@@ -56,10 +48,6 @@ pub proof fn box_is_moderate<d>(tree: SplitTree<d>, id: Int) {
 
   node_is_valid(tree, id)
   prove is_snug(tree.points, tree.order, tree.nodes[id])
-  unfold is_snug(tree.points, tree.order, tree.nodes[id])
-  prove every slot in tree.nodes[id].start..tree.nodes[id].end {
-    geometry.is_moderate(tree.point(slot))
-  }
 }
 
 pub proof fn halves_differ<d>(tree: SplitTree<d>, id: Int, i: Int, j: Int) {
@@ -74,8 +62,6 @@ pub proof fn halves_differ<d>(tree: SplitTree<d>, id: Int, i: Int, j: Int) {
   node_is_valid(tree, id)
   node_is_valid(tree, node.first_half)
   node_is_valid(tree, node.first_half + 1)
-  prove tree.nodes[node.first_half].bounds.holds(tree.point(i))
-  prove tree.nodes[node.first_half + 1].bounds.holds(tree.point(j))
 }
 
 pub proof fn leaf_is_one_position<d>(tree: SplitTree<d>, id: NodeId, i: Int, j: Int) {
@@ -83,7 +69,6 @@ pub proof fn leaf_is_one_position<d>(tree: SplitTree<d>, id: NodeId, i: Int, j: 
   claim tree.point(i) == tree.point(j)
 
   node_is_valid(tree, id)
-  prove tree.nodes[id].bounds.holds(tree.point(i)), tree.nodes[id].bounds.holds(tree.point(j))
 }
 
 // Returns the leaf below this node that has two slots at one position.
@@ -124,7 +109,6 @@ proof fn first_copies_are_repeats<d>(tree: SplitTree<d>, leaves: [NodeId]) {
 
   prove every id in leaves { is_first_copy(tree, id) and is_repeat(tree, id) } by {
     prove leaves.count(leaf => leaf == id) > 0
-    node_is_valid(tree, id)
   }
 
   prove every j in 0..tree.order.size {
@@ -135,7 +119,6 @@ proof fn first_copies_are_repeats<d>(tree: SplitTree<d>, leaves: [NodeId]) {
   } by {
     if tree.point(i) == tree.point(j) {
       leaf = leaf_with(tree, 0, i, j)
-      node_is_valid(tree, leaf)
       first = NodeId(2 * tree.nodes[leaf].start + 1)
       prove identical(tree.nodes[first], tree.nodes[leaf])
       prove every id in leaves {
@@ -143,8 +126,6 @@ proof fn first_copies_are_repeats<d>(tree: SplitTree<d>, leaves: [NodeId]) {
       } by {
         node_is_valid(tree, id)
       }
-
-      count_same(leaves, id => tree.has_slot(id, i) and tree.has_slot(id, j), id => id == first)
     } else {
       prove every id in leaves { not (tree.has_slot(id, i) and tree.has_slot(id, j)) } by {
         leaf_is_one_position(tree, id, i, j)

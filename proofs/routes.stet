@@ -89,9 +89,6 @@ proof fn between_is_symmetric<d>(cover: Cover<d>, a: Int, b: Int) {
   claim cover.between(a, b) * cover.separation == cover.between(b, a) * cover.separation
 
   geometry.distance_is_symmetric(cover.tree.points[a], cover.tree.points[b])
-  prove cover.between(a, b) == cover.between(b, a)
-  geometry.product_grows(cover.between(a, b), cover.between(b, a), cover.separation)
-  geometry.product_grows(cover.between(b, a), cover.between(a, b), cover.separation)
 }
 
 proof fn sides_are_short<d>(cover: Cover<d>, at: Int, a: Int, near: Int, far: Int, b: Int) {
@@ -113,10 +110,6 @@ proof fn sides_are_short<d>(cover: Cover<d>, at: Int, a: Int, near: Int, far: In
   measures.pair_has_an_extent(cover.tree, cover.pairs[at])
   inside_is_nearer(cover, at, cover.pairs[at].left, a, near, a, b)
   inside_is_nearer(cover, at, cover.pairs[at].right, far, b, a, b)
-  unfold cover.between(a, b)
-  unfold cover.between(a, near)
-  unfold cover.between(near, far)
-  unfold cover.between(far, b)
 }
 
 // Two points in one cluster of a pair are nearer than any two across it.
@@ -132,7 +125,6 @@ proof fn inside_is_nearer<d>(cover: Cover<d>, at: Int, id: NodeId, p: Int, q: In
 
   claim 0.0 <= distance(tree.points[p], tree.points[q]) < distance(tree.points[a], tree.points[b])
 
-  member_has_slot(tree, id, p)
   member_has_slot(tree, id, q)
   member_has_slot(tree, pair.left, a)
   member_has_slot(tree, pair.right, b)

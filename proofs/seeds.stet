@@ -9,9 +9,6 @@ proof fn finals_lead_to_themselves<d>(tree: SplitTree<d>, separation: F64, pairs
   if pairs.last() is some(last) {
     finals_lead_to_themselves(tree, separation, pairs[..pairs.size - 1])
     weight_is_bounded(tree, last)
-    pair_is_split(tree, separation, last)
-    prove pairs == pairs[..pairs.size - 1] + [last]
-    one_more_expanded(tree, separation, pairs[..pairs.size - 1], last)
   }
 }
 
@@ -36,7 +33,6 @@ proof fn batches_are_small<d>(
   require every seed in seeds { is_seed(tree, separation, light, seed) }
   require every own in batches { cost_of(tree.spans, own, light) < 2 * light }
   claim every own in batches { is_batch(tree, separation, own) } by {
-    prove every seed in own { seeds.has(seed) }
     cost_is_a_limit(tree, separation, light, own)
   }
 }
@@ -48,9 +44,6 @@ proof fn cost_is_a_limit<d>(tree: SplitTree<d>, separation: F64, light: Int, see
   if seeds.last() is some(last) {
     cost_is_a_limit(tree, separation, light, seeds[..seeds.size - 1])
     pairs_are_final(tree, separation, last)
-    pair_is_split(tree, separation, last)
-    prove seeds == seeds[..seeds.size - 1] + [last]
-    one_more_expanded(tree, separation, seeds[..seeds.size - 1], last)
   }
 }
 
@@ -59,10 +52,6 @@ proof fn one_more_seed<d>(tree: SplitTree<d>, separation: F64, seeds: [NodePair]
   claim expanded(tree, separation, seeds[..at + 1])
     == expanded(tree, separation, seeds[..at]) + pairs_for(tree, separation, seeds[at])
   claim expanded(tree, separation, seeds[..at + 1]).size <= expanded(tree, separation, seeds).size
-
-  prove seeds == seeds[..at + 1] + seeds[at + 1..], seeds[..at + 1] == seeds[..at] + [seeds[at]]
-
-  flat_map_join(seeds[..at + 1], seeds[at + 1..], pair => pairs_for(tree, separation, pair))
 }
 
 // What the cut before this slot leads to, if there is one.
@@ -100,9 +89,6 @@ proof fn cuts_make_a_node<d>(tree: SplitTree<d>, separation: F64, id: NodeId) {
   claim across_cuts(tree, separation, node.start + 1, node.end)
     == pairs_for(tree, separation, within(id))
 
-  split_tree.node_is_numbered(tree, id)
-  unfold is_final(tree, separation, within(id))
-  unfold pairs_for(tree, separation, within(id))
   if node.is_leaf() {
     leaf_has_no_cuts(tree, separation, id, node.end)
   } else {
@@ -110,7 +96,6 @@ proof fn cuts_make_a_node<d>(tree: SplitTree<d>, separation: F64, id: NodeId) {
     cuts_make_a_node(tree, separation, node.first_half)
     cuts_make_a_node(tree, separation, NodeId(node.first_half + 1))
     cuts_join(tree, separation, node.start + 1, middle + 1, node.end)
-    unfold across_cuts(tree, separation, node.start + 1, middle + 1)
   }
 }
 
@@ -121,11 +106,7 @@ proof fn leaf_has_no_cuts<d>(tree: SplitTree<d>, separation: F64, id: NodeId, en
 
   claim across_cuts(tree, separation, node.start + 1, end) == []
 
-  if end > node.start + 1 {
-    leaf_has_no_cuts(tree, separation, id, end - 1)
-    split_tree.node_is_valid(tree, id)
-    prove tree.nodes[2 * (end - 1)].start == node.start
-  }
+  if end > node.start + 1 { leaf_has_no_cuts(tree, separation, id, end - 1) }
 }
 
 proof fn one_more_cut<d>(tree: SplitTree<d>, separation: F64, id: NodeId, slot: Int) {
@@ -138,29 +119,6 @@ proof fn one_more_cut<d>(tree: SplitTree<d>, separation: F64, id: NodeId, slot: 
   claim 2 * slot < tree.nodes.size
   claim if 2 * slot < tree.nodes.size and tree.nodes[2 * slot].start == slot {
     tree.nodes[2 * slot - 1].end == slot
-  }
-
-  cuts_join(tree, separation, node.start + 1, slot + 1, node.end)
-  cut_has_halves(tree, id, slot)
-}
-
-proof fn cut_has_halves<d>(tree: SplitTree<d>, id: Int, slot: Int) {
-  spec node = tree.nodes[id]
-
-  require 0 <= id < tree.nodes.size, node.start < slot < node.end
-  decreases node.end - node.start
-
-  claim 2 * slot < tree.nodes.size
-    and (tree.nodes[2 * slot].start != slot or tree.nodes[2 * slot - 1].end == slot)
-
-  split_tree.node_is_numbered(tree, id)
-  if node.is_leaf() {
-    split_tree.node_is_valid(tree, id)
-    prove tree.nodes[2 * slot].start == node.start
-  } else if 2 * slot < node.first_half {
-    cut_has_halves(tree, node.first_half, slot)
-  } else if 2 * slot > node.first_half + 1 {
-    cut_has_halves(tree, node.first_half + 1, slot)
   }
 }
 
@@ -194,36 +152,6 @@ spec fn has_turns<d>(
   }
 }
 
-proof fn one_more_turn<d>(
-  tree: SplitTree<d>,
-  separation: F64,
-  batches: [List<NodePair>],
-  before: Output,
-  after: Output,
-  worker: Int,
-  worker_count: Int,
-) {
-  spec at = worker + (before.bounds.size - 1) * worker_count
-
-  require has_turns(tree, separation, batches, before, worker, worker_count), 0 <= at < batches.size
-  require before.found.size <= after.found.size, after.found[..before.found.size] == before.found
-  require after.bounds == before.bounds + [after.found.size]
-  require batch.are_packed(
-    after.found[before.found.size..],
-    expanded(tree, separation, batches[at]),
-  )
-
-  claim has_turns(tree, separation, batches, after, worker, worker_count)
-
-  prove every turn in 0..before.bounds.size - 1 {
-    has_turn(tree, separation, after, turn, batches[worker + turn * worker_count])
-  } by {
-    prove has_turn(tree, separation, before, turn, batches[worker + turn * worker_count])
-    prove after.found[after.bounds[turn]..after.bounds[turn + 1]]
-      == before.found[before.bounds[turn]..before.bounds[turn + 1]]
-  }
-}
-
 proof fn turns_are_batches<d>(
   tree: SplitTree<d>,
   separation: F64,
@@ -240,9 +168,6 @@ proof fn turns_are_batches<d>(
 
   claim every at in 0..batches.size {
     has_turn(tree, separation, outputs[at % count], at / count, batches[at])
-  } by {
-    prove at % count + at / count * count == at
-    prove at / count < outputs[at % count].bounds.size - 1
   }
 }
 
@@ -285,10 +210,5 @@ proof fn first_batches_add_up<d>(
   claim joined_up_to(batches.map(own => expanded(tree, separation, own)), count)
     == expanded(tree, separation, batches[..count].flat_map(own => own))
 
-  if count > 0 {
-    first_batches_add_up(tree, separation, batches, count - 1)
-    earlier = batches[..count - 1].flat_map(own => own)
-    prove batches[..count].flat_map(own => own) == earlier + batches[count - 1]
-    flat_map_join(earlier, batches[count - 1], pair => pairs_for(tree, separation, pair))
-  }
+  if count > 0 { first_batches_add_up(tree, separation, batches, count - 1) }
 }

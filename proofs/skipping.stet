@@ -74,33 +74,18 @@ spec fn repeated_in<d>(tree: SplitTree<d>, leaves: [NodeId]) -> Int {
   })
 }
 
-proof fn query_is_valid<d>(cover: Cover<d>, radius: F64) {
-  claim cover.query(radius).is_valid()
-
-  unfold cover.measures.can_count(cover.tree.spans, cover.pairs)
-}
+proof fn query_is_valid<d>(cover: Cover<d>, radius: F64) { claim cover.query(radius).is_valid() }
 
 proof fn few_are_repeated<d>(cover: Cover<d>) {
   claim 0 <= repeated_in(cover.tree, cover.repeats) <= 1 << 61
   claim every leaf in cover.repeats {
     leaf < cover.tree.nodes.size
       and 0 < cover.tree.nodes[leaf].point_count() <= split_tree.max_points
-  } by {
-    split_tree.node_is_numbered(cover.tree, leaf)
   }
 
   prove repeated_in(cover.tree, cover.repeats) <= cover.plain_count(0.0).0
 
   count_is_small(cover.tree.points, 0.0, cover.tree.points.size)
-  prove cover.tree.points.size * cover.tree.points.size <= 1 << 62
-}
-
-proof fn fewer_are_repeated<d>(tree: SplitTree<d>, leaves: [NodeId], count: Int) {
-  require 0 <= count <= leaves.size
-  decreases leaves.size - count
-  claim repeated_in(tree, leaves[..count]) <= repeated_in(tree, leaves)
-
-  if count < leaves.size { fewer_are_repeated(tree, leaves, count + 1) }
 }
 
 proof fn count_is_small<d>(points: [[F64; d]], radius: F64, size: Int) {
@@ -162,10 +147,7 @@ proof fn stretch_is_counted(query: Query, bound: Bound, start: Int, end: Int) {
     count == 0
   }
 
-  if start < end {
-    stretch_is_counted(query, bound, start, end - 1)
-    prove query.pairs[start..end] == query.pairs[start..end - 1] + [query.pairs[end - 1]]
-  }
+  if start < end { stretch_is_counted(query, bound, start, end - 1) }
 }
 
 proof fn counts_are_small(query: Query, end: Int) {
@@ -175,19 +157,11 @@ proof fn counts_are_small(query: Query, end: Int) {
   size = query.pairs.size
   stretch_is_counted(query, :gap, 0, size)
   stretch_is_counted(query, :reach, 0, size)
-  if end <= size {
-    counts_grow(query, :gap, end, size)
-    counts_grow(query, :reach, end, size)
-  } else {
-    counts_stop(query, end)
-  }
 }
 
 proof fn pair_is_light(query: Query, at: Int) {
   require query.is_valid(), 0 <= at < query.pairs.size
   claim pairing.weight(query.spans, query.pairs[at]) <= 1 << 62
-
-  measures.weights_are_shared(query.spans, query.pairs, at, at + 1)
 }
 
 proof fn sifted_is_small(query: Query, start: Int, end: Int, inside: Int, doubtful: [Int]) {
@@ -219,14 +193,6 @@ proof fn summary_is_counted(query: Query, summary: Summary, start: Int, size: In
 
   claim query.is_decided_by(summary, start, start + size)
 
-  unfold measures.summarizes(summary, query.spans, query.pairs[start..end], extents[start..end])
-  prove every at in start..end {
-    summary.least_gap <= extents[at].gap <= extents[at].reach <= summary.greatest_reach
-  } by {
-    prove identical(extents[start..end][at - start], extents[at])
-  }
-
-  prove summary.least_gap <= extents[start].gap <= extents[start].reach <= summary.greatest_reach
   stretch_is_counted(query, :gap, start, end)
   stretch_is_counted(query, :reach, start, end)
   counts_are_small(query, start + size)
@@ -240,7 +206,6 @@ proof fn group_is_counted(query: Query, group: Int) {
 
   claim query.is_decided_by(query.measured.groups[group], group * size, (group + 1) * size)
 
-  unfold query.measured.can_count(query.spans, query.pairs)
   summary_is_counted(query, query.measured.groups[group], group * size, size)
 }
 
@@ -264,21 +229,7 @@ proof fn run_is_sifted(query: Query, start: Int, number: Int, inside: Int, doubt
     )
   }
 
-  unfold query.measured.can_count(query.spans, query.pairs)
   summary_is_counted(query, run, number * size, size)
-}
-
-proof fn one_more_run(query: Query, numbers: [Int], at: Int) {
-  require 0 <= at < numbers.size
-  claim every bound: Bound {
-    query.in_runs(bound, numbers[..at]) + query.in_run(bound, numbers[at])
-      == query.in_runs(bound, numbers[..at + 1])
-      <= query.in_runs(bound, numbers)
-  } by {
-    prove numbers == numbers[..at + 1] + numbers[at + 1..]
-    prove query.in_runs(bound, numbers)
-      == query.in_runs(bound, numbers[..at + 1]) + query.in_runs(bound, numbers[at + 1..])
-  }
 }
 
 proof fn sketch_is_counted(query: Query, number: Int, count: Int) {
@@ -321,14 +272,4 @@ proof fn sketch_has_pair(query: Query, number: Int, k: Int) {
       extent.reach,
       pairing.weight(query.spans, query.pairs[at]),
     )
-
-  (pairs, extents) = (
-    measures.chunk(query.pairs, number, measures.run_size),
-    measures.chunk(query.measured.extents, number, measures.run_size),
-  )
-  unfold query.measured.can_count(query.spans, query.pairs)
-  prove measures.can_count_run(query.spans, pairs, extents, rows, run)
-  unfold measures.summarizes(run, query.spans, pairs, extents)
-  prove at < query.pairs.size
-  prove identical(extents[k], query.measured.extents[at]), pairs[k] == query.pairs[at]
 }

@@ -24,19 +24,11 @@ proof fn order_is_a_numbering<d>(tree: SplitTree<d>) {
 proof fn membership<d>(tree: SplitTree<d>, id: NodeId, slot: Int) {
   require id < tree.nodes.size, 0 <= slot < tree.order.size
   claim tree.members(id).has(tree.order[slot]) == tree.has_slot(id, slot)
-
-  order_is_a_numbering(tree)
-  if tree.has_slot(id, slot) {
-    prove tree.members(id)[slot - tree.nodes[id].start] == tree.order[slot]
-  }
 }
 
 proof fn member_has_slot<d>(tree: SplitTree<d>, id: NodeId, index: Int) {
   require id < tree.nodes.size, tree.members(id).has(index)
   claim 0 <= index < tree.points.size and tree.has_slot(id, slot_of(tree, index))
-
-  order_is_a_numbering(tree)
-  membership(tree, id, slot_of(tree, index))
 }
 
 proof fn slots_covered_once<d>(cover: Cover<d>, i: Int, j: Int) {

@@ -243,13 +243,6 @@ proof fn after_cutting<d>(
   claim is_growing(entries, nodes, offset, whole, pending)
 
   others_are_kept(old_entries, entries, old_nodes, nodes, offset, whole, tasks)
-  prove every at in 0..nodes.size {
-    if whole.owns(at) { is_settled(entries, nodes, offset, pending, at) }
-  } by {
-    if task.owns(at) and at != task.at {
-      prove pending[tasks.size - 1].owns(at) or pending[tasks.size].owns(at)
-    }
-  }
 }
 
 // Whatever the last task does, the other tasks are still waiting, and what was done still is.
@@ -268,9 +261,7 @@ proof fn others_are_kept<d>(
   require tasks.size > 0, is_growing(old_entries, old_nodes, offset, whole, tasks)
   require is_confined(old_entries, entries, old_nodes, nodes, task)
 
-  claim every other in others { is_waiting(entries, nodes, offset, other) } by {
-    prove identical(entries[other.start..other.end], old_entries[other.start..other.end])
-  }
+  claim every other in others { is_waiting(entries, nodes, offset, other) }
 
   claim every at in 0..nodes.size {
     if whole.owns(at) and not task.owns(at) and not any other in others { other.owns(at) } {
@@ -295,17 +286,6 @@ proof fn stays_done<d>(
   require 0 <= at < nodes.size, not task.owns(at), is_done(old_entries, old_nodes, offset, at)
   require is_safe_from(old_nodes[at], offset, task)
   claim is_done(entries, nodes, offset, at)
-
-  unfold is_done(old_entries, old_nodes, offset, at)
-  unfold is_done(entries, nodes, offset, at)
-  (start, end) = (nodes[at].start - offset, nodes[at].end - offset)
-  if start <= task.start and task.end <= end {
-    shuffle_widens(old_entries, entries, task.start, task.end, start, end)
-  } else {
-    prove identical(entries[start..end], old_entries[start..end])
-  }
-
-  stays_tight(old_entries[start..end], entries[start..end], nodes[at].bounds)
 }
 
 proof fn shuffle_widens<d>(
@@ -321,7 +301,6 @@ proof fn shuffle_widens<d>(
   claim is_shuffled(before, after, wider_start, wider_end)
 
   (front, back) = (before[wider_start..start], before[end..wider_end])
-  prove identical(before[wider_start..wider_end], front + before[start..end] + back)
   prove identical(after[wider_start..wider_end], front + after[start..end] + back)
 }
 
@@ -432,10 +411,6 @@ proof fn halves_are_grown<d>(
   grown_in_place(old_entries, entries, old_nodes, nodes, offset, first)
   grown_in_place(old_entries, entries, old_nodes, nodes, offset, second)
   prove identical(task.entries_in(entries), first.entries_in(entries) + second.entries_in(entries))
-  prove identical(
-    task.entries_in(old_entries),
-    first.entries_in(old_entries) + second.entries_in(old_entries),
-  )
   prove is_permutation(task.entries_in(entries), task.entries_in(old_entries))
   prove identical(nodes[task.at], old_nodes[task.at])
   stays_tight(task.entries_in(old_entries), task.entries_in(entries), nodes[task.at].bounds)
@@ -476,19 +451,6 @@ proof fn halves_finish_a_node<d>(
   require fits(nodes[2 * middle - 1], entries[task.start..middle], offset + task.start)
   require fits(nodes[2 * middle], entries[middle..task.end], offset + middle)
   claim is_done(entries, nodes, offset, task.at)
-
-  boxes_are_parted(
-    entries[task.start..middle],
-    entries[middle..task.end],
-    nodes[2 * middle - 1].bounds,
-    nodes[2 * middle].bounds,
-  )
-  unfold is_done(entries, nodes, offset, task.at)
-}
-
-proof fn boxes_are_parted<d>(first: [Entry<d>], second: [Entry<d>], a: Bounds<d>, b: Bounds<d>) {
-  require are_parted(first, second), is_tight(first, a), is_tight(second, b)
-  claim a.is_before(b)
 }
 
 proof fn grown_in_place<d>(
@@ -503,11 +465,6 @@ proof fn grown_in_place<d>(
   claim is_permutation(task.entries_in(entries), task.entries_in(old_entries))
   claim every at in 2 * task.start..2 * task.end {
     task.owns(at) or identical(nodes[at], old_nodes[at])
-  } by {
-    prove identical(
-      task.nodes_in(nodes)[at - 2 * task.start],
-      task.nodes_in(old_nodes)[at - 2 * task.start],
-    )
   }
 
   claim is_grown(entries, nodes, offset, task) by {
@@ -515,28 +472,6 @@ proof fn grown_in_place<d>(
       if task.owns(at) {
         is_done(entries, nodes, offset, at) and is_inside(nodes[at], offset, task)
       }
-    } by {
-      done_in_place(entries, nodes, offset, task, at)
-    }
-  }
-}
-
-proof fn done_in_place<d>(entries: [Entry<d>], nodes: [Node<d>], offset: Int, task: Task, at: Int) {
-  spec own_entries = task.entries_in(entries)
-  spec own_nodes = task.nodes_in(nodes)
-
-  require task.is_within(entries.size), nodes.size == 2 * entries.size
-  require is_done(own_entries, own_nodes, offset + task.start, at - 2 * task.start)
-
-  claim is_done(entries, nodes, offset, at) and is_inside(nodes[at], offset, task)
-
-  unfold is_done(own_entries, own_nodes, offset + task.start, at - 2 * task.start)
-  unfold is_done(entries, nodes, offset, at)
-  (start, end) = (nodes[at].start - offset, nodes[at].end - offset)
-  prove identical(entries[start..end], own_entries[start - task.start..end - task.start])
-  if nodes[at].is_leaf() {
-    prove every other in 2 * start + 1..2 * end - 1 { identical(nodes[other], nodes[at]) } by {
-      prove identical(own_nodes[other - 2 * task.start], nodes[at])
     }
   }
 }
@@ -555,9 +490,6 @@ proof fn sides_have_points<d>(
   claim 0 < middle < after.size and are_parted(after[..middle], after[middle..])
   claim all_inside(after, bounds), is_tight(after, bounds)
   claim every entry in after { geometry.is_finite(entry.point) }
-
-  prove any entry in after { entry.point[axis] == bounds.low(axis) }
-  prove any entry in after { entry.point[axis] == bounds.high(axis) }
 }
 
 proof fn one_more_inside<d>(entries: [Entry<d>], slot: Int, before: Bounds<d>, after: Bounds<d>) {
@@ -573,7 +505,6 @@ proof fn one_more_inside<d>(entries: [Entry<d>], slot: Int, before: Bounds<d>, a
   claim all_inside(entries[..slot + 1], after), is_tight(entries[..slot + 1], after)
 
   prove before.holds(entries[0].point)
-  prove after.holds(point)
 }
 
 proof fn entries_give_an_order<d>(
@@ -591,11 +522,7 @@ proof fn entries_give_an_order<d>(
   claim is_permutation(order, range_list(0, points.size))
   claim every slot, entry in entries { identical(entry.point, point_at(points, order, slot)) }
 
-  permutation_map(entries, given, entry => entry.index)
   prove given.map(entry => entry.index) == range_list(0, points.size)
-  prove every entry in entries {
-    0 <= entry.index < points.size and identical(entry.point, points[entry.index])
-  }
 }
 
 proof fn grown_is_a_tree<d>(
@@ -619,13 +546,5 @@ proof fn grown_is_a_tree<d>(
       and is_numbered(kept, id)
   } by {
     prove is_done(entries, nodes, 0, id)
-    unfold is_done(entries, nodes, 0, id)
-    node = nodes[id]
-    unfold is_snug(points, order, node)
-    prove every slot in node.start..node.end {
-      node.bounds.holds(point_at(points, order, slot))
-    } by {
-      prove node.bounds.holds(entries[node.start..node.end][slot - node.start].point)
-    }
   }
 }

@@ -11,7 +11,6 @@ proof fn stretch_is_the_formula(separation: F64) {
   claim 1.0 <= formula <= stretch_at(separation) <= next_up(formula)
 
   prove separation - 2.0 >= F64.epsilon()
-  prove 0.0 <= 4.0 / (separation - 2.0) <= 4.0 / F64.epsilon()
   prove 1.0 <= formula <= 1e17
   prove formula < next_up(formula)
 }
@@ -49,9 +48,6 @@ proof fn formula_is_exact(separation: F64) {
   require 2.01 <= separation <= 1e15
 
   claim (1.0 + detour) * (1.0 - share) >= (1.0 + share) * (1.0 - 1e-10)
-
-  prove 0.0 <= detour <= 500.0, 0.0 <= share <= 1.0
-  prove detour * (1.0 - share) >= 2.0 * share - 1e-12
 }
 
 proof fn margin_is_enough(stretch: F64, share: F64) {
@@ -66,10 +62,6 @@ proof fn end_is_short(length: F64, part: F64, whole: F64, stretch: F64, share: F
   require is_enough(stretch, share), 0.0 <= part <= 1e22, 1e-15 <= whole <= 1e22
   require part <= whole * (0.5 * share + 1e-14) + 1e-40, length <= stretch * part
   claim length <= (0.5 * (stretch * share) + 1e-10) * whole
-
-  most = whole * (0.5 * share + 1e-14) + 1e-40
-  geometry.product_grows(part, most, stretch)
-  prove most * stretch <= (0.5 * (stretch * share) + 1e-10) * whole
 }
 
 proof fn parts_are_short(first: F64, link: F64, last: F64, whole: F64, stretch: F64, share: F64) {
@@ -84,11 +76,8 @@ proof fn parts_are_short(first: F64, link: F64, last: F64, whole: F64, stretch: 
   claim 0.0 <= first + (link + last) <= stretch * whole
 
   middle = 1.0 + share + 2.5e-9
-  prove 0.0 <= end <= 600.0, 1.0 <= middle <= 3.0, 2.0 * end + middle + 1e-9 <= stretch
-  prove link <= middle * whole
   factors_add_up(end, middle, whole)
   geometry.addition_grows(link, middle * whole, last, end * whole)
-  geometry.addition_grows(first, end * whole, link + last, middle * whole + end * whole)
   geometry.product_grows(2.0 * end + middle + 1e-9, stretch, whole)
 }
 
@@ -121,15 +110,10 @@ proof fn crossing_is_moderate<d>(
   claim 0.0 <= links[crossing.at].distance <= widened(cover.between(a, b), cover.separation)
 
   (at, near, far) = (crossing.at, crossing.near, crossing.far)
-  unfold cover.can_keep_stretch()
   crossing_is_short(cover, links, a, b, crossing)
   narrow_bounds(cover, at)
   widened_grows(gap, cover.between(a, b), cover.separation)
-  between_is_symmetric(cover, a, b)
   between_is_symmetric(cover, near, far)
-  between_is_symmetric(cover, far, near)
-  prove is_link(cover.tree.points, links[at]) by { unfold is_network(cover, links) }
-  prove links[at].distance == cover.between(near, far)
   points_are_moderate(cover.tree.points[a], cover.tree.points[b])
 }
 
@@ -138,7 +122,6 @@ proof fn points_are_moderate<d>(p: [F64; d], q: [F64; d]) {
   claim distance(p, q) <= 1e22
 
   geometry.reach_is_limited(geometry.Bounds.around(p), geometry.Bounds.around(q))
-  geometry.boxes_bound_distance(geometry.Bounds.around(p), geometry.Bounds.around(q), p, q)
 }
 
 proof fn route_is_short<d>(cover: Cover<d>, links: [Link], a: Int, b: Int) {
@@ -153,9 +136,7 @@ proof fn route_is_short<d>(cover: Cover<d>, links: [Link], a: Int, b: Int) {
   claim 0.0 <= cover.route(links, a, b).length(links) <= stretch * cover.between(a, b)
 
   (separation, whole) = (cover.separation, cover.between(a, b))
-  prove separation >= 2.01 by { unfold cover.can_keep_stretch() }
   stretch_is_enough(separation)
-  unfold cover.route(links, a, b)
   if cover.tree.points[a] == cover.tree.points[b] {
     between_is_symmetric(cover, a, b)
     geometry.product_grows(whole, whole, stretch)
@@ -171,7 +152,6 @@ proof fn route_is_short<d>(cover: Cover<d>, links: [Link], a: Int, b: Int) {
 
   (first, last) =
     (cover.route(links, a, near).length(links), cover.route(links, far, b).length(links))
-  prove identical(cover.route(links, a, b).length(links), first + (links[at].distance + last))
   three_parts(
     first,
     links[at].distance,
@@ -209,6 +189,8 @@ proof fn three_parts(
 
   is_a_share(first_span, whole, separation)
   is_a_share(last_span, whole, separation)
+
+  // The same bound holds at both ends of the link.
   end_is_short(first, first_span, whole, stretch, 2.0 / separation)
   end_is_short(last, last_span, whole, stretch, 2.0 / separation)
   parts_are_short(first, link, last, whole, stretch, 2.0 / separation)
@@ -226,9 +208,7 @@ proof fn every_route_is_short<d>(cover: Cover<d>, links: [Link]) {
       }
     }
   } by {
-    unfold cover.can_keep_stretch()
     route_is_short(cover, links, a, b)
-    unfold cover.between(a, b)
     prove cover.route(links, a, b).length(links) <= stretch * 1.000001 * distance(from, to)
   }
 }

@@ -115,11 +115,6 @@ proof fn two_triangles(
     is_near(reach, greatest)
   require is_triangle(a_sides, b_sides, sides), is_triangle(least, sides, greatest)
   claim reach <= (gap + (a_width + b_width)) * (1.0 + 2e-10) + 5e-26
-
-  prove least <= gap + 1e-60,
-    a_sides <= a_width + 1e-60,
-    b_sides <= b_width + 1e-60,
-    reach <= greatest + 1e-60
 }
 
 proof fn norm_is_in_range(offsets: [F64]) {
@@ -127,17 +122,14 @@ proof fn norm_is_in_range(offsets: [F64]) {
   claim 0.0 <= sum_of_squares(offsets, 1.0, offsets.size) <= 1e44, 0.0 <= norm(offsets) <= 1e22
 
   sum_is_in_range(offsets, offsets.size)
-  prove 0.0 <= F64(offsets.size) <= 16.0
 }
 
 proof fn sum_is_in_range(offsets: [F64], count: Int) {
   require 0 <= count <= offsets.size <= most_axes, every offset in offsets { is_offset(offset) }
   claim 0.0 <= sum_of_squares(offsets, 1.0, count) <= F64(count) * 2e42
 
-  unfold sum_of_squares(offsets, 1.0, count)
   if count > 0 {
     sum_is_in_range(offsets, count - 1)
-    one_more_axis(count)
     one_more_in_range(
       sum_of_squares(offsets, 1.0, count - 1),
       offsets[count - 1] * 1.0,
@@ -155,11 +147,6 @@ proof fn one_more_axis(count: Int) {
 proof fn one_more_in_range(sum: F64, x: F64, count: F64, most: F64) {
   require 0.0 <= count <= 15.0, 1.5e42 <= most <= 3e42, 0.0 <= sum <= count * most, is_offset(x)
   claim 0.0 <= sum + x * x <= (count + 1.0) * most
-
-  prove 0.0 <= x * x <= 0.9 * most
-
-  addition_grows(sum, count * most, x * x, 0.9 * most)
-  prove count * most + 0.9 * most <= (count + 1.0) * most
 }
 
 proof fn norms_add_up(xs: [F64], ys: [F64], zs: [F64]) {
@@ -182,7 +169,6 @@ proof fn norms_add_up(xs: [F64], ys: [F64], zs: [F64]) {
 
   scaled_sum(zs, t, count)
   sum_is_convex(xs, ys, zs, a, b, count)
-  prove 0.0 <= F64(count) <= 16.0
   mean_is_one(
     sum_of_squares(zs, 1.0 / t, count),
     sum_of_squares(xs, 1.0 / a, count),
@@ -224,7 +210,6 @@ proof fn scaled_to_one(xs: [F64]) {
   }
 
   scaled_sum(xs, size, xs.size)
-  prove 0.0 <= F64(xs.size) <= 16.0
   scaled_is_one(sum_of_squares(xs, 1.0 / size, xs.size), sum, size, F64(xs.size))
 }
 
@@ -256,9 +241,7 @@ proof fn scaled_is_one(scaled: F64, sum: F64, size: F64, count: F64) {
     sum <= size * size * (1.0 + 1e-14)
   claim scaled <= 1.0 + 4e-12
 
-  area_is_in_range(size)
   error_is_small(scaled, sum, size * size, count * 2e-13)
-  cancel(scaled, 1.0 + 3.6e-12, size * size)
 }
 
 proof fn scaled_back(scaled: F64, sum: F64, size: F64, count: F64) {
@@ -268,14 +251,7 @@ proof fn scaled_back(scaled: F64, sum: F64, size: F64, count: F64) {
     scaled <= 1.0 + 4e-11
   claim sum.sqrt() <= size * (1.0 + 4e-11)
 
-  area_is_in_range(size)
   error_is_small(scaled, sum, size * size, count * 2e-13)
-  prove sum <= size * size * (1.0 + 5e-11)
-}
-
-proof fn area_is_in_range(size: F64) {
-  require is_size(size)
-  claim 1e-55 <= size * size <= 1e47
 }
 
 proof fn error_is_small(scaled: F64, sum: F64, area: F64, error: F64) {
@@ -284,12 +260,7 @@ proof fn error_is_small(scaled: F64, sum: F64, area: F64, error: F64) {
   claim if sum <= area * (1.0 + 1e-14) { scaled * area <= (1.0 + 3.6e-12) * area }
   claim if scaled <= 1.0 + 4e-11 { sum <= area * (1.0 + 5e-11) }
 
-  product_grows(error, 3.3e-12, area)
-  prove scaled * area <= 101.0 * area
   each_is_below(scaled * area, sum, 3.3e-12 * area, area)
-  if sum <= area * (1.0 + 1e-14) {
-    prove sum + 3.3e-12 * area + 1e-13 * area <= (1.0 + 3.6e-12) * area
-  }
 
   if scaled <= 1.0 + 4e-11 {
     product_grows(scaled, 1.0 + 4e-11, area)
@@ -306,11 +277,6 @@ proof fn each_is_below(x: F64, y: F64, error: F64, area: F64) {
 proof fn cancel(a: F64, b: F64, factor: F64) {
   require 0.0 <= a <= 100.0, 1.0 <= b <= 2.0, 1e-55 <= factor <= 1e47, a * factor <= b * factor
   claim a <= b + 1.5e-15
-
-  if a > b + 1.5e-15 {
-    product_grows(b + 1.5e-15, a, factor)
-    prove b * factor < (b + 1.5e-15) * factor
-  }
 }
 
 proof fn padding_is_small(x: F64, y: F64, z: F64) {
@@ -395,9 +361,7 @@ proof fn errors_add_up(scaled: F64, sum: F64, term: F64, square: F64, area: F64,
   claim ((scaled + term) * area - (sum + square)).abs() <= (count + 1.0) * 2e-13 * area
 
   (error, more) = (count * 2e-13, (count + 1.0) * 2e-13)
-  prove 0.0 <= error <= 3.3e-12, error + 1.9e-13 <= more <= 1e-11
   errors_stay_small(scaled, sum, term, square, area, error)
-  product_grows(error + 1.9e-13, more, area)
 }
 
 proof fn errors_stay_small(scaled: F64, sum: F64, term: F64, square: F64, area: F64, error: F64) {
@@ -460,11 +424,8 @@ proof fn near_twice(x: F64, y: F64, z: F64, first: F64, second: F64) {
 
   (a, b) = ((x - y).abs(), (y - z).abs())
   prove x - z <= (a + b) * 1.001 + 1e-71 by { cases x >= y, y >= z }
-  prove -(x - z) <= (a + b) * 1.001 + 1e-71 by { cases x >= y, y >= z }
-  addition_grows(a, first, b, second)
-  product_grows(a + b, first + second, 1.001)
+  prove -(x - z) <= (a + b) * 1.001 + 1e-71
   addition_grows((a + b) * 1.001, (first + second) * 1.001, 1e-71, 1e-71)
-  prove (x - z).abs() <= (a + b) * 1.001 + 1e-71 by { cases x - z >= 0.0 }
 }
 
 spec fn are_shares(p: F64, q: F64) -> Bool {
@@ -513,8 +474,6 @@ proof fn axis_is_convex(x: F64, y: F64, z: F64, a: F64, b: F64) {
   sum_is_a_part(x, y, z, a, b)
   shares_make_one(a, b)
   scaled_part(x, a)
-  scaled_part(y, b)
-  scaled_part(z, t)
   scaled_twice(u, p, x, a, t)
   scaled_twice(v, q, y, b, t)
   scaled_sum_is_less(w, p * u, q * v, x, y, z, t)
@@ -551,11 +510,8 @@ proof fn square_is_convex(w: F64, u: F64, v: F64, p: F64, q: F64) {
     w <= p * u + q * v + 1e-13
   claim is_below_mean(w * w, u * u, v * v, p, q, 4.1, 1e-12)
 
-  mean = p * u + q * v
   prove 2.0 * (u * v) <= u * u + v * v + 1e-14
   prove (p * q) * (2.0 * (u * v)) <= (p * q) * (u * u + v * v) + 2e-14
-  prove mean * mean <= (p + q) * (p * (u * u) + q * (v * v)) + 1e-13
-  prove w * w <= mean * mean + 7e-13
 }
 
 proof fn sum_is_convex(xs: [F64], ys: [F64], zs: [F64], a: F64, b: F64, count: Int) {
@@ -578,14 +534,10 @@ proof fn sum_is_convex(xs: [F64], ys: [F64], zs: [F64], a: F64, b: F64, count: I
     F64(count) * 2e-12,
   )
 
-  unfold sum_of_squares(xs, 1.0 / a, count)
-  unfold sum_of_squares(ys, 1.0 / b, count)
-  unfold sum_of_squares(zs, 1.0 / t, count)
   if count > 0 {
     at = count - 1
     (u, v, w) = (xs[at] * (1.0 / a), ys[at] * (1.0 / b), zs[at] * (1.0 / t))
     sum_is_convex(xs, ys, zs, a, b, at)
-    one_more_axis(count)
     means_add_up(
       sum_of_squares(zs, 1.0 / t, at),
       sum_of_squares(xs, 1.0 / a, at),
@@ -615,8 +567,6 @@ proof fn means_add_up(
   require is_below_mean(ws, us, vs, p, q, count * 5.0, count * 2e-12),
     is_below_mean(w, u, v, p, q, 4.1, 1e-12)
   claim is_below_mean(ws + w, us + u, vs + v, p, q, (count + 1.0) * 5.0, (count + 1.0) * 2e-12)
-
-  prove ws <= 80.0, us <= 80.0, vs <= 80.0
 }
 
 proof fn mean_is_one(w: F64, u: F64, v: F64, p: F64, q: F64, count: F64) {
@@ -625,6 +575,4 @@ proof fn mean_is_one(w: F64, u: F64, v: F64, p: F64, q: F64, count: F64) {
     is_below_mean(w, u, v, p, q, count * 5.0, count * 2e-12)
   require u <= 1.0 + 4e-12, v <= 1.0 + 4e-12
   claim w <= 1.0 + 4e-11
-
-  prove w <= 100.0
 }

@@ -12,7 +12,6 @@ proof fn pair_is_narrow<d>(cover: Cover<d>, at: Int) {
   (tree, pair) = (cover.tree, cover.pairs[at])
   (left, right) = (tree.nodes[pair.left].bounds, tree.nodes[pair.right].bounds)
   split_tree.box_is_moderate(tree, pair.left)
-  split_tree.box_is_moderate(tree, pair.right)
   geometry.reach_is_limited(left, right)
   pairing.gap_exceeds_widths(tree, pair, cover.separation)
   widths_are_a_share(extent.gap, left.width(), right.width(), extent.reach, cover.separation)
@@ -31,10 +30,7 @@ proof fn is_a_share(part: F64, whole: F64, separation: F64) {
   claim 0.0 <= share <= 2.0, part <= whole * (0.5 * share + 1e-14) + 1e-40
 
   prove 0.0 <= share <= 2.0
-  if separation <= 1e15 {
-    prove part <= (part * separation) * (0.5 * share + 1e-14) + 1e-40
-    geometry.product_grows(part * separation, whole, 0.5 * share + 1e-14)
-  } else if part > 0.0 {
+  if separation > 1e15 and part > 0.0 {
     geometry.product_grows(1e15, separation, part)
     prove part * 1e15 <= whole
   }
@@ -52,14 +48,6 @@ proof fn widths_are_a_share(gap: F64, left: F64, right: F64, reach: F64, separat
 
   is_a_share(left, gap, separation)
   is_a_share(right, gap, separation)
-  shares_are_covered(gap, left, right, 2.0 / separation)
-}
-
-proof fn shares_are_covered(gap: F64, left: F64, right: F64, share: F64) {
-  require 0.0 <= gap <= 1e22, 0.0 <= left <= 1e22, 0.0 <= right <= 1e22, 0.0 <= share <= 2.0
-  require left <= gap * (0.5 * share + 1e-14) + 1e-40, right <= gap * (0.5 * share + 1e-14) + 1e-40
-  claim (gap + (left + right)) * (1.0 + 2e-10) + 5e-26
-    <= gap * ((1.0 + share) * (1.0 + 1e-9)) + 1e-25
 }
 
 proof fn widened_grows(shorter: F64, longer: F64, separation: F64) {
@@ -67,8 +55,6 @@ proof fn widened_grows(shorter: F64, longer: F64, separation: F64) {
   claim 0.0 <= widened(shorter, separation) <= widened(longer, separation)
 
   factor = (1.0 + 2.0 / separation) * (1.0 + 1e-9)
-  prove 0.0 <= 2.0 / separation <= 2.0
-  prove 0.5 <= factor <= 4.0
   geometry.product_grows(shorter, longer, factor)
 }
 
@@ -110,7 +96,6 @@ proof fn count_is_narrow<d>(cover: Cover<d>, radius: F64) {
   }
 
   widened_grows(radius, radius, separation)
-  doubt_is_narrow(cover, radius, widened(radius, separation))
 }
 
 // The far pair is at least as far apart as any pair's gap, and the upper bound is some pair's
@@ -124,7 +109,6 @@ proof fn diameter_is_narrow<d>(cover: Cover<d>, far: F64, at_most: F64) {
 
   claim at_most <= widened(far, cover.separation)
 
-  widened_grows(far, far, cover.separation)
   prove every at, extent in extents { extent.reach <= widened(far, cover.separation) } by {
     pair_is_narrow(cover, at)
     widened_grows(extent.gap, far, cover.separation)
