@@ -44,6 +44,7 @@ pub fn Cover.network<d>(self) -> Network fails Problem {
   // The promised stretch is the formula's, or the next float up.
   spec formula = 1.0 + 4.0 / (@separation - 2.0)
   claim if succeeds { formula <= result.stretch <= next_up(formula) }
+  claim if succeeds { result.stretch == stretch_at(@separation) }
 
   // Some route keeps that promise, to within a millionth for rounding.
   claim if succeeds and @separation >= 2.01 and is_moderate(@points()) and is_spread(@points()) {

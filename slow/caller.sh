@@ -43,6 +43,12 @@ fn first_gap(points: [[F64; 6]]) -> F64? {
   pair.min_distance
 }
 
+fn promised(points: [[F64; 6]], wanted: F64) -> F64 {
+  claim if succeeds { result <= wanted }
+
+  Cover<6>.new(points, allpairs.separation_for_stretch(wanted)).network().stretch
+}
+
 fn ask(cover: Cover<6>, radius: F64) -> Int {
   claim terminates
   claim never panics
@@ -57,7 +63,7 @@ fn ask(cover: Cover<6>, radius: F64) -> Int {
 fn main() {
   points = [[0.0; 6], [3.0; 6]]
   Console.print("{nearby(points)} {spacing(points)} {first_gap(points) else 0.0}")
-  Console.print("{ask(Cover<6>.new(points, 6.0), 1.0)}")
+  Console.print("{ask(Cover<6>.new(points, 6.0), 1.0)} {promised(points, 1.5)}")
 }
 END
 
