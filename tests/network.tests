@@ -53,7 +53,11 @@ test "no route is longer than promised in a network that leaves out most links" 
 }
 
 fn check_promise(stretch: F64) {
-  expect Cover<1>.new([], separation_for_stretch(stretch)).network().stretch <= stretch
+  separation = separation_for_stretch(stretch)
+  expect Cover<1>.new([], separation).network().stretch <= stretch
+
+  // A huge separation would keep any promise, with a link for every two points.
+  expect separation <= (2.0 + 4.0 / (stretch - 1.0)) * (1.0 + 4.0 * F64.epsilon())
 }
 
 fn check_network<d>(points: [[F64; d]], separation: F64) {
