@@ -43,7 +43,8 @@ demo/main.stet is a larger example, which `stet build demo/main.stet -o tmp/demo
 | `distance(a, b)` | The Euclidean distance that all of these go by. |
 
 The brackets and the closest pair hold exactly for what `distance` returns. The factors hold for
-exact lengths, so allow for rounding if you check one by adding up or dividing F64s.
+exact lengths, so allow for rounding if you check one by adding up or dividing F64s. The last section
+says how much is proved to be enough.
 
 ## Choosing a separation
 A larger separation gives tighter answers. The number of pairs grows in step with the points, but
@@ -65,32 +66,57 @@ Pairing up is a few times slower if some cluster's width times s is below 1e-135
 1e135. bench/unusual times such inputs, and bench/surveys a realistic mix of calls.
 
 ## What's proved and what's tested
-These are proved in one to four dimensions, for any points, with F64 rounding included:
-- `Cover.new` keeps your points, and refuses just the input that's listed above.
-- `count_within` refuses just a NaN.
+The proofs are of the code that you run, in one to four dimensions, with F64 rounding included. A
+distance in them is what `distance` returns. If you put a claim on your own call of the package,
+they are made again for your number of dimensions. slow/caller.sh, which is run by hand, does that
+in six.
 
-These are proved in the same way of any *valid* cover: one whose tree, pairs and stored bounds are as
-`Cover.is_valid` says. That `Cover.new` makes a valid one is only tested.
+**Proved for any points and any separation:**
+- `Cover.new` keeps your points. It, `network`, `count_within` and `separation_for_stretch` refuse
+  just the input that's listed above.
 - Two points at different positions are in exactly one cluster pair, and two at the same position are
   in none.
 - A pair's `min_distance` and `max_distance` hold for all the points that it represents, and
   `min_distance` is at least s times any distance inside either cluster.
 - The closest pair is two of your points, and no two are closer.
 - The diameter's far pair is two of your points, and no two are farther apart than its upper bound.
-- Going through every cluster pair gives two integers that the true count of nearby pairs is between.
-  `count_within` skips most pairs, and that it gives those same integers is only tested.
+- The true count of nearby pairs is between the two integers of `count_within`. They are the two that
+  going through every cluster pair would give.
+- Each link joins two of your points, and has their distance. One link crosses each cluster pair, and
+  any others have length 0. There's a route between any two points.
+- The network's promised stretch is 1 + 4 / (s - 2) as F64s work it out, or the next float up. At
+  `separation_for_stretch(t)`, it's at most t.
 
-The proofs are about calls that return. Indexes and integer sums are checked as the code runs.
+**Proved if no coordinate is beyond ±1e20.** *Widening* a length here means multiplying it by
+1 + 2/s, and adding a billionth of that and 1e-25 for rounding.
+- A pair's `max_distance` is at most its widened `min_distance`.
+- The diameter's upper bound is at most the far pair's widened distance.
+- The count's upper integer is at most the true count at the widened radius. Its lower one is at
+  least the true count at any radius that widens to no more than yours.
+- Between any two points, some route is at most the promised stretch times their distance, plus a
+  millionth of that. This one also needs s to be at least 2.01, and different positions to be at least
+  1e-15 apart. The route's links are added up as F64s, in an order that the proof picks.
 
-These are also only tested, mostly against brute force, on points that include ties, repeats, and the
-largest and smallest floats:
-- The network's links and its stretch, by finding the shortest routes. network.stet has the argument
-  for the bound.
-- How narrow the two brackets are, and how few the pairs.
-- That clusters are also separated by their bounding boxes, and in exact arithmetic.
+laws.stet has the rules about cluster pairs as lemmas that your own proofs can cite, for any cover.
+
+**Panics.** `Cover.new`, `pair`, the four questions, `separation_for_stretch` and `distance` are
+proved never to panic, given at least one dimension and a pair's index that's in range. Their loops
+are proved to end. That leaves out running out of memory, and out of stack in `Cover.new`, whose
+recursion stops at a depth of 32. `stet add` still reports over 100 unproved guards, a `panic` and 3
+loops. It only counts what a quick check settles without the claims, so those guards still run, but
+none can fail.
+
+**Only tested,** mostly against brute force, on points that include ties, repeats, and the largest and
+smallest floats:
 - That `distance` is accurate.
+- The stretch of the routes and how narrow the brackets are, outside the limits above.
+- How few the pairs and the links are, and that `separation_for_stretch` isn't larger than it needs
+  to be.
+- That clusters are also separated by their bounding boxes in exact arithmetic.
 - That every answer, and the order of the pairs, members and links, is exactly that of the plain
   version in tests/plain.tests.
+- That the answers are the same on any number of cores. The proofs take it that Stet's parallel loops
+  give what plain ones would. test/cores.sh compares one core with several.
 - More than four dimensions. The cluster pairs are tested in six, and the other answers in five.
 
 test/large.stet also checks the rules on 100,000 points. test/surveys.stet checks every answer for up
