@@ -52,6 +52,9 @@ also roughly as s to the power of the dimensions, so use the least that will do.
 30 bytes for each pair, and a network 24 more while you keep it. A cover stores each pair's bounds,
 which makes reading and counting quick, so reuse one for all of your questions.
 
+If you limit the memory of a server's request or of `tasks.isolated`, allow 40 bytes for each pair,
+24 for each link, 100 × (dimensions + 1) for each point, and 16 MB more.
+
 `new`, `network` and `count_within` use several cores, and give the same answers on any number of
 them. bench/main.stet gave these times on four, for evenly spread points:
 
