@@ -19,10 +19,6 @@ const batch_weight = 1 << 17
 const most_workers = 8
 const least_batches_per_worker = 4
 
-// A worker sets aside room for up to this many pairs at once, which saves moving them as they pile
-// up. Room that isn't written to takes no memory.
-const most_reserved = 1 << 22
-
 // Stands for each pair of points that has one in the left node and one in the right. If both are
 // the same node, it stands for the pairs inside that node.
 pub data NodePair { left: NodeId, right: NodeId }
@@ -179,13 +175,7 @@ fn pair_in_batches<d>(tree: SplitTree<d>, separation: F64, light: Int) -> List<N
 
   worker_count = min(batches.size.ceil_div(least_batches_per_worker), most_workers)
   outputs = parallel.filled_by(worker_count, worker => {
-    room = if worker_count == most_workers {
-      min(batches.size / worker_count * light, most_reserved)
-    } else {
-      0
-    }
-
-    take_turns(tree, separation, shapes, first_halves, batches, worker, worker_count, room)
+    take_turns(tree, separation, shapes, first_halves, batches, worker, worker_count)
   })
 
   proof turns_are_batches(tree, separation, batches, outputs)
@@ -239,7 +229,7 @@ fn share_out<d>(tree: SplitTree<d>, seeds: [NodePair], light: Int) -> List<[Node
   batches
 }
 
-// Runs one worker's batches, having set aside room for this many pairs.
+// Runs one worker's batches.
 fn take_turns<d>(
   tree: SplitTree<d>,
   separation: F64,
@@ -248,9 +238,8 @@ fn take_turns<d>(
   batches: [[NodePair]],
   worker: Size,
   worker_count: Size,
-  room: Size,
 ) -> Output {
-  require worker < worker_count <= most_workers, room <= most_reserved
+  require worker < worker_count <= most_workers
 
   spec search = Search { tree, separation }
   proved require search.is_shown_by(shapes, first_halves),
@@ -259,7 +248,6 @@ fn take_turns<d>(
   claim worker + (result.bounds.size - 1) * worker_count >= batches.size
 
   var work = Batch.new(), output = Output {}, at = worker
-  output.found.reserve(room)
   while at < batches.size {
     invariant at == worker + (output.bounds.size - 1) * worker_count
     decreases batches.size - at
