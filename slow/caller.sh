@@ -60,10 +60,22 @@ fn ask(cover: Cover<6>, radius: F64) -> Int {
   cover.count_within(radius).at_most
 }
 
+// Makes each of the package's calls.
+fn survey(points: [[F64; 6]], wanted: F64, radius: F64) -> Int {
+  claim terminates
+  claim never panics except ["deep recursion"]
+
+  cover = Cover<6>.new(points, allpairs.separation_for_stretch(wanted))
+  if cover.pair_count() > 0 { _ = cover.pair(0) }
+  if points.size >= 2 { _ = distance(points[0], points[1]) }
+  ask(cover, radius)
+}
+
 fn main() {
   points = [[0.0; 6], [3.0; 6]]
   Console.print("{nearby(points)} {spacing(points)} {first_gap(points) else 0.0}")
   Console.print("{ask(Cover<6>.new(points, 6.0), 1.0)} {promised(points, 1.5)}")
+  Console.print("{survey(points, 1.5, 1.0)}")
 }
 END
 
