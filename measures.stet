@@ -62,14 +62,15 @@ pub fn Measures.new<d>(tree: SplitTree<d>, pairs: [NodePair]) -> Measures {
     }
 
     proof part_can_be_measured(tree, pairs, job, groups_per_job * pairs_per_group)
-    measure_groups(
-      tree,
-      pairs.chunk_up_to(job, groups_per_job * pairs_per_group),
-      edit extents.chunk_up_to(job, groups_per_job * pairs_per_group),
-      edit runs.chunk_up_to(job, groups_per_job * group_size),
-      edit sketches.chunk_up_to(job, groups_per_job * rows_per_group),
-      edit groups.chunk_up_to(job, groups_per_job),
-    )
+    own_pairs = pairs.chunk_up_to(job, groups_per_job * pairs_per_group)
+    edit own_extents = extents.chunk_up_to(job, groups_per_job * pairs_per_group)
+    edit own_runs = runs.chunk_up_to(job, groups_per_job * group_size)
+    edit own_rows = sketches.chunk_up_to(job, groups_per_job * rows_per_group)
+    edit own_groups = groups.chunk_up_to(job, groups_per_job)
+
+    // Don't prune this. A caller's proof of `never panics` needs it, as slow/caller.sh shows.
+    prove sketch.are_blank(own_rows)
+    measure_groups(tree, own_pairs, edit own_extents, edit own_runs, edit own_rows, edit own_groups)
   })
 
   proof groups_describe_all(tree, pairs, extents, runs, sketches, groups)
