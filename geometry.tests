@@ -1,3 +1,4 @@
+import arrays
 import ./tests/samples { Finite }
 
 expect enlarge == F64(1).ldexp(600) and shrink == F64(1).ldexp(-600)
@@ -31,6 +32,16 @@ test "a distance agrees with hypot" (x: Finite, y: Finite) {
   expected = F64(x).hypot(y)
   expect expected.nextafter(0.0).nextafter(0.0) <= found
   expect found <= expected.nextafter(F64.infinity()).nextafter(F64.infinity())
+}
+
+// The claims and the other tests all go by `distance`, so they'd share its mistakes.
+test "every axis counts toward a distance, at every scale" {
+  for exponent in -1074..=1018 {
+    unit = F64(1).ldexp(exponent)
+    from = arrays.map([1.0, -1.0, 0.0, 7.0, -2.0], steps => steps * unit)
+    to = arrays.map([2.0, -3.0, 3.0, 2.0, 3.0], steps => steps * unit)
+    expect distance(from, to) == 8.0 * unit  // 1 + 4 + 9 + 25 + 25 is 64.
+  }
 }
 
 test "two boxes bound the distances between their points" (corners: [(Finite, Finite); 4]) {
