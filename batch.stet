@@ -397,11 +397,9 @@ simd fn put_in_order(
     invariant are_placed(leads, wanted, counts, place),
       are_found(leads, wanted, counts, found, 0, place, next)
 
-    spec (old_counts, old_found) = (counts, found)
     proof root_is_wanted(leads, place, added)
     found[next] = candidates[place]
     next += replace(edit counts[place], next)
-    proof one_more_root(leads, wanted, candidates, old_counts, counts, old_found, found, place)
   }
 
   for step, place in queue {

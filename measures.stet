@@ -53,6 +53,7 @@ pub fn Measures.new<d>(tree: SplitTree<d>, pairs: [NodePair]) -> Measures {
   var groups = List.filled(runs.size.ceil_div(group_size), blank)
 
   parallel.each_index(groups.size.ceil_div(groups_per_job), job => {
+    // Later jobs' sketches are still blank, and earlier jobs' groups are finished.
     invariant every row in job * groups_per_job * rows_per_group..sketches.size {
       sketches[row][0] == 0
     }
@@ -61,7 +62,6 @@ pub fn Measures.new<d>(tree: SplitTree<d>, pairs: [NodePair]) -> Measures {
       has_group(tree, pairs, extents, runs, sketches, groups, group)
     }
 
-    proof part_can_be_measured(tree, pairs, job, groups_per_job * pairs_per_group)
     own_pairs = pairs.chunk_up_to(job, groups_per_job * pairs_per_group)
     edit own_extents = extents.chunk_up_to(job, groups_per_job * pairs_per_group)
     edit own_runs = runs.chunk_up_to(job, groups_per_job * group_size)

@@ -93,13 +93,6 @@ proof fn final_leads_to_itself<d>(search: Search<d>, pair: Candidate) {
   pairing.two_nodes_lead_to(search.tree, search.separation, unpacked(pair))
 }
 
-proof fn joined_ignores_the_rest(leads: [List<NodePair>], longer: [List<NodePair>], count: Int) {
-  require 0 <= count <= leads.size <= longer.size, every at in 0..count { leads[at] == longer[at] }
-  claim joined(leads, count) == joined(longer, count)
-
-  if count > 0 { joined_ignores_the_rest(leads, longer, count - 1) }
-}
-
 proof fn one_more_added<d>(
   search: Search<d>,
   candidates: [Candidate],
@@ -127,7 +120,6 @@ proof fn one_more_added<d>(
   final_leads_to_itself(search, pair)
   steps_add_up(search.leads_of(candidates), queue, added, 0)
   queue_is_short(queue, added)
-  joined_ignores_the_rest(search.leads_of(candidates), search.leads_of(candidates + [pair]), added)
 }
 
 proof fn queue_is_short(queue: [Place], end: Int) {

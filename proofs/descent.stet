@@ -189,7 +189,6 @@ proof fn covered_once<d>(tree: SplitTree<d>, separation: F64, pair: NodePair, i:
 
   parts = parts_of(tree, pair)
   parts_are_lighter(tree, separation, pair)
-  wider_has_halves(tree, separation, pair)
   split_tree.node_is_numbered(tree, pair.left)
   split_tree.node_is_numbered(tree, pair.right)
   if parts.size >= 2 {

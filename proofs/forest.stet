@@ -178,31 +178,6 @@ spec fn unsplit_from(queue: [Place], step: Int) -> Int {
   if 0 < step <= queue.size { queue[step - 1] + 1 } else { 0 }
 }
 
-proof fn one_more_root(
-  leads: [List<NodePair>],
-  wanted: [NodePair],
-  candidates: [Candidate],
-  old_counts: [u32],
-  counts: [u32],
-  old_found: [Candidate],
-  found: [Candidate],
-  at: Int,
-) {
-  spec start = counts[at]
-
-  require 0 <= at < leads.size,
-    counts.size == leads.size,
-    are_leaves(leads, candidates),
-    leads[at].size > 0
-  require are_placed(leads, wanted, old_counts, at),
-    are_found(leads, wanted, old_counts, old_found, 0, at, start)
-  require is_at(wanted, leads[at], start), counts == old_counts.with_item_at(at, start)
-  require found == old_found.with_item_at(start, candidates[at])
-
-  claim are_placed(leads, wanted, counts, at + 1)
-  claim are_found(leads, wanted, counts, found, 0, at + 1, start + leads[at].size)
-}
-
 proof fn halves_are_wanted(
   leads: [List<NodePair>],
   wanted: [NodePair],

@@ -107,9 +107,7 @@ proof fn first_copies_are_repeats<d>(tree: SplitTree<d>, leaves: [NodeId]) {
   require are_first_copies(tree, leaves, tree.nodes.size / 2)
   claim are_repeats(tree, leaves)
 
-  prove every id in leaves { is_first_copy(tree, id) and is_repeat(tree, id) } by {
-    prove leaves.count(leaf => leaf == id) > 0
-  }
+  prove every id in leaves { is_first_copy(tree, id) and is_repeat(tree, id) }
 
   prove every j in 0..tree.order.size {
     every i in 0..j {

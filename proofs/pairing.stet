@@ -65,7 +65,6 @@ pub proof fn gap_exceeds_widths<d>(tree: SplitTree<d>, pair: NodePair, separatio
   spec gap = geometry.gap(left.bounds, right.bounds)
   claim left.bounds.width() * separation <= gap, right.bounds.width() * separation <= gap
 
-  split_tree.node_is_valid(tree, pair.right)
   split_tree.only_a_leaf_has_no_width(tree, pair.left)
   split_tree.only_a_leaf_has_no_width(tree, pair.right)
   geometry.gap_is_within_reach(left.bounds, right.bounds)

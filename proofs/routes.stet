@@ -125,7 +125,6 @@ proof fn inside_is_nearer<d>(cover: Cover<d>, at: Int, id: NodeId, p: Int, q: In
 
   claim 0.0 <= distance(tree.points[p], tree.points[q]) < distance(tree.points[a], tree.points[b])
 
-  member_has_slot(tree, id, q)
   member_has_slot(tree, pair.left, a)
   member_has_slot(tree, pair.right, b)
   geometry.distance_is_symmetric(tree.points[p], tree.points[q])
@@ -136,7 +135,6 @@ proof fn inside_is_nearer<d>(cover: Cover<d>, at: Int, id: NodeId, p: Int, q: In
       tree.point(slot_of(tree, p)),
       tree.point(slot_of(tree, q)),
     )
-    prove tree.point(slot_of(tree, a)) != tree.point(slot_of(tree, b))
     geometry.distance_is_positive(tree.points[a], tree.points[b])
   } else {
     pairing.gap_exceeds_inside(tree, pair, cover.separation, id, slot_of(tree, p), slot_of(tree, q))

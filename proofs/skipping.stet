@@ -196,7 +196,6 @@ proof fn summary_is_counted(query: Query, summary: Summary, start: Int, size: In
   stretch_is_counted(query, :gap, start, end)
   stretch_is_counted(query, :reach, start, end)
   counts_are_small(query, start + size)
-  if end < start + size { counts_stop(query, start + size) }
 }
 
 proof fn group_is_counted(query: Query, group: Int) {

@@ -410,8 +410,6 @@ proof fn halves_are_grown<d>(
 
   grown_in_place(old_entries, entries, old_nodes, nodes, offset, first)
   grown_in_place(old_entries, entries, old_nodes, nodes, offset, second)
-  prove identical(task.entries_in(entries), first.entries_in(entries) + second.entries_in(entries))
-  prove is_permutation(task.entries_in(entries), task.entries_in(old_entries))
   prove identical(nodes[task.at], old_nodes[task.at])
   stays_tight(task.entries_in(old_entries), task.entries_in(entries), nodes[task.at].bounds)
   stays_parted(

@@ -76,14 +76,8 @@ proof fn parts_are_short(first: F64, link: F64, last: F64, whole: F64, stretch: 
   claim 0.0 <= first + (link + last) <= stretch * whole
 
   middle = 1.0 + share + 2.5e-9
-  factors_add_up(end, middle, whole)
   geometry.addition_grows(link, middle * whole, last, end * whole)
   geometry.product_grows(2.0 * end + middle + 1e-9, stretch, whole)
-}
-
-proof fn factors_add_up(end: F64, middle: F64, whole: F64) {
-  require 0.0 <= end <= 600.0, 1.0 <= middle <= 3.0, 1e-15 <= whole <= 1e22
-  claim end * whole + (middle * whole + end * whole) <= (2.0 * end + middle + 1e-9) * whole
 }
 
 spec fn Cover.can_keep_stretch<d>(self) -> Bool {

@@ -261,11 +261,6 @@ proof fn error_is_small(scaled: F64, sum: F64, area: F64, error: F64) {
   claim if scaled <= 1.0 + 4e-11 { sum <= area * (1.0 + 5e-11) }
 
   each_is_below(scaled * area, sum, 3.3e-12 * area, area)
-
-  if scaled <= 1.0 + 4e-11 {
-    product_grows(scaled, 1.0 + 4e-11, area)
-    prove scaled * area + 3.3e-12 * area + 1e-13 * area <= area * (1.0 + 5e-11)
-  }
 }
 
 proof fn each_is_below(x: F64, y: F64, error: F64, area: F64) {
@@ -338,8 +333,6 @@ proof fn one_more_scaled(scaled: F64, sum: F64, unit: F64, x: F64, size: F64, co
   claim is_scaled(scaled + unit * unit, sum + x * x, size, count + 1.0)
 
   square_is_scaled(unit, x, size)
-  prove scaled <= 80.0
-  prove 0.0 <= scaled + unit * unit <= (count + 1.0) * 5.0, 0.0 <= sum + x * x <= 1e44
   errors_add_up(scaled, sum, unit * unit, x * x, size * size, count)
 }
 
@@ -440,8 +433,6 @@ proof fn shares_make_one(a: F64, b: F64) {
   claim is_size(t), a <= t, b <= t, is_unit(a * (1.0 / t), a, t), is_unit(b * (1.0 / t), b, t)
   claim are_shares(a * (1.0 / t), b * (1.0 / t))
 
-  scaled_part(a, t)
-  scaled_part(b, t)
   units_make_one(a * (1.0 / t), b * (1.0 / t), a, b)
 }
 

@@ -30,10 +30,6 @@ proof fn is_a_share(part: F64, whole: F64, separation: F64) {
   claim 0.0 <= share <= 2.0, part <= whole * (0.5 * share + 1e-14) + 1e-40
 
   prove 0.0 <= share <= 2.0
-  if separation > 1e15 and part > 0.0 {
-    geometry.product_grows(1e15, separation, part)
-    prove part * 1e15 <= whole
-  }
 }
 
 proof fn widths_are_a_share(gap: F64, left: F64, right: F64, reach: F64, separation: F64) {
