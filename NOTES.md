@@ -11,6 +11,14 @@
 - **Do repeated points count?** The spec only covers "distinct positions". Here repeats are
   accepted. No cluster pair represents two points at one position, but they are a pair at distance
   0 for the count, the closest pair and the network.
+- **How sparse does the network have to be?** Here it has a link for each cluster pair. At stretch
+  2, 10,000 evenly spread points get 1.1 million links in two dimensions, 7 million in three and 20
+  million in four, of a possible 50 million. Leaving out each link whose ends already have a short
+  enough route would give fewer, but would take a search for each, and a new proof.
+- **Does it have to be quick for points that close in on one spot?** Here each level of the tree
+  goes over all of its points, and a path that decays to 0 makes some 2,000 levels. A million such
+  points take seconds (README.md has the times). A tree that's built from sorted lists wouldn't,
+  but it would change the order of a cluster's members, and need new proofs.
 
 ## Rules that must always hold
 1. Any two points at different positions are in exactly one cluster pair, one on each side.

@@ -56,7 +56,8 @@ If you limit the memory of a server's request or of `tasks.isolated`, allow 40 b
 24 for each link, 100 × (dimensions + 1) for each point, and 16 MB more.
 
 `new`, `network` and `count_within` use several cores, and give the same answers on any number of
-them. bench/main.stet gave these times on four, for evenly spread points:
+them. Inside a server's request or `tasks.isolated`, they get one. bench/main.stet gave these times
+on four, for evenly spread points:
 
 | Points | Dimensions | s | Cluster pairs | `new` | `network` | Each other answer |
 |-:|-:|-:|-:|-:|-:|-:|
@@ -65,8 +66,14 @@ them. bench/main.stet gave these times on four, for evenly spread points:
 | 1,000,000 | 2 | 3 | 42 million | 0.3 s | 0.1 s | up to 2 ms |
 | 100,000 | 3 | 3 | 31 million | 0.17 s | 45 ms | up to 3 ms |
 
-Pairing up is a few times slower if some cluster's width times s is below 1e-135 or near or above
-1e135. bench/unusual times such inputs, and bench/surveys a realistic mix of calls.
+Two kinds of input are slower:
+- `new` takes up to ten times as long if some cluster's width times s is below 1e-135 or near or
+  above 1e135. One stray point is enough, such as `F64.max_value()` for a missing reading.
+- `new` and `network` take time for each scale at which points close in on a spot, times the number
+  of points there. A million samples of a spiral that decays all the way to 0 took 6 s and 2 s.
+  Rounding such points to the precision that you care about avoids this.
+
+bench/unusual times odd inputs, and bench/surveys a realistic mix of calls.
 
 ## What's proved and what's tested
 The proofs are of the code that you run, in one to four dimensions, with F64 rounding included. A
@@ -90,8 +97,8 @@ in six.
 - The network's promised stretch is 1 + 4 / (s - 2) as F64s work it out, or the next float up. At
   `separation_for_stretch(t)`, it's at most t.
 
-**Proved if no coordinate is beyond ±1e20.** *Widening* a length here means multiplying it by
-1 + 2/s, and adding a billionth of that and 1e-25 for rounding.
+**Proved if no coordinate is beyond ±1e20, and never in more than 16 dimensions.** *Widening* a
+length here means multiplying it by 1 + 2/s, and adding a billionth of that and 1e-25 for rounding.
 - A pair's `max_distance` is at most its widened `min_distance`.
 - The diameter's upper bound is at most the far pair's widened distance.
 - The count's upper integer is at most the true count at the widened radius. Its lower one is at
@@ -115,6 +122,7 @@ smallest floats:
 - The stretch of the routes and how narrow the brackets are, outside the limits above.
 - How few the pairs and the links are, and that `separation_for_stretch` isn't larger than it needs
   to be.
+- That each call fits in the memory that "Choosing a separation" says to allow.
 - That clusters are also separated by their bounding boxes in exact arithmetic.
 - That every answer, and the order of the pairs, members and links, is exactly that of the plain
   version in tests/plain.tests.
