@@ -1,4 +1,3 @@
-import arrays
 import ./tests/samples { Finite }
 
 expect enlarge == F64(1).ldexp(600) and shrink == F64(1).ldexp(-600)
@@ -38,8 +37,8 @@ test "a distance agrees with hypot" (x: Finite, y: Finite) {
 test "every axis counts toward a distance, at every scale" {
   for exponent in -1074..=1018 {
     unit = F64(1).ldexp(exponent)
-    from = arrays.map([1.0, -1.0, 0.0, 7.0, -2.0], steps => steps * unit)
-    to = arrays.map([2.0, -3.0, 3.0, 2.0, 3.0], steps => steps * unit)
+    from = [unit, -unit, 0.0, 7.0 * unit, -2.0 * unit]
+    to = [2.0 * unit, -3.0 * unit, 3.0 * unit, 2.0 * unit, 3.0 * unit]
     expect distance(from, to) == 8.0 * unit  // 1 + 4 + 9 + 25 + 25 is 64.
   }
 }
