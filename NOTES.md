@@ -1,24 +1,9 @@
 # Notes
 
 ## Open questions about the spec
-- **What does the separation factor measure?** The spec only says that clusters are "small compared
-  with the gap between them". Here the gap between the two bounding boxes is more than `separation`
-  times the longer of their diagonals. Textbooks that compare the gap with a radius would call the
-  same factor twice as large.
-- **Which distance makes the "true count"?** Here it's the F64 that the package's `distance`
-  returns, so the bracket agrees with a brute-force loop over that function, ties included. Exact
-  real arithmetic could disagree about a pair that's within a rounding error of the radius.
-- **Do repeated points count?** The spec only covers "distinct positions". Here repeats are
-  accepted. No cluster pair represents two points at one position, but they are a pair at distance
-  0 for the count, the closest pair and the network.
-- **How sparse does the network have to be?** Here it has a link for each cluster pair. At stretch
-  2, 10,000 evenly spread points get 1.1 million links in two dimensions, 7 million in three and 20
-  million in four, of a possible 50 million. Leaving out each link whose ends already have a short
-  enough route would give fewer, but would take a search for each, and a new proof.
-- **Does it have to be quick for points that close in on one spot?** Here each level of the tree
-  goes over all of its points, and a path that decays to 0 makes some 2,000 levels. A million such
-  points take seconds (README.md has the times). A tree that's built from sorted lists wouldn't,
-  but it would change the order of a cluster's members, and need new proofs.
+- **How short must a lean network's route be where lengths overflow?** The ticket only asks that
+  there be one. Here, if the stretch times a pair's distance is too large for an F64, any route is
+  good enough for that pair. Routes whose lengths overflow are all infinite, and so they tie.
 
 ## Rules that must always hold
 1. Any two points at different positions are in exactly one cluster pair, one on each side.
@@ -29,8 +14,23 @@
 5. No two points are closer than the closest pair.
 6. No two points are farther apart than the diameter's upper bound, and its lower bound is the
    distance between two of my points.
+7. Between any two points, the lean network has a route of at most my stretch times their distance.
+8. No new link of a lean network is needless: without it, its two ends would have no such route.
+9. A route that I'm given follows the lean network's links, and no other is shorter.
+
+In the last three, rounding may decide a comparison that's within a millionth.
 
 ## Other rules
 - 0.0 and -0.0 are the same position.
+- Points at one position are a pair at distance 0 for the count, the closest pair and both networks.
 - The same points in the same order always give the same answers, on any number of cores. If several
   pairs tie for closest or farthest, which of them is returned isn't promised.
+- A lean network keeps every existing link, needed or not. One that's listed again, either way
+  round, counts once.
+- Pairs are ranked by distance, then by lower index, then by higher. A pair gets a new link just when
+  the existing links and the new ones ranked before it give it no route of at most the stretch times
+  its distance. The cover's separation makes no difference.
+- A lean network's stretch is checked first, and then its existing links in order. A refused link is
+  reported as it was written. If both ends of a route are out of range, its start is reported.
+- If routes tie, the same one is given each time, whatever order the existing links were listed in.
+  The route back may be another of them.
