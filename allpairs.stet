@@ -4,13 +4,14 @@
 
 pub module
 
-part closest, counting, diameter, network, laws
+part closest, counting, diameter, network, lean, laws
 part proofs/counting, proofs/extremes, proofs/network, proofs/routes, proofs/skipping, proofs/slots
 part proofs/stretch
 part proofs/widths
 
 import parallel
 import ./geometry
+import ./greedy
 import ./measures { Extent, Measures, Summary }
 import ./pairing { NodePair }
 import ./sketch
@@ -23,6 +24,7 @@ pub type Problem =
   | nan_radius
   | bad_stretch(F64)
   | separation_too_small_for_network(F64)
+  | bad_link(Int, Int)  // The first such link, as it was given.
 
 Problem is Shown {
   fn text(self) -> Text {
@@ -31,9 +33,12 @@ Problem is Shown {
       :not_finite(index) => "point {index} has a coordinate that isn't finite"
       :too_many_points => "a cover can't hold more than {split_tree.max_points} points"
       :nan_radius => "the radius isn't a number"
+      :bad_stretch(given) if given == F64.infinity() =>
+        "the stretch has to be finite, but it's {given}"
       :bad_stretch(given) => "the stretch has to be above 1, but it's {given}"
       :separation_too_small_for_network(given) =>
         "a network needs a separation above 2, but it's {given}"
+      :bad_link(a, b) => "the existing link ({a}, {b}) doesn't join two of the points"
     }
   }
 }

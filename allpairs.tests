@@ -8,3 +8,6 @@ expect "{Problem.bad_stretch(1.0)}" == "the stretch has to be above 1, but it's 
 
 expect "{Problem.separation_too_small_for_network(2.0)}"
   == "a network needs a separation above 2, but it's 2"
+
+expect "{Problem.bad_stretch(F64.infinity())}" == "the stretch has to be finite, but it's Infinity"
+expect "{Problem.bad_link(4, 0)}" == "the existing link (4, 0) doesn't join two of the points"
