@@ -14,6 +14,7 @@ import ./geometry
 import ./greedy
 import ./measures { Extent, Measures, Summary }
 import ./pairing { NodePair }
+import ./routing { RoadMap }
 import ./sketch
 import ./split_tree { Node, NodeId, Span, SplitTree }
 
@@ -25,6 +26,7 @@ pub type Problem =
   | bad_stretch(F64)
   | separation_too_small_for_network(F64)
   | bad_link(Int, Int)  // The first such link, as it was given.
+  | no_such_point(Int)
 
 Problem is Shown {
   fn text(self) -> Text {
@@ -39,6 +41,7 @@ Problem is Shown {
       :separation_too_small_for_network(given) =>
         "a network needs a separation above 2, but it's {given}"
       :bad_link(a, b) => "the existing link ({a}, {b}) doesn't join two of the points"
+      :no_such_point(index) => "there's no point {index}"
     }
   }
 }

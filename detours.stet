@@ -3,6 +3,7 @@
 import graph { UnionFind }
 import ./allpairs { Link }
 import ./geometry
+import ./routing { Step }
 
 pub type Detours {
   steps: List<List<Step>>,
@@ -13,8 +14,6 @@ pub type Detours {
   reached: List<Int>,
   leads: Heap<Lead>,
 }
-
-data Step { to: Int, length: F64 }
 
 // The start of a route. Its estimate is its length plus the straight line to the goal.
 data Lead { point: Int, length: F64, estimate: F64 }
@@ -30,8 +29,7 @@ pub fn Detours.new(point_count: Size) -> Detours {
 }
 
 pub fn Detours.add(edit self, link: Link) {
-  @steps[link.from].push(Step { to: link.to, length: link.distance })
-  @steps[link.to].push(Step { to: link.from, length: link.distance })
+  routing.add_steps(edit @steps, link)
   _ = @joined.union(link.from, link.to)
 }
 

@@ -6,7 +6,11 @@ pub type LeanNetwork {
   pub readonly stretch: F64,
   pub readonly existing_links: List<Link>,
   pub readonly new_links: List<Link>,
+  map: RoadMap,
 }
+
+// A route's points in order, with both ends and none twice, and the sum of its links' distances.
+pub data ShortestRoute { points: List<Int>, length: F64 }
 
 // Keeps the existing links, and goes through all pairs of points in ranked order. A pair gets a new
 // link if it has no route yet of at most `stretch` times its distance. An existing link is two
@@ -20,7 +24,16 @@ pub fn Cover.lean_network<d>(self, stretch: F64, existing: [(Int, Int)]) -> Lean
 
   existing_links = ranked_links(@points(), existing)
   new_links = ranked_links(@points(), greedy.choose_links(@tree, stretch, existing_links))
-  LeanNetwork { stretch, existing_links, new_links }
+  map = RoadMap.new(@points().size, existing_links + new_links)
+  LeanNetwork { stretch, existing_links, new_links, map }
+}
+
+// Returns the shortest route over both kinds of link. If several tie, it's the same one each time.
+pub fn LeanNetwork.route(self, from: Int, to: Int) -> ShortestRoute fails Problem {
+  if not @map.has_point(from) { fail :no_such_point(from) }
+  if not @map.has_point(to) { fail :no_such_point(to) }
+
+  @map.shortest_route(from, to) else panic("a lean network doesn't join all of its points")
 }
 
 fn are_two_points(point_count: Int, a: Int, b: Int) -> Bool {
