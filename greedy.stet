@@ -1,10 +1,16 @@
 // Chooses the new links of a lean network, which textbooks call the greedy spanner.
+//
+// There are too many pairs to rank them all. So each position waits in a queue with just its next
+// partner, and skips those that its known routes rule out. That leaves a few searches for each.
 
 import graph { UnionFind }
 import ./allpairs { Link }
 import ./detours { Detours }
 import ./geometry { least_float }
+import ./partners { Partners }
 import ./split_tree { SplitTree }
+
+data Turn { pair: Link, point: Int, partner: Int }
 
 // Returns the ends of each new link, in no particular order.
 pub fn choose_links<d>(tree: SplitTree<d>, stretch: F64, existing: [Link]) -> List<(Int, Int)> {
@@ -19,23 +25,48 @@ pub fn choose_links<d>(tree: SplitTree<d>, stretch: F64, existing: [Link]) -> Li
     if from != to { detours.add(link_for(tree.points, from, to)) }
   }
 
-  var pairs = List<Link>()
-  for to in 0..firsts.size {
-    for from in 0..to {
-      if firsts[from] == from and firsts[to] == to { pairs.push(link_for(tree.points, from, to)) }
-    }
+  positions = List.filled_by(firsts.size, index => index).filter(index => firsts[index] == index)
+  chosen + link_positions(tree, stretch, positions, edit detours)
+}
+
+fn link_positions<d>(
+  tree: SplitTree<d>,
+  stretch: F64,
+  positions: [Int],
+  edit detours: Detours,
+) -> List<(Int, Int)> {
+  var partners = Partners.new(tree), turns = Heap<Turn>(), chosen = List<(Int, Int)>()
+  for point in positions {
+    if turn_after(tree, partners, point, point) is some(turn) { turns.push(turn, is_earlier) }
   }
 
-  pairs.sort_with(ranks_before)
-  for pair in pairs {
-    if detours.find(tree.points, pair.from, pair.to, limit_for(pair.distance, stretch)) is none {
-      detours.add(pair)
-      chosen.push((pair.from, pair.to))
+  var last_searched: Link? = none
+  while turns.pop(is_earlier) is some(Turn { pair, point, partner }) {
+    // Both of its ends may have asked for a pair, and routes have been found since they did.
+    if last_searched != pair and not partners.rules_out(tree, point, partner) {
+      last_searched = pair
+      limit = limit_for(pair.distance, stretch)
+      length = detours.find(tree.points, pair.from, pair.to, limit) else {
+        detours.add(pair)
+        chosen.push((pair.from, pair.to))
+        pair.distance
+      }
+
+      partners.note_route(pair, length / stretch)
     }
+
+    if turn_after(tree, partners, point, partner) is some(turn) { turns.push(turn, is_earlier) }
   }
 
   chosen
 }
+
+fn turn_after<d>(tree: SplitTree<d>, partners: Partners, point: Int, last: Int) -> Turn? {
+  partner = try partners.next(tree, point, last)
+  Turn { pair: link_for(tree.points, point, partner), point, partner }
+}
+
+fn is_earlier(a: Turn, b: Turn) -> Bool { ranks_before(a.pair, b.pair) }
 
 pub fn link_for<d>(points: [[F64; d]], a: Int, b: Int) -> Link {
   (from, to) = (min(a, b), max(a, b))

@@ -43,7 +43,6 @@ test "points at one position are pairs like any others" {
 }
 
 test "a grid only gets diagonals below a stretch of root 2" {
-  set_time_limit(120s)
   grid = Cover<2>.new(List.filled_by(900, at => [F64(at % 30), F64(at / 30)]), 1.0)
   sides = grid.lean_network(1.5, []).new_links
   expect sides.size == 1740 and sides.all(link => link.distance == 1.0)
