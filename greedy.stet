@@ -52,7 +52,7 @@ fn link_positions<d>(
         pair.distance
       }
 
-      partners.note_route(pair, length / stretch)
+      partners.note_route(tree, pair, length / stretch)
     }
 
     if turn_after(tree, partners, point, partner) is some(turn) { turns.push(turn, is_earlier) }

@@ -6,36 +6,43 @@ import ./geometry { Bounds }
 import ./shadows { Shadow, View }
 import ./split_tree { NodeId, SplitTree }
 
-// A node keeps only this many routes, so memory stays in step with the points. Forgetting one may
-// cost another search, but can't change an answer.
-const most_known_routes = 64
+// A cluster shares a route if the route's ends are this many times as far apart as it's wide.
+const least_ratio_to_share = 8.0
 
 pub type Partners {
   // For each node, the lowest index of its points.
   firsts: List<Int>,
-  // For each position, routes that begin there.
+  // The root is its own parent.
+  parents: List<NodeId>,
+  // For each position, its leaf.
+  leaves: List<NodeId>,
+  // For each node, routes that begin at one of its points, and that all of them can use. Without
+  // that, each point at the edge of a town would search the whole town for the way out.
   known: List<List<KnownRoute>>,
 }
 
 // The cost is at least the route's length over the stretch.
-data KnownRoute { to: Int, cost: F64 }
+data KnownRoute { from: Int, to: Int, cost: F64 }
 
 // A node, and the best rank that a pair with one of its points could have. For one point's pairs,
 // ties go by the other's index.
 data Prospect { gap: F64, first: Int, id: NodeId }
 
 pub fn Partners.new<d>(tree: SplitTree<d>) -> Partners {
-  var firsts = List.filled(tree.nodes.size, 0)
+  var firsts = List.filled(tree.nodes.size, 0), parents = List.filled(tree.nodes.size, NodeId(0))
+  var leaves = List.filled(tree.points.size, NodeId(0))
   for id in reverse from_the_top(tree) {
     node = tree.nodes[id]
-    firsts[id] = if node.is_leaf() {
-      tree.members(id).min() else panic("a leaf has no points")
+    if node.is_leaf() {
+      firsts[id] = tree.members(id).min() else panic("a leaf has no points")
+      leaves[firsts[id]] = id
     } else {
-      min(firsts[node.first_half], firsts[node.first_half + 1])
+      firsts[id] = min(firsts[node.first_half], firsts[node.first_half + 1])
+      parents[node.first_half..node.first_half + 2].fill(id)
     }
   }
 
-  Partners { firsts, known: List.filled(tree.points.size, List<KnownRoute>()) }
+  Partners { firsts, parents, leaves, known: List.filled(tree.nodes.size, List<KnownRoute>()) }
 }
 
 // Returns the tree's nodes, with each before its halves.
@@ -51,11 +58,17 @@ fn from_the_top<d>(tree: SplitTree<d>) -> List<NodeId> {
 }
 
 // Remembers that a pair has a route whose length over the stretch is at most `cost`.
-pub fn Partners.note_route(edit self, pair: Link, cost: F64) {
+pub fn Partners.note_route<d>(edit self, tree: SplitTree<d>, pair: Link, cost: F64) {
+  // Routes that hide nothing could pile up, one for every pair.
+  if not shadows.is_cast(pair.distance, cost) { return }
+
   for (from, to) in [(pair.from, pair.to), (pair.to, pair.from)] {
-    edit routes = @known[from]
-    if routes.size == most_known_routes { _ = routes.remove(0) }
-    routes.push(KnownRoute { to, cost })
+    var id = @leaves[from]
+    while id != 0 and tree.nodes[@parents[id]].width * least_ratio_to_share < pair.distance {
+      id = @parents[id]
+    }
+
+    @known[id].push(KnownRoute { from, to, cost })
   }
 }
 
@@ -80,14 +93,16 @@ pub fn Partners.next<d>(self, tree: SplitTree<d>, point: Int, last: Int) -> Int?
 
     node = tree.nodes[prospect.id]
     reach = geometry.reach(spot, node.bounds)
-    if reach < done.gap { continue }
-    if prospect.gap > 0.0 {
+    if reach < done.gap or (node.is_leaf() and not is_better(done, prospect)) { continue }
+
+    // A box that's wide for its gap is seldom in one shadow.
+    if 2.0 * prospect.gap > node.width {
       view = View.new(here, node.bounds, prospect.gap, reach)
       if cast.any(shadow => shadow.hides(view)) { continue }
     }
 
     if node.is_leaf() {
-      if is_better(done, prospect) { best = prospect }
+      best = prospect
     } else {
       // The better half goes on top, since what it finds may spare a look at the other.
       (a, b) = (@prospect(tree, spot, node.first_half), @prospect(tree, spot, node.first_half + 1))
@@ -107,7 +122,16 @@ fn is_better(a: Prospect, b: Prospect) -> Bool {
 }
 
 fn Partners.shadows_from<d>(self, tree: SplitTree<d>, point: Int) -> List<Shadow<d>> {
-  @known[point].filter_map(
-    route => Shadow.of(tree.points[point], tree.points[route.to], route.cost)
-  )
+  here = tree.points[point]
+  var cast = List<Shadow<d>>(), id = @leaves[point]
+  loop {
+    for route in @known[id] {
+      // Getting to the route's start is a pair that's ranked before any in the shadow.
+      cost = geometry.distance(here, tree.points[route.from]) + route.cost
+      if Shadow.of(here, tree.points[route.to], cost) is some(shadow) { cast.push(shadow) }
+    }
+
+    if id == 0 { return cast }
+    id = @parents[id]
+  }
 }

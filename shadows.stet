@@ -27,12 +27,17 @@ pub type View<d> { offsets: [[F64; 2]; d], shares: [[F64; 2]; d], reach: F64 }
 // too long to cast one.
 pub fn Shadow.of<d>(from: [F64; d], to: [F64; d], cost: F64) -> Shadow<d>? {
   distance = geometry.distance(from, to)
-  if not (cost < distance and distance.is_finite()) { return none }
+  if not is_cast(distance, cost) { return none }
 
   var direction = [0.0; d]
   for axis in 0..d { direction[axis] = (to[axis] - from[axis]) / distance }
   slope = cost / distance
   Shadow { direction, slope, threshold: 0.5 * distance * (1.0 - slope * slope), distance }
+}
+
+// Whether a route has more to spare than the margins would take.
+pub fn is_cast(distance: F64, cost: F64) -> Bool {
+  distance - cost > relative_margin * distance + absolute_margin
 }
 
 // `gap` and `reach` are the least and greatest distances from the point to the box.
