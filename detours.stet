@@ -8,6 +8,8 @@ import ./routing { Step }
 pub type Detours {
   steps: List<List<Step>>,
   joined: UnionFind,
+  // How many links have joined two parts that had no route between them.
+  pub readonly join_count: Int,
   // The shortest length that the present search has found to each point. It's infinite between
   // searches, and `reached` lists the others, so a small search costs little in a large network.
   lengths: List<F64>,
@@ -22,6 +24,7 @@ pub fn Detours.new(point_count: Size) -> Detours {
   Detours {
     steps: List.filled(point_count, List<Step>()),
     joined: UnionFind.new(),
+    join_count: 0,
     lengths: List.filled(point_count, F64.infinity()),
     reached: [],
     leads: Heap(),
@@ -30,7 +33,7 @@ pub fn Detours.new(point_count: Size) -> Detours {
 
 pub fn Detours.add(edit self, link: Link) {
   routing.add_steps(edit @steps, link)
-  _ = @joined.union(link.from, link.to)
+  if @joined.union(link.from, link.to) { @join_count += 1 }
 }
 
 // If some route between two points is within the limit, returns a length that one doesn't exceed.

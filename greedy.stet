@@ -42,17 +42,21 @@ fn link_positions<d>(
 
   var last_searched: Link? = none
   while turns.pop(is_earlier) is some(Turn { pair, point, partner }) {
+    // Once the limit overflows, any route is good enough, for this pair and all that follow.
+    limit = limit_for(pair.distance, stretch)
+    is_unlimited = limit == F64.infinity()
+    if is_unlimited and detours.join_count == positions.size - 1 { break }
+
     // Both of its ends may have asked for a pair, and routes have been found since they did.
     if last_searched != pair and not partners.rules_out(tree, point, partner) {
       last_searched = pair
-      limit = limit_for(pair.distance, stretch)
       length = detours.find(tree.points, pair.from, pair.to, limit) else {
         detours.add(pair)
         chosen.push((pair.from, pair.to))
         pair.distance
       }
 
-      partners.note_route(tree, pair, length / stretch)
+      partners.note_route(tree, pair, if is_unlimited { 0.0 } else { length / stretch })
     }
 
     if turn_after(tree, partners, point, partner) is some(turn) { turns.push(turn, is_earlier) }
