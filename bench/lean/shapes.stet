@@ -1,0 +1,62 @@
+// Points and existing links of several shapes. Each function gives the same ones on every call.
+
+import math { tau }
+import random
+
+pub fn even<d>(point_count: Size) -> List<[F64; d]> {
+  var rng = random.new(1), points = List.filled(point_count, [0.0; d])
+  for edit point in points {
+    for edit coordinate in point { coordinate = rng.float() }
+  }
+
+  points
+}
+
+// Returns square towns of one size, whose centers are spread evenly through a unit square.
+pub fn square_towns(point_count: Size, town_count: Size, side: F64) -> List<[F64; 2]> {
+  var rng = random.new(2)
+  centers = even<2>(town_count)
+  List<[F64; 2]>.filled_by(point_count, _ => {
+    [x, y] = centers[rng.below(town_count)]
+    [x + side * rng.float(), y + side * rng.float()]
+  })
+}
+
+pub fn grid(columns: Size, rows: Size) -> List<[F64; 2]> {
+  List<[F64; 2]>.filled_by(columns * rows, at => [F64(at % columns), F64(at / columns)])
+}
+
+// Returns points that take turns at these positions.
+pub fn repeats(point_count: Size, positions: [[F64; 2]]) -> List<[F64; 2]> {
+  List<[F64; 2]>.filled_by(point_count, at => positions[at % positions.size])
+}
+
+pub fn ring(point_count: Size) -> List<[F64; 2]> {
+  var rng = random.new(3)
+  List<[F64; 2]>.filled_by(point_count, _ => {
+    angle = tau * rng.float()
+    [angle.cos(), angle.sin()]
+  })
+}
+
+// Returns points on a path that closes in on the origin, through 43 powers of ten.
+pub fn spiral(point_count: Size) -> List<[F64; 2]> {
+  List<[F64; 2]>.filled_by(point_count, at => {
+    progress = F64(at) / F64(point_count)
+    (angle, radius) = (0.1 * F64(at), (-100.0 * progress).exp())
+    [radius * angle.cos(), radius * angle.sin()]
+  })
+}
+
+// Returns links between points that are drawn at random, so that most are long.
+pub fn random_links(point_count: Size, link_count: Size) -> List<(Int, Int)> {
+  var rng = random.new(4)
+  List.filled_by(link_count, _ => {
+    from = rng.below(point_count)
+    (from, (from + 1 + rng.below(point_count - 1)) % point_count)
+  })
+}
+
+pub fn scaled(points: [[F64; 2]], factor: F64) -> List<[F64; 2]> {
+  points.map(([x, y]) => [x * factor, y * factor])
+}
