@@ -8,6 +8,7 @@ const request_memory = 256 << 20
 // README.md tells a caller to allow this much.
 const bytes_per_pair = 40
 const bytes_per_link = 24
+const lean_bytes_per_link = 1000
 const working_bytes = 16_000_000
 fn bytes_per_point(dimensions: Int) -> Int { 100 * (dimensions + 1) }
 
@@ -28,6 +29,16 @@ test "every call fits in the memory that its points, pairs and links need" {
 
 test "so does each call when every two points are a cluster pair" {
   check_memory(samples.scatter<2>(:uniform, each(100, 362, 513, 725, 1500), 1), 1e9)
+}
+
+test "a lean network and a route fit in the memory that their links need" {
+  set_time_limit(120s)
+  cover =
+    Cover.new(samples.scatter<2>(each(Layout.uniform, :lattice, :clumps, :line), 2000, 1), 1.0)
+  link_count = cover.lean_network(2.0, []).new_links.size
+  expect 0 < with_memory(1_000_000 + link_count * lean_bytes_per_link, () => {
+    cover.lean_network(2.0, []).route(0, 1).points.size
+  })
 }
 
 fn check_memory<d>(points: [[F64; d]], separation: F64) {

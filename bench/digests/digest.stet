@@ -42,3 +42,18 @@ pub fn digest_of<d>(take points: List<[F64; d]>, separation: F64) -> u64 {
 
   digest.hash
 }
+
+// Returns a hash of a lean network's links, and of some of its routes.
+pub fn lean_digest_of<d>(take points: List<[F64; d]>, existing: [(Int, Int)]) -> u64 {
+  last = points.size - 1
+  network = Cover.new(points, 1.0).lean_network(2.0, existing)
+  var digest = Digest {}
+  for link in network.existing_links + network.new_links { digest.add_link(link) }
+  for from in 0..last by 997 {
+    route = network.route(from, last - from)
+    for point in route.points { digest.add(u64(point)) }
+    digest.add(route.length.bits())
+  }
+
+  digest.hash
+}

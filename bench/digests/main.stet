@@ -5,7 +5,7 @@
 import cores
 import random
 import ../surveys/loads
-import ./digest { digest_of }
+import ./digest { digest_of, lean_digest_of }
 
 fn main() {
   Console.print("{cores.count()} cores")
@@ -22,6 +22,10 @@ fn main() {
   show<2>("many repeats", List.filled_by(300_000, _ => grid[rng.below(10_000)]), 4.0)
   show<2>("a subnormal grid", grid[..10_000].map(([x, y]) => [x.ldexp(-1070), y.ldexp(-1070)]), 4.0)
   show<2>("a deep tree", grid.map(([x, y]) => [x.ldexp(Int(y) - 100), y.ldexp(Int(y) - 100)]), 4.0)
+
+  repeats = List<[F64; 2]>.filled_by(30_000, _ => grid[rng.below(5000)])
+  Console.print("a lean grid: {lean_digest_of<2>(copy grid[..10_000], [(0, 9999)])}")
+  Console.print("lean repeats: {lean_digest_of(repeats, [(7, 3), (20_000, 5)])}")
 }
 
 fn show<d>(name: Str, points: [[F64; d]], separation: F64) {
