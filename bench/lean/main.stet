@@ -1,0 +1,57 @@
+// Times lean networks and their routes, and panics if a size that README.md promises takes half a
+// minute. It runs for about three minutes.
+
+import allpairs { Cover }
+import random
+import ../surveys/loads
+import ./shapes
+
+const many = 100_000
+
+fn main() {
+  even = shapes.even<2>(many)
+  promised = [
+    measure("evenly spread", even),
+    measure("200 towns of all sizes", loads.towns(many)),
+    measure("10 square towns", shapes.square_towns(many, 10, 0.05)),
+    measure("10 tiny towns", shapes.square_towns(many, 10, 1e-12)),
+    measure("100 positions", shapes.repeats(many, shapes.grid(10, 10))),
+    measure("a grid", shapes.grid(400, 250)),
+    measure<2>("a stray point", even + [[F64.max_value(), F64.max_value()]]),
+    measure("long existing links", even, existing: shapes.random_links(many, many)),
+    measure("3 dimensions", shapes.even<3>(20_000)),
+  ]
+
+  if promised.any(time => time >= 30s) { panic("a promised size took half a minute") }
+
+  _ = measure("a ring", shapes.ring(many))
+  _ = measure("a spiral", shapes.spiral(many))
+  _ = measure("a surface", loads.scan(20_000))
+  _ = measure("4 dimensions", shapes.even<4>(5000))
+  _ = measure("8 dimensions", shapes.even<8>(500))
+  _ = measure("stretch 1.1", even, stretch: 1.1)
+  _ = measure("a grid at stretch root 2", shapes.grid(100, 100), stretch: 2.0.sqrt())
+  _ = measure("subnormal", shapes.scaled(even[..1000], 1e-310))
+}
+
+// Returns the longer of the times for the network and for a thousand routes.
+fn measure<d>(
+  name: Str,
+  points: [[F64; d]],
+  stretch: F64 = 2.0,
+  existing: [(Int, Int)] = [],
+) -> Duration {
+  start = Clock.monotonic()
+  network = Cover<d>.new(copy points, 1.0).lean_network(stretch, existing)
+  planned = Clock.monotonic()
+  var rng = random.new(1), stops = 0
+  for _ in 0..1000 {
+    stops += network.route(rng.below(points.size), rng.below(points.size)).points.size
+  }
+
+  (planning, routing) = (planned - start, Clock.monotonic() - planned)
+  Console.print("{name}, {points.size.with_commas()} points")
+  Console.print("  {network.new_links.size.with_commas()} new links, in {planning.ms()} ms")
+  Console.print("  1,000 routes through {stops.with_commas()} points, in {routing.ms()} ms")
+  max(planning, routing)
+}
