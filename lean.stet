@@ -8,6 +8,7 @@ pub type LeanNetwork {
   pub readonly new_links: List<Link>,
   map: RoadMap,
 }
+  claim identical(@map.links, @existing_links + @new_links)
 
 // A route's points in order, with both ends and none twice, and the sum of its links' distances.
 pub data ShortestRoute { points: List<Int>, length: F64 }
@@ -17,6 +18,27 @@ pub data ShortestRoute { points: List<Int>, length: F64 }
 // indexes, in either order, and may be listed again. The cover's separation makes no difference.
 pub fn Cover.lean_network<d>(self, stretch: F64, existing: [(Int, Int)]) -> LeanNetwork
     fails Problem {
+  spec points = @points()
+  spec first_bad =
+    existing.first_where(((a, b)) => { a == b or min(a, b) < 0 or max(a, b) >= points.size })
+
+  claim if not (1.0 < stretch < F64.infinity()) {
+    fails :bad_stretch(given) and identical(given, stretch)
+  } else if first_bad is some(bad) {
+    fails :bad_link(a, b) and (a, b) == bad
+  } else {
+    succeeds
+  }
+
+  claim if succeeds {
+    result.stretch == stretch and result.point_count() == points.size
+  }
+
+  claim if succeeds { are_links_for(result.existing_links, existing) }
+  claim if succeeds {
+    is_ranked(points, result.existing_links) and is_ranked(points, result.new_links)
+  }
+
   if not (stretch > 1.0 and stretch.is_finite()) { fail :bad_stretch(stretch) }
   for (a, b) in existing {
     if not are_two_points(@points().size, a, b) { fail :bad_link(a, b) }
@@ -30,6 +52,23 @@ pub fn Cover.lean_network<d>(self, stretch: F64, existing: [(Int, Int)]) -> Lean
 
 // Returns the shortest route over both kinds of link. If several tie, it's the same one each time.
 pub fn LeanNetwork.route(self, from: Int, to: Int) -> ShortestRoute fails Problem {
+  spec links = @existing_links + @new_links
+
+  claim if not (0 <= from < @point_count()) {
+    fails :no_such_point(index) and index == from
+  } else if not (0 <= to < @point_count()) {
+    fails :no_such_point(index) and index == to
+  } else {
+    succeeds
+  }
+
+  claim if succeeds { result.follows(links, from, to) }
+  claim if succeeds {
+    every walk: Walk {
+      if walk.joins(links, from, to) { result.length <= walk.length() }
+    }
+  }
+
   if not @map.has_point(from) { fail :no_such_point(from) }
   if not @map.has_point(to) { fail :no_such_point(to) }
 
@@ -42,8 +81,71 @@ fn are_two_points(point_count: Int, a: Int, b: Int) -> Bool {
 
 // Returns one link for each of these pairs, however often it's listed.
 fn ranked_links<d>(points: [[F64; d]], pairs: [(Int, Int)]) -> List<Link> {
+  require pairs.all(((a, b)) => are_two_points(points.size, a, b))
+  proved require split_tree.all_finite(points)
+  claim is_ranked(points, result), are_links_for(result, pairs)
+
   var links = pairs.map(((a, b)) => greedy.link_for(points, a, b))
+  prove every link in links { is_link(points, link) and 0.0 <= link.distance } by {
+    geometry.distance_is_symmetric(points[link.from], points[link.to])
+  }
+
+  prove are_links_for(links, pairs)
   links.sort_with(greedy.ranks_before)
+  prove are_links_for(links, pairs)
   links.dedup()
   links
+}
+
+pub spec fn LeanNetwork.point_count(self) -> Int { @map.steps.size }
+
+// Each link has its points' distance, and is ranked before all that follow it.
+pub spec fn is_ranked<d>(points: [[F64; d]], links: [Link]) -> Bool {
+  (every link in links { is_link(points, link) and 0.0 <= link.distance })
+    and every later in 0..links.size {
+      every earlier in 0..later { is_ranked_before(links[earlier], links[later]) }
+    }
+}
+
+pub spec fn is_ranked_before(a: Link, b: Link) -> Bool {
+  a.distance < b.distance
+    or (a.distance == b.distance and (a.from < b.from or (a.from == b.from and a.to < b.to)))
+}
+
+// These pairs have links, and no others do.
+pub spec fn are_links_for(links: [Link], pairs: [(Int, Int)]) -> Bool {
+  (every pair in pairs {
+    any link in links { has_ends(link, pair.0, pair.1) }
+  })
+    and every link in links {
+      any pair in pairs { has_ends(link, pair.0, pair.1) }
+    }
+}
+
+// Some points in order, and how far one has gone at each.
+pub spec data Walk { points: List<Int>, totals: List<F64> }
+
+pub spec fn Walk.joins(self, links: [Link], from: Int, to: Int) -> Bool {
+  0 < @points.size == @totals.size
+    and @points[0] == from
+    and @points[@points.size - 1] == to
+    and @totals[0] == 0.0
+    and every at in 1..@points.size {
+      any link in links {
+        has_ends(link, @points[at - 1], @points[at])
+          and @totals[at] == @totals[at - 1] + link.distance
+      }
+    }
+}
+
+pub spec fn Walk.length(self) -> F64 { @totals.last() else 0.0 }
+
+// The route is a walk over these links, has that walk's length, and has no point twice.
+pub spec fn ShortestRoute.follows(self, links: [Link], from: Int, to: Int) -> Bool {
+  (any walk: Walk {
+    walk.points == @points and walk.joins(links, from, to) and walk.length() == @length
+  })
+    and every later in 0..@points.size {
+      every earlier in 0..later { @points[earlier] != @points[later] }
+    }
 }

@@ -1,9 +1,13 @@
 // Shortest routes through a finished network.
 
-import ./allpairs { Link, ShortestRoute }
+import ./allpairs { Link, ShortestRoute, Walk }
+import ./geometry
+
+part proofs/routing
 
 // For each point, the ways to leave it.
-pub type RoadMap { steps: List<List<Step>> }
+pub type RoadMap { pub readonly steps: List<List<Step>>, pub readonly links: ProofOnly<List<Link>> }
+  claim are_steps_for(@steps, @links)
 
 pub data Step { to: Int, length: F64 }
 
@@ -14,12 +18,24 @@ data Visit { length: F64, previous: u32, point_count: u32 }
 data Arrival { point: Int, length: F64 }
 
 pub fn RoadMap.new(point_count: Size, links: [Link]) -> RoadMap {
+  proved require every link in links { is_usable(point_count, link) }
+  claim result.steps.size == point_count, identical(result.links, links)
+
   var steps = List.filled(point_count, List<Step>())
-  for link in links { add_steps(edit steps, link) }
-  RoadMap { steps }
+  for at, link in links {
+    invariant steps.size == point_count, are_steps_for(steps, links[..at])
+
+    spec before = steps
+    add_steps(edit steps, link)
+    proof one_more_link(before, steps, links, at)
+  }
+
+  RoadMap { steps, links: proof_only(links) }
 }
 
 pub fn add_steps(edit steps: [List<Step>], link: Link) {
+  claim if link.from != link.to { has_added(old steps, steps, link) }
+
   steps[link.from].push(Step { to: link.to, length: link.distance })
   steps[link.to].push(Step { to: link.from, length: link.distance })
 }
@@ -29,25 +45,78 @@ pub fn RoadMap.has_point(self, point: Int) -> Bool { 0 <= point < @steps.size }
 // Returns none if there's no route at all. This is Dijkstra's algorithm. Steering it by straight
 // lines would be quicker, but rounding could then hide a route that's a little shorter.
 pub fn RoadMap.shortest_route(self, from: Int, to: Int) -> ShortestRoute? {
+  require @has_point(from), @has_point(to)
+  claim if result is some(route) { route.follows(@links, from, to) }
+  claim every walk: Walk {
+    if walk.joins(@links, from, to) { result is some(route) and route.length <= walk.length() }
+  }
+
   var visits = List.filled(@steps.size, Visit { length: 0.0, previous: 0, point_count: 0 })
   var waiting = Heap<Arrival>()
   visits[from].point_count = 1
   waiting.push(Arrival { point: from, length: 0.0 }, is_shorter)
-  while waiting.pop(is_shorter) is some(Arrival { point, length }) {
+
+  spec var floor = 0.0
+  while not waiting.is_empty() {
+    invariant visits.size == @steps.size, is_tree(@steps, visits, from, floor)
+    invariant is_queue(visits, waiting.items(), floor)
+    invariant is_complete_but_for(@steps, visits, waiting.items(), to, -1)
+
+    spec (queued, last_floor) = (waiting.items(), floor)
+    Arrival { point, length } = take_nearest(edit waiting)
+    spec floor = length
+    proof after_taking(@steps, visits, queued, waiting.items(), from, to, last_floor, point, length)
     if length > visits[point].length { continue }
     if point == to {
-      return ShortestRoute { points: trace_back(visits, to), length }
+      proof no_walk_is_shorter(self, visits, waiting.items(), from, to)
+      route = ShortestRoute { points: trace_back(visits, to), length }
+      proof traced_route_follows(self, visits, from, to, route)
+      return route
     }
 
     // Neighbors are seldom near each other in memory.
     if waiting.peek() is some(next) { @steps[next.point].prefetch(0) }
-    for step in @steps[point] { try_step(edit visits, edit waiting, point, step) }
+    for at, step in @steps[point] {
+      invariant visits.size == @steps.size, is_tree(@steps, visits, from, floor)
+      invariant is_queue(visits, waiting.items(), floor)
+      invariant is_complete_but_for(@steps, visits, waiting.items(), to, point)
+      invariant is_reached(visits, point), visits[point].length == floor
+      invariant every done in 0..at { is_tried(visits, point, @steps[point][done]) }
+
+      spec (visits_before, queue_before) = (visits, waiting.items())
+      proof step_is_usable(self, point, at)
+      try_step(edit visits, edit waiting, point, step)
+      proof after_trying(
+        @steps,
+        visits_before,
+        visits,
+        queue_before,
+        waiting.items(),
+        from,
+        to,
+        floor,
+        point,
+        at,
+      )
+    }
   }
 
+  proof there_is_no_walk(self, visits, from, to, floor)
   none
 }
 
+inline fn take_nearest(edit waiting: Heap<Arrival>) -> Arrival {
+  proved require waiting.size > 0, is_in_order(waiting.items())
+  claim was_nearest((old waiting).items(), waiting.items(), result)
+
+  waiting.pop(is_shorter) else never
+}
+
 fn try_step(edit visits: [Visit], edit waiting: Heap<Arrival>, point: Int, step: Step) {
+  proved require is_reached(visits, point), 0 <= step.to < visits.size
+  proved require 0.0 <= visits[point].length, 0.0 <= step.length, is_in_order(waiting.items())
+  claim has_tried(old visits, visits, (old waiting).items(), waiting.items(), point, step)
+
   length = visits[point].length + step.length
   if visits[step.to].point_count > 0 and visits[step.to].length <= length { return }
 
@@ -63,7 +132,16 @@ fn try_step(edit visits: [Visit], edit waiting: Heap<Arrival>, point: Int, step:
 fn is_shorter(a: Arrival, b: Arrival) -> Bool { a.length < b.length }
 
 fn trace_back(visits: [Visit], to: Int) -> List<Int> {
+  claim is_traced(visits, to, result)
+
   var points = List.filled(visits[to].point_count, to)
-  for at in reverse 1..points.size { points[at - 1] = visits[points[at]].previous }
+  for at in reverse 1..points.size {
+    invariant points.size == visits[to].point_count
+    invariant if points.size > 0 { points[points.size - 1] == to }
+    invariant every done in at..points.size { is_previous(visits, points[done - 1], points[done]) }
+
+    points[at - 1] = visits[points[at]].previous
+  }
+
   points
 }
