@@ -1,6 +1,7 @@
 # allpairs
 Covers every pair of points with a short list of well-separated cluster pairs, and uses it to build a
-sparse network, find the closest pair, and bracket the diameter and the number of nearby pairs. It's
+sparse network, find the closest pair, and bracket the diameter and the number of nearby pairs. It
+also plans a lean network around the links that you already have, and finds routes through it. It's
 for many thousands of points in a few dimensions, where looking at every pair is too slow.
 
 Add it with `stet add PATH/TO/THIS/FOLDER geometry/allpairs`.
@@ -35,6 +36,8 @@ demo/main.stet is a larger example, which `stet build demo/main.stet -o tmp/demo
 | `Cover.new(points, s)` | Cluster pairs whose gap is more than s times the width of either cluster. Gaps and widths are those of bounding boxes. It fails unless s is at least 1, every number is finite and there are at most 2^31 points. |
 | `pair_count()`, `pair(at)` | Each pair's two lists of points, and bounds on the distances between them. |
 | `network()` | Links whose routes are at most (s + 2) / (s - 2) times the straight distance. It fails unless s is above 2. |
+| `lean_network(t, existing)` | Your existing links, and new ones so that routes are at most t times the straight distance, with none to spare. It fails unless t is finite and above 1, and each existing link joins two of the points. |
+| `route(from, to)`, on a lean network | The shortest route's points and length. It fails if either end is out of range. |
 | `closest_pair()` | The closest two points, exactly. |
 | `diameter()` | Two far-apart points, and an upper bound that's at most 1 + 2/s times their distance. |
 | `count_within(radius)` | Two integers around the number of pairs at that distance or less. Only pairs within a factor of 1 + 2/s of the radius are in doubt. It fails if the radius is NaN. |
@@ -45,6 +48,62 @@ demo/main.stet is a larger example, which `stet build demo/main.stet -o tmp/demo
 The brackets and the closest pair hold exactly for what `distance` returns. The factors hold for
 exact lengths, so allow for rounding if you check one by adding up or dividing F64s. The last section
 says how much is proved to be enough.
+
+## Lean networks
+`network()` takes milliseconds, but has many links: about 65,000 for 1,000 evenly spread points at
+stretch 2. If you pay for each link, use `lean_network`, which keeps that promise with about 1,400.
+
+```stet
+import geometry/allpairs { Cover }
+
+fn main() {
+  sites: List<[F64; 2]> = [[0.0, 0.0], [3.0, 0.0], [3.0, 4.0], [0.0, 4.0]]
+
+  // The separation makes no difference to a lean network, and 1 is the cheapest.
+  network = Cover.new(sites, 1.0).lean_network(2.0, [(2, 0)])
+
+  for link in network.existing_links { Console.print("have {link.from}-{link.to}") }  // 0-2
+  for link in network.new_links { Console.print("lay {link.from}-{link.to}") }  // 0-1, 2-3, 1-3
+
+  route = network.route(1, 2)
+  Console.print("{route.points}, length {route.length}")  // [1, 0, 2], length 8
+}
+```
+
+Every existing link stays, and one that's listed again counts once. Pairs of points are ranked by
+distance, then by lower index, then by higher. Each in turn gets a new link unless the links so far
+give it a route of at most the stretch times its distance. Both lists are in that order. So no new
+link can be dropped, though some other choice of links may be shorter in all. Rounding may decide a
+comparison that's within a millionth, and where the limit overflows, any route is good enough.
+
+Both calls use one core. bench/lean/main.stet gave these times, at stretch 2 and in two dimensions
+unless a row says otherwise:
+
+| Shape | Points | New links | `lean_network` | 1,000 routes |
+|-|-:|-:|-:|-:|
+| Evenly spread | 100,000 | 143,795 | 3.5 s | 3 s |
+| 200 towns of all sizes | 100,000 | 141,844 | 3.5 s | 4.5 s |
+| 10 towns | 100,000 | 143,104 | 4 s | 4 s |
+| Repeats of 100 positions | 100,000 | 100,080 | 0.02 s | 2 s |
+| Evenly spread, with 100,000 long existing links | 100,000 | 143,784 | 3.5 s | 12 s |
+| Evenly spread in three dimensions | 20,000 | 43,623 | 4 s | 0.8 s |
+| A ring | 100,000 | 100,000 | 2.5 s | 2.5 s |
+
+These are slower for their size:
+
+| Shape | Points | New links | `lean_network` | 1,000 routes |
+|-|-:|-:|-:|-:|
+| A hollow surface in three dimensions | 20,000 | 28,839 | 18 s | 0.6 s |
+| A spiral that closes in on one spot | 100,000 | 199,936 | 21 s | 3.5 s |
+| Four dimensions | 5,000 | 15,497 | 6 s | 0.2 s |
+| Eight dimensions | 500 | 3,280 | 9 s | 0.02 s |
+| A stretch near 1, here 1.1 | 100,000 | 453,279 | 17 s | 11 s |
+| Many routes right at the limit, as in a grid at stretch √2 | 10,000 | 19,800 | 36 s | 0.2 s |
+| Distances below 1e-305 | 1,000 | 1,411 | 13 s | 0.03 s |
+
+The last two take a search for each such pair, so their times grow faster than the square of the
+points. If you limit memory, allow 1,000 bytes for each link and 1 MB more, besides the cover. That's
+for up to three dimensions at stretch 2, and four took up to 1,500.
 
 ## Choosing a separation
 A larger separation gives tighter answers. The number of pairs grows in step with the points, but
@@ -96,6 +155,12 @@ in six.
   any others have length 0. There's a route between any two points.
 - The network's promised stretch is 1 + 4 / (s - 2) as F64s work it out, or the next float up. At
   `separation_for_stretch(t)`, it's at most t.
+- `lean_network` and `route` refuse just the input that's listed above, and name the first wrong
+  value.
+- A lean network has your stretch, and just your existing links. Each of its two lists is in ranked
+  order with no link twice, and each link joins two of your points and has their distance.
+- A route goes between your two ends along the lean network's links, has no point twice, and has the
+  length of those links. No other route is shorter. Lengths are added up as F64s, from the start.
 
 **Proved if no coordinate is beyond ±1e20, and never in more than 16 dimensions.** *Widening* a
 length here means multiplying it by 1 + 2/s, and adding a billionth of that and 1e-25 for rounding.
@@ -119,10 +184,14 @@ none can fail.
 **Only tested,** mostly against brute force, on points that include ties, repeats, and the largest and
 smallest floats:
 - That `distance` is accurate.
+- Which new links a lean network gets: that they keep the stretch, that none is needless, and that
+  they are exactly those of the plain version in tests/plain_lean.tests. test/lean_plain.stet
+  compares 900 points of many shapes, and test/lean_large.stet checks the rules on 100,000.
+- That `lean_network` and `route` end, and don't panic.
 - The stretch of the routes and how narrow the brackets are, outside the limits above.
 - How few the pairs and the links are, and that `separation_for_stretch` isn't larger than it needs
   to be.
-- That each call fits in the memory that "Choosing a separation" says to allow.
+- That each call fits in the memory that this page says to allow.
 - That clusters are also separated by their bounding boxes in exact arithmetic.
 - That every answer, and the order of the pairs, members and links, is exactly that of the plain
   version in tests/plain.tests.
