@@ -111,7 +111,7 @@ fn link_repeats(firsts: [Int], existing: [Link]) -> List<(Int, Int)> {
 // that rounding up to the next one could allow a route that's a third too long.
 fn limit_for(distance: F64, stretch: F64) -> F64 {
   limit = stretch * distance
-  if limit < 1e-310 and limit.ldexp(1074) > stretch * distance.ldexp(1074) {
+  if limit < 1e-307 and limit.ldexp(1074) > stretch * distance.ldexp(1074) {
     limit - least_float
   } else {
     limit

@@ -36,6 +36,25 @@ test "so are they for every layout and stretch" {
   compare(Cover.new(samples.scatter<5>(layout, 20, 2), 1.0), stretch, some_links(20, 5, 3))
 }
 
+test "so are they for clusters of very different sizes" (seed: u32, allowance: Allowance) {
+  set_time_limit(120s)
+  var rng = random.new(seed), points = List<[F64; 2]>()
+  for _ in 0..4 {
+    (x, y, exponent) = (F64(rng.below(4)), F64(rng.below(4)), -rng.below(60))
+    layout = [Layout.uniform, :lattice, :line, :crowding][rng.below(4)]
+    for [dx, dy] in samples.scatter<2>(layout, 1 + rng.below(12), rng.below(1000)) {
+      points.push([x + dx.ldexp(exponent), y + dy.ldexp(exponent)])
+    }
+  }
+
+  rng.shuffle(edit points)
+  existing = some_links(points.size, rng.below(8), seed)
+  for exponent in [0, -1023, 1020] {
+    scaled = points.map(([x, y]) => [x.ldexp(exponent), y.ldexp(exponent)])
+    compare(Cover.new(scaled, 1.0), allowance.stretch, existing)
+  }
+}
+
 test "no route is too long, and no new link is needless" (
   sample: Sample,
   allowance: Allowance,

@@ -13,7 +13,12 @@ pub fn lean_network<d>(points: [[F64; d]], stretch: F64, existing: [(Int, Int)])
 
   var links = copy existing_links
   for pair in ranked {
-    route = routes_from(pair.from, points.size, links)[pair.to]
+    // A sum's last digit depends on the end that it starts from, which the rules leave open. Like
+    // the package, this starts from the position that's listed first.
+    is_forward =
+      points.first_where(p => p == points[pair.from] or p == points[pair.to]) == points[pair.from]
+    (from, to) = if is_forward { (pair.from, pair.to) } else { (pair.to, pair.from) }
+    route = routes_from(from, points.size, links)[to]
     if not is_within(route, stretch, pair.distance) { links.push(pair) }
   }
 
