@@ -49,6 +49,12 @@ fn promised(points: [[F64; 6]], wanted: F64) -> F64 {
   Cover<6>.new(points, allpairs.separation_for_stretch(wanted)).network().stretch
 }
 
+fn first_stop(points: [[F64; 6]], from: Int, to: Int) -> Int {
+  claim if succeeds { result == from }
+
+  Cover<6>.new(points, 1.0).lean_network(2.0, []).route(from, to).points[0]
+}
+
 fn ask(cover: Cover<6>, radius: F64) -> Int {
   claim terminates
   claim never panics
@@ -75,7 +81,7 @@ fn main() {
   points = [[0.0; 6], [3.0; 6]]
   Console.print("{nearby(points)} {spacing(points)} {first_gap(points) else 0.0}")
   Console.print("{ask(Cover<6>.new(points, 6.0), 1.0)} {promised(points, 1.5)}")
-  Console.print("{survey(points, 1.5, 1.0)}")
+  Console.print("{survey(points, 1.5, 1.0)} {first_stop(points, 1, 0)}")
 }
 END
 
