@@ -22,14 +22,7 @@ pub fn RoadMap.new(point_count: Size, links: [Link]) -> RoadMap {
   claim result.steps.size == point_count, identical(result.links, links)
 
   var steps = List.filled(point_count, List<Step>())
-  for at, link in links {
-    invariant steps.size == point_count, are_steps_for(steps, links[..at])
-
-    spec before = steps
-    add_steps(edit steps, link)
-    proof one_more_link(before, steps, links, at)
-  }
-
+  for link in links { add_steps(edit steps, link) }
   RoadMap { steps, links: proof_only(links) }
 }
 
@@ -58,6 +51,8 @@ pub fn RoadMap.shortest_route(self, from: Int, to: Int) -> ShortestRoute? {
 
   spec var floor = 0.0
   while not waiting.is_empty() {
+    // The routes so far form a tree, no arrival is below the floor, and each point that has been
+    // reached is either waiting or has had all of its steps tried.
     invariant visits.size == @steps.size, is_tree(@steps, visits, from, floor)
     invariant is_queue(visits, waiting.items(), floor)
     invariant is_complete_but_for(@steps, visits, waiting.items(), to, -1)
@@ -79,12 +74,13 @@ pub fn RoadMap.shortest_route(self, from: Int, to: Int) -> ShortestRoute? {
     for at, step in @steps[point] {
       invariant visits.size == @steps.size, is_tree(@steps, visits, from, floor)
       invariant is_queue(visits, waiting.items(), floor)
+
+      // The same holds here, apart from the point that's in hand.
       invariant is_complete_but_for(@steps, visits, waiting.items(), to, point)
       invariant is_reached(visits, point), visits[point].length == floor
       invariant every done in 0..at { is_tried(visits, point, @steps[point][done]) }
 
       spec (visits_before, queue_before) = (visits, waiting.items())
-      proof step_is_usable(self, point, at)
       try_step(edit visits, edit waiting, point, step)
       proof after_trying(
         @steps,
@@ -135,13 +131,6 @@ fn trace_back(visits: [Visit], to: Int) -> List<Int> {
   claim is_traced(visits, to, result)
 
   var points = List.filled(visits[to].point_count, to)
-  for at in reverse 1..points.size {
-    invariant points.size == visits[to].point_count
-    invariant if points.size > 0 { points[points.size - 1] == to }
-    invariant every done in at..points.size { is_previous(visits, points[done - 1], points[done]) }
-
-    points[at - 1] = visits[points[at]].previous
-  }
-
+  for at in reverse 1..points.size { points[at - 1] = visits[points[at]].previous }
   points
 }

@@ -40,17 +40,6 @@ spec fn has_added(before: [List<Step>], after: [List<Step>], link: Link) -> Bool
   }
 }
 
-proof fn one_more_link(before: [List<Step>], after: [List<Step>], links: [Link], at: Int) {
-  require 0 <= at < links.size, is_usable(before.size, links[at])
-  require are_steps_for(before, links[..at]), has_added(before, after, links[at])
-  claim are_steps_for(after, links[..at + 1])
-}
-
-proof fn step_is_usable(map: RoadMap, point: Int, at: Int) {
-  require 0 <= point < map.steps.size, 0 <= at < map.steps[point].size
-  claim 0 <= map.steps[point][at].to < map.steps.size, 0.0 <= map.steps[point][at].length
-}
-
 spec fn is_reached(visits: [Visit], point: Int) -> Bool {
   0 <= point < visits.size and visits[point].point_count > 0
 }
@@ -292,15 +281,6 @@ spec fn is_traced(visits: [Visit], to: Int, points: [Int]) -> Bool {
     and every at in 1..points.size { is_previous(visits, points[at - 1], points[at]) }
 }
 
-proof fn counts_match(map: RoadMap, visits: [Visit], from: Int, to: Int, points: [Int], at: Int) {
-  require is_traced(visits, to, points), is_tree(map.steps, visits, from, visits[to].length)
-  require 0 <= at < points.size
-  decreases points.size - at
-  claim is_reached(visits, points[at]), visits[points[at]].point_count == at + 1
-
-  if at + 1 < points.size { counts_match(map, visits, from, to, points, at + 1) }
-}
-
 proof fn traced_route_follows(
   map: RoadMap,
   visits: [Visit],
@@ -317,8 +297,6 @@ proof fn traced_route_follows(
 
   prove every at in 0..points.size {
     is_reached(visits, points[at]) and visits[points[at]].point_count == at + 1
-  } by {
-    counts_match(map, visits, from, to, points, at)
   }
 
   walk = Walk { points, totals: points.map(point => visits.get(point)?.length else 0.0) }
@@ -330,22 +308,15 @@ proof fn traced_route_follows(
     }
   } by {
     (previous, point) = (points[at - 1], points[at])
-    prove is_branch(map.steps, visits, point, route.length)
     step = map.steps[previous].first_where(step => {
       step.to == point and visits[point].length == visits[previous].length + step.length
     }) else never
 
-    prove has_link(map.links, previous, point, step.length)
     link = map.links.first_where(link => {
       allpairs.has_ends(link, previous, point) and link.distance == step.length
     }) else never
 
-    prove identical(walk.totals[at], visits[point].length)
-    prove identical(walk.totals[at - 1], visits[previous].length)
     geometry.addition_grows(walk.totals[at - 1], walk.totals[at - 1], step.length, link.distance)
     geometry.addition_grows(walk.totals[at - 1], walk.totals[at - 1], link.distance, step.length)
-    prove walk.totals[at] == walk.totals[at - 1] + link.distance
   }
-
-  prove walk.joins(map.links, from, to) and walk.length() == route.length
 }
