@@ -158,7 +158,8 @@ in six.
 - `lean_network` and `route` refuse just the input that's listed above, and name the first wrong
   value.
 - A lean network has your stretch, and just your existing links. Each of its two lists is in ranked
-  order with no link twice, and each link joins two of your points and has their distance.
+  order with no link twice, and each link joins two of your points and has their distance. That the
+  new links are the right ones is only tested.
 - A route goes between your two ends along the lean network's links, has no point twice, and has the
   length of those links. No other route is shorter. Lengths are added up as F64s, from the start.
 
@@ -174,19 +175,22 @@ length here means multiplying it by 1 + 2/s, and adding a billionth of that and 
 
 laws.stet has the rules about cluster pairs as lemmas that your own proofs can cite, for any cover.
 
-**Panics.** `Cover.new`, `pair`, the four questions, `separation_for_stretch` and `distance` are
-proved never to panic, given at least one dimension and a pair's index that's in range. Their loops
-are proved to end. That leaves out running out of memory, and out of stack in `Cover.new`, whose
-recursion stops at a depth of 32. `stet add` still reports over 100 unproved guards, a `panic` and 3
-loops. It only counts what a quick check settles without the claims, so those guards still run, but
-none can fail.
+**Panics.** `Cover.new`, `pair`, `network`, `closest_pair`, `diameter`, `count_within`,
+`separation_for_stretch` and `distance` are proved never to panic, given at least one dimension and
+a pair's index that's in range. Their loops are proved to end. That leaves out running out of
+memory, and out of stack in `Cover.new`, whose recursion stops at a depth of 32. `stet add` still
+reports about 170 unproved guards, 4 calls of `panic` and 10 loops. It only counts what a quick
+check settles without the claims, so those guards still run, but none can fail in those calls. About
+60 guards, 3 panics and 7 loops belong to `lean_network` and `route`, which have no such proof.
+What's proved of those two is of the calls that return.
 
 **Only tested,** mostly against brute force, on points that include ties, repeats, and the largest and
 smallest floats:
 - That `distance` is accurate.
-- Which new links a lean network gets: that they keep the stretch, that none is needless, and that
-  they are exactly those of the plain version in tests/plain_lean.tests. test/lean_plain.stet
-  compares 900 points of many shapes, and test/lean_large.stet checks the rules on 100,000.
+- Which new links a lean network gets: that they give every two points a route within the stretch,
+  that none is needless, and that they are exactly those of the plain version in
+  tests/plain_lean.tests. test/lean_plain.stet compares 900 points of many shapes. On 100,000,
+  test/lean_large.stet checks every new link, and all the routes from 20 points.
 - That `lean_network` and `route` end, and don't panic.
 - The stretch of the routes and how narrow the brackets are, outside the limits above.
 - How few the pairs and the links are, and that `separation_for_stretch` isn't larger than it needs
