@@ -158,8 +158,8 @@ in six.
 - `lean_network` and `route` refuse just the input that's listed above, and name the first wrong
   value.
 - A lean network has your stretch, and just your existing links. Each of its two lists is in ranked
-  order with no link twice, and each link joins two of your points and has their distance. That the
-  new links are the right ones is only tested.
+  order with no link twice, and each link has its points' distance. That a new link joins two of
+  your points is checked on every call, and that the new links are the right ones is only tested.
 - A route goes between your two ends along the lean network's links, has no point twice, and has the
   length of those links. No other route is shorter. Lengths are added up as F64s, from the start.
 
