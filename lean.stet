@@ -91,20 +91,35 @@ fn ranked_links<d>(points: [[F64; d]], pairs: [(Int, Int)]) -> List<Link> {
   }
 
   prove are_links_for(links, pairs)
-  links.sort_with(greedy.ranks_before)
-  prove are_links_for(links, pairs)
-  links.dedup()
+  rank(edit links)
   links
+}
+
+// Sorts the links, and keeps one of each.
+fn rank(edit links: List<Link>) {
+  proved require every link in links { 0.0 <= link.distance }
+  claim is_in_rank_order(links)
+  claim every link in old links { links.has(link) }
+  claim every link in links {
+    any given in old links { identical(given, link) }
+  }
+
+  links.sort_with(greedy.ranks_before)
+  links.dedup()
 }
 
 pub spec fn LeanNetwork.point_count(self) -> Int { @map.steps.size }
 
-// Each link has its points' distance, and is ranked before all that follow it.
+// Each link has its points' distance, and is ranked before all that follow it, so none repeats.
 pub spec fn is_ranked<d>(points: [[F64; d]], links: [Link]) -> Bool {
   (every link in links { is_link(points, link) and 0.0 <= link.distance })
-    and every later in 0..links.size {
-      every earlier in 0..later { is_ranked_before(links[earlier], links[later]) }
-    }
+    and is_in_rank_order(links)
+}
+
+pub spec fn is_in_rank_order(links: [Link]) -> Bool {
+  every later in 0..links.size {
+    every earlier in 0..later { is_ranked_before(links[earlier], links[later]) }
+  }
 }
 
 pub spec fn is_ranked_before(a: Link, b: Link) -> Bool {
