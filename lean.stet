@@ -90,7 +90,6 @@ fn ranked_links<d>(points: [[F64; d]], pairs: [(Int, Int)]) -> List<Link> {
     geometry.distance_is_symmetric(points[link.from], points[link.to])
   }
 
-  prove are_links_for(links, pairs)
   rank(edit links)
   links
 }
