@@ -1,9 +1,12 @@
 # Notes
 
 ## Open questions about the spec
-- **How short must a lean network's route be where lengths overflow?** The ticket only asks that
-  there be one. Here, if the stretch times a pair's distance is too large for an F64, any route is
-  good enough for that pair. Routes whose lengths overflow are all infinite, and so they tie.
+- **What should happen when the bars leave a barred pair with no route within the stretch?** The
+  ticket doesn't say, and such a network would break rule 7, while a link would break rule 10. So the
+  call is refused, with an error that names the pair. Barring the only two points does that, and so
+  does barring one side of the ticket's box at stretch 2. If you'd rather have the network with its
+  long way round, rule 7 needs an exception for barred pairs, and `route` one for points that are
+  cut off.
 
 ## Rules that must always hold
 1. Any two points at different positions are in exactly one cluster pair, one on each side.
@@ -17,8 +20,11 @@
 7. Between any two points, the lean network has a route of at most my stretch times their distance.
 8. No new link of a lean network is needless: without it, its two ends would have no such route.
 9. A route that I'm given follows the lean network's links, and no other is shorter.
+10. A pair that I bar gets no new link.
+11. If I only bar pairs that would have got no new link, I get the same network as with no bars.
 
-In the last three, rounding may decide a comparison that's within a millionth.
+In rules 7 to 9, rounding may decide a comparison that's within a millionth. Where the stretch times
+a distance overflows, any route is good enough.
 
 ## Other rules
 - 0.0 and -0.0 are the same position.
@@ -28,9 +34,14 @@ In the last three, rounding may decide a comparison that's within a millionth.
 - A lean network keeps every existing link, needed or not. One that's listed again, either way
   round, counts once.
 - Pairs are ranked by distance, then by lower index, then by higher. A pair gets a new link just when
-  the existing links and the new ones ranked before it give it no route of at most the stretch times
-  its distance. The cover's separation makes no difference.
-- A lean network's stretch is checked first, and then its existing links in order. A refused link is
-  reported as it was written. If both ends of a route are out of range, its start is reported.
+  it isn't barred, and the existing links and the new ones ranked before it give it no route of at
+  most the stretch times its distance. The cover's separation makes no difference.
+- A barred pair is two indexes in either order, and counts once however often it's listed. It doesn't
+  bar other points at the same positions, or remove an existing link between the two.
+- A barred pair's route may use any link of the finished network, even one that's ranked after it.
+  If several barred pairs have no route within the stretch, the first in the ranking is reported.
+- A lean network's stretch is checked first, then its existing links in order, and then its barred
+  pairs in order. A refused link or pair is reported as it was first written. If both ends of a route
+  are out of range, its start is reported.
 - If routes tie, the same one is given each time, whatever order the existing links were listed in.
   The route back may be another of them.
