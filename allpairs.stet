@@ -10,6 +10,7 @@ part proofs/stretch
 part proofs/widths
 
 import parallel
+import ./bars { Bars }
 import ./geometry
 import ./greedy
 import ./measures { Extent, Measures, Summary }
@@ -42,6 +43,21 @@ Problem is Shown {
         "a network needs a separation above 2, but it's {given}"
       :bad_link(a, b) => "the existing link ({a}, {b}) doesn't join two of the points"
       :no_such_point(index) => "there's no point {index}"
+    }
+  }
+}
+
+// What can be wrong with barred pairs. These aren't cases of Problem, since a program that matches
+// all of those would stop compiling. Each has its pair as it was given.
+pub type BarProblem =
+  | bad_pair(Int, Int)   // The first listed pair that isn't two of the points.
+  | no_detour(Int, Int)  // The first-ranked pair that's left with no route within the stretch.
+
+BarProblem is Shown {
+  fn text(self) -> Text {
+    match self {
+      :bad_pair(a, b) => "the barred pair ({a}, {b}) isn't two of the points"
+      :no_detour(a, b) => "the barred pair ({a}, {b}) would have no route within the stretch"
     }
   }
 }

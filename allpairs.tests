@@ -12,3 +12,8 @@ expect "{Problem.separation_too_small_for_network(2.0)}"
 expect "{Problem.bad_stretch(F64.infinity())}" == "the stretch has to be finite, but it's Infinity"
 expect "{Problem.bad_link(4, 0)}" == "the existing link (4, 0) doesn't join two of the points"
 expect "{Problem.no_such_point(-1)}" == "there's no point -1"
+
+expect "{BarProblem.bad_pair(4, 0)}" == "the barred pair (4, 0) isn't two of the points"
+
+expect "{BarProblem.no_detour(1, 0)}"
+  == "the barred pair (1, 0) would have no route within the stretch"

@@ -5,17 +5,27 @@
 
 import graph { UnionFind }
 import ./allpairs { Link }
+import ./bars { Bars }
 import ./detours { Detours }
 import ./geometry { least_float }
 import ./partners { Partners }
 import ./split_tree { SplitTree }
 
+// The pair joins the positions of `point` and `partner`. It's those two, unless they're barred.
 data Turn { pair: Link, point: Int, partner: Int }
 
+// The first-ranked barred pair that the finished network would give no route within the stretch.
+pub data NoDetour { from: Int, to: Int }
+
 // Returns the ends of each new link, in no particular order.
-pub fn choose_links<d>(tree: SplitTree<d>, stretch: F64, existing: [Link]) -> List<(Int, Int)> {
+pub fn choose_links<d>(
+  tree: SplitTree<d>,
+  stretch: F64,
+  existing: [Link],
+  bars: Bars,
+) -> List<(Int, Int)> {
   firsts = firsts_at_positions(tree)
-  var chosen = link_repeats(firsts, existing)
+  var chosen = link_repeats(tree, existing, bars)
 
   // Points at one position now have the same routes, and a pair of positions is first ranked as
   // their first points. So from here on, those stand for the others.
@@ -26,21 +36,22 @@ pub fn choose_links<d>(tree: SplitTree<d>, stretch: F64, existing: [Link]) -> Li
   }
 
   positions = List.filled_by(firsts.size, index => index).filter(index => firsts[index] == index)
-  chosen + link_positions(tree, stretch, positions, edit detours)
+  chosen + link_positions(tree, stretch, positions, bars, edit detours)
 }
 
 fn link_positions<d>(
   tree: SplitTree<d>,
   stretch: F64,
   positions: [Int],
+  bars: Bars,
   edit detours: Detours,
 ) -> List<(Int, Int)> {
-  var partners = Partners.new(tree), turns = Heap<Turn>(), chosen = List<(Int, Int)>()
+  var partners = Partners.new(tree, bars), turns = Heap<Turn>(), chosen = List<(Int, Int)>()
   for point in positions {
     if turn_after(tree, partners, point, point) is some(turn) { turns.push(turn, is_earlier) }
   }
 
-  var last_searched: Link? = none
+  var last_searched: Link? = none, passed_over = List<Link>()
   while turns.pop(is_earlier) is some(Turn { pair, point, partner }) {
     // Once the limit overflows, any route is good enough, for this pair and all that follow.
     limit = limit_for(pair.distance, stretch)
@@ -48,18 +59,35 @@ fn link_positions<d>(
     if is_unlimited and detours.join_count == positions.size - 1 { break }
 
     // Both of its ends may have asked for a pair, and routes have been found since they did.
+    firsts = Link { from: min(point, partner), to: max(point, partner), distance: pair.distance }
     if last_searched != pair and not partners.rules_out(tree, point, partner) {
       last_searched = pair
-      length = detours.find(tree.points, pair.from, pair.to, limit) else {
-        detours.add(pair)
+      var route = detours.find(tree.points, firsts.from, firsts.to, limit)
+      if route is none and not bars.has(pair.from, pair.to) {
+        detours.add(firsts)
         chosen.push((pair.from, pair.to))
-        pair.distance
+        route = pair.distance
       }
 
-      partners.note_route(tree, pair, if is_unlimited { 0.0 } else { length / stretch })
+      if route is some(length) {
+        partners.note_route(tree, firsts, if is_unlimited { 0.0 } else { length / stretch })
+      } else if stand_in(tree, partners, bars, point, partner) is some(turn) {
+        turns.push(turn, is_earlier)
+      } else {
+        passed_over.push(pair)
+      }
     }
 
-    if turn_after(tree, partners, point, partner) is some(turn) { turns.push(turn, is_earlier) }
+    // A stand-in's turn is an extra one, and its point has already moved on.
+    if pair == firsts and turn_after(tree, partners, point, partner) is some(turn) {
+      turns.push(turn, is_earlier)
+    }
+  }
+
+  for Link { from, to, distance } in passed_over {
+    if detours.find(tree.points, from, to, limit_for(distance, stretch)) is none {
+      fail NoDetour { from, to }
+    }
   }
 
   chosen
@@ -68,6 +96,20 @@ fn link_positions<d>(
 fn turn_after<d>(tree: SplitTree<d>, partners: Partners, point: Int, last: Int) -> Turn? {
   partner = try partners.next(tree, point, last)
   Turn { pair: link_for(tree.points, point, partner), point, partner }
+}
+
+// Other points at a barred pair's positions may be linked instead. They wait for their own turn,
+// since a pair that's equally far apart may be ranked before them.
+fn stand_in<d>(
+  tree: SplitTree<d>,
+  partners: Partners,
+  bars: Bars,
+  point: Int,
+  partner: Int,
+) -> Turn? {
+  (here, there) = (tree.members(partners.leaves[point]), tree.members(partners.leaves[partner]))
+  (from, to) = try bars.first_allowed(here, there)
+  Turn { pair: link_for(tree.points, from, to), point, partner }
 }
 
 fn is_earlier(a: Turn, b: Turn) -> Bool { ranks_before(a.pair, b.pair) }
@@ -93,15 +135,41 @@ fn firsts_at_positions<d>(tree: SplitTree<d>) -> List<Int> {
   firsts
 }
 
-// Links each position's first point to the others there. Only links of length 0 can spare one.
-fn link_repeats(firsts: [Int], existing: [Link]) -> List<(Int, Int)> {
+// Joins the points at each position. Only links of length 0 can spare a link there, or be a detour.
+fn link_repeats<d>(tree: SplitTree<d>, existing: [Link], bars: Bars) -> List<(Int, Int)> {
   var joined = UnionFind.new(), chosen = List<(Int, Int)>()
   for link in existing {
     if link.distance == 0.0 { _ = joined.union(link.from, link.to) }
   }
 
-  for index, first in firsts {
-    if joined.union(first, index) { chosen.push((first, index)) }
+  var cut_off = List<(Int, Int)>()
+  for leaf in tree.repeats() {
+    members = tree.members(leaf).sorted()
+    chosen.extend(link_members(members, bars, edit joined))
+    if members.first_where(other => joined.find(other) != joined.find(members[0])) is some(other) {
+      cut_off.push((members[0], other))
+    }
+  }
+
+  if cut_off.min() is some((from, to)) { fail NoDetour { from, to } }
+  chosen
+}
+
+// Goes through the pairs at one position in ranked order. Without bars, the first point is linked
+// to all of the others, and nothing is left for them to try.
+fn link_members(members: [Int], bars: Bars, edit joined: UnionFind) -> List<(Int, Int)> {
+  var chosen = List<(Int, Int)>(), apart = List<Int>()
+  for at, from in members {
+    // A point that's joined to the one before it need only try those which that one couldn't reach.
+    if at == 0 or joined.find(from) != joined.find(members[at - 1]) {
+      apart = copy members[at + 1..]
+    }
+
+    for to in apart {
+      if not bars.has(from, to) and joined.union(from, to) { chosen.push((from, to)) }
+    }
+
+    apart.retain(to => joined.find(to) != joined.find(from))
   }
 
   chosen

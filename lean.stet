@@ -39,13 +39,40 @@ pub fn Cover.lean_network<d>(self, stretch: F64, existing: [(Int, Int)]) -> Lean
     is_ranked(points, result.existing_links) and is_ranked(points, result.new_links)
   }
 
+  @lean_network_with_bars(stretch, existing, []) catch BarProblem { never }
+}
+
+// The same, but a barred pair is passed over when its turn comes. It's two indexes, in either
+// order, and may be listed again. It still needs a route within the stretch, so the call fails if
+// the finished network wouldn't give it one.
+pub fn Cover.lean_network_with_bars<d>(
+  self,
+  stretch: F64,
+  existing: [(Int, Int)],
+  barred: [(Int, Int)],
+) -> LeanNetwork fails Problem | BarProblem {
   if not (stretch > 1.0 and stretch.is_finite()) { fail :bad_stretch(stretch) }
   for (a, b) in existing {
     if not are_two_points(@points().size, a, b) { fail :bad_link(a, b) }
   }
 
+  for (a, b) in barred {
+    if not are_two_points(@points().size, a, b) { fail :bad_pair(a, b) }
+  }
+
   existing_links = ranked_links(@points(), existing)
-  new_links = ranked_links(@points(), greedy.choose_links(@tree, stretch, existing_links))
+  chosen = greedy.choose_links(
+    @tree,
+    stretch,
+    existing_links,
+    Bars.new(barred),
+  ) catch greedy.NoDetour { from, to } {
+    (a, b) = barred.first_where(pair => pair == (from, to) or pair == (to, from))
+      else panic("a pair that isn't barred has no route")
+    fail :no_detour(a, b)
+  }
+
+  new_links = ranked_links(@points(), chosen)
   map = RoadMap.new(@points().size, existing_links + new_links)
   LeanNetwork { stretch, existing_links, new_links, map }
 }

@@ -2,6 +2,7 @@
 // the lowest index of its points.
 
 import ./allpairs { Link }
+import ./bars { Bars }
 import ./geometry { Bounds }
 import ./shadows { Shadow, View }
 import ./split_tree { NodeId, SplitTree }
@@ -15,10 +16,14 @@ pub type Partners {
   // The root is its own parent.
   parents: List<NodeId>,
   // For each position, its leaf.
-  leaves: List<NodeId>,
+  pub readonly leaves: List<NodeId>,
   // For each node, routes that begin at one of its points, and that all of them can use. Without
   // that, each point at the edge of a town would search the whole town for the way out.
   known: List<List<KnownRoute>>,
+  // A shadow takes it that shorter pairs have their routes, which a barred pair may not. Each of
+  // those shares an end with the pair that's ruled out. So these points go without shadows, and ask
+  // for any pair that its other end wrongly rules out.
+  barred_points: Set<Int>,
 }
 
 // The cost is at least the route's length over the stretch.
@@ -28,7 +33,7 @@ data KnownRoute { from: Int, to: Int, cost: F64 }
 // ties go by the other's index.
 data Prospect { gap: F64, first: Int, id: NodeId }
 
-pub fn Partners.new<d>(tree: SplitTree<d>) -> Partners {
+pub fn Partners.new<d>(tree: SplitTree<d>, bars: Bars) -> Partners {
   var firsts = List.filled(tree.nodes.size, 0), parents = List.filled(tree.nodes.size, NodeId(0))
   var leaves = List.filled(tree.points.size, NodeId(0))
   for id in reverse from_the_top(tree) {
@@ -42,7 +47,11 @@ pub fn Partners.new<d>(tree: SplitTree<d>) -> Partners {
     }
   }
 
-  Partners { firsts, parents, leaves, known: List.filled(tree.nodes.size, List<KnownRoute>()) }
+  var barred_points = Set<Int>()
+  for (a, b) in bars.pairs { barred_points.extend([a, b]) }
+
+  known = List.filled(tree.nodes.size, List<KnownRoute>())
+  Partners { firsts, parents, leaves, known, barred_points }
 }
 
 // Returns the tree's nodes, with each before its halves.
@@ -122,6 +131,8 @@ fn is_better(a: Prospect, b: Prospect) -> Bool {
 }
 
 fn Partners.shadows_from<d>(self, tree: SplitTree<d>, point: Int) -> List<Shadow<d>> {
+  if @barred_points.has(point) { return [] }
+
   here = tree.points[point]
   var cast = List<Shadow<d>>(), id = @leaves[point]
   loop {

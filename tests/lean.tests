@@ -8,7 +8,7 @@ pub fn box(separation: F64 = 6.0) -> Cover<2> {
 
 pub fn line_with_repeats() -> Cover<1> { Cover<1>.new([[5.0], [0.0], [5.0], [9.0], [5.0]], 6.0) }
 
-fn listed(links: [Link]) -> Text {
+pub fn listed(links: [Link]) -> Text {
   links.map(link => "{link.from}-{link.to} ({link.distance})").join(", ")
 }
 
