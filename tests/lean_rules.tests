@@ -86,7 +86,7 @@ fn compare<d>(cover: Cover<d>, stretch: F64, existing: [(Int, Int)]) {
   expect network.new_links == plain.new_links
 }
 
-fn check_stretch<d>(points: [[F64; d]], network: LeanNetwork) {
+pub fn check_stretch<d>(points: [[F64; d]], network: LeanNetwork) {
   links = network.existing_links + network.new_links
   allowed = min(network.stretch * (1.0 + 1e-12), F64.max_value())
   for from in 0..points.size {
@@ -96,7 +96,7 @@ fn check_stretch<d>(points: [[F64; d]], network: LeanNetwork) {
   }
 }
 
-fn check_each_new_link_is_needed(point_count: Size, network: LeanNetwork) {
+pub fn check_each_new_link_is_needed(point_count: Size, network: LeanNetwork) {
   for link in network.new_links {
     others = network.existing_links + network.new_links.filter(other => other != link)
     route = routes_from(link.from, point_count, others)[link.to]

@@ -3,26 +3,43 @@
 import allpairs { Link }
 import ./brute_force { all_links }
 
-pub data PlainNetwork { existing_links: List<Link>, new_links: List<Link> }
+// If the finished network leaves any barred pairs with no route within the stretch, `no_detour` is
+// the first-ranked of them.
+pub data PlainNetwork { existing_links: List<Link>, new_links: List<Link>, no_detour: Link? }
 
-pub fn lean_network<d>(points: [[F64; d]], stretch: F64, existing: [(Int, Int)]) -> PlainNetwork {
+pub fn lean_network<d>(
+  points: [[F64; d]],
+  stretch: F64,
+  existing: [(Int, Int)],
+  barred: [(Int, Int)] = [],
+) -> PlainNetwork {
   ranked = all_links(points).sorted_by(pair => (pair.distance, pair.from, pair.to))
-  existing_links = ranked.filter(pair => {
-    existing.has((pair.from, pair.to)) or existing.has((pair.to, pair.from))
-  })
+  existing_links = ranked.filter(pair => is_listed(existing, pair))
 
   var links = copy existing_links
   for pair in ranked {
-    // A sum's last digit depends on the end that it starts from, which the rules leave open. Like
-    // the package, this starts from the position that's listed first.
-    is_forward =
-      points.first_where(p => p == points[pair.from] or p == points[pair.to]) == points[pair.from]
-    (from, to) = if is_forward { (pair.from, pair.to) } else { (pair.to, pair.from) }
-    route = routes_from(from, points.size, links)[to]
-    if not is_within(route, stretch, pair.distance) { links.push(pair) }
+    if not is_listed(barred, pair) and not has_route(points, stretch, links, pair) {
+      links.push(pair)
+    }
   }
 
-  PlainNetwork { existing_links, new_links: copy links[existing_links.size..] }
+  no_detour = ranked.first_where(
+    pair => is_listed(barred, pair) and not has_route(points, stretch, links, pair)
+  )
+  PlainNetwork { existing_links, new_links: copy links[existing_links.size..], no_detour }
+}
+
+pub fn is_listed(pairs: [(Int, Int)], link: Link) -> Bool {
+  pairs.has((link.from, link.to)) or pairs.has((link.to, link.from))
+}
+
+fn has_route<d>(points: [[F64; d]], stretch: F64, links: [Link], pair: Link) -> Bool {
+  // A sum's last digit depends on the end that it starts from, which the rules leave open. Like the
+  // package, this starts from the position that's listed first.
+  is_forward =
+    points.first_where(p => p == points[pair.from] or p == points[pair.to]) == points[pair.from]
+  (from, to) = if is_forward { (pair.from, pair.to) } else { (pair.to, pair.from) }
+  is_within(routes_from(from, points.size, links)[to], stretch, pair.distance)
 }
 
 // Whether there's a route, and it's at most the stretch times the distance.
