@@ -1,11 +1,16 @@
 // Finds, for one position at a time, the next other that it may need a link to. A position goes by
 // the lowest index of its points.
+//
+// A shadow takes it that two shorter pairs have their routes: the point and the known route's
+// start, and that route's end and the partner. A barred pair may have none. So a position that has
+// bars doesn't rely on one. The others can take no notice of bars: if one wrongly rules out a
+// partner, that partner has a bar, and asks for the pair from its own end.
 
 import ./allpairs { Link }
 import ./bars { Bars }
 import ./geometry { Bounds }
 import ./shadows { Shadow, View }
-import ./split_tree { NodeId, SplitTree }
+import ./split_tree { Node, NodeId, SplitTree }
 
 // A cluster shares a route if the route's ends are this many times as far apart as it's wide.
 const least_ratio_to_share = 8.0
@@ -20,14 +25,16 @@ pub type Partners {
   // For each node, routes that begin at one of its points, and that all of them can use. Without
   // that, each point at the edge of a town would search the whole town for the way out.
   known: List<List<KnownRoute>>,
-  // A shadow takes it that shorter pairs have their routes, which a barred pair may not. Each of
-  // those shares an end with the pair that's ruled out. So these points go without shadows, and ask
-  // for any pair that its other end wrongly rules out.
-  barred_points: Set<Int>,
+  // For each position whose first point is barred from others', where those are in the tree's
+  // order. These slots are sorted.
+  barred_slots: Map<Int, List<u32>>,
 }
 
 // The cost is at least the route's length over the stretch.
 data KnownRoute { from: Int, to: Int, cost: F64 }
+
+// A known route's shadow, and the position where that route ends.
+data Cast<d> { shadow: Shadow<d>, end: Int }
 
 // A node, and the best rank that a pair with one of its points could have. For one point's pairs,
 // ties go by the other's index.
@@ -47,11 +54,18 @@ pub fn Partners.new<d>(tree: SplitTree<d>, bars: Bars) -> Partners {
     }
   }
 
-  var barred_points = Set<Int>()
-  for (a, b) in bars.pairs { barred_points.extend([a, b]) }
+  var barred_slots = Map<Int, List<u32>>()
+  for (a, b) in bars.pairs {
+    // A bar on any later points leaves the two positions free to be linked by their first ones.
+    if firsts[leaves[a]] != a or firsts[leaves[b]] != b { continue }
+    barred_slots.get_or_insert(a, []).push(tree.nodes[leaves[b]].start)
+    barred_slots.get_or_insert(b, []).push(tree.nodes[leaves[a]].start)
+  }
+
+  for _, edit slots in barred_slots { slots.sort() }
 
   known = List.filled(tree.nodes.size, List<KnownRoute>())
-  Partners { firsts, parents, leaves, known, barred_points }
+  Partners { firsts, parents, leaves, known, barred_slots }
 }
 
 // Returns the tree's nodes, with each before its halves.
@@ -86,14 +100,14 @@ pub fn Partners.rules_out<d>(self, tree: SplitTree<d>, point: Int, other: Int) -
   (here, there) = (tree.points[point], tree.points[other])
   distance = geometry.distance(here, there)
   view = View.new(here, Bounds.around(there), distance, distance)
-  @shadows_from(tree, point).any(shadow => shadow.hides(view))
+  @is_hidden(point, @shadows_from(tree, point), view, tree.nodes[@leaves[other]])
 }
 
 // Returns the first position that's ranked after `last` as a partner for `point`, and that the
 // known routes don't rule out. To begin, pass the point itself.
 pub fn Partners.next<d>(self, tree: SplitTree<d>, point: Int, last: Int) -> Int? {
   here = tree.points[point]
-  (spot, cast) = (Bounds.around(here), @shadows_from(tree, point))
+  (spot, casts) = (Bounds.around(here), @shadows_from(tree, point))
   done = Prospect { gap: geometry.distance(here, tree.points[last]), first: last, id: 0 }
 
   var best: Prospect? = none, pending: List<Prospect> = [@prospect(tree, spot, 0)]
@@ -107,7 +121,7 @@ pub fn Partners.next<d>(self, tree: SplitTree<d>, point: Int, last: Int) -> Int?
     // A box that's wide for its gap is seldom in one shadow.
     if 2.0 * prospect.gap > node.width {
       view = View.new(here, node.bounds, prospect.gap, reach)
-      if cast.any(shadow => shadow.hides(view)) { continue }
+      if @is_hidden(point, casts, view, node) { continue }
     }
 
     if node.is_leaf() {
@@ -130,19 +144,34 @@ fn is_better(a: Prospect, b: Prospect) -> Bool {
   if a.gap != b.gap { a.gap < b.gap } else { a.first < b.first }
 }
 
-fn Partners.shadows_from<d>(self, tree: SplitTree<d>, point: Int) -> List<Shadow<d>> {
-  if @barred_points.has(point) { return [] }
+// Whether one of a point's shadows rules out all of a node, which it has this view of.
+fn Partners.is_hidden<d>(self, point: Int, casts: [Cast<d>], view: View<d>, node: Node<d>) -> Bool {
+  casts.any(cast => {
+    cast.shadow.hides(view) and not (@barred_slots.has(point) and @has_bar_into(cast.end, node))
+  })
+}
 
+// Whether a position is barred from any in a node.
+fn Partners.has_bar_into<d>(self, point: Int, node: Node<d>) -> Bool {
+  slots = @barred_slots.get(point) else return false
+  slots.get(slots.partition_point(slot => slot < node.start)) is some(slot) and slot < node.end
+}
+
+fn Partners.shadows_from<d>(self, tree: SplitTree<d>, point: Int) -> List<Cast<d>> {
   here = tree.points[point]
-  var cast = List<Shadow<d>>(), id = @leaves[point]
+  var casts = List<Cast<d>>(), id = @leaves[point]
   loop {
     for route in @known[id] {
+      if @has_bar_into(point, tree.nodes[@leaves[route.from]]) { continue }
+
       // Getting to the route's start is a pair that's ranked before any in the shadow.
       cost = geometry.distance(here, tree.points[route.from]) + route.cost
-      if Shadow.of(here, tree.points[route.to], cost) is some(shadow) { cast.push(shadow) }
+      if Shadow.of(here, tree.points[route.to], cost) is some(shadow) {
+        casts.push(Cast { shadow, end: route.to })
+      }
     }
 
-    if id == 0 { return cast }
+    if id == 0 { return casts }
     id = @parents[id]
   }
 }

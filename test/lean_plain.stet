@@ -1,10 +1,11 @@
 // Compares lean networks, link for link, with a plain version. It uses more points than the
 // unoptimized tests can, since it takes many for whole clusters to be ruled out or to share routes.
 
-import allpairs { Cover, Link, distance }
+import allpairs { BarProblem, Cover, Link, distance }
+import random
 import ../bench/lean/shapes
 import ../bench/surveys/loads
-import ./searches { add_link, neighbors_of, routes_from }
+import ./searches { add_link, neighbors_of, routes_from, two_links_apart }
 
 const point_count = 900
 
@@ -35,18 +36,61 @@ fn compare<d>(name: Str, points: [[F64; d]], stretch: F64) {
   pairs.sort_by(pair => pair.distance)
   for existing in [List<(Int, Int)>(), shapes.random_links(points.size, 60)] {
     network = cover.lean_network(stretch, existing)
-    if network.new_links != plain_links(pairs, stretch, network.existing_links) {
+    if network.new_links != plain_links(pairs, stretch, network.existing_links, Set()) {
       panic("{name}, at stretch {stretch} with {existing.size} links, isn't the plain network")
     }
+  }
+
+  // At a lower stretch, lifting the bars takes dozens of rounds. tests/bar_rules.tests has those.
+  if stretch >= 2.0 and not agrees_on_bars(cover, pairs, stretch) {
+    panic("{name}, at stretch {stretch} with bars, isn't the plain network")
+  }
+}
+
+// Bars a third of the links, and of the pairs that are likeliest to replace them. It then lifts the
+// bars that are left with no detour, until the rest are accepted.
+fn agrees_on_bars<d>(cover: Cover<d>, ranked: [Link], stretch: F64) -> Bool {
+  existing = shapes.random_links(point_count, 10)
+  unbarred = cover.lean_network(stretch, existing)
+  nearby = unbarred.new_links.map(link => (link.from, link.to))
+    + two_links_apart(neighbors_of(point_count, unbarred.new_links))
+
+  var rng = random.new(1)
+  var barred = Set.of(nearby.filter(_ => rng.below(3) == 0))
+  loop {
+    links = plain_links(ranked, stretch, unbarred.existing_links, barred)
+    neighbors = neighbors_of(point_count, links + copy unbarred.existing_links)
+    routes = List.filled_by(point_count, from => routes_from(from, neighbors))
+    stranded = ranked
+      .filter(pair => routes[pair.from][pair.to] > stretch * pair.distance)
+      .map(pair => (pair.from, pair.to))
+
+    network = cover.lean_network_with_bars(
+      stretch,
+      existing,
+      barred.keys(),
+    ) catch BarProblem.no_detour(a, b) {
+      if stranded.first() != (a, b) { return false }
+      barred.remove_all(Set.of(stranded))
+      continue
+    }
+
+    return stranded.is_empty() and network.new_links == links
   }
 }
 
 // Goes through every pair. Routes only get shorter, so an earlier search may already settle one.
-fn plain_links(ranked: [Link], stretch: F64, existing: [Link]) -> List<Link> {
+fn plain_links(
+  ranked: [Link],
+  stretch: F64,
+  existing: [Link],
+  barred: Set<(Int, Int)>,
+) -> List<Link> {
   var neighbors = neighbors_of(point_count, existing), links = List<Link>()
   var known = List.filled(point_count, List.filled(point_count, F64.infinity()))
   for pair in ranked {
     if known[pair.from][pair.to] <= stretch * pair.distance { continue }
+    if barred.has((pair.from, pair.to)) { continue }
 
     known[pair.from] = routes_from(pair.from, neighbors)
     if known[pair.from][pair.to] > stretch * pair.distance {

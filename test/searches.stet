@@ -16,6 +16,20 @@ pub fn add_link(edit neighbors: Neighbors, link: Link) {
   neighbors[link.to].push((link.from, link.distance))
 }
 
+// Returns the pairs that are two links apart, and have no link of their own.
+pub fn two_links_apart(neighbors: Neighbors) -> List<(Int, Int)> {
+  var pairs = Set<(Int, Int)>()
+  for from, steps in neighbors {
+    for (middle, _) in steps {
+      for (to, _) in neighbors[middle] {
+        if from < to and not steps.any(step => step.0 == to) { pairs.add((from, to)) }
+      }
+    }
+  }
+
+  pairs.into_list()
+}
+
 // Dijkstra's algorithm.
 pub fn routes_from(source: Int, neighbors: Neighbors) -> List<F64> {
   var routes = List.filled(neighbors.size, F64.infinity()), frontier = Heap<(F64, Int)>()
