@@ -4,7 +4,7 @@ import allpairs { Cover, Link, distance }
 import random
 import ../bench/lean/shapes
 import ../bench/surveys/loads
-import ./searches { Neighbors, is_shorter, neighbors_of, routes_from }
+import ./searches { has_detour, neighbors_of, routes_from }
 
 const many = 100_000
 
@@ -54,21 +54,4 @@ fn check_rules<d>(points: [[F64; d]]) -> List<Link> {
   }
 
   copy network.new_links
-}
-
-// Whether the link's ends have a route within the limit that doesn't use it.
-fn has_detour(link: Link, neighbors: Neighbors, limit: F64) -> Bool {
-  var seen = Set<Int>(), frontier = Heap<(F64, Int)>()
-  frontier.push((0.0, link.from), is_shorter)
-  while frontier.pop(is_shorter) is some((length, index)) {
-    if index == link.to { return true }
-    if not seen.add(index) { continue }
-    for (next, step) in neighbors[index] {
-      if length + step <= limit and (index, next) != (link.from, link.to) {
-        frontier.push((length + step, next), is_shorter)
-      }
-    }
-  }
-
-  false
 }

@@ -48,4 +48,21 @@ pub fn routes_from(source: Int, neighbors: Neighbors) -> List<F64> {
   routes
 }
 
-pub fn is_shorter(a: (F64, Int), b: (F64, Int)) -> Bool { a.0 < b.0 }
+// Whether the link's ends have a route within the limit that doesn't use it.
+pub fn has_detour(link: Link, neighbors: Neighbors, limit: F64) -> Bool {
+  var seen = Set<Int>(), frontier = Heap<(F64, Int)>()
+  frontier.push((0.0, link.from), is_shorter)
+  while frontier.pop(is_shorter) is some((length, index)) {
+    if index == link.to { return true }
+    if not seen.add(index) { continue }
+    for (next, step) in neighbors[index] {
+      if length + step <= limit and (index, next) != (link.from, link.to) {
+        frontier.push((length + step, next), is_shorter)
+      }
+    }
+  }
+
+  false
+}
+
+fn is_shorter(a: (F64, Int), b: (F64, Int)) -> Bool { a.0 < b.0 }

@@ -1,7 +1,7 @@
 // Times lean networks and their routes, and panics if a size that README.md promises takes half a
 // minute. It runs for about three minutes.
 
-import allpairs { Cover }
+import allpairs { BarProblem, Cover }
 import random
 import ../surveys/loads
 import ./shapes
@@ -20,6 +20,9 @@ fn main() {
     measure<2>("a stray point", even + [[F64.max_value(), F64.max_value()]]),
     measure("long existing links", even, existing: shapes.random_links(many, many)),
     measure("3 dimensions", shapes.even<3>(20_000)),
+    measure_bars("on long pairs", even, shapes.random_links(many, 1000)),
+    measure_bars("on links", even, some_links(even)),
+    measure_bars("on one point", even, List.filled_by(1000, at => (0, at + 1))),
   ]
 
   if promised.any(time => time >= 30s) { panic("a promised size took half a minute") }
@@ -32,6 +35,28 @@ fn main() {
   _ = measure("stretch 1.1", even, stretch: 1.1)
   _ = measure("a grid at stretch root 2", shapes.grid(100, 100), stretch: 2.0.sqrt())
   _ = measure("subnormal", shapes.scaled(even[..1000], 1e-310))
+}
+
+// A refusal is timed too.
+fn measure_bars(name: Str, points: [[F64; 2]], barred: [(Int, Int)]) -> Duration {
+  start = Clock.monotonic()
+  cover = Cover<2>.new(copy points, 1.0)
+  outcome: Text = {
+    "{cover.lean_network_with_bars(2.0, [], barred).new_links.size.with_commas()} new links"
+  } catch BarProblem {
+    "refused"
+  }
+
+  time = Clock.monotonic() - start
+  Console.print("{barred.size.with_commas()} bars {name}, {points.size.with_commas()} points")
+  Console.print("  {outcome}, in {time.ms()} ms")
+  time
+}
+
+// Returns a thousand of the points' new links, of all lengths.
+fn some_links(points: [[F64; 2]]) -> List<(Int, Int)> {
+  links = Cover<2>.new(copy points, 1.0).lean_network(2.0, []).new_links
+  List.filled_by(1000, at => links[at * links.size / 1000]).map(link => (link.from, link.to))
 }
 
 // Returns the longer of the times for the network and for a thousand routes.
