@@ -24,6 +24,8 @@ pub fn choose_links<d>(
   existing: [Link],
   bars: Bars,
 ) -> List<(Int, Int)> {
+  claim if succeeds { bars.allow(result) }
+
   firsts = firsts_at_positions(tree)
   var chosen = link_repeats(tree, existing, bars)
 
@@ -46,6 +48,8 @@ fn link_positions<d>(
   bars: Bars,
   edit detours: Detours,
 ) -> List<(Int, Int)> {
+  claim if succeeds { bars.allow(result) }
+
   var partners = Partners.new(tree, bars), turns = Heap<Turn>(), chosen = List<(Int, Int)>()
   for point in positions {
     if turn_after(tree, partners, point, point) is some(turn) { turns.push(turn, is_earlier) }
@@ -107,8 +111,8 @@ fn stand_in<d>(
   point: Int,
   partner: Int,
 ) -> Turn? {
-  (here, there) = (tree.members(partners.leaves[point]), tree.members(partners.leaves[partner]))
-  (from, to) = try bars.first_allowed(here, there)
+  (from, to) =
+    try bars.first_allowed(partners.members(tree, point), partners.members(tree, partner))
   Turn { pair: link_for(tree.points, from, to), point, partner }
 }
 
@@ -137,6 +141,8 @@ fn firsts_at_positions<d>(tree: SplitTree<d>) -> List<Int> {
 
 // Joins the points at each position. Only links of length 0 can spare a link there, or be a detour.
 fn link_repeats<d>(tree: SplitTree<d>, existing: [Link], bars: Bars) -> List<(Int, Int)> {
+  claim if succeeds { bars.allow(result) }
+
   var joined = UnionFind.new(), chosen = List<(Int, Int)>()
   for link in existing {
     if link.distance == 0.0 { _ = joined.union(link.from, link.to) }
@@ -158,6 +164,8 @@ fn link_repeats<d>(tree: SplitTree<d>, existing: [Link], bars: Bars) -> List<(In
 // Goes through the pairs at one position in ranked order. Without bars, the first point is linked
 // to all of the others, and nothing is left for them to try.
 fn link_members(members: [Int], bars: Bars, edit joined: UnionFind) -> List<(Int, Int)> {
+  claim bars.allow(result)
+
   var chosen = List<(Int, Int)>(), apart = List<Int>()
   for at, from in members {
     // A point that's joined to the one before it need only try those which that one couldn't reach.

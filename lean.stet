@@ -19,12 +19,10 @@ pub data ShortestRoute { points: List<Int>, length: F64 }
 pub fn Cover.lean_network<d>(self, stretch: F64, existing: [(Int, Int)]) -> LeanNetwork
     fails Problem {
   spec points = @points()
-  spec first_bad =
-    existing.first_where(((a, b)) => { a == b or min(a, b) < 0 or max(a, b) >= points.size })
 
   claim if not (1.0 < stretch < F64.infinity()) {
     fails :bad_stretch(given) and identical(given, stretch)
-  } else if first_bad is some(bad) {
+  } else if first_bad_pair(points.size, existing) is some(bad) {
     fails :bad_link(a, b) and (a, b) == bad
   } else {
     succeeds
@@ -51,6 +49,33 @@ pub fn Cover.lean_network_with_bars<d>(
   existing: [(Int, Int)],
   barred: [(Int, Int)],
 ) -> LeanNetwork fails Problem | BarProblem {
+  spec points = @points()
+
+  claim if not (1.0 < stretch < F64.infinity()) {
+    fails :bad_stretch(given) and identical(given, stretch)
+  } else if first_bad_pair(points.size, existing) is some(bad) {
+    fails :bad_link(a, b) and (a, b) == bad
+  } else if first_bad_pair(points.size, barred) is some(bad) {
+    fails :bad_pair(a, b) and (a, b) == bad
+  } else {
+    succeeds or (fails :no_detour(a, b) and barred.has((a, b)))
+  }
+
+  claim if succeeds {
+    every link in result.new_links {
+      every pair in barred { not has_ends(link, pair.0, pair.1) }
+    }
+  }
+
+  claim if succeeds {
+    result.stretch == stretch and result.point_count() == points.size
+  }
+
+  claim if succeeds { are_links_for(result.existing_links, existing) }
+  claim if succeeds {
+    is_ranked(points, result.existing_links) and is_ranked(points, result.new_links)
+  }
+
   if not (stretch > 1.0 and stretch.is_finite()) { fail :bad_stretch(stretch) }
   for (a, b) in existing {
     if not are_two_points(@points().size, a, b) { fail :bad_link(a, b) }
@@ -135,6 +160,10 @@ fn rank(edit links: List<Link>) {
 }
 
 pub spec fn LeanNetwork.point_count(self) -> Int { @map.steps.size }
+
+pub spec fn first_bad_pair(point_count: Int, pairs: [(Int, Int)]) -> (Int, Int)? {
+  pairs.first_where(((a, b)) => { a == b or min(a, b) < 0 or max(a, b) >= point_count })
+}
 
 // Each link has its points' distance, and is ranked before all that follow it, so none repeats.
 pub spec fn is_ranked<d>(points: [[F64; d]], links: [Link]) -> Bool {

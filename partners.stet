@@ -21,7 +21,7 @@ pub type Partners {
   // The root is its own parent.
   parents: List<NodeId>,
   // For each position, its leaf.
-  pub readonly leaves: List<NodeId>,
+  leaves: List<NodeId>,
   // For each node, routes that begin at one of its points, and that all of them can use. Without
   // that, each point at the edge of a town would search the whole town for the way out.
   known: List<List<KnownRoute>>,
@@ -78,6 +78,13 @@ fn from_the_top<d>(tree: SplitTree<d>) -> List<NodeId> {
   }
 
   ids
+}
+
+// Returns all of the points at a position.
+pub fn Partners.members<d>(self, tree: SplitTree<d>, point: Int) -> [Int] {
+  require @leaves[point] < tree.nodes.size
+
+  tree.members(@leaves[point])
 }
 
 // Remembers that a pair has a route whose length over the stretch is at most `cost`.
