@@ -88,3 +88,20 @@ test "points at one position need a detour of length 0" {
   expect listed(line_with_repeats().lean_network_with_bars(2.0, [(2, 4)], barred[4..]).new_links)
     == "0-2 (0), 0-3 (4), 0-1 (5)"
 }
+
+// This only compiles while `lean_network` fails with just these cases.
+fn outcome_of(stretch: F64) -> Str {
+  _ = box().lean_network(stretch, []) catch problem {
+    return match problem {
+      :bad_stretch(_) | :bad_link(_, _) => "refused"
+      :bad_separation(_) | :not_finite(_) | :too_many_points | :nan_radius => "another call's"
+      :separation_too_small_for_network(_) | :no_such_point(_) => "another call's"
+    }
+  }
+
+  "planned"
+}
+
+test "a program that knows nothing of bars still handles every failure" {
+  expect outcome_of(2.0) == "planned" and outcome_of(1.0) == "refused"
+}

@@ -1,5 +1,6 @@
 import allpairs { Cover }
 import tasks
+import ./lean_rules { some_links }
 import ./samples { Layout }
 
 // A server allows each request this much, unless it's told otherwise.
@@ -39,6 +40,18 @@ test "a lean network and a route fit in the memory that their links need" {
   expect 0 < with_memory(1_000_000 + link_count * lean_bytes_per_link, () => {
     cover.lean_network(2.0, []).route(0, 1).points.size
   })
+}
+
+test "a barred pair takes no more memory than a link" {
+  set_time_limit(120s)
+  cover = Cover.new(samples.scatter<2>(:uniform, 500, 1), 1.0)
+  links = Set.of(cover.lean_network(2.0, []).new_links.map(link => (link.from, link.to)))
+  barred =
+    some_links(500, each(500, 5000), 1).filter(((a, b)) => not links.has((min(a, b), max(a, b))))
+  expect links.size
+    == with_memory(1_000_000 + (links.size + barred.size) * lean_bytes_per_link, () => {
+      cover.lean_network_with_bars(2.0, [], barred).new_links.size
+    })
 }
 
 fn check_memory<d>(points: [[F64; d]], separation: F64) {
