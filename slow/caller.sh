@@ -55,6 +55,12 @@ fn first_stop(points: [[F64; 6]], from: Int, to: Int) -> Int {
   Cover<6>.new(points, 1.0).lean_network(2.0, []).route(from, to).points[0]
 }
 
+fn first_to_lay(points: [[F64; 6]]) -> allpairs.Link? {
+  claim if succeeds and result is some(link) { not (link.from == 0 and link.to == 1) }
+
+  Cover<6>.new(points, 1.0).lean_network_with_bars(2.0, [(0, 1)], [(1, 0)]).new_links.first()
+}
+
 fn ask(cover: Cover<6>, radius: F64) -> Int {
   claim terminates
   claim never panics
@@ -82,6 +88,7 @@ fn main() {
   Console.print("{nearby(points)} {spacing(points)} {first_gap(points) else 0.0}")
   Console.print("{ask(Cover<6>.new(points, 6.0), 1.0)} {promised(points, 1.5)}")
   Console.print("{survey(points, 1.5, 1.0)} {first_stop(points, 1, 0)}")
+  Console.print("{first_to_lay(points) is none}")
 }
 END
 
