@@ -37,6 +37,7 @@ demo/main.stet is a larger example, which `stet build demo/main.stet -o tmp/demo
 | `pair_count()`, `pair(at)` | Each pair's two lists of points, and bounds on the distances between them. |
 | `network()` | Links whose routes are at most (s + 2) / (s - 2) times the straight distance. It fails unless s is above 2. |
 | `lean_network(t, existing)` | Your existing links, and new ones so that routes are at most t times the straight distance, with none to spare. It fails unless t is finite and above 1, and each existing link joins two of the points. |
+| `lean_network_with_bars(t, existing, barred)` | The same, with no new link for any barred pair. It also fails unless each barred pair is two of the points, and still gets a route within the stretch. |
 | `route(from, to)`, on a lean network | The shortest route's points and length. It fails if either end is out of range. |
 | `closest_pair()` | The closest two points, exactly. |
 | `diameter()` | Two far-apart points, and an upper bound that's at most 1 + 2/s times their distance. |
@@ -105,6 +106,45 @@ The last two take a search for each such pair, so their times grow faster than t
 points. If you limit memory, allow 1,000 bytes for each link and 1 MB more, besides the cover. That's
 for up to three dimensions at stretch 2, and four took up to 1,500.
 
+### Barring a pair
+If there's a link that you can't lay, bar its pair of indexes, in either order.
+
+```stet
+import geometry/allpairs { BarProblem, Cover }
+
+fn main() {
+  sites: List<[F64; 2]> = [[0.0, 0.0], [3.0, 0.0], [3.0, 4.0], [0.0, 4.0]]
+  cover = Cover.new(sites, 1.0)
+
+  // There are no existing links, and a railway lies between 3 and 0.
+  network = cover.lean_network_with_bars(2.5, [], [(3, 0)])
+  for link in network.new_links { Console.print("lay {link.from}-{link.to}") }  // 0-1, 2-3, 1-2
+
+  // The way round is 10, which is too long at stretch 2.
+  _ = cover.lean_network_with_bars(2.0, [], [(3, 0)]) catch BarProblem.no_detour(a, b) {
+    Console.print("no detour for {a}-{b}")  // 3-0
+  }
+}
+```
+
+A barred pair is passed over when its turn comes, and every other pair goes by the usual rule. So
+barring only pairs that would have got no new link changes nothing. A bar is on those two points
+alone, and not on others at their positions. An existing link between the two stays, and routes use
+it. A pair that's listed again counts once.
+
+The stretch and the existing links are checked first, and fail with a `Problem` as usual. The bars
+fail with a `BarProblem`, which has the pair as you wrote it:
+- `bad_pair` is the first that you listed with an index out of range, or the same point twice.
+- `no_detour` is the first-ranked that the finished network would leave with no route within the
+  stretch. The stretch is promised for barred pairs too, so you don't get that network. Raise the
+  stretch, or give links for a way round as existing ones.
+
+Expect to meet `no_detour`. Among 1,000 evenly spread points, barring one of the new links was
+refused half of the time at stretch 2, 28% at 3 and 15% at 5.
+
+With a thousand bars, 100,000 evenly spread points take about as long as with none, whether or not
+they're refused. If you limit memory, count each barred pair as a link.
+
 ## Choosing a separation
 A larger separation gives tighter answers. The number of pairs grows in step with the points, but
 also roughly as s to the power of the dimensions, so use the least that will do. A cover takes about
@@ -160,6 +200,10 @@ in six.
 - A lean network has your stretch, and just your existing links. Each of its two lists is in ranked
   order with no link twice, and each link has its points' distance. That a new link joins two of
   your points is checked on every call, and that the new links are the right ones is only tested.
+- A network from `lean_network_with_bars` has all of that too, and no new link for a pair that you
+  barred. The call refuses a wrong stretch, existing link or barred pair, in that order, and names
+  the first. Its only other failure is `no_detour`. That this names one of your barred pairs is
+  checked on every call, and that it comes just when it should is only tested.
 - A route goes between your two ends along the lean network's links, has no point twice, and has the
   length of those links. No other route is shorter. Lengths are added up as F64s, from the start.
 
@@ -179,10 +223,10 @@ laws.stet has the rules about cluster pairs as lemmas that your own proofs can c
 `separation_for_stretch` and `distance` are proved never to panic, given at least one dimension and
 a pair's index that's in range. Their loops are proved to end. That leaves out running out of
 memory, and out of stack in `Cover.new`, whose recursion stops at a depth of 32. `stet add` still
-reports about 170 unproved guards, 4 calls of `panic` and 10 loops. It only counts what a quick
+reports about 190 unproved guards, 5 calls of `panic` and 10 loops. It only counts what a quick
 check settles without the claims, so those guards still run, but none can fail in those calls. About
-60 guards, 3 panics and 7 loops belong to `lean_network` and `route`, which have no such proof.
-What's proved of those two is of the calls that return.
+80 guards, 4 panics and 7 loops belong to `lean_network`, `lean_network_with_bars` and `route`, which
+have no such proof. What's proved of those three is of the calls that return.
 
 **Only tested,** mostly against brute force, on points that include ties, repeats, and the largest and
 smallest floats:
@@ -191,7 +235,10 @@ smallest floats:
   that none is needless, and that they are exactly those of the plain version in
   tests/plain_lean.tests. test/lean_plain.stet compares 900 points of many shapes. On 100,000,
   test/lean_large.stet checks every new link, and all the routes from 20 points.
-- That `lean_network` and `route` end, and don't panic.
+- The same with barred pairs, on up to 900 points: that the links and each `no_detour` are exactly
+  the plain version's, and that bars on pairs with no new link change nothing. test/lean_bars.stet
+  checks a thousand bars among 100,000 points.
+- That `lean_network`, `lean_network_with_bars` and `route` end, and don't panic.
 - The stretch of the routes and how narrow the brackets are, outside the limits above.
 - How few the pairs and the links are, and that `separation_for_stretch` isn't larger than it needs
   to be.
