@@ -181,8 +181,9 @@ they are made again for your number of dimensions. slow/caller.sh, which is run 
 in six.
 
 **Proved for any points and any separation:**
-- `Cover.new` keeps your points. It, `network`, `count_within` and `separation_for_stretch` refuse
-  just the input that's listed above.
+- `Cover.new` keeps your points.
+- `Cover.new`, `network`, `count_within` and `separation_for_stretch` refuse just the input that's
+  listed above.
 - Two points at different positions are in exactly one cluster pair, and two at the same position are
   in none.
 - A pair's `min_distance` and `max_distance` hold for all the points that it represents, and
@@ -191,21 +192,10 @@ in six.
 - The diameter's far pair is two of your points, and no two are farther apart than its upper bound.
 - The true count of nearby pairs is between the two integers of `count_within`. They are the two that
   going through every cluster pair would give.
-- Each link joins two of your points, and has their distance. One link crosses each cluster pair, and
-  any others have length 0. There's a route between any two points.
-- The network's promised stretch is 1 + 4 / (s - 2) as F64s work it out, or the next float up. At
-  `separation_for_stretch(t)`, it's at most t.
-- `lean_network` and `route` refuse just the input that's listed above, and name the first wrong
-  value.
-- A lean network has your stretch, and just your existing links. Each of its two lists is in ranked
-  order with no link twice, and each link has its points' distance. That a new link joins two of
-  your points is checked on every call, and that the new links are the right ones is only tested.
-- A network from `lean_network_with_bars` has all of that too, and no new link for a pair that you
-  barred. The call refuses a wrong stretch, existing link or barred pair, in that order, and names
-  the first. Its only other failure is `no_detour`. That this names one of your barred pairs is
-  checked on every call, and that it comes just when it should is only tested.
-- A route goes between your two ends along the lean network's links, has no point twice, and has the
-  length of those links. No other route is shorter. Lengths are added up as F64s, from the start.
+- In `network()`, each link joins two of your points, and has their distance. One link crosses each
+  cluster pair, and any others have length 0. There's a route between any two points.
+- The stretch that `network()` promises is 1 + 4 / (s - 2) as F64s work it out, or the next float up.
+  At `separation_for_stretch(t)`, it's at most t.
 
 **Proved if no coordinate is beyond ±1e20, and never in more than 16 dimensions.** *Widening* a
 length here means multiplying it by 1 + 2/s, and adding a billionth of that and 1e-25 for rounding.
@@ -213,20 +203,37 @@ length here means multiplying it by 1 + 2/s, and adding a billionth of that and 
 - The diameter's upper bound is at most the far pair's widened distance.
 - The count's upper integer is at most the true count at the widened radius. Its lower one is at
   least the true count at any radius that widens to no more than yours.
-- Between any two points, some route is at most the promised stretch times their distance, plus a
-  millionth of that. This one also needs s to be at least 2.01, and different positions to be at least
-  1e-15 apart. The route's links are added up as F64s, in an order that the proof picks.
+- Between any two points, `network()` has a route of at most its promised stretch times their
+  distance, plus a millionth of that. This one also needs s to be at least 2.01, and different
+  positions to be at least 1e-15 apart. The route's links are added up as F64s, in an order that the
+  proof picks.
 
 laws.stet has the rules about cluster pairs as lemmas that your own proofs can cite, for any cover.
+
+**Proved of a lean network, with or without bars.** Its main promises aren't proved: that every two
+points have a route within the stretch, and that no new link is needless. Those are only tested, and
+so is that its calls end and don't panic. For the calls that return:
+- A wrong stretch, existing link or barred pair is refused, in that order, and the first is named.
+  The only other refusal is `no_detour`, and only if you gave bars. That it comes just when it
+  should is only tested.
+- A pair that you barred has no new link.
+- Its `existing_links` are just the ones that you gave, and its `stretch` is the one you asked for.
+- Each of its two lists is in ranked order with no link twice, and each link has its points' distance.
+- `route` only refuses an end that's out of range, and names the first.
+- A route goes between your two ends along the lean network's links, has no point twice, and has the
+  length of those links. No other route is shorter. Lengths are added up as F64s, from the start.
+
+Three things are checked on every call, which panics if one is false: a new link joins two of your
+points, `no_detour` names a pair that you barred, and `route` finds a route.
 
 **Panics.** `Cover.new`, `pair`, `network`, `closest_pair`, `diameter`, `count_within`,
 `separation_for_stretch` and `distance` are proved never to panic, given at least one dimension and
 a pair's index that's in range. Their loops are proved to end. That leaves out running out of
-memory, and out of stack in `Cover.new`, whose recursion stops at a depth of 32. `stet add` still
-reports about 190 unproved guards, 5 calls of `panic` and 10 loops. It only counts what a quick
-check settles without the claims, so those guards still run, but none can fail in those calls. About
-80 guards, 4 panics and 7 loops belong to `lean_network`, `lean_network_with_bars` and `route`, which
-have no such proof. What's proved of those three is of the calls that return.
+memory, and out of stack in `Cover.new`, whose recursion stops at a depth of 32.
+
+`stet add` doesn't use those proofs, so it still reports about 190 unproved guards, which are checks
+at run time, 5 calls of `panic` and 10 loops that may not end. About 80 of the guards, 4 of the
+panics and 7 of the loops belong to lean networks and their routes. The rest can't fail.
 
 **Only tested,** mostly against brute force, on points that include ties, repeats, and the largest and
 smallest floats:
@@ -238,17 +245,18 @@ smallest floats:
 - The same with barred pairs, on up to 900 points: that the links and each `no_detour` are exactly
   the plain version's, and that bars on pairs with no new link change nothing. test/lean_bars.stet
   checks a thousand bars among 100,000 points.
-- That `lean_network`, `lean_network_with_bars` and `route` end, and don't panic.
-- The stretch of the routes and how narrow the brackets are, outside the limits above.
+- The stretch of `network()`'s routes and how narrow the brackets are, outside the limits above.
 - How few the pairs and the links are, and that `separation_for_stretch` isn't larger than it needs
   to be.
-- That each call fits in the memory that this page says to allow.
+- That each call fits in the memory that this page says to allow. REVIEWS.md has a lean network that
+  doesn't.
 - That clusters are also separated by their bounding boxes in exact arithmetic.
 - That every answer, and the order of the pairs, members and links, is exactly that of the plain
   version in tests/plain.tests.
 - That the answers are the same on any number of cores. The proofs take it that Stet's parallel loops
   give what plain ones would. test/cores.sh compares one core with several.
-- More than four dimensions. The cluster pairs are tested in six, and the other answers in five.
+- More than four dimensions. The cluster pairs are tested in six, and the other answers in five, but
+  not with bars.
 
 test/large.stet also checks the rules on 100,000 points. test/surveys.stet checks every answer for up
 to 200,000 points against recorded ones, on real threads.
