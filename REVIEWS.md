@@ -51,3 +51,57 @@ from a machine where 100,000 even points at stretch 2 take 7.5 s, about twice wh
   5e-324 to 2e307, which is outside what's proved. All held, but for lengths that overflow near
   1e308. There a route's length or the diameter's upper bound is infinite.
 - The memory allowance on rings, spirals, surfaces, streets and lattices. All but bug 2's input fit.
+
+## 2027-01-09, a second review, of e5cd999
+The code is the same as above, so I looked at what that review left out, and didn't try its bugs
+again. I found no wrong answer, and no panic. I found one more bug in what a lean network costs. Here,
+100,000 even points at stretch 2 take 4.8 s.
+
+### Bugs
+**1. Barring most pairs takes minutes for a few thousand points or fewer, even if no bar matters.**
+- *Input:* a w by w grid with a spacing of 1, and `lean_network_with_bars(2.0, [], barred)`, where
+  `barred` is every pair that's more than 1 apart. That's how a user would say "no cable longer than
+  this". Or draw points evenly from a square, and bar every pair that's longer than the longest link
+  of their lean network, or every pair that it doesn't link.
+- *The right answer:* the same network as with no bars, within seconds. A plain version in C++, which
+  ranks every pair, gives it in the times below. The ticket only promises a time for a thousand bars.
+  But it sets no limit on them, and README.md's slow inputs don't include many bars.
+- *What it did:* the time grew with the cube of the points or faster, though the bars only grow with
+  the square. The links were right where I compared them, in the last four rows. In the first three,
+  I only compared their number.
+
+| Points | What's barred | Bars | With no bars | With them | Plain version |
+|-|-|-:|-:|-:|-:|
+| 20 by 20 | Longer than 1 | 79,040 | 3 ms | 2 s | 0.02 s |
+| 30 by 30 | Longer than 1 | 402,810 | 8 ms | 48 s | 0.1 s |
+| 40 by 40 | Longer than 1 | 1,276,080 | 15 ms | 525 s | 0.4 s |
+| 2,000 even | Longer than any link | 1,962,736 | 28 ms | 24 s | 1 s |
+| 4,000 even | Longer than any link | 7,918,922 | 91 ms | 218 s | 3.5 s |
+| 500 even | All but the links | 124,058 | 5 ms | 7 s | 0.03 s |
+| 1,000 even | All but the links | 498,100 | 12 ms | 86 s | 0.15 s |
+
+### For the owner to decide
+- **A hollow surface at a stretch near 1 is far slower than README.md suggests.** It lists each as
+  slow by itself, at under 20 s for 20,000 points or more. But at stretch 1.1, 1,000 random points on
+  a sphere took 31 s, and 2,000 took 199 s. At stretch 1.01, 1,000 even points in a cube took 86 s.
+  These networks have 20 to 100 links for each point, and for 1,000 points the plain version was only
+  two to four times as quick, so I don't count this as a bug.
+
+### What I tried
+- 2,098 cases of 80 to 600 points in 1 to 4 dimensions against the plain version, link for link and
+  refusal for refusal. They had ties, repeats and clusters, and up to 95% of pairs barred, or all
+  those across a railway or at some sites. After a refusal, I gave its pair as an existing link and
+  asked again. Three, on a sphere in four dimensions at stretch 1.05, ran out of their minute. The
+  rest agreed.
+- 23,688 small cases, most with bars, at scales from 5e-324 to 1.7e308 and stretches from the float
+  after 1 to 1.7e308. All agreed but 30, each of which had a comparison within a millionth.
+- That bars on pairs with no new link change nothing, on 2,633 square and triangular grids whose
+  spacings, such as 0.1, leave ties to rounding. It always held.
+- 100,000 points with towns at the corners of equilateral triangles, in rows, with missing readings,
+  with near twins, and with one site barred from all others. Each took under 11 s. A thousand bars
+  crowded into one spot, and existing links that form an earlier plan, hubs or a zigzag, fit in
+  README.md's memory too.
+- The cover's and `network()`'s memory allowances, up to 2.1 million points and 40 million pairs.
+- README.md's three examples, from a project that adds the package. One set of calls gave the same
+  answers in four tasks at once, in a canceled task, after stops for CPU time, and built as JavaScript
+  and as WebAssembly.
