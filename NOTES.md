@@ -1,12 +1,7 @@
 # Notes
 
 ## Open questions about the spec
-- **What should happen when the bars leave a barred pair with no route within the stretch?** The
-  ticket doesn't say, and such a network would break rule 7, while a link would break rule 10. So the
-  call is refused, with an error that names the pair. Barring the only two points does that, and so
-  does barring one side of the ticket's box at stretch 2. If you'd rather have the network with its
-  long way round, rule 7 needs an exception for barred pairs, and `route` one for points that are
-  cut off.
+None.
 
 ## Rules that must always hold
 1. Any two points at different positions are in exactly one cluster pair, one on each side.
@@ -18,13 +13,17 @@
 6. No two points are farther apart than the diameter's upper bound, and its lower bound is the
    distance between two of my points.
 7. Between any two points, the lean network has a route of at most my stretch times their distance.
+   That goes for barred pairs too, so I get a refusal where the bars would break it.
 8. No new link of a lean network is needless: without it, its two ends would have no such route.
 9. A route that I'm given follows the lean network's links, and no other is shorter.
 10. A pair that I bar gets no new link.
 11. If I only bar pairs that would have got no new link, I get the same network as with no bars.
+12. A draft lists just the barred pairs that it leaves with no route within the stretch.
+13. In up to three dimensions at stretch 2, a lean network fits in the memory that README.md says to
+    allow.
 
-In rules 7 to 9, rounding may decide a comparison that's within a millionth. Where the stretch times
-a distance overflows, any route is good enough.
+In rules 7 to 9 and 12, rounding may decide a comparison that's within a millionth. Where the stretch
+times a distance overflows, any route is good enough.
 
 ## Other rules
 - 0.0 and -0.0 are the same position.
@@ -43,5 +42,7 @@ a distance overflows, any route is good enough.
 - A lean network's stretch is checked first, then its existing links in order, and then its barred
   pairs in order. A refused link or pair is reported as it was first written. If both ends of a route
   are out of range, its start is reported.
+- A draft checks its input as a lean network does. If the bars wouldn't be refused, it has the lean
+  network's new links and lists no pair.
 - If routes tie, the same one is given each time, whatever order the existing links were listed in.
   The route back may be another of them.
