@@ -17,17 +17,22 @@ data Turn { pair: Link, point: Int, partner: Int }
 // The first-ranked barred pair that the finished network would give no route within the stretch.
 pub data NoDetour { from: Int, to: Int }
 
-// Returns the ends of each new link, in no particular order.
+// The ends of each new link, and each barred pair that's left with no route within the stretch.
+// They're in no particular order.
+pub data Choice { links: List<(Int, Int)>, stranded: List<(Int, Int)> }
+
+// Only a draft may strand a pair, and then only one whose points are at different positions.
 pub fn choose_links<d>(
   tree: SplitTree<d>,
   stretch: F64,
   existing: [Link],
   bars: Bars,
-) -> List<(Int, Int)> {
-  claim if succeeds { bars.allow(result) }
+  is_draft: Bool,
+) -> Choice {
+  claim if succeeds { bars.allow(result.links) }
 
   firsts = firsts_at_positions(tree)
-  var chosen = link_repeats(tree, existing, bars)
+  at_repeats = link_repeats(tree, existing, bars)
 
   // Points at one position now have the same routes, and a pair of positions is first ranked as
   // their first points. So from here on, those stand for the others.
@@ -38,7 +43,9 @@ pub fn choose_links<d>(
   }
 
   positions = List.filled_by(firsts.size, index => index).filter(index => firsts[index] == index)
-  chosen + link_positions(tree, stretch, positions, bars, edit detours)
+  Choice { links, stranded } =
+    link_positions(tree, stretch, positions, bars, is_draft, edit detours)
+  Choice { links: at_repeats + links, stranded }
 }
 
 fn link_positions<d>(
@@ -46,9 +53,10 @@ fn link_positions<d>(
   stretch: F64,
   positions: [Int],
   bars: Bars,
+  is_draft: Bool,
   edit detours: Detours,
-) -> List<(Int, Int)> {
-  claim if succeeds { bars.allow(result) }
+) -> Choice {
+  claim if succeeds { bars.allow(result.links) }
 
   var partners = Partners.new(tree, bars), turns = Heap<Turn>(), chosen = List<(Int, Int)>()
   for point in positions {
@@ -88,13 +96,18 @@ fn link_positions<d>(
     }
   }
 
+  var stranded = List<(Int, Int)>()
   for Link { from, to, distance } in passed_over {
-    if detours.find(tree.points, from, to, limit_for(distance, stretch)) is none {
-      fail NoDetour { from, to }
+    if detours.find(tree.points, from, to, limit_for(distance, stretch)) is not none { continue }
+    if not is_draft { fail NoDetour { from, to } }
+
+    // It had no stand-in, so every pair with a point at each of these positions is barred.
+    for a in partners.members(tree, from) {
+      for b in partners.members(tree, to) { stranded.push((a, b)) }
     }
   }
 
-  chosen
+  Choice { links: chosen, stranded }
 }
 
 fn turn_after<d>(tree: SplitTree<d>, partners: Partners, point: Int, last: Int) -> Turn? {

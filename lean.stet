@@ -10,6 +10,11 @@ pub type LeanNetwork {
 }
   claim identical(@map.links, @existing_links + @new_links)
 
+// The new links that the usual rule gives, and the barred pairs that those and the existing links
+// leave with no route within the stretch. Both lists are in ranked order, and each pair is as it
+// was first written. It isn't a lean network, and promises no stretch for those pairs.
+pub data LeanDraft { new_links: List<Link>, stranded_pairs: List<(Int, Int)> }
+
 // A route's points in order, with both ends and none twice, and the sum of its links' distances.
 pub data ShortestRoute { points: List<Int>, length: F64 }
 
@@ -76,6 +81,35 @@ pub fn Cover.lean_network_with_bars<d>(
     is_ranked(points, result.existing_links) and is_ranked(points, result.new_links)
   }
 
+  (existing_links, choice) = @choose_links(stretch, existing, barred, is_draft: false)
+  new_links = ranked_links(@points(), choice.links)
+  map = RoadMap.new(@points().size, existing_links + new_links)
+  LeanNetwork { stretch, existing_links, new_links, map }
+}
+
+// Shows what `lean_network_with_bars` would lay, even if it refuses to for want of a detour. This
+// only fails with `no_detour` if two points at one position would have no route of length 0.
+pub fn Cover.lean_draft<d>(
+  self,
+  stretch: F64,
+  existing: [(Int, Int)],
+  barred: [(Int, Int)],
+) -> LeanDraft fails Problem | BarProblem {
+  (_, choice) = @choose_links(stretch, existing, barred, is_draft: true)
+  LeanDraft {
+    new_links: ranked_links(@points(), choice.links),
+    stranded_pairs: as_first_written(barred, ranked_links(@points(), choice.stranded)),
+  }
+}
+
+// Checks a caller's input. Returns the existing links in ranked order, and what's chosen.
+fn Cover.choose_links<d>(
+  self,
+  stretch: F64,
+  existing: [(Int, Int)],
+  barred: [(Int, Int)],
+  is_draft: Bool,
+) -> (List<Link>, greedy.Choice) fails Problem | BarProblem {
   if not (stretch > 1.0 and stretch.is_finite()) { fail :bad_stretch(stretch) }
   for (a, b) in existing {
     if not are_two_points(@points().size, a, b) { fail :bad_link(a, b) }
@@ -86,20 +120,27 @@ pub fn Cover.lean_network_with_bars<d>(
   }
 
   existing_links = ranked_links(@points(), existing)
-  chosen = greedy.choose_links(
+  choice = greedy.choose_links(
     @tree,
     stretch,
     existing_links,
     Bars.new(barred),
+    is_draft,
   ) catch greedy.NoDetour { from, to } {
     (a, b) = barred.first_where(pair => pair == (from, to) or pair == (to, from))
       else panic("a pair that isn't barred has no route")
     fail :no_detour(a, b)
   }
 
-  new_links = ranked_links(@points(), chosen)
-  map = RoadMap.new(@points().size, existing_links + new_links)
-  LeanNetwork { stretch, existing_links, new_links, map }
+  (existing_links, choice)
+}
+
+fn as_first_written(barred: [(Int, Int)], pairs: [Link]) -> List<(Int, Int)> {
+  var written = Map<(Int, Int), (Int, Int)>()
+  for (a, b) in reverse barred { written[(min(a, b), max(a, b))] = (a, b) }
+  pairs.map(
+    pair => written.get((pair.from, pair.to)) else panic("a pair that isn't barred has no route")
+  )
 }
 
 // Returns the shortest route over both kinds of link. If several tie, it's the same one each time.

@@ -21,6 +21,7 @@ fn use_everything<d>(points: [[F64; d]], separation: F64, radius: F64) {
   _ = cover.network()
   _ = cover.lean_network(separation, []).route(0, 1)
   _ = cover.lean_network_with_bars(separation, [], [(0, 1)])
+  _ = cover.lean_draft(separation, [], [(0, 1)])
 
   // Citing a law is what has it proved at this size, so keep them all.
   proof if cover.pair_count() > 0 and cover.pair(0).left.has(0) and cover.pair(0).right.has(1) {
