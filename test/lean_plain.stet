@@ -65,6 +65,11 @@ fn agrees_on_bars<d>(cover: Cover<d>, ranked: [Link], stretch: F64) -> Bool {
       .filter(pair => routes[pair.from][pair.to] > stretch * pair.distance)
       .map(pair => (pair.from, pair.to))
 
+    if stranded.all(((a, b)) => cover.points()[a] != cover.points()[b]) {
+      draft = cover.lean_draft(stretch, existing, barred.keys())
+      if draft.new_links != links or draft.stranded_pairs != stranded { return false }
+    }
+
     network = cover.lean_network_with_bars(
       stretch,
       existing,

@@ -7,7 +7,7 @@ import ./lean_rules { Allowance, check_each_new_link_is_needed, check_stretch, s
 import ./plain_lean { is_listed }
 import ./samples { Layout, Sample }
 
-test "the links and the refusals are just those of the plain version" (
+test "the links, the refusals and the drafts are just those of the plain version" (
   sample: Sample,
   allowance: Allowance,
   existing_count: u8,
@@ -115,11 +115,20 @@ fn compare_on_links<d>(cover: Cover<d>, stretch: F64, existing: [(Int, Int)], se
 
 fn compare<d>(cover: Cover<d>, stretch: F64, existing: [(Int, Int)], barred: [(Int, Int)]) {
   plain = plain_lean.lean_network(cover.points(), stretch, existing, barred)
-  if plain.no_detour is some(link) {
+  stranded = plain.stranded.filter_map(link => barred.first_where(pair => is_listed([pair], link)))
+  if stranded.first() is some(first) {
     expect cover.lean_network_with_bars(stretch, existing, barred) fails :no_detour(a, b)
-      and barred.first_where(pair => is_listed([pair], link)) == (a, b)
+      and (a, b) == first
   } else {
     network = cover.lean_network_with_bars(stretch, existing, barred)
     expect network.existing_links == plain.existing_links and network.new_links == plain.new_links
+  }
+
+  if plain.stranded.any(link => link.distance == 0.0) {
+    expect cover.lean_draft(stretch, existing, barred) fails :no_detour(a, b)
+      and (a, b) == stranded[0]
+  } else {
+    draft = cover.lean_draft(stretch, existing, barred)
+    expect draft.new_links == plain.new_links and draft.stranded_pairs == stranded
   }
 }

@@ -3,9 +3,9 @@
 import allpairs { Link }
 import ./brute_force { all_links }
 
-// If the finished network leaves any barred pairs with no route within the stretch, `no_detour` is
-// the first-ranked of them.
-pub data PlainNetwork { existing_links: List<Link>, new_links: List<Link>, no_detour: Link? }
+// `stranded` has the barred pairs that the finished network leaves with no route within the
+// stretch.
+pub data PlainNetwork { existing_links: List<Link>, new_links: List<Link>, stranded: List<Link> }
 
 pub fn lean_network<d>(
   points: [[F64; d]],
@@ -23,10 +23,9 @@ pub fn lean_network<d>(
     }
   }
 
-  no_detour = ranked.first_where(
-    pair => is_listed(barred, pair) and not has_route(points, stretch, links, pair)
-  )
-  PlainNetwork { existing_links, new_links: copy links[existing_links.size..], no_detour }
+  stranded =
+    ranked.filter(pair => is_listed(barred, pair) and not has_route(points, stretch, links, pair))
+  PlainNetwork { existing_links, new_links: copy links[existing_links.size..], stranded }
 }
 
 pub fn is_listed(pairs: [(Int, Int)], link: Link) -> Bool {
