@@ -1,5 +1,6 @@
 // Points and existing links of several shapes. Each function gives the same ones on every call.
 
+import allpairs { Link, distance }
 import math { tau }
 import random
 
@@ -59,4 +60,17 @@ pub fn random_links(point_count: Size, link_count: Size) -> List<(Int, Int)> {
 
 pub fn scaled(points: [[F64; 2]], factor: F64) -> List<[F64; 2]> {
   points.map(([x, y]) => [x * factor, y * factor])
+}
+
+// Returns the ends of the pairs that meet a condition, out of all that the points make.
+pub fn pairs_where<d>(points: [[F64; d]], is_wanted: fn(Link) -> Bool) -> List<(Int, Int)> {
+  var pairs = List<(Int, Int)>()
+  for from in 0..points.size {
+    for to in from + 1..points.size {
+      pair = Link { from, to, distance: distance(points[from], points[to]) }
+      if is_wanted(pair) { pairs.push((from, to)) }
+    }
+  }
+
+  pairs
 }
