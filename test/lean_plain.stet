@@ -45,6 +45,10 @@ fn compare<d>(name: Str, points: [[F64; d]], stretch: F64) {
   if stretch >= 2.0 and not agrees_on_bars(cover, pairs, stretch) {
     panic("{name}, at stretch {stretch} with bars, isn't the plain network")
   }
+
+  if not agrees_on_dense_bars(cover, pairs, stretch) {
+    panic("{name}, at stretch {stretch} with half of its pairs barred, isn't the plain draft")
+  }
 }
 
 // Bars a third of the links, and of the pairs that are likeliest to replace them. It then lifts the
@@ -59,12 +63,7 @@ fn agrees_on_bars<d>(cover: Cover<d>, ranked: [Link], stretch: F64) -> Bool {
   var barred = Set.of(nearby.filter(_ => rng.below(3) == 0))
   loop {
     links = plain_links(ranked, stretch, unbarred.existing_links, barred)
-    neighbors = neighbors_of(point_count, links + copy unbarred.existing_links)
-    routes = List.filled_by(point_count, from => routes_from(from, neighbors))
-    stranded = ranked
-      .filter(pair => routes[pair.from][pair.to] > stretch * pair.distance)
-      .map(pair => (pair.from, pair.to))
-
+    stranded = stranded_pairs(ranked, stretch, links + copy unbarred.existing_links)
     if stranded.all(((a, b)) => cover.points()[a] != cover.points()[b]) {
       draft = cover.lean_draft(stretch, existing, barred.keys())
       if draft.new_links != links or draft.stranded_pairs != stranded { return false }
@@ -82,6 +81,23 @@ fn agrees_on_bars<d>(cover: Cover<d>, ranked: [Link], stretch: F64) -> Bool {
 
     return stranded.is_empty() and network.new_links == links
   }
+}
+
+// Bars half of the pairs at different positions, so that most points have some with no detour.
+fn agrees_on_dense_bars<d>(cover: Cover<d>, ranked: [Link], stretch: F64) -> Bool {
+  var rng = random.new(2)
+  barred = shapes.pairs_where(cover.points(), pair => pair.distance > 0.0 and rng.below(2) == 0)
+  links = plain_links(ranked, stretch, [], Set.of(barred))
+  draft = cover.lean_draft(stretch, [], barred)
+  draft.new_links == links and draft.stranded_pairs == stranded_pairs(ranked, stretch, links)
+}
+
+fn stranded_pairs(ranked: [Link], stretch: F64, links: [Link]) -> List<(Int, Int)> {
+  neighbors = neighbors_of(point_count, links)
+  routes = List.filled_by(point_count, from => routes_from(from, neighbors))
+  ranked
+    .filter(pair => routes[pair.from][pair.to] > stretch * pair.distance)
+    .map(pair => (pair.from, pair.to))
 }
 
 // Goes through every pair. Routes only get shorter, so an earlier search may already settle one.
