@@ -14,6 +14,9 @@ import ./split_tree { SplitTree }
 // The pair joins the positions of `point` and `partner`. It's those two, unless they're barred.
 data Turn { pair: Link, point: Int, partner: Int }
 
+// A turn is out of date unless its point still awaits that partner.
+type Queue { turns: Heap<Turn>, awaited: List<Int?> }
+
 // The first-ranked barred pair that the finished network would give no route within the stretch.
 pub data NoDetour { from: Int, to: Int }
 
@@ -58,20 +61,23 @@ fn link_positions<d>(
 ) -> Choice {
   claim if succeeds { bars.allow(result.links) }
 
-  var partners = Partners.new(tree, bars), turns = Heap<Turn>(), chosen = List<(Int, Int)>()
-  for point in positions {
-    if turn_after(tree, partners, point, point) is some(turn) { turns.push(turn, is_earlier) }
-  }
+  var partners = Partners.new(tree), chosen = List<(Int, Int)>()
+  var queue = Queue { turns: Heap(), awaited: List.filled(tree.points.size, none) }
+  for point in positions { queue.move_on(tree, partners, point, point) }
 
   var last_searched: Link? = none, passed_over = List<Link>()
-  while turns.pop(is_earlier) is some(Turn { pair, point, partner }) {
+  while queue.turns.pop(is_earlier) is some(Turn { pair, point, partner }) {
     // Once the limit overflows, any route is good enough, for this pair and all that follow.
     limit = limit_for(pair.distance, stretch)
     is_unlimited = limit == F64.infinity()
     if is_unlimited and detours.join_count == positions.size - 1 { break }
 
-    // Both of its ends may have asked for a pair, and routes have been found since they did.
+    // A stand-in's turn is an extra one, and its point has already moved on.
     firsts = Link { from: min(point, partner), to: max(point, partner), distance: pair.distance }
+    is_stand_in = pair != firsts
+    if not is_stand_in and queue.awaited[point] != partner { continue }
+
+    // Both of its ends may have asked for a pair, and routes have been found since they did.
     if last_searched != pair and not partners.rules_out(tree, point, partner) {
       last_searched = pair
       var route = detours.find(tree.points, firsts.from, firsts.to, limit)
@@ -84,16 +90,15 @@ fn link_positions<d>(
       if route is some(length) {
         partners.note_route(tree, firsts, if is_unlimited { 0.0 } else { length / stretch })
       } else if stand_in(tree, partners, bars, point, partner) is some(turn) {
-        turns.push(turn, is_earlier)
+        queue.turns.push(turn, is_earlier)
       } else {
         passed_over.push(pair)
+        partners.note_passed_over(tree, pair)
+        queue.move_on(tree, partners, partner, point)
       }
     }
 
-    // A stand-in's turn is an extra one, and its point has already moved on.
-    if pair == firsts and turn_after(tree, partners, point, partner) is some(turn) {
-      turns.push(turn, is_earlier)
-    }
+    if not is_stand_in { queue.move_on(tree, partners, point, partner) }
   }
 
   var stranded = List<(Int, Int)>()
@@ -110,9 +115,12 @@ fn link_positions<d>(
   Choice { links: chosen, stranded }
 }
 
-fn turn_after<d>(tree: SplitTree<d>, partners: Partners, point: Int, last: Int) -> Turn? {
-  partner = try partners.next(tree, point, last)
-  Turn { pair: link_for(tree.points, point, partner), point, partner }
+// Gives a position its first turn after the one with `last`, in place of any that it had.
+fn Queue.move_on<d>(edit self, tree: SplitTree<d>, partners: Partners, point: Int, last: Int) {
+  @awaited[point] = partners.next(tree, point, last)
+  if @awaited[point] is some(partner) {
+    @turns.push(Turn { pair: link_for(tree.points, point, partner), point, partner }, is_earlier)
+  }
 }
 
 // Other points at a barred pair's positions may be linked instead. They wait for their own turn,

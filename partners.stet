@@ -2,12 +2,12 @@
 // the lowest index of its points.
 //
 // A shadow takes it that two shorter pairs have their routes: the point and the known route's
-// start, and that route's end and the partner. A barred pair may have none. So a position that has
-// bars doesn't rely on one. The others can take no notice of bars: if one wrongly rules out a
-// partner, that partner has a bar, and asks for the pair from its own end.
+// start, and that route's end and the partner. Every pair does after its turn, barred or not,
+// unless it was *passed over*: it needed a link, and couldn't have one. No shadow relies on such a
+// pair once it's noted. One may have already, but only to rule out a pair at one of its two ends.
+// So those have to go through their partners again, from that pair onward.
 
 import ./allpairs { Link }
-import ./bars { Bars }
 import ./geometry { Bounds }
 import ./shadows { Shadow, View }
 import ./split_tree { Node, NodeId, SplitTree }
@@ -25,9 +25,9 @@ pub type Partners {
   // For each node, routes that begin at one of its points, and that all of them can use. Without
   // that, each point at the edge of a town would search the whole town for the way out.
   known: List<List<KnownRoute>>,
-  // For each position whose first point is barred from others', where those are in the tree's
-  // order. These slots are sorted.
-  barred_slots: Map<Int, List<u32>>,
+  // For each end of a pair that was passed over, where the other ends of such pairs are in the
+  // tree's order. These slots are sorted.
+  passed_over: Map<Int, List<u32>> = Map(),
 }
 
 // The cost is at least the route's length over the stretch.
@@ -40,7 +40,7 @@ data Cast<d> { shadow: Shadow<d>, end: Int }
 // ties go by the other's index.
 data Prospect { gap: F64, first: Int, id: NodeId }
 
-pub fn Partners.new<d>(tree: SplitTree<d>, bars: Bars) -> Partners {
+pub fn Partners.new<d>(tree: SplitTree<d>) -> Partners {
   var firsts = List.filled(tree.nodes.size, 0), parents = List.filled(tree.nodes.size, NodeId(0))
   var leaves = List.filled(tree.points.size, NodeId(0))
   for id in reverse from_the_top(tree) {
@@ -54,18 +54,8 @@ pub fn Partners.new<d>(tree: SplitTree<d>, bars: Bars) -> Partners {
     }
   }
 
-  var barred_slots = Map<Int, List<u32>>()
-  for (a, b) in bars.pairs {
-    // A bar on any later points leaves the two positions free to be linked by their first ones.
-    if firsts[leaves[a]] != a or firsts[leaves[b]] != b { continue }
-    barred_slots.get_or_insert(a, []).push(tree.nodes[leaves[b]].start)
-    barred_slots.get_or_insert(b, []).push(tree.nodes[leaves[a]].start)
-  }
-
-  for _, edit slots in barred_slots { slots.sort() }
-
   known = List.filled(tree.nodes.size, List<KnownRoute>())
-  Partners { firsts, parents, leaves, known, barred_slots }
+  Partners { firsts, parents, leaves, known }
 }
 
 // Returns the tree's nodes, with each before its halves.
@@ -102,12 +92,21 @@ pub fn Partners.note_route<d>(edit self, tree: SplitTree<d>, pair: Link, cost: F
   }
 }
 
+// Remembers that a pair of positions was left with no route at its turn.
+pub fn Partners.note_passed_over<d>(edit self, tree: SplitTree<d>, pair: Link) {
+  for (from, to) in [(pair.from, pair.to), (pair.to, pair.from)] {
+    slot = tree.nodes[@leaves[to]].start
+    edit slots = @passed_over.get_or_insert(from, [])
+    slots.insert(slots.partition_point(other => other < slot), slot)
+  }
+}
+
 // Whether the known routes show that one position needs no link to another.
 pub fn Partners.rules_out<d>(self, tree: SplitTree<d>, point: Int, other: Int) -> Bool {
   (here, there) = (tree.points[point], tree.points[other])
   distance = geometry.distance(here, there)
   view = View.new(here, Bounds.around(there), distance, distance)
-  @is_hidden(point, @shadows_from(tree, point), view, tree.nodes[@leaves[other]])
+  @is_hidden(@shadows_from(tree, point), view, tree.nodes[@leaves[other]])
 }
 
 // Returns the first position that's ranked after `last` as a partner for `point`, and that the
@@ -128,7 +127,7 @@ pub fn Partners.next<d>(self, tree: SplitTree<d>, point: Int, last: Int) -> Int?
     // A box that's wide for its gap is seldom in one shadow.
     if 2.0 * prospect.gap > node.width {
       view = View.new(here, node.bounds, prospect.gap, reach)
-      if @is_hidden(point, casts, view, node) { continue }
+      if @is_hidden(casts, view, node) { continue }
     }
 
     if node.is_leaf() {
@@ -152,15 +151,13 @@ fn is_better(a: Prospect, b: Prospect) -> Bool {
 }
 
 // Whether one of a point's shadows rules out all of a node, which it has this view of.
-fn Partners.is_hidden<d>(self, point: Int, casts: [Cast<d>], view: View<d>, node: Node<d>) -> Bool {
-  casts.any(cast => {
-    cast.shadow.hides(view) and not (@barred_slots.has(point) and @has_bar_into(cast.end, node))
-  })
+fn Partners.is_hidden<d>(self, casts: [Cast<d>], view: View<d>, node: Node<d>) -> Bool {
+  casts.any(cast => cast.shadow.hides(view) and not @was_passed_over(cast.end, node))
 }
 
-// Whether a position is barred from any in a node.
-fn Partners.has_bar_into<d>(self, point: Int, node: Node<d>) -> Bool {
-  slots = @barred_slots.get(point) else return false
+// Whether a position's pair with any in a node was passed over.
+fn Partners.was_passed_over<d>(self, point: Int, node: Node<d>) -> Bool {
+  slots = @passed_over.get(point) else return false
   slots.get(slots.partition_point(slot => slot < node.start)) is some(slot) and slot < node.end
 }
 
@@ -169,7 +166,7 @@ fn Partners.shadows_from<d>(self, tree: SplitTree<d>, point: Int) -> List<Cast<d
   var casts = List<Cast<d>>(), id = @leaves[point]
   loop {
     for route in @known[id] {
-      if @has_bar_into(point, tree.nodes[@leaves[route.from]]) { continue }
+      if @was_passed_over(point, tree.nodes[@leaves[route.from]]) { continue }
 
       // Getting to the route's start is a pair that's ranked before any in the shadow.
       cost = geometry.distance(here, tree.points[route.from]) + route.cost
