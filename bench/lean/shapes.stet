@@ -40,6 +40,19 @@ pub fn ring(point_count: Size) -> List<[F64; 2]> {
   })
 }
 
+pub fn regular_ring(point_count: Size) -> List<[F64; 2]> {
+  List<[F64; 2]>.filled_by(point_count, at => {
+    angle = tau * F64(at) / F64(point_count)
+    [angle.cos(), angle.sin()]
+  })
+}
+
+// Returns two parallel roads, one after the other, that are as far apart as they're long.
+pub fn roads(point_count: Size) -> List<[F64; 2]> {
+  half = point_count / 2
+  List<[F64; 2]>.filled_by(point_count, at => [F64(at % half), F64(at / half * half)])
+}
+
 // Returns points on a path that closes in on the origin, through 43 powers of ten.
 pub fn spiral(point_count: Size) -> List<[F64; 2]> {
   List<[F64; 2]>.filled_by(point_count, at => {
