@@ -12,7 +12,7 @@ import ./geometry { Bounds }
 import ./shadows { Shadow, View }
 import ./split_tree { Node, NodeId, SplitTree }
 
-// A cluster shares a route if the route's ends are this many times as far apart as it's wide.
+// A cluster only shares a route if the route's ends are this many times as far apart as it's wide.
 const least_ratio_to_share = 8.0
 
 pub type Partners {
@@ -82,12 +82,11 @@ pub fn Partners.note_route<d>(edit self, tree: SplitTree<d>, pair: Link, cost: F
   // Routes that hide nothing could pile up, one for every pair.
   if not shadows.is_cast(pair.distance, cost) { return }
 
+  // A route is little use to a point that's farther from its start than it has to spare.
+  widest = min(pair.distance / least_ratio_to_share, 2.0 * (pair.distance - cost))
   for (from, to) in [(pair.from, pair.to), (pair.to, pair.from)] {
     var id = @leaves[from]
-    while id != 0 and tree.nodes[@parents[id]].width * least_ratio_to_share < pair.distance {
-      id = @parents[id]
-    }
-
+    while id != 0 and tree.nodes[@parents[id]].width < widest { id = @parents[id] }
     @known[id].push(KnownRoute { from, to, cost })
   }
 }
