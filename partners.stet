@@ -6,6 +6,9 @@
 // unless it was *passed over*: it needed a link, and couldn't have one. No shadow relies on such a
 // pair once it's noted. One may have already, but only to rule out a pair at one of its two ends.
 // So those have to go through their partners again, from that pair onward.
+//
+// It's enough for one end to ask for a pair. That's the earlier in the tree's order, but the ends
+// of a pair that was passed over ask for all of theirs.
 
 import ./allpairs { Link }
 import ./geometry { Bounds }
@@ -108,18 +111,21 @@ pub fn Partners.rules_out<d>(self, tree: SplitTree<d>, point: Int, other: Int) -
   @is_hidden(@shadows_from(tree, point), view, tree.nodes[@leaves[other]])
 }
 
-// Returns the first position that's ranked after `last` as a partner for `point`, and that the
+// Of the partners that `point` asks for, returns the first that's ranked after `last`, and that the
 // known routes don't rule out. To begin, pass the point itself.
 pub fn Partners.next<d>(self, tree: SplitTree<d>, point: Int, last: Int) -> Int? {
   here = tree.points[point]
   (spot, casts) = (Bounds.around(here), @shadows_from(tree, point))
   done = Prospect { gap: geometry.distance(here, tree.points[last]), first: last, id: 0 }
+  first_slot = if @passed_over.has(point) { 0 } else { tree.nodes[@leaves[point]].end }
 
   var best: Prospect? = none, pending: List<Prospect> = [@prospect(tree, spot, 0)]
   while pending.pop() is some(prospect) {
     if best is some(found) and not is_better(prospect, found) { continue }
 
     node = tree.nodes[prospect.id]
+    if node.end <= first_slot { continue }
+
     reach = geometry.reach(spot, node.bounds)
     if reach < done.gap or (node.is_leaf() and not is_better(done, prospect)) { continue }
 
@@ -134,7 +140,9 @@ pub fn Partners.next<d>(self, tree: SplitTree<d>, point: Int, last: Int) -> Int?
     } else {
       // The better half goes on top, since what it finds may spare a look at the other.
       (a, b) = (@prospect(tree, spot, node.first_half), @prospect(tree, spot, node.first_half + 1))
-      pending.extend(if is_better(a, b) { [b, a] } else { [a, b] })
+      (better, worse) = if is_better(a, b) { (a, b) } else { (b, a) }
+      pending.push(worse)
+      pending.push(better)
     }
   }
 
