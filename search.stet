@@ -18,6 +18,9 @@ pub fn Search.new(point_count: Size) -> Search {
   Search { lengths: List.filled(point_count, F64.infinity()), reached: [], leads: Heap() }
 }
 
+// How many points the last run reached.
+pub fn Search.effort(self) -> Size { @reached.size }
+
 // Returns the length of a route that's within the limit. Returns none if there isn't one.
 //
 // Rounding can make a route shorter than the straight line, so a point may be visited again, and a

@@ -16,6 +16,8 @@ fn main() {
     compare("towns", loads.towns(point_count), stretch)
     compare("a grid", shapes.grid(30, 30), stretch)
     compare("a ring", shapes.ring(point_count), stretch)
+    compare("a regular ring", shapes.regular_ring(point_count), stretch)
+    compare("two roads", shapes.roads(point_count), stretch)
     compare("a spiral", shapes.spiral(point_count), stretch)
     compare("repeats", shapes.repeats(point_count, shapes.even<2>(300)), stretch)
     for side in [0.05, 1e-4, 1e-14] {
