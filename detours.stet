@@ -61,6 +61,14 @@ pub fn Detours.find<d>(edit self, points: [[F64; d]], from: Int, to: Int, limit:
   found
 }
 
+// The same, but it's always quick, and may return none though there's a route.
+pub fn Detours.glance<d>(edit self, points: [[F64; d]], from: Int, to: Int, limit: F64) -> F64? {
+  surely_within = limit / @doubt()
+  edit shortcuts = @shortcuts else return none
+  if @was_close or limit == F64.infinity() { return none }
+  shortcuts.find(edit @search, points, from, to, surely_within, modest_effort)
+}
+
 // Adding up a route's links in another order changes its length by less than this factor.
 fn Detours.doubt(self) -> F64 { 1.0 + 4.0 * F64(@steps.size) * F64.epsilon() }
 

@@ -12,7 +12,9 @@ test "shortcuts don't change the answer for a route that's right at its limit" {
 
   for to in 300..600 {
     expect detours.find(points, 0, to, 2.0 * totals[to]) is not none
-    expect detours.find(points, 0, to, F64.from_bits(totals[to].bits() - 1)) is none
+    too_short = F64.from_bits(totals[to].bits() - 1)
+    expect detours.glance(points, 0, to, too_short) is none
+    expect detours.find(points, 0, to, too_short) is none
     expect detours.find(points, 0, to, totals[to]) == totals[to]
   }
 

@@ -15,7 +15,7 @@ import ./split_tree { SplitTree }
 data Turn { pair: Link, point: Int, partner: Int }
 
 // A turn is out of date unless its point still awaits that partner.
-type Queue { turns: Heap<Turn>, awaited: List<Int?> }
+type Queue { stretch: F64, turns: Heap<Turn>, awaited: List<Int?> }
 
 // The first-ranked barred pair that the finished network would give no route within the stretch.
 pub data NoDetour { from: Int, to: Int }
@@ -62,8 +62,10 @@ fn link_positions<d>(
   claim if succeeds { bars.allow(result.links) }
 
   var partners = Partners.new(tree), chosen = List<(Int, Int)>()
-  var queue = Queue { turns: Heap(), awaited: List.filled(tree.points.size, none) }
-  for point in positions { queue.move_on(tree, partners, point, point) }
+  var queue = Queue { stretch, turns: Heap(), awaited: List.filled(tree.points.size, none) }
+  for point in positions {
+    queue.move_on(tree, edit partners, edit detours, point, point)
+  }
 
   var last_searched: Link? = none, passed_over = List<Link>()
   while queue.turns.pop(is_earlier) is some(Turn { pair, point, partner }) {
@@ -94,11 +96,13 @@ fn link_positions<d>(
       } else {
         passed_over.push(pair)
         partners.note_passed_over(tree, pair)
-        queue.move_on(tree, partners, partner, point)
+        queue.move_on(tree, edit partners, edit detours, partner, point)
       }
     }
 
-    if not is_stand_in { queue.move_on(tree, partners, point, partner) }
+    if not is_stand_in {
+      queue.move_on(tree, edit partners, edit detours, point, partner)
+    }
   }
 
   var stranded = List<(Int, Int)>()
@@ -116,10 +120,26 @@ fn link_positions<d>(
 }
 
 // Gives a position its first turn after the one with `last`, in place of any that it had.
-fn Queue.move_on<d>(edit self, tree: SplitTree<d>, partners: Partners, point: Int, last: Int) {
+fn Queue.move_on<d>(
+  edit self,
+  tree: SplitTree<d>,
+  edit partners: Partners,
+  edit detours: Detours,
+  point: Int,
+  last: Int,
+) {
   @awaited[point] = partners.next(tree, point, last)
-  if @awaited[point] is some(partner) {
-    @turns.push(Turn { pair: link_for(tree.points, point, partner), point, partner }, is_earlier)
+  while @awaited[point] is some(partner) {
+    // A pair that has its route already needn't wait, and that route may spare other points a turn.
+    pair = link_for(tree.points, point, partner)
+    limit = limit_for(pair.distance, @stretch)
+    length = detours.glance(tree.points, pair.from, pair.to, limit) else {
+      @turns.push(Turn { pair, point, partner }, is_earlier)
+      return
+    }
+
+    partners.note_route(tree, pair, length / @stretch)
+    @awaited[point] = partners.next(tree, point, partner)
   }
 }
 

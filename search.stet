@@ -21,7 +21,8 @@ pub fn Search.new(point_count: Size) -> Search {
 // How many points the last run reached.
 pub fn Search.effort(self) -> Size { @reached.size }
 
-// Returns the length of a route that's within the limit. Returns none if there isn't one.
+// Returns the length of a route that's within the limit. Returns none if there isn't one, or once
+// it has reached more than `most_effort` points.
 //
 // Rounding can make a route shorter than the straight line, so a point may be visited again, and a
 // lead is only dropped if rounding couldn't save it, even over 2^31 links.
@@ -32,6 +33,7 @@ pub fn Search.run<d>(
   from: Int,
   to: Int,
   limit: F64,
+  most_effort: Int = Int.max_value(),
 ) -> F64? {
   for point in @reached { @lengths[point] = F64.infinity() }
   @reached.clear()
@@ -39,7 +41,7 @@ pub fn Search.run<d>(
 
   hopeless = limit * (1.0 + 1e-6) + 1e-312
   @follow(Lead { point: from, length: 0.0, estimate: 0.0 })
-  while @leads.pop(is_likelier) is some(lead) {
+  while @effort() <= most_effort and @leads.pop(is_likelier) is some(lead) {
     if lead.point == to { return lead.length }
     if lead.length > @lengths[lead.point] { continue }
 

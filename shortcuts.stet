@@ -97,9 +97,10 @@ pub fn Shortcuts.find<d>(
   from: Int,
   to: Int,
   limit: F64,
+  most_effort: Int = Int.max_value(),
 ) -> F64? {
   opened = @open_way_to(to)
-  found = search.run(points, @steps, from, to, limit)
+  found = search.run(points, @steps, from, to, limit, most_effort)
   for point in opened {
     for at in 0..@steps[point].size { @steps[@steps[point][at].to].pop() }
   }
