@@ -53,6 +53,13 @@ pub fn roads(point_count: Size) -> List<[F64; 2]> {
   List<[F64; 2]>.filled_by(point_count, at => [F64(at % half), F64(at / half * half)])
 }
 
+// Returns two roads that meet at very nearly 60 degrees, and whose points take turns.
+pub fn fork(point_count: Size) -> List<[F64; 2]> {
+  List<[F64; 2]>.filled_by(point_count, at => {
+    if at % 2 == 0 { [F64(at), 0.0] } else { [0.5 * F64(at), 0.866 * F64(at)] }
+  })
+}
+
 // Returns points on a path that closes in on the origin, through 43 powers of ten.
 pub fn spiral(point_count: Size) -> List<[F64; 2]> {
   List<[F64; 2]>.filled_by(point_count, at => {
