@@ -18,6 +18,7 @@ pub type Detours {
   joined: UnionFind,
   // How many links have joined two parts that had no route between them.
   pub readonly join_count: Int = 0,
+  pub readonly link_count: Int = 0,
   search: Search,
   shortcuts: Shortcuts? = none,
   // Each link that's added undoes some shortcuts, so it may pay to make them again.
@@ -39,6 +40,7 @@ pub fn Detours.add(edit self, link: Link) {
   routing.add_steps(edit @steps, link)
   if edit @shortcuts is some(shortcuts) { shortcuts.add(link) }
   if @joined.union(link.from, link.to) { @join_count += 1 }
+  @link_count += 1
   @has_grown = true
 }
 

@@ -90,7 +90,8 @@ fn link_positions<d>(
       }
 
       if route is some(length) {
-        partners.note_route(tree, firsts, if is_unlimited { 0.0 } else { length / stretch })
+        cost = if is_unlimited { 0.0 } else { length / stretch }
+        partners.note_route(tree, firsts, cost, detours.link_count)
       } else if stand_in(tree, partners, bars, point, partner) is some(turn) {
         queue.turns.push(turn, is_earlier)
       } else {
@@ -138,7 +139,7 @@ fn Queue.move_on<d>(
       return
     }
 
-    partners.note_route(tree, pair, length / @stretch)
+    partners.note_route(tree, pair, length / @stretch, detours.link_count)
     @awaited[point] = partners.next(tree, point, partner)
   }
 }

@@ -18,6 +18,12 @@ import ./split_tree { Node, NodeId, SplitTree }
 // A cluster only shares a route if the route's ends are this many times as far apart as it's wide.
 const least_ratio_to_share = 8.0
 
+// README.md allows 1,000 bytes for each link, and there's about a link for each point, or more.
+// These many known routes fit in what's left, at 16 bytes each and as much again for a list to
+// grow. Evenly spread points need about three quarters of them in three dimensions.
+const routes_per_point = 8
+const routes_per_extra_link = 16
+
 pub type Partners {
   // For each node, the lowest index of its points.
   firsts: List<Int>,
@@ -28,13 +34,14 @@ pub type Partners {
   // For each node, routes that begin at one of its points, and that all of them can use. Without
   // that, each point at the edge of a town would search the whole town for the way out.
   known: List<List<KnownRoute>>,
+  known_count: Int = 0,
   // For each end of a pair that was passed over, where the other ends of such pairs are in the
   // tree's order. These slots are sorted.
   passed_over: Map<Int, List<u32>> = Map(),
 }
 
 // The cost is at least the route's length over the stretch.
-data KnownRoute { from: Int, to: Int, cost: F64 }
+data KnownRoute { from: u32, to: u32, cost: F64 }
 
 // A known route's shadow, and the position where that route ends.
 data Cast<d> { shadow: Shadow<d>, end: Int }
@@ -80,18 +87,54 @@ pub fn Partners.members<d>(self, tree: SplitTree<d>, point: Int) -> [Int] {
   tree.members(@leaves[point])
 }
 
-// Remembers that a pair has a route whose length over the stretch is at most `cost`.
-pub fn Partners.note_route<d>(edit self, tree: SplitTree<d>, pair: Link, cost: F64) {
+// Remembers that a pair has a route whose length over the stretch is at most `cost`. The number
+// of links so far limits how many routes are kept.
+pub fn Partners.note_route<d>(
+  edit self,
+  tree: SplitTree<d>,
+  pair: Link,
+  cost: F64,
+  link_count: Int,
+) {
   // Routes that hide nothing could pile up, one for every pair.
   if not shadows.is_cast(pair.distance, cost) { return }
+
+  if @known_count > most_routes(d, tree.points.size, link_count) { @forget_routes(tree.points) }
 
   // A route is little use to a point that's farther from its start than it has to spare.
   widest = min(pair.distance / least_ratio_to_share, 2.0 * (pair.distance - cost))
   for (from, to) in [(pair.from, pair.to), (pair.to, pair.from)] {
     var id = @leaves[from]
     while id != 0 and tree.nodes[@parents[id]].width < widest { id = @parents[id] }
-    @known[id].push(KnownRoute { from, to, cost })
+    @known[id].push(KnownRoute { from: u32(from), to: u32(to), cost })
+    @known_count += 1
   }
+}
+
+// The allowance stops at three dimensions, and beyond those it takes more shadows to surround a
+// point.
+fn most_routes(dimensions: Int, point_count: Int, link_count: Int) -> Int {
+  extra_links = max(link_count - point_count, 0)
+  max(dimensions - 2, 1) * (routes_per_point * point_count + routes_per_extra_link * extra_links)
+}
+
+// Forgetting a route only costs a search. The widest shadows are kept, since those of short links
+// can't be found again, and it would take a great many narrow ones to replace them.
+fn Partners.forget_routes<d>(edit self, points: [[F64; d]]) {
+  // This is above the mean, so that some go even if all are alike.
+  total = @known.sum(routes => routes.sum(route => route.spare_share(points)))
+  least_share = 1.01 * total / F64(@known_count)
+  for edit routes in @known {
+    routes.retain(route => route.spare_share(points) > least_share)
+    routes.shrink_to_fit()
+  }
+
+  @known_count = @known.sum(routes => routes.size)
+}
+
+// The share of its limit that a route has to spare. The more it has, the wider is its shadow.
+fn KnownRoute.spare_share<d>(self, points: [[F64; d]]) -> F64 {
+  1.0 - @cost / geometry.distance(points[@from], points[@to])
 }
 
 // Remembers that a pair of positions was left with no route at its turn.

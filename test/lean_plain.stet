@@ -18,6 +18,7 @@ fn main() {
     compare("a ring", shapes.ring(point_count), stretch)
     compare("a regular ring", shapes.regular_ring(point_count), stretch)
     compare("two roads", shapes.roads(point_count), stretch)
+    compare("a fork", shapes.fork(point_count), stretch)
     compare("a spiral", shapes.spiral(point_count), stretch)
     compare("repeats", shapes.repeats(point_count, shapes.even<2>(300)), stretch)
     for side in [0.05, 1e-4, 1e-14] {
