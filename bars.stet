@@ -21,4 +21,4 @@ pub spec fn Bars.allow(self, pairs: [(Int, Int)]) -> Bool {
   every pair in pairs { not @has(pair.0, pair.1) }
 }
 
-fn in_order(a: Int, b: Int) -> (Int, Int) { (min(a, b), max(a, b)) }
+pub fn in_order(a: Int, b: Int) -> (Int, Int) { (min(a, b), max(a, b)) }

@@ -95,6 +95,32 @@ pub fn Cover.lean_draft<d>(
   existing: [(Int, Int)],
   barred: [(Int, Int)],
 ) -> LeanDraft fails Problem | BarProblem {
+  spec points = @points()
+
+  claim if not (1.0 < stretch < F64.infinity()) {
+    fails :bad_stretch(given) and identical(given, stretch)
+  } else if first_bad_pair(points.size, existing) is some(bad) {
+    fails :bad_link(a, b) and (a, b) == bad
+  } else if first_bad_pair(points.size, barred) is some(bad) {
+    fails :bad_pair(a, b) and (a, b) == bad
+  } else {
+    succeeds or (fails :no_detour(a, b) and barred.has((a, b)))
+  }
+
+  claim if succeeds {
+    every link in result.new_links {
+      every pair in barred { not has_ends(link, pair.0, pair.1) }
+    }
+  }
+
+  claim if succeeds { is_ranked(points, result.new_links) }
+  claim if succeeds { are_first_written(barred, result.stranded_pairs) }
+  claim if succeeds {
+    any links: List<Link> {
+      is_ranked(points, links) and are_ends_of(result.stranded_pairs, links)
+    }
+  }
+
   (_, choice) = @choose_links(stretch, existing, barred, is_draft: true)
   LeanDraft {
     new_links: ranked_links(@points(), choice.links),
@@ -136,11 +162,19 @@ fn Cover.choose_links<d>(
 }
 
 fn as_first_written(barred: [(Int, Int)], pairs: [Link]) -> List<(Int, Int)> {
-  var written = Map<(Int, Int), (Int, Int)>()
-  for (a, b) in reverse barred { written[(min(a, b), max(a, b))] = (a, b) }
-  pairs.map(
-    pair => written.get((pair.from, pair.to)) else panic("a pair that isn't barred has no route")
-  )
+  claim are_first_written(barred, result), are_ends_of(result, pairs)
+
+  var firsts = Map<(Int, Int), Int>()
+  for at, (a, b) in barred {
+    invariant every key, first in firsts { is_first_listing(barred, first, key) }
+    invariant every done in 0..at { firsts.has(bars.in_order(barred[done].0, barred[done].1)) }
+
+    if not firsts.has(bars.in_order(a, b)) { firsts[bars.in_order(a, b)] = at }
+  }
+
+  pairs.map(pair => {
+    barred[firsts.get((pair.from, pair.to)) else panic("a pair that isn't barred has no route")]
+  })
 }
 
 // Returns the shortest route over both kinds of link. If several tie, it's the same one each time.
@@ -231,6 +265,26 @@ pub spec fn are_links_for(links: [Link], pairs: [(Int, Int)]) -> Bool {
     and every link in links {
       any pair in pairs { has_ends(link, pair.0, pair.1) }
     }
+}
+
+// Each pair is in the list, and isn't there any earlier the other way round.
+pub spec fn are_first_written(list: [(Int, Int)], pairs: [(Int, Int)]) -> Bool {
+  every pair in pairs {
+    any at in 0..list.size {
+      list[at] == pair and every earlier in 0..at { list[earlier] != (pair.1, pair.0) }
+    }
+  }
+}
+
+spec fn is_first_listing(list: [(Int, Int)], at: Int, pair: (Int, Int)) -> Bool {
+  0 <= at < list.size
+    and bars.in_order(list[at].0, list[at].1) == pair
+    and every earlier in 0..at { bars.in_order(list[earlier].0, list[earlier].1) != pair }
+}
+
+pub spec fn are_ends_of(pairs: [(Int, Int)], links: [Link]) -> Bool {
+  pairs.size == links.size
+    and every at in 0..pairs.size { has_ends(links[at], pairs[at].0, pairs[at].1) }
 }
 
 // Some points in order, and how far one has gone at each.
