@@ -1,5 +1,5 @@
 // Times lean networks and their routes, and panics if a size that README.md promises takes half a
-// minute. It runs for about three minutes.
+// minute. It runs for about six minutes.
 
 import allpairs { BarProblem, Cover }
 import random
@@ -20,6 +20,9 @@ fn main() {
     measure<2>("a stray point", even + [[F64.max_value(), F64.max_value()]]),
     measure("long existing links", even, existing: shapes.random_links(many, many)),
     measure("3 dimensions", shapes.even<3>(20_000)),
+    measure("a ring at stretch 1.5", shapes.regular_ring(many), stretch: 1.5),
+    measure("two roads at stretch 1.2", shapes.roads(many), stretch: 1.2),
+    measure_draft("on links", even, 2.0, some_links(even)),
     measure_bars("on long pairs", even, shapes.random_links(many, 1000)),
     measure_bars("on links", even, some_links(even)),
     measure_bars("on one point", even, List.filled_by(1000, at => (0, at + 1))),
@@ -28,13 +31,34 @@ fn main() {
   if promised.any(time => time >= 30s) { panic("a promised size took half a minute") }
 
   _ = measure("a ring", shapes.ring(many))
+  _ = measure("a square's outline", shapes.outline(many))
+  _ = measure("a stretch of a million", even, stretch: 1e6)
+  _ = measure("a ring at stretch 1.1", shapes.regular_ring(many), stretch: 1.1)
+  _ = measure("a ring with a town at stretch 1.5", shapes.ring_with_town(20_000), stretch: 1.5)
+  _ = measure("a fork", shapes.fork(20_000))
   _ = measure("a spiral", shapes.spiral(many))
   _ = measure("a surface", loads.scan(20_000))
   _ = measure("4 dimensions", shapes.even<4>(5000))
   _ = measure("8 dimensions", shapes.even<8>(500))
   _ = measure("stretch 1.1", even, stretch: 1.1)
+  _ = measure("a sphere at stretch 1.1", shapes.sphere(2000), stretch: 1.1)
+  _ = measure("a cube at stretch 1.01", shapes.even<3>(1000), stretch: 1.01)
   _ = measure("a grid at stretch root 2", shapes.grid(100, 100), stretch: 2.0.sqrt())
   _ = measure("subnormal", shapes.scaled(even[..1000], 1e-310))
+
+  grid = shapes.grid(40, 40)
+  too_long = shapes.pairs_where(grid, pair => pair.distance > 1.0)
+  _ = measure_bars("on a grid's long pairs", grid, too_long)
+  _ = measure_draft("on those at stretch 1.2", grid, 1.2, too_long)
+}
+
+fn measure_draft(name: Str, points: [[F64; 2]], stretch: F64, barred: [(Int, Int)]) -> Duration {
+  start = Clock.monotonic()
+  draft = Cover<2>.new(copy points, 1.0).lean_draft(stretch, [], barred)
+  time = Clock.monotonic() - start
+  Console.print("{barred.size.with_commas()} bars {name}, {points.size.with_commas()} points")
+  Console.print("  a draft that lists {draft.stranded_pairs.size.with_commas()}, in {time.ms()} ms")
+  time
 }
 
 // A refusal is timed too.

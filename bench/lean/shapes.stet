@@ -60,6 +60,28 @@ pub fn fork(point_count: Size) -> List<[F64; 2]> {
   })
 }
 
+// Returns points around the sides of a square.
+pub fn outline(point_count: Size) -> List<[F64; 2]> {
+  side = F64(point_count / 4)
+  List<[F64; 2]>.filled_by(point_count, at => {
+    along = F64(at / 4)
+    [[along, 0.0], [side, along], [side - along, side], [0.0, side - along]][at % 4]
+  })
+}
+
+// Returns a ring that has half of the points, and passes through a town that has the rest.
+pub fn ring_with_town(point_count: Size) -> List<[F64; 2]> {
+  regular_ring(point_count / 2) + even<2>(point_count / 2).map(([x, y]) => [1.0 + 0.1 * x, 0.1 * y])
+}
+
+pub fn sphere(point_count: Size) -> List<[F64; 3]> {
+  even<2>(point_count).map(([height, turn]) => {
+    z = 2.0 * height - 1.0
+    radius = (1.0 - z * z).sqrt()
+    [radius * (tau * turn).cos(), radius * (tau * turn).sin(), z]
+  })
+}
+
 // Returns points on a path that closes in on the origin, through 43 powers of ten.
 pub fn spiral(point_count: Size) -> List<[F64; 2]> {
   List<[F64; 2]>.filled_by(point_count, at => {
