@@ -6,12 +6,16 @@ import ./routing { Step }
 import ./search { Search }
 import ./shortcuts { Shortcuts }
 
-// A search that reaches no more points than this is quick enough as it is.
+// A search that reaches no more points than this is quick enough as it is. By fresh shortcuts, one
+// along a road reaches no more than the second number.
 const modest_effort = 200
+const modest_effort_by_shortcuts = 50
 
 // Shortcuts are made once the searches have gone beyond that by this much for each point, which
 // takes longer than making them.
 const excess_for_shortcuts = 30
+
+const most_effort_for_a_glance = 500
 
 pub type Detours {
   steps: List<List<Step>>,
@@ -65,17 +69,21 @@ pub fn Detours.find<d>(edit self, points: [[F64; d]], from: Int, to: Int, limit:
 
 // The same, but it's always quick, and may return none though there's a route.
 pub fn Detours.glance<d>(edit self, points: [[F64; d]], from: Int, to: Int, limit: F64) -> F64? {
+  if @shortcuts is none or @was_close or limit == F64.infinity() { return none }
+
+  @renew_shortcuts()
   surely_within = limit / @doubt()
-  edit shortcuts = @shortcuts else return none
-  if @was_close or limit == F64.infinity() { return none }
-  shortcuts.find(edit @search, points, from, to, surely_within, modest_effort)
+  edit shortcuts = try @shortcuts
+  shortcuts.find(edit @search, points, from, to, surely_within, most_effort_for_a_glance)
 }
 
 // Adding up a route's links in another order changes its length by less than this factor.
 fn Detours.doubt(self) -> F64 { 1.0 + 4.0 * F64(@steps.size) * F64.epsilon() }
 
+// Counts the last search's effort, and makes new shortcuts if they're due.
 fn Detours.renew_shortcuts(edit self) {
-  @excess_effort += max(@search.effort() - modest_effort, 0)
+  modest = if @shortcuts is none { modest_effort } else { modest_effort_by_shortcuts }
+  @excess_effort += max(@search.effort() - modest, 0)
   if not @has_grown or @excess_effort <= excess_for_shortcuts * @steps.size { return }
 
   // There isn't memory for the old ones beside the new.
