@@ -59,6 +59,15 @@ pub fn View.new<d>(from: [F64; d], bounds: Bounds<d>, gap: F64, reach: F64) -> V
 
 // If this is true, all of the box is in the shadow.
 pub fn Shadow.hides<d>(self, view: View<d>) -> Bool {
+  // Most shadows miss the box, and one corner shows that at half the cost.
+  var along = 0.0, share = 0.0
+  for axis in 0..d {
+    along += @direction[axis] * view.offsets[axis][0]
+    share += view.shares[axis][0]
+  }
+
+  if along - @slope * share <= @threshold { return false }
+
   // Each axis's term is concave, so it's least at one end of that side.
   var least = 0.0
   for axis in 0..d {
