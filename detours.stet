@@ -71,6 +71,9 @@ pub fn Detours.find<d>(edit self, points: [[F64; d]], from: Int, to: Int, limit:
 pub fn Detours.glance<d>(edit self, points: [[F64; d]], from: Int, to: Int, limit: F64) -> F64? {
   if @shortcuts is none or @was_close or limit == F64.infinity() { return none }
 
+  // If the last search was too long for a glance, this one would most likely give up.
+  if @search.effort() > most_effort_for_a_glance { return none }
+
   @renew_shortcuts()
   surely_within = limit / @doubt()
   edit shortcuts = try @shortcuts
