@@ -82,29 +82,46 @@ unless a row says otherwise:
 
 | Shape | Points | New links | `lean_network` | 1,000 routes |
 |-|-:|-:|-:|-:|
-| Evenly spread | 100,000 | 143,795 | 3.5 s | 3 s |
-| 200 towns of all sizes | 100,000 | 141,844 | 3.5 s | 4.5 s |
-| 10 towns | 100,000 | 143,104 | 4 s | 4 s |
+| Evenly spread | 100,000 | 143,795 | 2.5 s | 4.5 s |
+| 200 towns of all sizes | 100,000 | 141,844 | 2.5 s | 5.5 s |
+| 10 towns | 100,000 | 143,104 | 2.5 s | 5.5 s |
 | Repeats of 100 positions | 100,000 | 100,080 | 0.02 s | 2 s |
-| Evenly spread, with 100,000 long existing links | 100,000 | 143,784 | 3.5 s | 12 s |
-| Evenly spread in three dimensions | 20,000 | 43,623 | 4 s | 0.8 s |
-| A ring | 100,000 | 100,000 | 2.5 s | 2.5 s |
+| Evenly spread, with 100,000 long existing links | 100,000 | 143,784 | 2.5 s | 13 s |
+| Evenly spread, at a stretch of a million | 100,000 | 99,999 | 2.5 s | 3.5 s |
+| Evenly spread in three dimensions | 20,000 | 43,623 | 2 s | 0.8 s |
+| A square's outline | 100,000 | 100,000 | 0.8 s | 1.5 s |
+| A ring | 100,000 | 100,000 | 2 s | 5.5 s |
+| A ring at stretch 1.5 | 100,000 | 100,006 | 7 s | 1 s |
+| Two parallel roads at stretch 1.2 | 100,000 | 100,032 | 3 s | 0.9 s |
 
 These are slower for their size:
 
 | Shape | Points | New links | `lean_network` | 1,000 routes |
 |-|-:|-:|-:|-:|
-| A hollow surface in three dimensions | 20,000 | 28,839 | 18 s | 0.6 s |
-| A spiral that closes in on one spot | 100,000 | 199,936 | 21 s | 3.5 s |
-| Four dimensions | 5,000 | 15,497 | 6 s | 0.2 s |
-| Eight dimensions | 500 | 3,280 | 9 s | 0.02 s |
-| A stretch near 1, here 1.1 | 100,000 | 453,279 | 17 s | 11 s |
-| Many routes right at the limit, as in a grid at stretch √2 | 10,000 | 19,800 | 36 s | 0.2 s |
-| Distances below 1e-305 | 1,000 | 1,411 | 13 s | 0.03 s |
+| A hollow surface in three dimensions | 20,000 | 28,839 | 8 s | 0.5 s |
+| A spiral that closes in on one spot | 100,000 | 199,936 | 8 s | 3.5 s |
+| Four dimensions | 5,000 | 15,497 | 2.5 s | 0.2 s |
+| Eight dimensions | 500 | 3,280 | 3 s | 0.02 s |
+| Evenly spread, at stretch 1.1 | 100,000 | 453,279 | 9 s | 13 s |
+| A ring at stretch 1.1 | 100,000 | 100,349 | 25 s | 3 s |
 
-The last two take a search for each such pair, so their times grow faster than the square of the
-points. If you limit memory, allow 1,000 bytes for each link and 1 MB more, besides the cover. That's
-for up to three dimensions at stretch 2, and four took up to 1,500.
+**These can take minutes or hours at larger sizes,** since twice the points take three to seven times
+as long. Try a sample of your points first.
+
+| Shape | Points | New links | `lean_network` | 1,000 routes |
+|-|-:|-:|-:|-:|
+| A hollow surface at a low stretch, here a sphere at 1.1 | 2,000 | 38,873 | 23 s | 0.2 s |
+| Three dimensions at a stretch near 1, here a cube at 1.01 | 1,000 | 104,818 | 10 s | 0.2 s |
+| A ring at stretch 1.5, and half of the points in a town on it | 20,000 | 28,974 | 7 s | 0.5 s |
+| Many routes near the limit, as on two roads that meet at 60° | 20,000 | 19,999 | 6 s | 0.07 s |
+| Many routes right at the limit, as in a grid at stretch √2 | 10,000 | 19,800 | 37 s | 0.2 s |
+| Distances below 1e-305, here in a square of side 1e-310 | 1,000 | 1,411 | 6 s | 0.02 s |
+
+The last also depends on the processor, since some are far slower with such tiny numbers. It has
+taken six times as long on another machine. Scaling the points up avoids it.
+
+If you limit memory, allow 1,000 bytes for each link and 1 MB more, besides the cover. That's for any
+points in up to three dimensions at stretch 2, and four took up to 1,500.
 
 ### Barring a pair
 If there's a link that you can't lay, bar its pair of indexes, in either order.
@@ -143,7 +160,11 @@ Expect to meet `no_detour`. Among 1,000 evenly spread points, barring one of the
 refused half of the time at stretch 2, 28% at 3 and 15% at 5.
 
 With a thousand bars, 100,000 evenly spread points take about as long as with none, whether or not
-they're refused. If you limit memory, count each barred pair as a link.
+they're refused. Bars on pairs that have a route by their turn cost little, however many there are.
+So you can say "no cable longer than this" by barring every longer pair: a 40 by 40 grid with its
+1.3 million such bars takes 0.05 s. But each barred pair that has no route by its turn takes a
+search. At stretch 1.2, where 900,000 of that grid's have none, it takes 26 s. If you limit memory,
+count each barred pair as a link.
 
 ## Choosing a separation
 A larger separation gives tighter answers. The number of pairs grows in step with the points, but
@@ -248,8 +269,9 @@ smallest floats:
 - The stretch of `network()`'s routes and how narrow the brackets are, outside the limits above.
 - How few the pairs and the links are, and that `separation_for_stretch` isn't larger than it needs
   to be.
-- That each call fits in the memory that this page says to allow. REVIEWS.md has a lean network that
-  doesn't.
+- That each call fits in the memory that this page says to allow. test/lean_memory.stet tries the
+  shapes on which a lean network needs the most.
+- How long lean networks take for rings and roads, and with most pairs barred.
 - That clusters are also separated by their bounding boxes in exact arithmetic.
 - That every answer, and the order of the pairs, members and links, is exactly that of the plain
   version in tests/plain.tests.

@@ -1,5 +1,5 @@
 // Times lean networks and their routes, and panics if a size that README.md promises takes half a
-// minute. It runs for about six minutes.
+// minute. It runs for about five minutes.
 
 import allpairs { BarProblem, Cover }
 import random
