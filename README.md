@@ -38,6 +38,7 @@ demo/main.stet is a larger example, which `stet build demo/main.stet -o tmp/demo
 | `network()` | Links whose routes are at most (s + 2) / (s - 2) times the straight distance. It fails unless s is above 2. |
 | `lean_network(t, existing)` | Your existing links, and new ones so that routes are at most t times the straight distance, with none to spare. It fails unless t is finite and above 1, and each existing link joins two of the points. |
 | `lean_network_with_bars(t, existing, barred)` | The same, with no new link for any barred pair. It also fails unless each barred pair is two of the points, and still gets a route within the stretch. |
+| `lean_draft(t, existing, barred)` | The new links that call would choose, and the barred pairs that they leave with no route within the stretch. It fails on the same wrong input, or if two points at one position are left with no route of length 0. |
 | `route(from, to)`, on a lean network | The shortest route's points and length. It fails if either end is out of range. |
 | `closest_pair()` | The closest two points, exactly. |
 | `diameter()` | Two far-apart points, and an upper bound that's at most 1 + 2/s times their distance. |
@@ -154,7 +155,7 @@ fail with a `BarProblem`, which has the pair as you wrote it:
 - `bad_pair` is the first that you listed with an index out of range, or the same point twice.
 - `no_detour` is the first-ranked that the finished network would leave with no route within the
   stretch. The stretch is promised for barred pairs too, so you don't get that network. Raise the
-  stretch, or give links for a way round as existing ones.
+  stretch, or give links for a way round as existing ones. A draft, below, shows where.
 
 Expect to meet `no_detour`. Among 1,000 evenly spread points, barring one of the new links was
 refused half of the time at stretch 2, 28% at 3 and 15% at 5.
@@ -165,6 +166,33 @@ So you can say "no cable longer than this" by barring every longer pair: a 40 by
 1.3 million such bars takes 0.05 s. But each barred pair that has no route by its turn takes a
 search. At stretch 1.2, where 900,000 of that grid's have none, it takes 26 s. If you limit memory,
 count each barred pair as a link.
+
+### Seeing a refused draft
+A refusal names one pair. To see the whole plan that was refused, ask for its draft.
+
+```stet
+import geometry/allpairs { Cover }
+
+fn main() {
+  sites: List<[F64; 2]> = [[0.0, 0.0], [3.0, 0.0], [3.0, 4.0], [0.0, 4.0]]
+  draft = Cover.new(sites, 1.0).lean_draft(1.5, [], [(2, 1), (3, 0), (0, 3)])
+
+  for link in draft.new_links { Console.print("lay {link.from}-{link.to}") }  // 0-1, 2-3, 0-2, 1-3
+  for (a, b) in draft.stranded_pairs { Console.print("no detour for {a}-{b}") }  // 3-0, 2-1
+}
+```
+
+`new_links` are those that the usual rule gives. `stranded_pairs` has every barred pair that those
+and the existing links leave with no route within the stretch, once each, as you first wrote it. Both
+lists are in ranked order, so the first pair is the refusal's.
+
+**A draft isn't a lean network.** The pairs that it lists may have a long way round, or none at all.
+Every other pair has its route within the stretch. If it lists none, its links are the lean network's.
+There's no draft if the bars leave two points at one position with no route of length 0, and that
+call fails with `no_detour` too.
+
+A draft takes about as long as the refusal, which is 3 s for a thousand bars among 100,000 evenly
+spread points.
 
 ## Choosing a separation
 A larger separation gives tighter answers. The number of pairs grows in step with the points, but
@@ -244,17 +272,26 @@ so is that its calls end and don't panic. For the calls that return:
 - A route goes between your two ends along the lean network's links, has no point twice, and has the
   length of those links. No other route is shorter. Lengths are added up as F64s, from the start.
 
+**Proved of a draft,** for the calls that return. Its main promise, that it lists just the pairs that
+have no route within the stretch, is only tested.
+- It refuses a wrong stretch, existing link or barred pair as a lean network does. The only other
+  refusal is `no_detour`, and only if you gave bars.
+- A pair that you barred has no new link.
+- Its links are in ranked order with none twice, and each has its points' distance.
+- The pairs that it lists are in ranked order with none twice, and each is as you first wrote it.
+
 Three things are checked on every call, which panics if one is false: a new link joins two of your
-points, `no_detour` names a pair that you barred, and `route` finds a route.
+points, a pair that `no_detour` names or a draft lists is one that you barred, and `route` finds a
+route.
 
 **Panics.** `Cover.new`, `pair`, `network`, `closest_pair`, `diameter`, `count_within`,
 `separation_for_stretch` and `distance` are proved never to panic, given at least one dimension and
 a pair's index that's in range. Their loops are proved to end. That leaves out running out of
 memory, and out of stack in `Cover.new`, whose recursion stops at a depth of 32.
 
-`stet add` doesn't use those proofs, so it still reports about 190 unproved guards, which are checks
-at run time, 5 calls of `panic` and 10 loops that may not end. About 80 of the guards, 4 of the
-panics and 7 of the loops belong to lean networks and their routes. The rest can't fail.
+`stet add` doesn't use those proofs, so it still reports about 225 unproved guards, which are checks
+at run time, 6 calls of `panic` and 12 loops that may not end. About 115 of the guards, 5 of the
+panics and 9 of the loops belong to lean networks, their drafts and their routes. The rest can't fail.
 
 **Only tested,** mostly against brute force, on points that include ties, repeats, and the largest and
 smallest floats:
@@ -266,6 +303,8 @@ smallest floats:
 - The same with barred pairs, on up to 900 points: that the links and each `no_detour` are exactly
   the plain version's, and that bars on pairs with no new link change nothing. test/lean_bars.stet
   checks a thousand bars among 100,000 points.
+- That a draft's links and pairs are exactly the plain version's, on up to 900 points.
+  test/lean_drafts.stet checks what it lists on 1,000 points, and for a thousand bars on 100,000.
 - The stretch of `network()`'s routes and how narrow the brackets are, outside the limits above.
 - How few the pairs and the links are, and that `separation_for_stretch` isn't larger than it needs
   to be.

@@ -61,6 +61,12 @@ fn first_to_lay(points: [[F64; 6]]) -> allpairs.Link? {
   Cover<6>.new(points, 1.0).lean_network_with_bars(2.0, [(0, 1)], [(1, 0)]).new_links.first()
 }
 
+fn first_stranded(points: [[F64; 6]], barred: [(Int, Int)]) -> (Int, Int)? {
+  claim if succeeds and result is some(pair) { barred.has(pair) }
+
+  Cover<6>.new(points, 1.0).lean_draft(2.0, [], barred).stranded_pairs.first()
+}
+
 fn ask(cover: Cover<6>, radius: F64) -> Int {
   claim terminates
   claim never panics
@@ -88,7 +94,7 @@ fn main() {
   Console.print("{nearby(points)} {spacing(points)} {first_gap(points) else 0.0}")
   Console.print("{ask(Cover<6>.new(points, 6.0), 1.0)} {promised(points, 1.5)}")
   Console.print("{survey(points, 1.5, 1.0)} {first_stop(points, 1, 0)}")
-  Console.print("{first_to_lay(points) is none}")
+  Console.print("{first_to_lay(points) is none} {first_stranded(points, [(1, 0)]) is none}")
 }
 END
 
