@@ -3,8 +3,8 @@
 import allpairs { Cover, distance }
 import math { tau }
 import random
-import ./limits { in_time }
-import ./searches { has_detour, neighbors_of, routes_from }
+import ../limits { in_time }
+import ../searches { has_detour, neighbors_of, routes_from }
 
 const point_count = 20_000
 

@@ -1,8 +1,8 @@
 // Checks that sites along rings and roads take seconds at an ordinary stretch.
 
 import allpairs { Cover, Link }
-import ../bench/lean/shapes
-import ./limits { in_time }
+import ../../bench/lean/shapes
+import ../limits { in_time }
 
 const many = 100_000
 
