@@ -1,8 +1,5 @@
 # Notes
 
-## Open questions about the spec
-None.
-
 ## Rules that must always hold
 1. Any two points at different positions are in exactly one cluster pair, one on each side.
 2. Both clusters of a pair are small compared with their gap, by the factor that I asked for.
@@ -26,23 +23,8 @@ In rules 7 to 9 and 12, rounding may decide a comparison that's within a million
 times a distance overflows, any route is good enough.
 
 ## Other rules
-- 0.0 and -0.0 are the same position.
 - Points at one position are a pair at distance 0 for the count, the closest pair and both networks.
-- The same points in the same order always give the same answers, on any number of cores. If several
-  pairs tie for closest or farthest, which of them is returned isn't promised.
-- A lean network keeps every existing link, needed or not. One that's listed again, either way
-  round, counts once.
-- Pairs are ranked by distance, then by lower index, then by higher. A pair gets a new link just when
-  it isn't barred, and the existing links and the new ones ranked before it give it no route of at
-  most the stretch times its distance. The cover's separation makes no difference.
-- A barred pair is two indexes in either order, and counts once however often it's listed. It doesn't
-  bar other points at the same positions, or remove an existing link between the two.
-- A barred pair's route may use any link of the finished network, even one that's ranked after it.
-  If several barred pairs have no route within the stretch, the first in the ranking is reported.
-- A lean network's stretch is checked first, then its existing links in order, and then its barred
-  pairs in order. A refused link or pair is reported as it was first written. If both ends of a route
-  are out of range, its start is reported.
-- A draft checks its input as a lean network does. If the bars wouldn't be refused, it has the lean
-  network's new links and lists no pair.
-- If routes tie, the same one is given each time, whatever order the existing links were listed in.
-  The route back may be another of them.
+  0.0 and -0.0 are the same position.
+- If pairs tie for closest or farthest, or routes tie for shortest, which one is given isn't promised.
+  But the same points in the same order always give the same one, whatever order the existing links
+  were listed in. The route back may be another.
