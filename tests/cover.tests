@@ -1,4 +1,4 @@
-import allpairs { Cover, distance }
+import allpairs { CountRange, Cover, Diameter, Link, distance }
 import big
 import ./samples { Finite, Layout, Sample, Spacing }
 
@@ -60,6 +60,15 @@ test "points that crowd toward the origin through every exponent are covered" {
 
   expect represented == points.size * (points.size - 1) / 2
   expect cover.pair_count() <= 4 * points.size
+}
+
+test "points whose distance overflows are covered, measured and counted" {
+  (cover, infinity) = (Cover<1>.new([[-1e308], [1e308], [0.0]], 6.0), F64.infinity())
+  expect cover.pair_count() == 3
+  expect cover.diameter()
+    == Diameter { far_pair: Link { from: 0, to: 1, distance: infinity }, at_most: infinity }
+  expect cover.count_within(1e308) == CountRange { at_least: 2, at_most: 2 }
+  expect cover.count_within(infinity) == CountRange { at_least: 3, at_most: 3 }
 }
 
 test "the list is short, with a few pairs for each point" {
