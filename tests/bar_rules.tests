@@ -3,9 +3,9 @@
 import allpairs { BarProblem, Cover }
 import random
 import ./brute_force { all_links }
-import ./lean_rules { Allowance, check_each_new_link_is_needed, check_stretch, some_links }
+import ./lean_checks { check_each_new_link_is_needed, check_stretch }
 import ./plain_lean { is_listed }
-import ./samples { Layout, Sample }
+import ./samples { Allowance, Layout, Sample, some_links }
 
 test "the links, the refusals and the drafts are just those of the plain version" (
   sample: Sample,

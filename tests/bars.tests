@@ -1,7 +1,7 @@
 // Barred pairs, in cases that were worked out by hand.
 
 import allpairs { Cover, Link, ShortestRoute }
-import ./lean { box, line_with_repeats, listed }
+import ./by_hand { box, line_with_repeats, listed }
 
 test "a barred pair is passed over, however it's listed" {
   for barred in [List<(Int, Int)>.filled(1, (3, 0)), [(3, 0), (0, 3)]] {

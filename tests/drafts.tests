@@ -1,7 +1,7 @@
 // Drafts, in cases that were worked out by hand.
 
 import allpairs { Cover, Link, ShortestRoute }
-import ./lean { box, line_with_repeats, listed }
+import ./by_hand { box, line_with_repeats, listed }
 
 test "a draft shows the plan that was refused" {
   expect box().lean_network_with_bars(2.0, [], [(3, 0)]) fails :no_detour(3, 0)

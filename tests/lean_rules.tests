@@ -1,20 +1,10 @@
 // The lean network's rules, on generated points.
 
-import allpairs { Cover, LeanNetwork, distance }
+import allpairs { Cover }
 import random
-import ./plain_lean { is_within, routes_from }
-import ./samples { Layout, Sample, Spacing }
-
-pub table Allowance | stretch: F64 {
-  least             | 1.0000000000000002
-  slight            | 1.01
-  modest            | 1.25
-  root_two          | 1.4142135623730951
-  usual             | 2.0
-  ample             | 3.0
-  vast              | 1000.0
-  greatest          | 1.7976931348623157e308
-}
+import ./lean_checks { check_each_new_link_is_needed, check_stretch }
+import ./plain_lean
+import ./samples { Allowance, Layout, Sample, Spacing, some_links }
 
 test "the links are just those of the plain version" (
   sample: Sample,
@@ -68,38 +58,10 @@ test "no route is too long, and no new link is needless" (
   check_each_new_link_is_needed(points.size, network)
 }
 
-// Returns at most this many links, which may repeat.
-pub fn some_links(point_count: Size, link_count: Size, seed: Int) -> List<(Int, Int)> {
-  if point_count < 2 { return [] }
-
-  var rng = random.new(seed)
-  List
-    .filled_by(link_count, _ => (rng.below(point_count), rng.below(point_count)))
-    .filter(((a, b)) => a != b)
-}
-
 fn compare<d>(cover: Cover<d>, stretch: F64, existing: [(Int, Int)]) {
   network = cover.lean_network(stretch, existing)
   plain = plain_lean.lean_network(cover.points(), stretch, existing)
   expect network.stretch == stretch
   expect network.existing_links == plain.existing_links
   expect network.new_links == plain.new_links
-}
-
-pub fn check_stretch<d>(points: [[F64; d]], network: LeanNetwork) {
-  links = network.existing_links + network.new_links
-  allowed = min(network.stretch * (1.0 + 1e-12), F64.max_value())
-  for from in 0..points.size {
-    for to, route in routes_from(from, points.size, links) {
-      expect is_within(route, allowed, distance(points[from], points[to]))
-    }
-  }
-}
-
-pub fn check_each_new_link_is_needed(point_count: Size, network: LeanNetwork) {
-  for link in network.new_links {
-    others = network.existing_links + network.new_links.filter(other => other != link)
-    route = routes_from(link.from, point_count, others)[link.to]
-    expect not is_within(route, network.stretch * (1.0 - 1e-12), link.distance)
-  }
 }

@@ -1,7 +1,6 @@
 import allpairs { Cover }
 import tasks
-import ./lean_rules { some_links }
-import ./samples { Layout }
+import ./samples { Layout, some_links }
 
 // A server allows each request this much, unless it's told otherwise.
 const request_memory = 256 << 20

@@ -1,8 +1,7 @@
 import allpairs { Cover, LeanNetwork, ShortestRoute }
-import ./lean { box, line_with_repeats }
-import ./lean_rules { Allowance, some_links }
+import ./by_hand { box, line_with_repeats }
 import ./plain_lean { routes_from }
-import ./samples { Sample }
+import ./samples { Allowance, Sample, some_links }
 
 test "a route goes around the box" {
   network = box(each(1.0, 6.0)).lean_network(2.5, [])

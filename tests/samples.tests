@@ -1,4 +1,4 @@
-// Sets of points that the tests share.
+// The points, separations, stretches and links that the tests draw.
 
 import random
 
@@ -26,6 +26,17 @@ pub table Spacing | separation: F64 {
   usual           | 6.0
   tight           | 25.5
   greatest        | 1.7976931348623157e308
+}
+
+pub table Allowance | stretch: F64 {
+  least             | 1.0000000000000002
+  slight            | 1.01
+  modest            | 1.25
+  root_two          | 1.4142135623730951
+  usual             | 2.0
+  ample             | 3.0
+  vast              | 1000.0
+  greatest          | 1.7976931348623157e308
 }
 
 // Few enough to check every pair and every route.
@@ -58,4 +69,14 @@ fn coordinate(layout: Layout, index: Int, axis: Int, edit rng: random.Rng) -> F6
     :enormous => signed * F64.max_value()
     :any_scale => signed.ldexp(rng.between(-1074, 1023))
   }
+}
+
+// Returns at most this many links, which may repeat.
+pub fn some_links(point_count: Size, link_count: Size, seed: Int) -> List<(Int, Int)> {
+  if point_count < 2 { return [] }
+
+  var rng = random.new(seed)
+  List
+    .filled_by(link_count, _ => (rng.below(point_count), rng.below(point_count)))
+    .filter(((a, b)) => a != b)
 }
