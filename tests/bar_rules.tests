@@ -5,22 +5,22 @@ import random
 import ./brute_force { all_links }
 import ./lean_checks { check_each_new_link_is_needed, check_stretch }
 import ./plain_lean { is_listed }
-import ./samples { Allowance, Layout, Sample, some_links }
+import ./samples { Layout, Sample, Stretch, some_links }
 
 test "the links, the refusals and the drafts are just those of the plain version" (
   sample: Sample,
-  allowance: Allowance,
+  stretch: Stretch,
   existing_count: u8,
 ) {
   set_time_limit(120s)
   existing = some_links(sample.count, existing_count % 8, sample.seed)
-  compare_on_links(Cover.new(sample.points<1>(), 1.0), allowance.stretch, existing, sample.seed)
-  compare_on_links(Cover.new(sample.points<2>(), 1.0), allowance.stretch, existing, sample.seed)
+  compare_on_links(Cover.new(sample.points<1>(), 1.0), stretch.factor, existing, sample.seed)
+  compare_on_links(Cover.new(sample.points<2>(), 1.0), stretch.factor, existing, sample.seed)
 }
 
 test "so are they for every layout and stretch" {
   set_time_limit(120s)
-  (layout, stretch) = (each(Layout.all), each(Allowance.all).stretch)
+  (layout, stretch) = (each(Layout.all), each(Stretch.all).factor)
   compare_on_links(Cover.new(samples.scatter<2>(layout, 30, 1), 1.0), stretch, [], 1)
   compare_on_links(
     Cover.new(samples.scatter<3>(layout, 20, 2), 1.0),
@@ -32,7 +32,7 @@ test "so are they for every layout and stretch" {
 
 test "so are they when most pairs of a few points are barred" (
   layout: Layout,
-  allowance: Allowance,
+  stretch: Stretch,
   seed: u32,
 ) {
   set_time_limit(120s)
@@ -42,20 +42,20 @@ test "so are they when most pairs of a few points are barred" (
     positions = samples.scatter<2>(layout, 1 + rng.below(count), seed)
     cover = Cover<2>.new(List.filled_by(count, _ => positions[rng.below(positions.size)]), 1.0)
     barred = some_links(count, rng.below(count * count), rng.below(1000))
-    compare(cover, allowance.stretch, some_links(count, rng.below(3), rng.below(1000)), barred)
+    compare(cover, stretch.factor, some_links(count, rng.below(3), rng.below(1000)), barred)
   }
 }
 
 test "a barred pair gets no new link, no route is too long, and no new link is needless" (
   sample: Sample,
-  allowance: Allowance,
+  stretch: Stretch,
   existing_count: u8,
 ) {
   set_time_limit(120s)
   cover = Cover.new(sample.points<2>(), 1.0)
   existing = some_links(sample.count, existing_count % 8, sample.seed)
-  (barred, _) = bar_links(cover, allowance.stretch, existing, sample.seed)
-  network = cover.lean_network_with_bars(allowance.stretch, existing, barred)
+  (barred, _) = bar_links(cover, stretch.factor, existing, sample.seed)
+  network = cover.lean_network_with_bars(stretch.factor, existing, barred)
   expect not network.new_links.any(link => is_listed(barred, link))
   check_stretch(cover.points(), network)
   check_each_new_link_is_needed(sample.count, network)
@@ -63,13 +63,13 @@ test "a barred pair gets no new link, no route is too long, and no new link is n
 
 test "barring some or all of the pairs that get no new link changes nothing" (
   sample: Sample,
-  allowance: Allowance,
+  stretch: Stretch,
   existing_count: u8,
 ) {
   set_time_limit(120s)
   cover = Cover.new(sample.points<2>(), 1.0)
   existing = some_links(sample.count, existing_count % 24, sample.seed)
-  unbarred = cover.lean_network(allowance.stretch, existing)
+  unbarred = cover.lean_network(stretch.factor, existing)
   idle = all_links(cover.points())
     .filter(pair => not unbarred.new_links.has(pair))
     .map(pair => (pair.to, pair.from))
@@ -77,7 +77,7 @@ test "barring some or all of the pairs that get no new link changes nothing" (
   var rng = random.new(sample.seed)
   for one_in in [1, 2, 20] {
     barred = idle.filter(_ => rng.below(one_in) == 0)
-    network = cover.lean_network_with_bars(allowance.stretch, existing, barred)
+    network = cover.lean_network_with_bars(stretch.factor, existing, barred)
     expect network.new_links == unbarred.new_links
     expect network.existing_links == unbarred.existing_links
   }

@@ -4,29 +4,29 @@ import allpairs { Cover }
 import random
 import ./lean_checks { check_each_new_link_is_needed, check_stretch }
 import ./plain_lean
-import ./samples { Allowance, Layout, Sample, Spacing, some_links }
+import ./samples { Layout, Sample, Spacing, Stretch, some_links }
 
 test "the links are just those of the plain version" (
   sample: Sample,
-  allowance: Allowance,
+  stretch: Stretch,
   spacing: Spacing,
   existing_count: u8,
 ) {
   set_time_limit(120s)
   existing = some_links(sample.count, existing_count % 24, sample.seed)
-  compare(Cover.new(sample.points<1>(), spacing.separation), allowance.stretch, existing)
-  compare(Cover.new(sample.points<2>(), spacing.separation), allowance.stretch, existing)
-  compare(Cover.new(sample.points<3>(), spacing.separation), allowance.stretch, existing)
+  compare(Cover.new(sample.points<1>(), spacing.separation), stretch.factor, existing)
+  compare(Cover.new(sample.points<2>(), spacing.separation), stretch.factor, existing)
+  compare(Cover.new(sample.points<3>(), spacing.separation), stretch.factor, existing)
 }
 
 test "so are they for every layout and stretch" {
   set_time_limit(120s)
-  (layout, stretch) = (each(Layout.all), each(Allowance.all).stretch)
+  (layout, stretch) = (each(Layout.all), each(Stretch.all).factor)
   compare(Cover.new(samples.scatter<2>(layout, 40, 1), 1.0), stretch, [])
   compare(Cover.new(samples.scatter<5>(layout, 20, 2), 1.0), stretch, some_links(20, 5, 3))
 }
 
-test "so are they for clusters of very different sizes" (seed: u32, allowance: Allowance) {
+test "so are they for clusters of very different sizes" (seed: u32, stretch: Stretch) {
   set_time_limit(120s)
   var rng = random.new(seed), points = List<[F64; 2]>()
   for _ in 0..4 {
@@ -41,19 +41,19 @@ test "so are they for clusters of very different sizes" (seed: u32, allowance: A
   existing = some_links(points.size, rng.below(8), seed)
   for exponent in [0, -1023, 1020] {
     scaled = points.map(([x, y]) => [x.ldexp(exponent), y.ldexp(exponent)])
-    compare(Cover.new(scaled, 1.0), allowance.stretch, existing)
+    compare(Cover.new(scaled, 1.0), stretch.factor, existing)
   }
 }
 
 test "no route is too long, and no new link is needless" (
   sample: Sample,
-  allowance: Allowance,
+  stretch: Stretch,
   existing_count: u8,
 ) {
   set_time_limit(120s)
   points = sample.points<2>()
   existing = some_links(sample.count, existing_count % 24, sample.seed)
-  network = Cover.new(points, 1.0).lean_network(allowance.stretch, existing)
+  network = Cover.new(points, 1.0).lean_network(stretch.factor, existing)
   check_stretch(points, network)
   check_each_new_link_is_needed(points.size, network)
 }

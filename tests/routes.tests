@@ -1,7 +1,7 @@
 import allpairs { Cover, LeanNetwork, ShortestRoute }
 import ./by_hand { box, line_with_repeats }
 import ./plain_lean { routes_from }
-import ./samples { Allowance, Sample, some_links }
+import ./samples { Sample, Stretch, some_links }
 
 test "a route goes around the box" {
   network = box(each(1.0, 6.0)).lean_network(2.5, [])
@@ -40,12 +40,12 @@ test "a tie goes the same way however the existing links were listed" {
 
 test "a route follows the links, and no other is shorter" (
   sample: Sample,
-  allowance: Allowance,
+  stretch: Stretch,
   existing_count: u8,
 ) {
   set_time_limit(120s)
   existing = some_links(sample.count, existing_count % 24, sample.seed)
-  network = Cover.new(sample.points<2>(), 1.0).lean_network(allowance.stretch, existing)
+  network = Cover.new(sample.points<2>(), 1.0).lean_network(stretch.factor, existing)
   for from in 0..sample.count by 5 { check_routes_from(from, sample.count, network) }
 }
 

@@ -28,15 +28,15 @@ pub table Spacing | separation: F64 {
   greatest        | 1.7976931348623157e308
 }
 
-pub table Allowance | stretch: F64 {
-  least             | 1.0000000000000002
-  slight            | 1.01
-  modest            | 1.25
-  root_two          | 1.4142135623730951
-  usual             | 2.0
-  ample             | 3.0
-  vast              | 1000.0
-  greatest          | 1.7976931348623157e308
+pub table Stretch | factor: F64 {
+  least           | 1.0000000000000002
+  slight          | 1.01
+  modest          | 1.25
+  root_two        | 1.4142135623730951
+  usual           | 2.0
+  ample           | 3.0
+  vast            | 1000.0
+  greatest        | 1.7976931348623157e308
 }
 
 // Few enough to check every pair and every route.
