@@ -1,7 +1,7 @@
 // Times each call on points that are spread evenly through a square or a cube.
 
 import allpairs { Cover }
-import random
+import ./shapes
 
 fn timed<E>(name: Str, work: fn() -> Text fails E) fails E {
   start = Clock.monotonic()
@@ -10,12 +10,7 @@ fn timed<E>(name: Str, work: fn() -> Text fails E) fails E {
 }
 
 fn measure<d>(point_count: Size, separation: F64) {
-  var rng = random.new(1)
-  var points = List.filled(point_count, [0.0; d])
-  for edit point in points {
-    for edit coordinate in point { coordinate = rng.float() }
-  }
-
+  points = shapes.even<d>(point_count)
   start = Clock.monotonic()
   cover = Cover.new(points, separation)
   Console.print("{point_count.with_commas()} points in {d} dimensions, at separation {separation}")

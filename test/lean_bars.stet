@@ -2,7 +2,7 @@
 
 import allpairs { Cover }
 import random
-import ../bench/lean/shapes
+import ../bench/shapes
 import ./searches { has_detour, neighbors_of, two_links_apart }
 
 const many = 100_000

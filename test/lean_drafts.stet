@@ -2,7 +2,7 @@
 
 import allpairs { Cover, Link, distance }
 import random
-import ../bench/lean/shapes
+import ../bench/shapes
 import ./limits { in_time }
 import ./searches { has_detour, neighbors_of, routes_from }
 

@@ -2,7 +2,7 @@
 
 import allpairs { Cover, Link, distance }
 import random
-import ../bench/lean/shapes
+import ../bench/shapes
 import ../bench/surveys/loads
 import ./searches { has_detour, neighbors_of, routes_from }
 

@@ -2,7 +2,7 @@
 
 import allpairs { Cover, Link }
 import random
-import ../bench/lean/shapes
+import ../bench/shapes
 import ../bench/surveys/loads
 import ./limits { in_time }
 

@@ -4,7 +4,7 @@ import allpairs { Cover, Link }
 import math { tau }
 import random
 import tasks
-import ../bench/lean/shapes
+import ../bench/shapes
 import ../bench/surveys/loads
 
 fn main() {

@@ -3,7 +3,7 @@
 
 import allpairs { BarProblem, Cover, Link, distance }
 import random
-import ../bench/lean/shapes
+import ../bench/shapes
 import ../bench/surveys/loads
 import ./searches { add_link, neighbors_of, routes_from, two_links_apart }
 

@@ -3,8 +3,8 @@
 
 import allpairs { BarProblem, Cover }
 import random
+import ../shapes
 import ../surveys/loads
-import ./shapes
 
 const many = 100_000
 

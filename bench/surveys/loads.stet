@@ -1,4 +1,5 @@
-// The points of the three surveys. Each function gives the same points on every call.
+// The points of the three surveys. Each function gives the same points on every call, and
+// test/surveys.stet has recorded answers for them.
 
 import math { tau }
 import random

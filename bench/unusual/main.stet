@@ -2,11 +2,10 @@
 // standard output and the times to standard error.
 
 import allpairs { Cover }
-import random
+import ../shapes
 
 fn main() {
-  var rng = random.new(1)
-  spread = List<[F64; 2]>.filled_by(20_000, _ => [rng.float(), rng.float()])
+  spread = shapes.even<2>(20_000)
   for count in [3, 10, 30, 100, 300, 1000] {
     measure("{count} points", spread[..count], 6.0, rounds: 30_000 / count)
   }
@@ -18,17 +17,11 @@ fn main() {
   measure<2>("subnormal", spread.map(point => scaled(point, -1030)), 6.0)
   measure<2>("one tiny distance", spread + [[0.0, 0.0], [1e-200, 0.0]], 6.0)
   measure("every pair apart", spread[..2000], 1e9)
-  measure<4>("4 dimensions", List.filled_by(4000, _ => random_point<4>(edit rng)), 3.0)
+  measure("4 dimensions", shapes.even<4>(4000), 3.0)
 }
 
 fn scaled(point: [F64; 2], exponent: Int) -> [F64; 2] {
   [point[0].ldexp(exponent), point[1].ldexp(exponent)]
-}
-
-fn random_point<d>(edit rng: random.Rng) -> [F64; d] {
-  var point = [0.0; d]
-  for edit coordinate in point { coordinate = rng.float() }
-  point
 }
 
 // Makes a cover and asks it each question once.

@@ -1,7 +1,7 @@
 // Checks that sites along rings and roads take seconds at an ordinary stretch.
 
 import allpairs { Cover, Link }
-import ../../bench/lean/shapes
+import ../../bench/shapes
 import ../limits { in_time }
 
 const many = 100_000
