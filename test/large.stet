@@ -1,7 +1,9 @@
 // Checks the rules on 100,000 points, against plain methods that are still quick at that size.
 
-import allpairs { Cover, Link, distance }
+import allpairs { Cover, distance }
 import random
+import ./checks { verify }
+import ./searches { neighbors_of, routes_from }
 
 const point_count = 100_000
 const radius = 0.003
@@ -21,15 +23,11 @@ fn main() {
   network = cover.network()
   span = cover.diameter() else panic("there's no diameter")
   source = span.far_pair.from
-  for index, route in routes_from(source, network.links) {
+  for index, route in routes_from(source, neighbors_of(point_count, network.links)) {
     straight = distance(points[source], points[index])
     verify(route <= network.stretch * straight, "a route is too long")
     verify(straight <= span.at_most, "the diameter's upper bound is too low")
   }
-}
-
-fn verify(holds: Bool, message: Str) {
-  if not holds { panic("{message}") }
 }
 
 fn check_each_point_meets_the_others(cover: Cover<2>) {
@@ -56,29 +54,3 @@ fn nearby_distances(points: [[F64; 2]]) -> List<F64> {
 
   distances
 }
-
-// Dijkstra's algorithm.
-fn routes_from(source: Int, links: [Link]) -> List<F64> {
-  var neighbors = List.filled(point_count, List<(Int, F64)>())
-  for link in links {
-    neighbors[link.from].push((link.to, link.distance))
-    neighbors[link.to].push((link.from, link.distance))
-  }
-
-  var routes = List.filled(point_count, F64.infinity()), frontier = Heap<(F64, Int)>()
-  routes[source] = 0.0
-  frontier.push((0.0, source), is_shorter)
-  while frontier.pop(is_shorter) is some((length, index)) {
-    if length > routes[index] { continue }
-    for (next, step) in neighbors[index] {
-      if length + step < routes[next] {
-        routes[next] = length + step
-        frontier.push((length + step, next), is_shorter)
-      }
-    }
-  }
-
-  routes
-}
-
-fn is_shorter(a: (F64, Int), b: (F64, Int)) -> Bool { a.0 < b.0 }

@@ -3,6 +3,7 @@
 import allpairs { Cover }
 import random
 import ../bench/shapes
+import ./checks { ends_of, verify_links_are_needed }
 import ./searches { has_detour, neighbors_of, two_links_apart }
 
 const many = 100_000
@@ -30,7 +31,7 @@ fn check_bars_on_links() {
   barred = cover.lean_network(2.0, []).new_links
     .filter(link => link.from < 1000 <= link.to < sites.size)[..1000]
 
-  links = cover.lean_network_with_bars(2.0, [], barred.map(link => (link.from, link.to))).new_links
+  links = cover.lean_network_with_bars(2.0, [], ends_of(barred)).new_links
   neighbors = neighbors_of(many, links)
   for pair in barred {
     if links.has(pair) { panic("a barred pair has a link") }
@@ -39,7 +40,5 @@ fn check_bars_on_links() {
     }
   }
 
-  if links.any(link => has_detour(link, neighbors, 2.0 * link.distance * (1.0 - 1e-9))) {
-    panic("a link is needless")
-  }
+  verify_links_are_needed("the network with bars", links, neighbors, 2.0)
 }

@@ -3,8 +3,9 @@
 import allpairs { Cover, Link, distance }
 import random
 import ../bench/shapes
-import ./limits { in_time }
+import ./checks { ends_of }
 import ./searches { has_detour, neighbors_of, routes_from }
+import ./time_limit { in_time }
 
 fn main() {
   for seed in 0..20 { check_ten_bars(seed) }
@@ -51,5 +52,3 @@ fn links_to_bar(cover: Cover<2>, count: Size, seed: Int) -> List<Link> {
   rng.shuffle(edit links)
   links[..count].sorted_by(link => link.distance)
 }
-
-fn ends_of(links: [Link]) -> List<(Int, Int)> { links.map(link => (link.from, link.to)) }

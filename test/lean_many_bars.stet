@@ -1,10 +1,13 @@
 // Checks that barring most pairs takes seconds.
 
-import allpairs { Cover, Link }
+import allpairs { Cover }
 import random
 import ../bench/shapes
 import ../bench/surveys/loads
-import ./limits { in_time }
+import ./checks { ends_of }
+import ./time_limit { in_time, plan_in_time }
+
+const time = 10s
 
 fn main() {
   var rng = random.new(1)
@@ -27,27 +30,29 @@ fn main() {
 fn check_drawn_bars<d>(name: Str, points: [[F64; d]], edit rng: random.Rng) {
   (cover, stretch) = (Cover<d>.new(copy points, 1.0), 1.2 + 2.0 * rng.float())
   links = cover.lean_network(stretch, []).new_links
-  linked = Set.of(links.map(link => (link.from, link.to)))
+  linked = Set.of(ends_of(links))
   for share in [1.0, rng.float()] {
     shortest = links[rng.below(links.size)].distance
     barred = shapes.pairs_where(points, pair => {
       pair.distance >= shortest and not linked.has((pair.from, pair.to)) and rng.float() < share
     })
 
-    if plan(name, cover, stretch, barred) != links { panic("the bars changed {name}") }
+    if plan_in_time(name, time, cover, stretch, barred) != links {
+      panic("the bars changed {name}")
+    }
   }
 
   longest = links[links.size - 1].distance
   too_long = shapes.pairs_where(points, pair => pair.distance > longest)
   some_links = List.filled_by(5, _ => links[links.size / 2 + rng.below(links.size / 4)])
-  barred = too_long + some_links.map(link => (link.from, link.to))
-  _ = in_time(name, 10s, () => cover.lean_draft(stretch, [], barred))
+  barred = too_long + ends_of(some_links)
+  _ = in_time(name, time, () => cover.lean_draft(stretch, [], barred))
 }
 
 fn check_grid(side: Size, bar_count: Int, link_count: Int) {
   cover = Cover<2>.new(shapes.grid(side, side), 1.0)
   barred = shapes.pairs_where(cover.points(), pair => pair.distance > 1.0)
-  links = plan("a grid of side {side}", cover, 2.0, barred)
+  links = plan_in_time("a grid of side {side}", time, cover, 2.0, barred)
   if barred.size != bar_count
       or links.size != link_count
       or links.any(link => link.distance != 1.0) {
@@ -58,11 +63,9 @@ fn check_grid(side: Size, bar_count: Int, link_count: Int) {
 fn check_all_but_the_links() {
   cover = Cover<2>.new(shapes.even<2>(1000), 1.0)
   links = cover.lean_network(2.0, []).new_links
-  linked = Set.of(links.map(link => (link.from, link.to)))
+  linked = Set.of(ends_of(links))
   barred = shapes.pairs_where(cover.points(), pair => not linked.has((pair.from, pair.to)))
-  if plan("an even spread", cover, 2.0, barred) != links { panic("the bars changed the network") }
-}
-
-fn plan<d>(name: Str, cover: Cover<d>, stretch: F64, barred: [(Int, Int)]) -> List<Link> {
-  in_time(name, 10s, () => copy cover.lean_network_with_bars(stretch, [], barred).new_links)
+  if plan_in_time("an even spread", time, cover, 2.0, barred) != links {
+    panic("the bars changed the network")
+  }
 }

@@ -6,15 +6,14 @@ import random
 import tasks
 import ../bench/shapes
 import ../bench/surveys/loads
+import ./checks { ends_of }
 
 fn main() {
   check_drawn_shapes()
 
   expected = [(0, 1), (1, 2)] + List.filled_by(3997, at => (at + 1, at + 3))
   links = plan_in_allowance("the fork", shapes.fork(4000))
-  if links.map(link => (link.from, link.to)).sorted() != expected.sorted() {
-    panic("the fork has the wrong links")
-  }
+  if ends_of(links).sorted() != expected.sorted() { panic("the fork has the wrong links") }
 }
 
 // Shapes with about one link for each point have the least room, and those with many routes close

@@ -5,6 +5,7 @@ import allpairs { BarProblem, Cover, Link, distance }
 import random
 import ../bench/shapes
 import ../bench/surveys/loads
+import ./checks { ends_of }
 import ./searches { add_link, neighbors_of, routes_from, two_links_apart }
 
 const point_count = 900
@@ -59,8 +60,8 @@ fn compare<d>(name: Str, points: [[F64; d]], stretch: F64) {
 fn agrees_on_bars<d>(cover: Cover<d>, ranked: [Link], stretch: F64) -> Bool {
   existing = shapes.random_links(point_count, 10)
   unbarred = cover.lean_network(stretch, existing)
-  nearby = unbarred.new_links.map(link => (link.from, link.to))
-    + two_links_apart(neighbors_of(point_count, unbarred.new_links))
+  nearby =
+    ends_of(unbarred.new_links) + two_links_apart(neighbors_of(point_count, unbarred.new_links))
 
   var rng = random.new(1)
   var barred = Set.of(nearby.filter(_ => rng.below(3) == 0))
@@ -98,9 +99,7 @@ fn agrees_on_dense_bars<d>(cover: Cover<d>, ranked: [Link], stretch: F64) -> Boo
 fn stranded_pairs(ranked: [Link], stretch: F64, links: [Link]) -> List<(Int, Int)> {
   neighbors = neighbors_of(point_count, links)
   routes = List.filled_by(point_count, from => routes_from(from, neighbors))
-  ranked
-    .filter(pair => routes[pair.from][pair.to] > stretch * pair.distance)
-    .map(pair => (pair.from, pair.to))
+  ends_of(ranked.filter(pair => routes[pair.from][pair.to] > stretch * pair.distance))
 }
 
 // Goes through every pair. Routes only get shorter, so an earlier search may already settle one.

@@ -1,4 +1,5 @@
-// Plain searches of a network, which the lean network's scripts share.
+// Plain searches of a network, which the scripts share. They check the package, so they use none of
+// its searches.
 
 import allpairs { Link }
 

@@ -1,10 +1,11 @@
 // Draws sites along curves of many kinds, and checks that their lean networks are quick and right.
 
-import allpairs { Cover, distance }
+import allpairs { Cover }
 import math { tau }
 import random
-import ../limits { in_time }
-import ../searches { has_detour, neighbors_of, routes_from }
+import ../checks { verify_links_are_needed, verify_stretch }
+import ../searches { neighbors_of, routes_from }
+import ../time_limit { plan_in_time }
 
 const point_count = 20_000
 
@@ -41,19 +42,12 @@ fn roads(places: [F64], heading: F64, gap: F64) -> List<[F64; 3]> {
 fn check(name: Str, points: [[F64; 3]], edit rng: random.Rng) {
   (cover, stretch) = (Cover<3>.new(copy points, 1.0), 1.25 + 0.35 * rng.float())
   what = "{name} at stretch {stretch}"
-  links = in_time(what, 15s, () => copy cover.lean_network(stretch, []).new_links)
+  links = plan_in_time(what, 15s, cover, stretch)
 
   neighbors = neighbors_of(point_count, links)
-  if links.any(link => has_detour(link, neighbors, stretch * link.distance * (1.0 - 1e-9))) {
-    panic("{what} has a needless link")
-  }
-
+  verify_links_are_needed(what, links, neighbors, stretch)
   for _ in 0..50 {
     from = rng.below(point_count)
-    for to, length in routes_from(from, neighbors) {
-      if length > stretch * distance(points[from], points[to]) * (1.0 + 1e-9) {
-        panic("{what} has a route that's too long")
-      }
-    }
+    verify_stretch(what, points, from, routes_from(from, neighbors), stretch)
   }
 }
