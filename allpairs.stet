@@ -83,6 +83,16 @@ pub data ClusterPair { left: [Int], right: [Int], min_distance: F64, max_distanc
 // Two different points, with the lower index first, and the distance between them.
 pub data Link { from: Int, to: Int, distance: F64 }
 
+internal fn Link.between<d>(points: [[F64; d]], a: Int, b: Int) -> Link {
+  (from, to) = (min(a, b), max(a, b))
+  Link { from, to, distance: distance(points[from], points[to]) }
+}
+
+internal fn Link.ranks_before(self, other: Link) -> Bool {
+  if @distance != other.distance { return @distance < other.distance }
+  if @from != other.from { @from < other.from } else { @to < other.to }
+}
+
 // Returns the straight-line distance between two points. Every answer in this package is in terms
 // of this function. It's accurate for any finite coordinates, however large or small, and is only
 // infinite if the distance itself is too large for an F64.
@@ -151,10 +161,7 @@ spec fn Cover.reach<d>(self, pair: NodePair) -> F64 {
   geometry.reach(@tree.nodes[pair.left].bounds, @tree.nodes[pair.right].bounds)
 }
 
-fn Cover.link<d>(self, a: Int, b: Int) -> Link {
-  (from, to) = (min(a, b), max(a, b))
-  Link { from, to, distance: distance(@tree.points[from], @tree.points[to]) }
-}
+fn Cover.link<d>(self, a: Int, b: Int) -> Link { Link.between(@tree.points, a, b) }
 
 // Links the first point of each cluster.
 fn Cover.link_across<d>(self, pair: NodePair) -> Link {

@@ -42,7 +42,7 @@ pub fn choose_links<d>(
   var detours = Detours.new(firsts.size)
   for link in existing {
     (from, to) = (firsts[link.from], firsts[link.to])
-    if from != to { detours.add(link_for(tree.points, from, to)) }
+    if from != to { detours.add(Link.between(tree.points, from, to)) }
   }
 
   positions = List.filled_by(firsts.size, index => index).filter(index => firsts[index] == index)
@@ -132,7 +132,7 @@ fn Queue.move_on<d>(
   @awaited[point] = partners.next(tree, point, last)
   while @awaited[point] is some(partner) {
     // A pair that has its route already needn't wait, and that route may spare other points a turn.
-    pair = link_for(tree.points, point, partner)
+    pair = Link.between(tree.points, point, partner)
     limit = limit_for(pair.distance, @stretch)
     length = detours.glance(tree.points, pair.from, pair.to, limit) else {
       @turns.push(Turn { pair, point, partner }, is_earlier)
@@ -155,20 +155,10 @@ fn stand_in<d>(
 ) -> Turn? {
   (from, to) =
     try bars.first_allowed(partners.members(tree, point), partners.members(tree, partner))
-  Turn { pair: link_for(tree.points, from, to), point, partner }
+  Turn { pair: Link.between(tree.points, from, to), point, partner }
 }
 
-fn is_earlier(a: Turn, b: Turn) -> Bool { ranks_before(a.pair, b.pair) }
-
-pub fn link_for<d>(points: [[F64; d]], a: Int, b: Int) -> Link {
-  (from, to) = (min(a, b), max(a, b))
-  Link { from, to, distance: geometry.distance(points[from], points[to]) }
-}
-
-pub fn ranks_before(a: Link, b: Link) -> Bool {
-  if a.distance != b.distance { return a.distance < b.distance }
-  if a.from != b.from { a.from < b.from } else { a.to < b.to }
-}
+fn is_earlier(a: Turn, b: Turn) -> Bool { a.pair.ranks_before(b.pair) }
 
 // Returns, for each point, the lowest index of any at its position.
 fn firsts_at_positions<d>(tree: SplitTree<d>) -> List<Int> {

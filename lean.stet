@@ -212,7 +212,7 @@ fn ranked_links<d>(points: [[F64; d]], pairs: [(Int, Int)]) -> List<Link> {
   proved require split_tree.all_finite(points)
   claim is_ranked(points, result), are_links_for(result, pairs)
 
-  var links = pairs.map(((a, b)) => greedy.link_for(points, a, b))
+  var links = pairs.map(((a, b)) => Link.between(points, a, b))
   prove every link in links { is_link(points, link) and 0.0 <= link.distance } by {
     geometry.distance_is_symmetric(points[link.from], points[link.to])
   }
@@ -230,7 +230,7 @@ fn rank(edit links: List<Link>) {
     any given in old links { identical(given, link) }
   }
 
-  links.sort_with(greedy.ranks_before)
+  links.sort_with(Link.ranks_before)
   links.dedup()
 }
 
