@@ -9,6 +9,7 @@ import ./bars { Bars }
 import ./detours { Detours }
 import ./geometry { least_float }
 import ./partners { Partners }
+import ./positions { Positions }
 import ./split_tree { SplitTree }
 
 // The pair joins the positions of `point` and `partner`. It's those two, unless they're barred.
@@ -34,37 +35,39 @@ pub fn choose_links<d>(
 ) -> Choice {
   claim if succeeds { bars.allow(result.links) }
 
-  firsts = firsts_at_positions(tree)
   at_repeats = link_repeats(tree, existing, bars)
 
   // Points at one position now have the same routes, and a pair of positions is first ranked as
   // their first points. So from here on, those stand for the others.
-  var detours = Detours.new(firsts.size)
+  positions = Positions.new(tree)
+  var detours = Detours.new(tree.points.size)
   for link in existing {
-    (from, to) = (firsts[link.from], firsts[link.to])
+    (from, to) = (positions.of(link.from), positions.of(link.to))
     if from != to { detours.add(Link.between(tree.points, from, to)) }
   }
 
-  positions = List.filled_by(firsts.size, index => index).filter(index => firsts[index] == index)
-  Choice { links, stranded } =
-    link_positions(tree, stretch, positions, bars, is_draft, edit detours)
+  Choice { links, stranded } = link_positions(positions, stretch, bars, is_draft, edit detours)
   Choice { links: at_repeats + links, stranded }
 }
 
 fn link_positions<d>(
-  tree: SplitTree<d>,
+  positions: Positions<d>,
   stretch: F64,
-  positions: [Int],
   bars: Bars,
   is_draft: Bool,
   edit detours: Detours,
 ) -> Choice {
   claim if succeeds { bars.allow(result.links) }
 
-  var partners = Partners.new(tree), chosen = List<(Int, Int)>()
-  var queue = Queue { stretch, turns: Heap(), awaited: List.filled(tree.points.size, none) }
-  for point in positions {
-    queue.move_on(tree, edit partners, edit detours, point, point)
+  var partners = Partners.new(positions), chosen = List<(Int, Int)>()
+  var queue = Queue {
+    stretch,
+    turns: Heap(),
+    awaited: List.filled(positions.tree.points.size, none),
+  }
+
+  for point in positions.all {
+    queue.move_on(positions, edit partners, edit detours, point, point)
   }
 
   var last_searched: Link? = none, passed_over = List<Link>()
@@ -72,7 +75,7 @@ fn link_positions<d>(
     // Once the limit overflows, any route is good enough, for this pair and all that follow.
     limit = limit_for(pair.distance, stretch)
     is_unlimited = limit == F64.infinity()
-    if is_unlimited and detours.join_count == positions.size - 1 { break }
+    if is_unlimited and detours.join_count == positions.all.size - 1 { break }
 
     // A stand-in's turn is an extra one, and its point has already moved on.
     firsts = Link { from: min(point, partner), to: max(point, partner), distance: pair.distance }
@@ -80,9 +83,9 @@ fn link_positions<d>(
     if not is_stand_in and queue.awaited[point] != partner { continue }
 
     // Both of its ends may have asked for a pair, and routes have been found since they did.
-    if last_searched != pair and not partners.rules_out(tree, point, partner) {
+    if last_searched != pair and not partners.rules_out(positions, point, partner) {
       last_searched = pair
-      var route = detours.find(tree.points, firsts.from, firsts.to, limit)
+      var route = detours.find(positions.tree.points, firsts.from, firsts.to, limit)
       if route is none and not bars.has(pair.from, pair.to) {
         detours.add(firsts)
         chosen.push((pair.from, pair.to))
@@ -91,29 +94,32 @@ fn link_positions<d>(
 
       if route is some(length) {
         cost = if is_unlimited { 0.0 } else { length / stretch }
-        partners.note_route(tree, firsts, cost, detours.link_count)
-      } else if stand_in(tree, partners, bars, point, partner) is some(turn) {
+        partners.note_route(positions, firsts, cost, detours.link_count)
+      } else if stand_in(positions, bars, point, partner) is some(turn) {
         queue.turns.push(turn, is_earlier)
       } else {
         passed_over.push(pair)
-        partners.note_passed_over(tree, pair)
-        queue.move_on(tree, edit partners, edit detours, partner, point)
+        partners.note_passed_over(positions, pair)
+        queue.move_on(positions, edit partners, edit detours, partner, point)
       }
     }
 
     if not is_stand_in {
-      queue.move_on(tree, edit partners, edit detours, point, partner)
+      queue.move_on(positions, edit partners, edit detours, point, partner)
     }
   }
 
   var stranded = List<(Int, Int)>()
   for Link { from, to, distance } in passed_over {
-    if detours.find(tree.points, from, to, limit_for(distance, stretch)) is not none { continue }
+    if detours.find(positions.tree.points, from, to, limit_for(distance, stretch)) is not none {
+      continue
+    }
+
     if not is_draft { fail NoDetour { from, to } }
 
     // It had no stand-in, so every pair with a point at each of these positions is barred.
-    for a in partners.members(tree, from) {
-      for b in partners.members(tree, to) { stranded.push((a, b)) }
+    for a in positions.members(from) {
+      for b in positions.members(to) { stranded.push((a, b)) }
     }
   }
 
@@ -123,53 +129,35 @@ fn link_positions<d>(
 // Gives a position its first turn after the one with `last`, in place of any that it had.
 fn Queue.move_on<d>(
   edit self,
-  tree: SplitTree<d>,
+  positions: Positions<d>,
   edit partners: Partners,
   edit detours: Detours,
   point: Int,
   last: Int,
 ) {
-  @awaited[point] = partners.next(tree, point, last)
+  @awaited[point] = partners.next(positions, point, last)
   while @awaited[point] is some(partner) {
     // A pair that has its route already needn't wait, and that route may spare other points a turn.
-    pair = Link.between(tree.points, point, partner)
+    pair = Link.between(positions.tree.points, point, partner)
     limit = limit_for(pair.distance, @stretch)
-    length = detours.glance(tree.points, pair.from, pair.to, limit) else {
+    length = detours.glance(positions.tree.points, pair.from, pair.to, limit) else {
       @turns.push(Turn { pair, point, partner }, is_earlier)
       return
     }
 
-    partners.note_route(tree, pair, length / @stretch, detours.link_count)
-    @awaited[point] = partners.next(tree, point, partner)
+    partners.note_route(positions, pair, length / @stretch, detours.link_count)
+    @awaited[point] = partners.next(positions, point, partner)
   }
 }
 
 // Other points at a barred pair's positions may be linked instead. They wait for their own turn,
 // since a pair that's equally far apart may be ranked before them.
-fn stand_in<d>(
-  tree: SplitTree<d>,
-  partners: Partners,
-  bars: Bars,
-  point: Int,
-  partner: Int,
-) -> Turn? {
-  (from, to) =
-    try bars.first_allowed(partners.members(tree, point), partners.members(tree, partner))
-  Turn { pair: Link.between(tree.points, from, to), point, partner }
+fn stand_in<d>(positions: Positions<d>, bars: Bars, point: Int, partner: Int) -> Turn? {
+  (from, to) = try bars.first_allowed(positions.members(point), positions.members(partner))
+  Turn { pair: Link.between(positions.tree.points, from, to), point, partner }
 }
 
 fn is_earlier(a: Turn, b: Turn) -> Bool { a.pair.ranks_before(b.pair) }
-
-// Returns, for each point, the lowest index of any at its position.
-fn firsts_at_positions<d>(tree: SplitTree<d>) -> List<Int> {
-  var firsts = List.filled_by(tree.points.size, index => index)
-  for leaf in tree.repeats() {
-    first = tree.members(leaf).min() else panic("a leaf has no points")
-    for index in tree.members(leaf) { firsts[index] = first }
-  }
-
-  firsts
-}
 
 // Joins the points at each position. Only links of length 0 can spare a link there, or be a detour.
 fn link_repeats<d>(tree: SplitTree<d>, existing: [Link], bars: Bars) -> List<(Int, Int)> {

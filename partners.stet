@@ -1,5 +1,4 @@
-// Finds, for one position at a time, the next other that it may need a link to. A position goes by
-// the lowest index of its points.
+// Finds, for one position at a time, the next other that it may need a link to.
 //
 // A shadow takes it that two shorter pairs have their routes: the point and the known route's
 // start, and that route's end and the partner. Every pair does after its turn, barred or not,
@@ -12,8 +11,9 @@
 
 import ./allpairs { Link }
 import ./geometry { Bounds }
+import ./positions { Positions }
 import ./shadows { Shadow, View }
-import ./split_tree { Node, NodeId, SplitTree }
+import ./split_tree { Node, NodeId }
 
 // A cluster only shares a route if the route's ends are this many times as far apart as it's wide.
 const least_ratio_to_share = 8.0
@@ -25,12 +25,6 @@ const routes_per_point = 8
 const routes_per_extra_link = 16
 
 pub type Partners {
-  // For each node, the lowest index of its points.
-  firsts: List<Int>,
-  // The root is its own parent.
-  parents: List<NodeId>,
-  // For each position, its leaf.
-  leaves: List<NodeId>,
   // For each node, routes that begin at one of its points, and that all of them can use. Without
   // that, each point at the edge of a town would search the whole town for the way out.
   known: List<List<KnownRoute>>,
@@ -50,48 +44,15 @@ data Cast<d> { shadow: Shadow<d>, end: Int }
 // ties go by the other's index.
 data Prospect { gap: F64, first: Int, id: NodeId }
 
-pub fn Partners.new<d>(tree: SplitTree<d>) -> Partners {
-  var firsts = List.filled(tree.nodes.size, 0), parents = List.filled(tree.nodes.size, NodeId(0))
-  var leaves = List.filled(tree.points.size, NodeId(0))
-  for id in reverse from_the_top(tree) {
-    node = tree.nodes[id]
-    if node.is_leaf() {
-      firsts[id] = tree.members(id).min() else panic("a leaf has no points")
-      leaves[firsts[id]] = id
-    } else {
-      firsts[id] = min(firsts[node.first_half], firsts[node.first_half + 1])
-      parents[node.first_half..node.first_half + 2].fill(id)
-    }
-  }
-
-  known = List.filled(tree.nodes.size, List<KnownRoute>())
-  Partners { firsts, parents, leaves, known }
-}
-
-// Returns the tree's nodes, with each before its halves.
-fn from_the_top<d>(tree: SplitTree<d>) -> List<NodeId> {
-  var ids: List<NodeId> = if tree.nodes.is_empty() { [] } else { [0] }, at = 0
-  while at < ids.size {
-    node = tree.nodes[ids[at]]
-    if not node.is_leaf() { ids.extend([node.first_half, node.first_half + 1]) }
-    at += 1
-  }
-
-  ids
-}
-
-// Returns all of the points at a position.
-pub fn Partners.members<d>(self, tree: SplitTree<d>, point: Int) -> [Int] {
-  require @leaves[point] < tree.nodes.size
-
-  tree.members(@leaves[point])
+pub fn Partners.new<d>(positions: Positions<d>) -> Partners {
+  Partners { known: List.filled(positions.tree.nodes.size, List<KnownRoute>()) }
 }
 
 // Remembers that a pair has a route whose length over the stretch is at most `cost`. The number
 // of links so far limits how many routes are kept.
 pub fn Partners.note_route<d>(
   edit self,
-  tree: SplitTree<d>,
+  positions: Positions<d>,
   pair: Link,
   cost: F64,
   link_count: Int,
@@ -99,13 +60,18 @@ pub fn Partners.note_route<d>(
   // Routes that hide nothing could pile up, one for every pair.
   if not shadows.is_cast(pair.distance, cost) { return }
 
-  if @known_count > most_routes(d, tree.points.size, link_count) { @forget_routes(tree.points) }
+  if @known_count > most_routes(d, positions.tree.points.size, link_count) {
+    @forget_routes(positions.tree.points)
+  }
 
   // A route is little use to a point that's farther from its start than it has to spare.
   widest = min(pair.distance / least_ratio_to_share, 2.0 * (pair.distance - cost))
   for (from, to) in [(pair.from, pair.to), (pair.to, pair.from)] {
-    var id = @leaves[from]
-    while id != 0 and tree.nodes[@parents[id]].width < widest { id = @parents[id] }
+    var id = positions.leaves[from]
+    while id != 0 and positions.tree.nodes[positions.parents[id]].width < widest {
+      id = positions.parents[id]
+    }
+
     @known[id].push(KnownRoute { from: u32(from), to: u32(to), cost })
     @known_count += 1
   }
@@ -138,35 +104,35 @@ fn KnownRoute.spare_share<d>(self, points: [[F64; d]]) -> F64 {
 }
 
 // Remembers that a pair of positions was left with no route at its turn.
-pub fn Partners.note_passed_over<d>(edit self, tree: SplitTree<d>, pair: Link) {
+pub fn Partners.note_passed_over<d>(edit self, positions: Positions<d>, pair: Link) {
   for (from, to) in [(pair.from, pair.to), (pair.to, pair.from)] {
-    slot = tree.nodes[@leaves[to]].start
+    slot = positions.leaf(to).start
     edit slots = @passed_over.get_or_insert(from, [])
     slots.insert(slots.partition_point(other => other < slot), slot)
   }
 }
 
 // Whether the known routes show that one position needs no link to another.
-pub fn Partners.rules_out<d>(self, tree: SplitTree<d>, point: Int, other: Int) -> Bool {
-  (here, there) = (tree.points[point], tree.points[other])
+pub fn Partners.rules_out<d>(self, positions: Positions<d>, point: Int, other: Int) -> Bool {
+  (here, there) = (positions.tree.points[point], positions.tree.points[other])
   distance = geometry.distance(here, there)
   view = View.new(here, Bounds.around(there), distance, distance)
-  @is_hidden(@shadows_from(tree, point), view, tree.nodes[@leaves[other]])
+  @is_hidden(@shadows_from(positions, point), view, positions.leaf(other))
 }
 
 // Of the partners that `point` asks for, returns the first that's ranked after `last`, and that the
 // known routes don't rule out. To begin, pass the point itself.
-pub fn Partners.next<d>(self, tree: SplitTree<d>, point: Int, last: Int) -> Int? {
-  here = tree.points[point]
-  (spot, casts) = (Bounds.around(here), @shadows_from(tree, point))
-  done = Prospect { gap: geometry.distance(here, tree.points[last]), first: last, id: 0 }
-  first_slot = if @passed_over.has(point) { 0 } else { tree.nodes[@leaves[point]].end }
+pub fn Partners.next<d>(self, positions: Positions<d>, point: Int, last: Int) -> Int? {
+  here = positions.tree.points[point]
+  (spot, casts) = (Bounds.around(here), @shadows_from(positions, point))
+  done = Prospect { gap: geometry.distance(here, positions.tree.points[last]), first: last, id: 0 }
+  first_slot = if @passed_over.has(point) { 0 } else { positions.leaf(point).end }
 
-  var best: Prospect? = none, pending: List<Prospect> = [@prospect(tree, spot, 0)]
+  var best: Prospect? = none, pending: List<Prospect> = [@prospect(positions, spot, 0)]
   while pending.pop() is some(prospect) {
     if best is some(found) and not is_better(prospect, found) { continue }
 
-    node = tree.nodes[prospect.id]
+    node = positions.tree.nodes[prospect.id]
     if node.end <= first_slot { continue }
 
     reach = geometry.reach(spot, node.bounds)
@@ -182,7 +148,10 @@ pub fn Partners.next<d>(self, tree: SplitTree<d>, point: Int, last: Int) -> Int?
       best = prospect
     } else {
       // The better half goes on top, since what it finds may spare a look at the other.
-      (a, b) = (@prospect(tree, spot, node.first_half), @prospect(tree, spot, node.first_half + 1))
+      (a, b) = (
+        @prospect(positions, spot, node.first_half),
+        @prospect(positions, spot, node.first_half + 1),
+      )
       (better, worse) = if is_better(a, b) { (a, b) } else { (b, a) }
       pending.push(worse)
       pending.push(better)
@@ -192,8 +161,12 @@ pub fn Partners.next<d>(self, tree: SplitTree<d>, point: Int, last: Int) -> Int?
   best?.first
 }
 
-fn Partners.prospect<d>(self, tree: SplitTree<d>, spot: Bounds<d>, id: NodeId) -> Prospect {
-  Prospect { gap: geometry.gap(spot, tree.nodes[id].bounds), first: @firsts[id], id }
+fn Partners.prospect<d>(self, positions: Positions<d>, spot: Bounds<d>, id: NodeId) -> Prospect {
+  Prospect {
+    gap: geometry.gap(spot, positions.tree.nodes[id].bounds),
+    first: positions.lowest[id],
+    id,
+  }
 }
 
 fn is_better(a: Prospect, b: Prospect) -> Bool {
@@ -211,21 +184,21 @@ fn Partners.was_passed_over<d>(self, point: Int, node: Node<d>) -> Bool {
   slots.get(slots.partition_point(slot => slot < node.start)) is some(slot) and slot < node.end
 }
 
-fn Partners.shadows_from<d>(self, tree: SplitTree<d>, point: Int) -> List<Cast<d>> {
-  here = tree.points[point]
-  var casts = List<Cast<d>>(), id = @leaves[point]
+fn Partners.shadows_from<d>(self, positions: Positions<d>, point: Int) -> List<Cast<d>> {
+  here = positions.tree.points[point]
+  var casts = List<Cast<d>>(), id = positions.leaves[point]
   loop {
     for route in @known[id] {
-      if @was_passed_over(point, tree.nodes[@leaves[route.from]]) { continue }
+      if @was_passed_over(point, positions.leaf(route.from)) { continue }
 
       // Getting to the route's start is a pair that's ranked before any in the shadow.
-      cost = geometry.distance(here, tree.points[route.from]) + route.cost
-      if Shadow.of(here, tree.points[route.to], cost) is some(shadow) {
+      cost = geometry.distance(here, positions.tree.points[route.from]) + route.cost
+      if Shadow.of(here, positions.tree.points[route.to], cost) is some(shadow) {
         casts.push(Cast { shadow, end: route.to })
       }
     }
 
     if id == 0 { return casts }
-    id = @parents[id]
+    id = positions.parents[id]
   }
 }
