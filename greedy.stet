@@ -11,12 +11,22 @@ import ./geometry { least_float }
 import ./partners { Partners }
 import ./positions { Positions }
 import ./split_tree { SplitTree }
+import ./turns { Turn, Turns }
 
-// The pair joins the positions of `point` and `partner`. It's those two, unless they're barred.
-data Turn { pair: Link, point: Int, partner: Int }
-
-// A turn is out of date unless its point still awaits that partner.
-type Queue { stretch: F64, turns: Heap<Turn>, awaited: List<Int?> }
+// A route only depends on its ends' positions, and a pair of positions is first ranked as their
+// lowest points. So all but `links` and `bars` go by positions.
+type Planner<d> {
+  stretch: F64,
+  bars: read Bars,
+  positions: Positions<d>,
+  // The ends of each new link, in no particular order.
+  links: List<(Int, Int)>,
+  detours: Detours,
+  partners: Partners,
+  turns: Turns,
+  passed_over: List<Link> = [],
+  last_decided: Link? = none,
+}
 
 // The first-ranked barred pair that the finished network would give no route within the stretch.
 pub data NoDetour { from: Int, to: Int }
@@ -35,10 +45,17 @@ pub fn choose_links<d>(
 ) -> Choice {
   claim if succeeds { bars.allow(result.links) }
 
-  at_repeats = link_repeats(tree, existing, bars)
+  var planner = Planner.new(tree, stretch, existing, bars)
+  planner.take_turns()
+  if not is_draft and planner.first_stranded() is some((from, to)) { fail NoDetour { from, to } }
 
-  // Points at one position now have the same routes, and a pair of positions is first ranked as
-  // their first points. So from here on, those stand for the others.
+  stranded = if is_draft { planner.stranded() } else { List<(Int, Int)>() }
+  Choice { links: planner.links, stranded }
+}
+
+// Links the points at each position, and leaves the pairs of positions to take their turns.
+fn Planner.new<d>(tree: SplitTree<d>, stretch: F64, existing: [Link], bars: Bars) -> Planner<d> {
+  links = link_repeats(tree, existing, bars)
   positions = Positions.new(tree)
   var detours = Detours.new(tree.points.size)
   for link in existing {
@@ -46,118 +63,136 @@ pub fn choose_links<d>(
     if from != to { detours.add(Link.between(tree.points, from, to)) }
   }
 
-  Choice { links, stranded } = link_positions(positions, stretch, bars, is_draft, edit detours)
-  Choice { links: at_repeats + links, stranded }
+  (partners, turns) = (Partners.new(positions), Turns.new(tree.points.size))
+  Planner { stretch, bars, positions, links, detours, partners, turns }
 }
 
-fn link_positions<d>(
-  positions: Positions<d>,
-  stretch: F64,
-  bars: Bars,
-  is_draft: Bool,
-  edit detours: Detours,
-) -> Choice {
-  claim if succeeds { bars.allow(result.links) }
+fn Planner.take_turns<d>(edit self) {
+  for at in 0..@positions.all.size { @move_on(@positions.all[at], after: @positions.all[at]) }
 
-  var partners = Partners.new(positions), chosen = List<(Int, Int)>()
-  var queue = Queue {
-    stretch,
-    turns: Heap(),
-    awaited: List.filled(positions.tree.points.size, none),
+  while @turns.next() is some(turn) and not @is_finished_by(turn.pair) {
+    if not @is_settled(turn) { @decide(turn) }
+
+    // A stand-in's turn is an extra one, and its position has already moved on.
+    if not turn.is_stand_in() { @move_on(turn.position, after: turn.partner) }
   }
-
-  for point in positions.all {
-    queue.move_on(positions, edit partners, edit detours, point, point)
-  }
-
-  var last_searched: Link? = none, passed_over = List<Link>()
-  while queue.turns.pop(is_earlier) is some(Turn { pair, point, partner }) {
-    // Once the limit overflows, any route is good enough, for this pair and all that follow.
-    limit = limit_for(pair.distance, stretch)
-    is_unlimited = limit == F64.infinity()
-    if is_unlimited and detours.join_count == positions.all.size - 1 { break }
-
-    // A stand-in's turn is an extra one, and its point has already moved on.
-    firsts = Link { from: min(point, partner), to: max(point, partner), distance: pair.distance }
-    is_stand_in = pair != firsts
-    if not is_stand_in and queue.awaited[point] != partner { continue }
-
-    // Both of its ends may have asked for a pair, and routes have been found since they did.
-    if last_searched != pair and not partners.rules_out(positions, point, partner) {
-      last_searched = pair
-      var route = detours.find(positions.tree.points, firsts.from, firsts.to, limit)
-      if route is none and not bars.has(pair.from, pair.to) {
-        detours.add(firsts)
-        chosen.push((pair.from, pair.to))
-        route = pair.distance
-      }
-
-      if route is some(length) {
-        cost = if is_unlimited { 0.0 } else { length / stretch }
-        partners.note_route(positions, firsts, cost, detours.link_count)
-      } else if stand_in(positions, bars, point, partner) is some(turn) {
-        queue.turns.push(turn, is_earlier)
-      } else {
-        passed_over.push(pair)
-        partners.note_passed_over(positions, pair)
-        queue.move_on(positions, edit partners, edit detours, partner, point)
-      }
-    }
-
-    if not is_stand_in {
-      queue.move_on(positions, edit partners, edit detours, point, partner)
-    }
-  }
-
-  var stranded = List<(Int, Int)>()
-  for Link { from, to, distance } in passed_over {
-    if detours.find(positions.tree.points, from, to, limit_for(distance, stretch)) is not none {
-      continue
-    }
-
-    if not is_draft { fail NoDetour { from, to } }
-
-    // It had no stand-in, so every pair with a point at each of these positions is barred.
-    for a in positions.members(from) {
-      for b in positions.members(to) { stranded.push((a, b)) }
-    }
-  }
-
-  Choice { links: chosen, stranded }
 }
 
-// Gives a position its first turn after the one with `last`, in place of any that it had.
-fn Queue.move_on<d>(
-  edit self,
-  positions: Positions<d>,
-  edit partners: Partners,
-  edit detours: Detours,
-  point: Int,
-  last: Int,
-) {
-  @awaited[point] = partners.next(positions, point, last)
-  while @awaited[point] is some(partner) {
-    // A pair that has its route already needn't wait, and that route may spare other points a turn.
-    pair = Link.between(positions.tree.points, point, partner)
-    limit = limit_for(pair.distance, @stretch)
-    length = detours.glance(positions.tree.points, pair.from, pair.to, limit) else {
-      @turns.push(Turn { pair, point, partner }, is_earlier)
-      return
-    }
-
-    partners.note_route(positions, pair, length / @stretch, detours.link_count)
-    @awaited[point] = partners.next(positions, point, partner)
+// The ranked rule: a pair gets a link if it has no route within its limit, and isn't barred.
+fn Planner.decide<d>(edit self, turn: Turn) {
+  @last_decided = turn.pair
+  if @find_route(turn.across()) is some(length) {
+    @note_route(turn.across(), length)
+  } else if not @bars.has(turn.pair.from, turn.pair.to) {
+    @lay_link(turn)
+  } else if @stand_in_for(turn) is some(stand_in) {
+    @turns.add(stand_in)
+  } else {
+    @pass_over(turn)
   }
+}
+
+// Once a limit overflows, any route is good enough, for that pair and all that follow.
+fn Planner.is_finished_by<d>(self, pair: Link) -> Bool {
+  @limit_for(pair) == F64.infinity() and @detours.join_count == @positions.all.size - 1
+}
+
+// Both of its ends may have asked for a pair, and routes have been found since they did.
+fn Planner.is_settled<d>(self, turn: Turn) -> Bool {
+  @last_decided == turn.pair or @partners.rules_out(@positions, turn.position, turn.partner)
+}
+
+fn Planner.lay_link<d>(edit self, turn: Turn) {
+  @links.push((turn.pair.from, turn.pair.to))
+  @detours.add(turn.across())
+  @note_route(turn.across(), turn.pair.distance)
 }
 
 // Other points at a barred pair's positions may be linked instead. They wait for their own turn,
 // since a pair that's equally far apart may be ranked before them.
-fn stand_in<d>(positions: Positions<d>, bars: Bars, point: Int, partner: Int) -> Turn? {
-  (from, to) = try bars.first_allowed(positions.members(point), positions.members(partner))
-  Turn { pair: Link.between(positions.tree.points, from, to), point, partner }
+fn Planner.stand_in_for<d>(self, turn: Turn) -> Turn? {
+  (here, there) = (@positions.members(turn.position), @positions.members(turn.partner))
+  (from, to) = try @bars.first_allowed(here, there)
+  Turn { ..turn, pair: Link.between(@positions.tree.points, from, to) }
 }
 
-fn is_earlier(a: Turn, b: Turn) -> Bool { a.pair.ranks_before(b.pair) }
+// Both ends go through their partners again from this pair, for the reason in partners.stet. The
+// one whose turn it is does so anyway.
+fn Planner.pass_over<d>(edit self, turn: Turn) {
+  @passed_over.push(turn.pair)
+  @partners.note_passed_over(@positions, turn.pair)
+  @move_on(turn.partner, after: turn.position)
+}
+
+// Gives a position its first turn after the one with that partner, in place of any that it had.
+fn Planner.move_on<d>(edit self, position: Int, after: Int) {
+  @turns.withdraw(position)
+  var last = after
+  while @partners.next(@positions, position, last) is some(partner) {
+    // A pair that has its route already needn't wait, and that route may spare others a turn.
+    pair = Link.between(@positions.tree.points, position, partner)
+    length = @glance(pair) else {
+      @turns.add(Turn { pair, position, partner })
+      return
+    }
+
+    @note_route(pair, length)
+    last = partner
+  }
+}
+
+// A route's cost is its length over the stretch. Any route will do for an overflowed limit, so
+// there it costs nothing.
+fn Planner.note_route<d>(edit self, pair: Link, length: F64) {
+  cost = if @limit_for(pair) == F64.infinity() { 0.0 } else { length / @stretch }
+  @partners.note_route(@positions, pair, cost, @detours.link_count)
+}
+
+// A barred pair is *stranded* if the finished network gives it no route within the stretch. Each
+// that was passed over takes a search, so this stops at the first-ranked.
+fn Planner.first_stranded<d>(edit self) -> (Int, Int)? {
+  for at in 0..@passed_over.size {
+    pair = @passed_over[at]
+    if @find_route(pair) is none { return (pair.from, pair.to) }
+  }
+
+  none
+}
+
+// Returns all of the stranded pairs, in no particular order.
+fn Planner.stranded<d>(edit self) -> List<(Int, Int)> {
+  var stranded = List<(Int, Int)>()
+  for at in 0..@passed_over.size {
+    pair = @passed_over[at]
+    if @find_route(pair) is not none { continue }
+
+    // It had no stand-in, so every pair with a point at each of these positions is barred.
+    for a in @positions.members(pair.from) {
+      for b in @positions.members(pair.to) { stranded.push((a, b)) }
+    }
+  }
+
+  stranded
+}
+
+fn Planner.find_route<d>(edit self, pair: Link) -> F64? {
+  @detours.find(@positions.tree.points, pair.from, pair.to, @limit_for(pair))
+}
+
+fn Planner.glance<d>(edit self, pair: Link) -> F64? {
+  @detours.glance(@positions.tree.points, pair.from, pair.to, @limit_for(pair))
+}
+
+// Returns the length of the longest route that's good enough. Floats near zero are so far apart
+// that rounding up to the next one could allow a route that's a third too long.
+fn Planner.limit_for<d>(self, pair: Link) -> F64 {
+  limit = @stretch * pair.distance
+  if limit < 1e-307 and limit.ldexp(1074) > @stretch * pair.distance.ldexp(1074) {
+    limit - least_float
+  } else {
+    limit
+  }
+}
 
 // Joins the points at each position. Only links of length 0 can spare a link there, or be a detour.
 fn link_repeats<d>(tree: SplitTree<d>, existing: [Link], bars: Bars) -> List<(Int, Int)> {
@@ -201,15 +236,4 @@ fn link_members(members: [Int], bars: Bars, edit joined: UnionFind) -> List<(Int
   }
 
   chosen
-}
-
-// Returns the length of the longest route that's good enough. Floats near zero are so far apart
-// that rounding up to the next one could allow a route that's a third too long.
-fn limit_for(distance: F64, stretch: F64) -> F64 {
-  limit = stretch * distance
-  if limit < 1e-307 and limit.ldexp(1074) > stretch * distance.ldexp(1074) {
-    limit - least_float
-  } else {
-    limit
-  }
 }
