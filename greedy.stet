@@ -3,24 +3,24 @@
 // There are too many pairs to rank them all. So each position waits in a queue with just its next
 // partner, and skips those that its known routes rule out. That leaves a few searches for each.
 
-import graph { UnionFind }
 import ./allpairs { Link }
 import ./bars { Bars }
 import ./detours { Detours }
 import ./geometry { least_float }
 import ./partners { Partners }
 import ./positions { Positions }
+import ./repeats { link_repeats }
 import ./split_tree { SplitTree }
 import ./turns { Turn, Turns }
 
 // A route only depends on its ends' positions, and a pair of positions is first ranked as their
 // lowest points. So all but `links` and `bars` go by positions.
-type Planner<d> {
+pub type Planner<d> {
   stretch: F64,
   bars: read Bars,
   positions: Positions<d>,
   // The ends of each new link, in no particular order.
-  links: List<(Int, Int)>,
+  pub readonly links: List<(Int, Int)>,
   detours: Detours,
   partners: Partners,
   turns: Turns,
@@ -28,29 +28,13 @@ type Planner<d> {
   last_decided: Link? = none,
 }
 
-// The first-ranked barred pair that the finished network would give no route within the stretch.
-pub data NoDetour { from: Int, to: Int }
-
-// The ends of each new link, and each barred pair that's left with no route within the stretch.
-// They're in no particular order.
-pub data Choice { links: List<(Int, Int)>, stranded: List<(Int, Int)> }
-
-// Only a draft may strand a pair, and then only one whose points are at different positions.
-pub fn choose_links<d>(
-  tree: SplitTree<d>,
-  stretch: F64,
-  existing: [Link],
-  bars: Bars,
-  is_draft: Bool,
-) -> Choice {
+// Gives every pair its turn. It only fails if points at one position are left with no route.
+pub fn plan<d>(tree: SplitTree<d>, stretch: F64, existing: [Link], bars: Bars) -> Planner<d> {
   claim if succeeds { bars.allow(result.links) }
 
   var planner = Planner.new(tree, stretch, existing, bars)
   planner.take_turns()
-  if not is_draft and planner.first_stranded() is some((from, to)) { fail NoDetour { from, to } }
-
-  stranded = if is_draft { planner.stranded() } else { List<(Int, Int)>() }
-  Choice { links: planner.links, stranded }
+  planner
 }
 
 // Links the points at each position, and leaves the pairs of positions to take their turns.
@@ -150,7 +134,7 @@ fn Planner.note_route<d>(edit self, pair: Link, length: F64) {
 
 // A barred pair is *stranded* if the finished network gives it no route within the stretch. Each
 // that was passed over takes a search, so this stops at the first-ranked.
-fn Planner.first_stranded<d>(edit self) -> (Int, Int)? {
+pub fn Planner.first_stranded<d>(edit self) -> (Int, Int)? {
   for at in 0..@passed_over.size {
     pair = @passed_over[at]
     if @find_route(pair) is none { return (pair.from, pair.to) }
@@ -160,7 +144,7 @@ fn Planner.first_stranded<d>(edit self) -> (Int, Int)? {
 }
 
 // Returns all of the stranded pairs, in no particular order.
-fn Planner.stranded<d>(edit self) -> List<(Int, Int)> {
+pub fn Planner.stranded<d>(edit self) -> List<(Int, Int)> {
   var stranded = List<(Int, Int)>()
   for at in 0..@passed_over.size {
     pair = @passed_over[at]
@@ -174,6 +158,9 @@ fn Planner.stranded<d>(edit self) -> List<(Int, Int)> {
 
   stranded
 }
+
+// Frees the planner's memory, which a caller shouldn't hold while it builds the network.
+pub fn Planner.into_links<d>(take self) -> List<(Int, Int)> { @links }
 
 fn Planner.find_route<d>(edit self, pair: Link) -> F64? {
   @detours.find(@positions.tree.points, pair.from, pair.to, @limit_for(pair))
@@ -192,48 +179,4 @@ fn Planner.limit_for<d>(self, pair: Link) -> F64 {
   } else {
     limit
   }
-}
-
-// Joins the points at each position. Only links of length 0 can spare a link there, or be a detour.
-fn link_repeats<d>(tree: SplitTree<d>, existing: [Link], bars: Bars) -> List<(Int, Int)> {
-  claim if succeeds { bars.allow(result) }
-
-  var joined = UnionFind.new(), chosen = List<(Int, Int)>()
-  for link in existing {
-    if link.distance == 0.0 { _ = joined.union(link.from, link.to) }
-  }
-
-  var cut_off = List<(Int, Int)>()
-  for leaf in tree.repeats() {
-    members = tree.members(leaf).sorted()
-    chosen.extend(link_members(members, bars, edit joined))
-    if members.first_where(other => joined.find(other) != joined.find(members[0])) is some(other) {
-      cut_off.push((members[0], other))
-    }
-  }
-
-  if cut_off.min() is some((from, to)) { fail NoDetour { from, to } }
-  chosen
-}
-
-// Goes through the pairs at one position in ranked order. Without bars, the first point is linked
-// to all of the others, and nothing is left for them to try.
-fn link_members(members: [Int], bars: Bars, edit joined: UnionFind) -> List<(Int, Int)> {
-  claim bars.allow(result)
-
-  var chosen = List<(Int, Int)>(), apart = List<Int>()
-  for at, from in members {
-    // A point that's joined to the one before it need only try those which that one couldn't reach.
-    if at == 0 or joined.find(from) != joined.find(members[at - 1]) {
-      apart = copy members[at + 1..]
-    }
-
-    for to in apart {
-      if not bars.has(from, to) and joined.union(from, to) { chosen.push((from, to)) }
-    }
-
-    apart.retain(to => joined.find(to) != joined.find(from))
-  }
-
-  chosen
 }

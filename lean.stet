@@ -81,8 +81,12 @@ pub fn Cover.lean_network_with_bars<d>(
     is_ranked(points, result.existing_links) and is_ranked(points, result.new_links)
   }
 
-  (existing_links, choice) = @choose_links(stretch, existing, barred, is_draft: false)
-  new_links = ranked_links(@points(), choice.links)
+  @check_lean_input(stretch, existing, barred)
+  (existing_links, bars) = (ranked_links(@points(), existing), Bars.new(barred))
+  var planner = greedy.plan(@tree, stretch, existing_links, bars)
+  if planner.first_stranded() is some(pair) { fail bars.refusal_for(pair) }
+
+  new_links = ranked_links(@points(), planner.into_links())
   map = RoadMap.new(@points().size, existing_links + new_links)
   LeanNetwork { stretch, existing_links, new_links, map }
 }
@@ -121,21 +125,19 @@ pub fn Cover.lean_draft<d>(
     }
   }
 
-  (_, choice) = @choose_links(stretch, existing, barred, is_draft: true)
+  @check_lean_input(stretch, existing, barred)
+  bars = Bars.new(barred)
+  var planner = greedy.plan(@tree, stretch, ranked_links(@points(), existing), bars)
+  stranded = planner.stranded()
   LeanDraft {
-    new_links: ranked_links(@points(), choice.links),
-    stranded_pairs: as_first_written(barred, ranked_links(@points(), choice.stranded)),
+    new_links: ranked_links(@points(), planner.into_links()),
+    stranded_pairs: ranked_links(@points(), stranded)
+      .map(link => bars.as_written(link.from, link.to)),
   }
 }
 
-// Checks a caller's input. Returns the existing links in ranked order, and what's chosen.
-fn Cover.choose_links<d>(
-  self,
-  stretch: F64,
-  existing: [(Int, Int)],
-  barred: [(Int, Int)],
-  is_draft: Bool,
-) -> (List<Link>, greedy.Choice) fails Problem | BarProblem {
+fn Cover.check_lean_input<d>(self, stretch: F64, existing: [(Int, Int)], barred: [(Int, Int)])
+    fails Problem | BarProblem {
   if not (stretch > 1.0 and stretch.is_finite()) { fail :bad_stretch(stretch) }
   for (a, b) in existing {
     if not are_two_points(@points().size, a, b) { fail :bad_link(a, b) }
@@ -144,37 +146,6 @@ fn Cover.choose_links<d>(
   for (a, b) in barred {
     if not are_two_points(@points().size, a, b) { fail :bad_pair(a, b) }
   }
-
-  existing_links = ranked_links(@points(), existing)
-  choice = greedy.choose_links(
-    @tree,
-    stretch,
-    existing_links,
-    Bars.new(barred),
-    is_draft,
-  ) catch greedy.NoDetour { from, to } {
-    (a, b) = barred.first_where(pair => pair == (from, to) or pair == (to, from))
-      else panic("a pair that isn't barred has no route")
-    fail :no_detour(a, b)
-  }
-
-  (existing_links, choice)
-}
-
-fn as_first_written(barred: [(Int, Int)], pairs: [Link]) -> List<(Int, Int)> {
-  claim are_first_written(barred, result), are_ends_of(result, pairs)
-
-  var firsts = Map<(Int, Int), Int>()
-  for at, (a, b) in barred {
-    invariant every key, first in firsts { is_first_listing(barred, first, key) }
-    invariant every done in 0..at { firsts.has(bars.in_order(barred[done].0, barred[done].1)) }
-
-    if not firsts.has(bars.in_order(a, b)) { firsts[bars.in_order(a, b)] = at }
-  }
-
-  pairs.map(pair => {
-    barred[firsts.get((pair.from, pair.to)) else panic("a pair that isn't barred has no route")]
-  })
 }
 
 // Returns the shortest route over both kinds of link. If several tie, it's the same one each time.
@@ -274,12 +245,6 @@ pub spec fn are_first_written(list: [(Int, Int)], pairs: [(Int, Int)]) -> Bool {
       list[at] == pair and every earlier in 0..at { list[earlier] != (pair.1, pair.0) }
     }
   }
-}
-
-spec fn is_first_listing(list: [(Int, Int)], at: Int, pair: (Int, Int)) -> Bool {
-  0 <= at < list.size
-    and bars.in_order(list[at].0, list[at].1) == pair
-    and every earlier in 0..at { bars.in_order(list[earlier].0, list[earlier].1) != pair }
 }
 
 pub spec fn are_ends_of(pairs: [(Int, Int)], links: [Link]) -> Bool {
