@@ -7,7 +7,9 @@ import ./allpairs { Link }
 import ./bars { Bars }
 import ./detours { Detours }
 import ./geometry { least_float }
+import ./known_routes { KnownRoutes }
 import ./partners { Partners }
+import ./passed_over { PassedOver }
 import ./positions { Positions }
 import ./repeats { link_repeats }
 import ./split_tree { SplitTree }
@@ -22,9 +24,9 @@ pub type Planner<d> {
   // The ends of each new link, in no particular order.
   pub readonly links: List<(Int, Int)>,
   detours: Detours,
-  partners: Partners,
   turns: Turns,
-  passed_over: List<Link> = [],
+  known_routes: KnownRoutes,
+  passed_over: PassedOver,
   last_decided: Link? = none,
 }
 
@@ -47,8 +49,16 @@ fn Planner.new<d>(tree: SplitTree<d>, stretch: F64, existing: [Link], bars: Bars
     if from != to { detours.add(Link.between(tree.points, from, to)) }
   }
 
-  (partners, turns) = (Partners.new(positions), Turns.new(tree.points.size))
-  Planner { stretch, bars, positions, links, detours, partners, turns }
+  Planner {
+    stretch,
+    bars,
+    positions,
+    links,
+    detours,
+    turns: Turns.new(tree.points.size),
+    known_routes: KnownRoutes.new(tree.nodes.size),
+    passed_over: PassedOver.new(),
+  }
 }
 
 fn Planner.take_turns<d>(edit self) {
@@ -83,7 +93,7 @@ fn Planner.is_finished_by<d>(self, pair: Link) -> Bool {
 
 // Both of its ends may have asked for a pair, and routes have been found since they did.
 fn Planner.is_settled<d>(self, turn: Turn) -> Bool {
-  @last_decided == turn.pair or @partners.rules_out(@positions, turn.position, turn.partner)
+  @last_decided == turn.pair or @partners_of(turn.position).rules_out(turn.partner)
 }
 
 fn Planner.lay_link<d>(edit self, turn: Turn) {
@@ -103,8 +113,7 @@ fn Planner.stand_in_for<d>(self, turn: Turn) -> Turn? {
 // Both ends go through their partners again from this pair, for the reason in partners.stet. The
 // one whose turn it is does so anyway.
 fn Planner.pass_over<d>(edit self, turn: Turn) {
-  @passed_over.push(turn.pair)
-  @partners.note_passed_over(@positions, turn.pair)
+  @passed_over.add(@positions, turn.pair)
   @move_on(turn.partner, after: turn.position)
 }
 
@@ -112,7 +121,7 @@ fn Planner.pass_over<d>(edit self, turn: Turn) {
 fn Planner.move_on<d>(edit self, position: Int, after: Int) {
   @turns.withdraw(position)
   var last = after
-  while @partners.next(@positions, position, last) is some(partner) {
+  while @partners_of(position).next_after(last) is some(partner) {
     // A pair that has its route already needn't wait, and that route may spare others a turn.
     pair = Link.between(@positions.tree.points, position, partner)
     length = @glance(pair) else {
@@ -125,18 +134,22 @@ fn Planner.move_on<d>(edit self, position: Int, after: Int) {
   }
 }
 
+fn Planner.partners_of<d>(self, position: Int) -> Partners<d> {
+  Partners.of(position, @positions, @known_routes, @passed_over)
+}
+
 // A route's cost is its length over the stretch. Any route will do for an overflowed limit, so
 // there it costs nothing.
 fn Planner.note_route<d>(edit self, pair: Link, length: F64) {
   cost = if @limit_for(pair) == F64.infinity() { 0.0 } else { length / @stretch }
-  @partners.note_route(@positions, pair, cost, @detours.link_count)
+  @known_routes.add(@positions, pair, cost, @detours.link_count)
 }
 
 // A barred pair is *stranded* if the finished network gives it no route within the stretch. Each
 // that was passed over takes a search, so this stops at the first-ranked.
 pub fn Planner.first_stranded<d>(edit self) -> (Int, Int)? {
-  for at in 0..@passed_over.size {
-    pair = @passed_over[at]
+  for at in 0..@passed_over.pairs.size {
+    pair = @passed_over.pairs[at]
     if @find_route(pair) is none { return (pair.from, pair.to) }
   }
 
@@ -146,8 +159,8 @@ pub fn Planner.first_stranded<d>(edit self) -> (Int, Int)? {
 // Returns all of the stranded pairs, in no particular order.
 pub fn Planner.stranded<d>(edit self) -> List<(Int, Int)> {
   var stranded = List<(Int, Int)>()
-  for at in 0..@passed_over.size {
-    pair = @passed_over[at]
+  for at in 0..@passed_over.pairs.size {
+    pair = @passed_over.pairs[at]
     if @find_route(pair) is not none { continue }
 
     // It had no stand-in, so every pair with a point at each of these positions is barred.
