@@ -5,6 +5,9 @@
 // to it. It keeps its own steps to them. Each round bypasses points that aren't neighbors, so a
 // road of n points is gone in about log n rounds. The points that remain are the *core*. Routes are
 // as long as in the network, but their links are added up in another order.
+//
+// So a search can go from any point toward the core, but no step leads back out. To end at a
+// bypassed point, it needs that point's way to the core to be *opened* in the other direction.
 
 import ./allpairs { Link }
 import ./routing { Step }
@@ -80,16 +83,20 @@ fn Shortcuts.bypass(edit self, point: Int, round: u32) {
   }
 }
 
-// The link's ends go back into the core, along with the bypassed points on their way to it.
+// No shortcut allows for the new link, so its ends go back into the core, along with the bypassed
+// points on their way to it. The core's steps go both ways, so these ways stay open for good.
 pub fn Shortcuts.add(edit self, link: Link) {
   for end in [link.from, link.to] {
-    for point in @open_way_to(end) { @rounds[point] = in_core }
+    way = @way_to_core(end)
+    @open(way)
+    for point in way { @rounds[point] = in_core }
   }
 
   routing.add_steps(edit @steps, link)
 }
 
-// Gives what `search.run` would for the network, apart from rounding.
+// Gives what `search.run` would for the network, apart from rounding. The way to the goal is only
+// open for this search, since every later one would wander down it.
 pub fn Shortcuts.find<d>(
   edit self,
   edit search: Search,
@@ -99,31 +106,41 @@ pub fn Shortcuts.find<d>(
   limit: F64,
   most_effort: Int = Int.max_value(),
 ) -> F64? {
-  opened = @open_way_to(to)
+  way = @way_to_core(to)
+  @open(way)
   found = search.run(points, @steps, from, to, limit, most_effort)
-  for point in opened {
-    for at in 0..@steps[point].size { @steps[@steps[point][at].to].pop() }
-  }
-
+  @close(way)
   found
 }
 
-// Puts back the steps that lead to a point from the core. Returns the bypassed points that they go
-// to, earliest round first.
-fn Shortcuts.open_way_to(edit self, goal: Int) -> List<Int> {
+// Returns the bypassed points that can be reached from this one, with it first and the rest in the
+// order of their rounds.
+fn Shortcuts.way_to_core(self, start: Int) -> List<Int> {
   // A point's neighbors all have steps to each other, so the earliest of them leads to the rest.
-  var way = List<Int>(), point = goal
+  var way = List<Int>(), point = start
   while @rounds[point] != in_core {
     way.push(point)
     point = (@steps[point].min_by(step => @rounds[step.to]) else break).to
   }
 
+  way
+}
+
+// For each step that leaves one of these points, adds the step back. It begins at the core's end,
+// so that a point's steps are read before any are added to them.
+fn Shortcuts.open(edit self, way: [Int]) {
   for to in reverse way {
     for at in 0..@steps[to].size {
       step = @steps[to][at]
       @steps[step.to].push(Step { to, length: step.length })
     }
   }
+}
 
-  way
+// Undoes `open`, if no step has been added since. It takes the points in the opposite order, so
+// each step that it has to remove is the last in its list.
+fn Shortcuts.close(edit self, way: [Int]) {
+  for to in way {
+    for at in 0..@steps[to].size { @steps[@steps[to][at].to].pop() }
+  }
 }

@@ -1,7 +1,10 @@
 import random
 
 // Whole lengths add up the same in any order. Links may repeat, and may leave the points in parts.
-test "routes are as long as in the network, as links are added" (seed: u16, first_count: u8) {
+test "routes are as long as in the network, as links are added, and a search leaves no trace" (
+  seed: u16,
+  first_count: u8,
+) {
   var rng = random.new(seed)
   points = List.filled(2 + rng.below(60), [0.0; 1])
   var steps = List.filled(points.size, List<Step>()), search = Search.new(points.size)
@@ -14,7 +17,9 @@ test "routes are as long as in the network, as links are added" (seed: u16, firs
     for _ in 0..10 {
       (from, to, limit) = (rng.below(points.size), rng.below(points.size), F64(rng.below(200)))
       expected = search.run(points, steps, from, to, limit)
+      before = shortcuts.steps
       expect shortcuts.find(edit search, points, from, to, limit) == expected
+      expect shortcuts.steps == before
     }
 
     link = some_link(points.size, edit rng)
