@@ -4,18 +4,8 @@ import graph { UnionFind }
 import ./allpairs { Link }
 import ./routing { Step }
 import ./search { Search }
+import ./search_history { PastSearch, SearchHistory, most_effort_for_a_glance }
 import ./shortcuts { Shortcuts }
-
-// A search that reaches no more points than this is quick enough as it is. By fresh shortcuts, one
-// along a road reaches no more than the second number.
-const modest_effort = 200
-const modest_effort_by_shortcuts = 50
-
-// Shortcuts are made once the searches have gone beyond that by this much for each point, which
-// takes longer than making them.
-const excess_for_shortcuts = 30
-
-const most_effort_for_a_glance = 500
 
 pub type Detours {
   steps: List<List<Step>>,
@@ -25,11 +15,7 @@ pub type Detours {
   pub readonly link_count: Int = 0,
   search: Search,
   shortcuts: Shortcuts? = none,
-  // Each link that's added undoes some shortcuts, so it may pay to make them again.
-  has_grown: Bool = false,
-  excess_effort: Int = 0,
-  // Shortcuts can't settle a route that's right at the limit, and those tend to come in runs.
-  was_close: Bool = false,
+  history: SearchHistory,
 }
 
 pub fn Detours.new(point_count: Size) -> Detours {
@@ -37,6 +23,7 @@ pub fn Detours.new(point_count: Size) -> Detours {
     steps: List.filled(point_count, List<Step>()),
     joined: UnionFind.new(),
     search: Search.new(point_count),
+    history: SearchHistory.new(),
   }
 }
 
@@ -45,7 +32,7 @@ pub fn Detours.add(edit self, link: Link) {
   if edit @shortcuts is some(shortcuts) { shortcuts.add(link) }
   if @joined.union(link.from, link.to) { @join_count += 1 }
   @link_count += 1
-  @has_grown = true
+  @history.note_link()
 }
 
 // If some route between two points is within the limit, returns a length that one doesn't exceed,
@@ -55,42 +42,55 @@ pub fn Detours.find<d>(edit self, points: [[F64; d]], from: Int, to: Int, limit:
   if @joined.find(from) != @joined.find(to) { return none }
   if limit == F64.infinity() { return limit }
 
-  @renew_shortcuts()
-  (surely_within, perhaps_within) = (limit / @doubt(), limit * @doubt())
-  if not @was_close and perhaps_within.is_finite() and edit @shortcuts is some(shortcuts) {
-    length = try shortcuts.find(edit @search, points, from, to, perhaps_within)
-    if length <= surely_within { return length }
-  }
-
-  found = @search.run(points, @steps, from, to, limit)
-  @was_close = found is some(length) and length > surely_within
+  @renew_shortcuts_if_due()
+  found = @search_fully(points, from, to, limit)
+  @note_search(found, limit)
   found
 }
 
 // The same, but it's always quick, and may return none though there's a route.
 pub fn Detours.glance<d>(edit self, points: [[F64; d]], from: Int, to: Int, limit: F64) -> F64? {
-  if @shortcuts is none or @was_close or limit == F64.infinity() { return none }
+  if @shortcuts is none or limit == F64.infinity() or not @history.favors_a_glance() { return none }
 
-  // If the last search was too long for a glance, this one would most likely give up.
-  if @search.effort() > most_effort_for_a_glance { return none }
-
-  @renew_shortcuts()
+  @renew_shortcuts_if_due()
   surely_within = limit / @doubt()
   edit shortcuts = try @shortcuts
-  shortcuts.find(edit @search, points, from, to, surely_within, most_effort_for_a_glance)
+  found = shortcuts.find(edit @search, points, from, to, surely_within, most_effort_for_a_glance)
+  @note_search(found, limit)
+  found
+}
+
+// Goes by the shortcuts if they can settle it, and otherwise by the links themselves.
+fn Detours.search_fully<d>(edit self, points: [[F64; d]], from: Int, to: Int, limit: F64) -> F64? {
+  perhaps_within = limit * @doubt()
+  if @history.favors_shortcuts()
+      and perhaps_within.is_finite()
+      and edit @shortcuts is some(shortcuts) {
+    length = try shortcuts.find(edit @search, points, from, to, perhaps_within)
+    if not @is_close_call(length, limit) { return length }
+  }
+
+  @search.run(points, @steps, from, to, limit)
 }
 
 // Adding up a route's links in another order changes its length by less than this factor.
 fn Detours.doubt(self) -> F64 { 1.0 + 4.0 * F64(@steps.size) * F64.epsilon() }
 
-// Counts the last search's effort, and makes new shortcuts if they're due.
-fn Detours.renew_shortcuts(edit self) {
-  modest = if @shortcuts is none { modest_effort } else { modest_effort_by_shortcuts }
-  @excess_effort += max(@search.effort() - modest, 0)
-  if not @has_grown or @excess_effort <= excess_for_shortcuts * @steps.size { return }
+fn Detours.is_close_call(self, length: F64, limit: F64) -> Bool { length > limit / @doubt() }
+
+fn Detours.note_search(edit self, found: F64?, limit: F64) {
+  @history.note_search(PastSearch {
+    effort: @search.effort(),
+    had_shortcuts: @shortcuts is not none,
+    was_close_call: found is some(length) and @is_close_call(length, limit),
+  })
+}
+
+fn Detours.renew_shortcuts_if_due(edit self) {
+  if not @history.calls_for_new_shortcuts(@steps.size) { return }
 
   // There isn't memory for the old ones beside the new.
   @shortcuts = none
   @shortcuts = Shortcuts.new(@steps)
-  (@has_grown, @excess_effort) = (false, 0)
+  @history.note_new_shortcuts()
 }
