@@ -74,14 +74,19 @@ pub type Batch {
 
 pub fn Batch.new() -> Batch { Batch {} }
 
-pub fn Batch.add<d>(edit self, pair: Candidate, is_separated: Bool, search: ProofOnly<Search<d>>) {
-  proved require @is_ready(search), search.has(pair)
-  proved require is_separated == pairing.is_final(search.tree, search.separation, unpacked(pair))
-  proved require (@leads_to(search) + search.leads(pair)).size <= most_pairs
-  claim @is_ready(search), @leads_to(search) == (old self).leads_to(search) + search.leads(pair)
+pub fn Batch.add<d>(
+  edit self,
+  pair: Candidate,
+  is_separated: Bool,
+  input: ProofOnly<PairingInput<d>>,
+) {
+  proved require @is_ready(input), input.has(pair)
+  proved require is_separated == pairing.is_final(input.tree, input.separation, unpacked(pair))
+  proved require (@leads_to(input) + input.leads(pair)).size <= most_pairs
+  claim @is_ready(input), @leads_to(input) == (old self).leads_to(input) + input.leads(pair)
 
   spec (candidates, queue) = (@candidates[..@added], @queue[..@queued])
-  proof one_more_added(search, candidates, queue, pair)
+  proof one_more_added(input, candidates, queue, pair)
 
   @make_room(@added + 1)
   @candidates[@added] = pair
@@ -96,26 +101,26 @@ pub fn Batch.finish<d>(
   shapes: [Shape<d>],
   first_halves: [NodeId],
   edit found: List<Candidate>,
-  search: ProofOnly<Search<d>>,
+  input: ProofOnly<PairingInput<d>>,
 ) {
-  spec wanted = (old self).leads_to(search)
-  proved require @is_ready(search), search.is_shown_by(shapes, first_halves)
-  claim @is_ready(search), @leads_to(search) == []
+  spec wanted = (old self).leads_to(input)
+  proved require @is_ready(input), input.is_shown_by(shapes, first_halves)
+  claim @is_ready(input), @leads_to(input) == []
   claim found.size == (old found).size + wanted.size and found[..(old found).size] == old found
   claim are_packed(found[(old found).size..], wanted)
 
   var plan = [[NodeId(0); 2]; most_steps], masks = [u8(0); most_rows], done: Size = 0
   while done < @queued {
     // Splitting a candidate doesn't change which pairs the batch leads to.
-    invariant @is_at(search, done, wanted)
+    invariant @is_at(input, done, wanted)
     decreases most_pairs - done
 
-    done += @advance(shapes, first_halves, done, edit plan, edit masks, search, proof_only(wanted))
+    done += @advance(shapes, first_halves, done, edit plan, edit masks, input, proof_only(wanted))
   }
 
   (start, used) = (found.size, @added + 2 * done)
-  spec leads = search.leads_of(@candidates[..used])
-  proof all_are_split(search, @candidates[..used], @queue[..@queued], @added, done, wanted)
+  spec leads = input.leads_of(@candidates[..used])
+  proof all_are_split(input, @candidates[..used], @queue[..@queued], @added, done, wanted)
   found.grow_by(@added + done, 0)
   put_in_order(
     @candidates[..used],
@@ -135,12 +140,12 @@ inline fn Batch.advance<d>(
   done: Size,
   edit plan: [[NodeId; 2]; most_steps],
   edit masks: [u8; most_rows],
-  search: ProofOnly<Search<d>>,
+  input: ProofOnly<PairingInput<d>>,
   wanted: ProofOnly<List<NodePair>>,
 ) -> Size {
   proved require done < @queued,
-    @is_at(search, done, wanted),
-    search.is_shown_by(shapes, first_halves)
+    @is_at(input, done, wanted),
+    input.is_shown_by(shapes, first_halves)
   proved require every step in plan {
     step == [0, 0] or (step[0] + 1 < shapes.size and step[1] < shapes.size)
   }
@@ -148,11 +153,11 @@ inline fn Batch.advance<d>(
   claim 0 < result,
     done + result <= most_pairs,
     @added == old @added,
-    @is_at(search, done + result, wanted)
+    @is_at(input, done + result, wanted)
   claim is_plan(plan, shapes.size)
 
   spec (candidates, queue) = (@candidates[..@added + 2 * done], @queue[..@queued])
-  proof queued_can_be_split(search, shapes, first_halves, candidates, queue, @added, done, wanted)
+  proof queued_can_be_split(input, shapes, first_halves, candidates, queue, @added, done, wanted)
 
   count = min(@queued - done, most_steps)
   rows = count.ceil_div(steps_per_row)
@@ -172,7 +177,7 @@ inline fn Batch.advance<d>(
   spec (made, places) = (@candidates[start..start + 2 * count], @queue[@queued..@queued + listed])
 
   proof steps_are_taken(
-    search,
+    input,
     shapes,
     first_halves,
     candidates,
@@ -182,8 +187,8 @@ inline fn Batch.advance<d>(
     made,
     all_masks,
   )
-  proof lanes_are_queued(search, made, masks[..rows], start, places)
-  proof forest_grows(search, candidates, queue, @added, done, wanted, made, places)
+  proof lanes_are_queued(input, made, masks[..rows], start, places)
+  proof forest_grows(input, candidates, queue, @added, done, wanted, made, places)
   @queued += listed
   count
 }

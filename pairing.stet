@@ -1,7 +1,7 @@
 // Pairs up a tree's clusters, as in Callahan and Kosaraju's well-separated pair decomposition.
 
 import parallel
-import ./batch { Batch, Candidate, Search, Shape }
+import ./batch { Batch, Candidate, PairingInput, Shape }
 import ./geometry { Bounds, least_float }
 import ./split_tree { Node, NodeId, Span, SplitTree }
 
@@ -166,9 +166,9 @@ fn pair_in_batches<d>(tree: SplitTree<d>, separation: F64, light: Int) -> List<N
   seeds = descend(tree, separation, light)
   batches = share_out(tree, seeds, light)
 
-  spec search = Search { tree, separation }
-  prove search.is_shown_by(shapes, first_halves) by {
-    unfold search.is_shown_by(shapes, first_halves)
+  spec input = PairingInput { tree, separation }
+  prove input.is_shown_by(shapes, first_halves) by {
+    unfold input.is_shown_by(shapes, first_halves)
   }
 
   proof batches_are_small(tree, separation, light, seeds, batches)
@@ -241,8 +241,8 @@ fn take_turns<d>(
 ) -> Output {
   require worker < worker_count <= most_workers
 
-  spec search = Search { tree, separation }
-  proved require search.is_shown_by(shapes, first_halves),
+  spec input = PairingInput { tree, separation }
+  proved require input.is_shown_by(shapes, first_halves),
     every own in batches { is_batch(tree, separation, own) }
   claim has_turns(tree, separation, batches, result, worker, worker_count)
   claim worker + (result.bounds.size - 1) * worker_count >= batches.size
@@ -253,7 +253,7 @@ fn take_turns<d>(
     decreases batches.size - at
 
     add_seeds(tree, separation, batches[at], edit work)
-    work.finish(shapes, first_halves, edit output.found, proof_only(search))
+    work.finish(shapes, first_halves, edit output.found, proof_only(input))
     output.bounds.push(output.found.size)
     at += worker_count
   }
@@ -262,15 +262,12 @@ fn take_turns<d>(
 }
 
 fn add_seeds<d>(tree: SplitTree<d>, separation: F64, seeds: [NodePair], edit work: Batch) {
-  spec search = Search { tree, separation }
-  proved require is_batch(tree, separation, seeds),
-    work.is_ready(search),
-    work.leads_to(search) == []
-  claim work.is_ready(search), work.leads_to(search) == expanded(tree, separation, seeds)
+  spec input = PairingInput { tree, separation }
+  proved require is_batch(tree, separation, seeds), work.is_ready(input), work.leads_to(input) == []
+  claim work.is_ready(input), work.leads_to(input) == expanded(tree, separation, seeds)
 
   for at, seed in seeds {
-    invariant work.is_ready(search),
-      work.leads_to(search) == expanded(tree, separation, seeds[..at])
+    invariant work.is_ready(input), work.leads_to(input) == expanded(tree, separation, seeds[..at])
 
     proof one_more_seed(tree, separation, seeds, at)
     if seed.left == seed.right {
@@ -283,16 +280,16 @@ fn add_seeds<d>(tree: SplitTree<d>, separation: F64, seeds: [NodePair], edit wor
 
 // The pairs inside a node are those across each of its cuts. There's no cut inside a leaf.
 inline fn add_cuts<d>(tree: SplitTree<d>, separation: F64, id: NodeId, edit work: Batch) {
-  spec search = Search { tree, separation }
-  spec wanted = (old work).leads_to(search) + pairs_for(tree, separation, within(id))
-  proved require id < tree.nodes.size, work.is_ready(search), wanted.size <= batch.most_pairs
-  claim work.is_ready(search), work.leads_to(search) == wanted
+  spec input = PairingInput { tree, separation }
+  spec wanted = (old work).leads_to(input) + pairs_for(tree, separation, within(id))
+  proved require id < tree.nodes.size, work.is_ready(input), wanted.size <= batch.most_pairs
+  claim work.is_ready(input), work.leads_to(input) == wanted
 
   proof cuts_make_a_node(tree, separation, id)
   Node { start, end, .. } = tree.nodes[id]
   for slot in Int(start) + 1..end {
-    invariant work.leads_to(search)
-      == (old work).leads_to(search) + across_cuts(tree, separation, start + 1, slot)
+    invariant work.leads_to(input)
+      == (old work).leads_to(input) + across_cuts(tree, separation, start + 1, slot)
 
     proof one_more_cut(tree, separation, id, slot)
     second = NodeId(2 * slot)
@@ -303,11 +300,11 @@ inline fn add_cuts<d>(tree: SplitTree<d>, separation: F64, id: NodeId, edit work
 }
 
 fn add_pair<d>(tree: SplitTree<d>, separation: F64, pair: NodePair, edit work: Batch) {
-  spec search = Search { tree, separation }
-  spec wanted = (old work).leads_to(search) + pairs_for(tree, separation, pair)
+  spec input = PairingInput { tree, separation }
+  spec wanted = (old work).leads_to(input) + pairs_for(tree, separation, pair)
   proved require is_open(tree, pair), pair.left != pair.right
-  proved require work.is_ready(search), wanted.size <= batch.most_pairs
-  claim work.is_ready(search), work.leads_to(search) == wanted
+  proved require work.is_ready(input), wanted.size <= batch.most_pairs
+  claim work.is_ready(input), work.leads_to(input) == wanted
 
   (left, right) = (tree.nodes[pair.left], tree.nodes[pair.right])
   packed = if left.width >= right.width {
@@ -318,7 +315,7 @@ fn add_pair<d>(tree: SplitTree<d>, separation: F64, pair: NodePair, edit work: B
 
   prove batch.unpacked(packed) == pair
 
-  work.add<d>(packed, is_well_separated(left, right, separation), proof_only(search))
+  work.add<d>(packed, is_well_separated(left, right, separation), proof_only(input))
 }
 
 fn Output.batch(self, turn: Size) -> [Candidate] {

@@ -2,14 +2,14 @@
 
 part of batch
 
-// What a batch is searching, which its code only sees as shapes.
-pub spec data Search<d> { tree: SplitTree<d>, separation: F64 }
+// What a batch is pairing up, which its code only sees as shapes.
+pub spec data PairingInput<d> { tree: SplitTree<d>, separation: F64 }
 
-pub spec fn Search.leads<d>(self, pair: Candidate) -> [NodePair] {
+pub spec fn PairingInput.leads<d>(self, pair: Candidate) -> [NodePair] {
   pairing.pairs_for(@tree, @separation, unpacked(pair))
 }
 
-spec fn Search.leads_of<d>(self, candidates: [Candidate]) -> [List<NodePair>] {
+spec fn PairingInput.leads_of<d>(self, candidates: [Candidate]) -> [List<NodePair>] {
   claim result.size == candidates.size
   claim every at in 0..candidates.size { result[at] == @leads(candidates[at]) }
 
@@ -17,7 +17,7 @@ spec fn Search.leads_of<d>(self, candidates: [Candidate]) -> [List<NodePair>] {
 }
 
 // The candidate is two nodes that share no slot, and names the one that a search would split.
-pub spec fn Search.has<d>(self, pair: Candidate) -> Bool {
+pub spec fn PairingInput.has<d>(self, pair: Candidate) -> Bool {
   opaque
 
   NodePair { left, right } = unpacked(pair)
@@ -27,7 +27,7 @@ pub spec fn Search.has<d>(self, pair: Candidate) -> Bool {
       == if @tree.nodes[left].width >= @tree.nodes[right].width { left } else { right }
 }
 
-pub spec fn Search.is_shown_by<d>(self, shapes: [Shape<d>], first_halves: [NodeId]) -> Bool {
+pub spec fn PairingInput.is_shown_by<d>(self, shapes: [Shape<d>], first_halves: [NodeId]) -> Bool {
   opaque
 
   1.0 <= @separation
@@ -43,7 +43,7 @@ pub spec fn Search.is_shown_by<d>(self, shapes: [Shape<d>], first_halves: [NodeI
 }
 
 // The candidates make a forest whose roots lead to the wanted pairs.
-spec fn Search.is_at<d>(
+spec fn PairingInput.is_at<d>(
   self,
   candidates: [Candidate],
   queue: [Place],
@@ -59,22 +59,22 @@ spec fn Search.is_at<d>(
     and wanted.size <= most_pairs
 }
 
-spec fn Batch.is_at<d>(self, search: Search<d>, done: Int, wanted: [NodePair]) -> Bool {
+spec fn Batch.is_at<d>(self, input: PairingInput<d>, done: Int, wanted: [NodePair]) -> Bool {
   0 <= done <= @queued
     and @queued <= @queue.size
     and @added + 2 * done <= @candidates.size
-    and search.is_at(@candidates[..@added + 2 * done], @queue[..@queued], @added, done, wanted)
+    and input.is_at(@candidates[..@added + 2 * done], @queue[..@queued], @added, done, wanted)
 }
 
 // The pairs that the added ones lead to.
-pub spec fn Batch.leads_to<d>(self, search: Search<d>) -> [NodePair] {
+pub spec fn Batch.leads_to<d>(self, input: PairingInput<d>) -> [NodePair] {
   if @added > @candidates.size { return [] }
-  joined(search.leads_of(@candidates[..@added]), @added)
+  joined(input.leads_of(@candidates[..@added]), @added)
 }
 
 // No step has been taken yet.
-pub spec fn Batch.is_ready<d>(self, search: Search<d>) -> Bool {
-  @is_at(search, 0, @leads_to(search))
+pub spec fn Batch.is_ready<d>(self, input: PairingInput<d>) -> Bool {
+  @is_at(input, 0, @leads_to(input))
 }
 
 spec fn is_planned(first_halves: [NodeId], pair: Candidate, step: [NodeId; 2]) -> Bool {
@@ -83,42 +83,42 @@ spec fn is_planned(first_halves: [NodeId], pair: Candidate, step: [NodeId; 2]) -
     and step[1] == narrower_of(pair)
 }
 
-proof fn final_leads_to_itself<d>(search: Search<d>, pair: Candidate) {
-  require search.has(pair)
-  claim search.leads(pair).size >= 1
-  claim pairing.is_final(search.tree, search.separation, unpacked(pair))
-    == (search.leads(pair).size == 1)
-  claim if search.leads(pair).size == 1 { search.leads(pair)[0] == unpacked(pair) }
+proof fn final_leads_to_itself<d>(input: PairingInput<d>, pair: Candidate) {
+  require input.has(pair)
+  claim input.leads(pair).size >= 1
+  claim pairing.is_final(input.tree, input.separation, unpacked(pair))
+    == (input.leads(pair).size == 1)
+  claim if input.leads(pair).size == 1 { input.leads(pair)[0] == unpacked(pair) }
 
-  pairing.two_nodes_lead_to(search.tree, search.separation, unpacked(pair))
+  pairing.two_nodes_lead_to(input.tree, input.separation, unpacked(pair))
 }
 
 proof fn one_more_added<d>(
-  search: Search<d>,
+  input: PairingInput<d>,
   candidates: [Candidate],
   queue: [Place],
   pair: Candidate,
 ) {
   spec added = candidates.size
-  spec wanted = joined(search.leads_of(candidates), added)
-  spec is_final = pairing.is_final(search.tree, search.separation, unpacked(pair))
+  spec wanted = joined(input.leads_of(candidates), added)
+  spec is_final = pairing.is_final(input.tree, input.separation, unpacked(pair))
 
-  require search.is_at(candidates, queue, added, 0, wanted), search.has(pair)
-  require (wanted + search.leads(pair)).size <= most_pairs
+  require input.is_at(candidates, queue, added, 0, wanted), input.has(pair)
+  require (wanted + input.leads(pair)).size <= most_pairs
 
   claim queue.size <= added < most_pairs
-  claim joined(search.leads_of(candidates + [pair]), added + 1) == wanted + search.leads(pair)
+  claim joined(input.leads_of(candidates + [pair]), added + 1) == wanted + input.leads(pair)
   claim added < most_pairs
-    and search.is_at(
+    and input.is_at(
       candidates + [pair],
       if is_final { queue } else { queue + [Place(added)] },
       added + 1,
       0,
-      wanted + search.leads(pair),
+      wanted + input.leads(pair),
     )
 
-  final_leads_to_itself(search, pair)
-  steps_add_up(search.leads_of(candidates), queue, added, 0)
+  final_leads_to_itself(input, pair)
+  steps_add_up(input.leads_of(candidates), queue, added, 0)
   queue_is_short(queue, added)
 }
 
@@ -142,7 +142,7 @@ spec fn are_queued(leads: [List<NodePair>], start: Int, places: [Place]) -> Bool
 }
 
 proof fn queued_can_be_split<d>(
-  search: Search<d>,
+  input: PairingInput<d>,
   shapes: [Shape<d>],
   first_halves: [NodeId],
   candidates: [Candidate],
@@ -151,17 +151,17 @@ proof fn queued_can_be_split<d>(
   done: Int,
   wanted: [NodePair],
 ) {
-  require search.is_at(candidates, queue, added, done, wanted),
-    search.is_shown_by(shapes, first_halves)
+  require input.is_at(candidates, queue, added, done, wanted),
+    input.is_shown_by(shapes, first_halves)
   claim added + queue.size <= most_pairs, queue.size <= candidates.size
   claim first_halves.size == shapes.size <= 1 << 32
   claim every place in queue {
     place < candidates.size
-      and search.is_made(candidates[place], true)
+      and input.is_made(candidates[place], true)
       and can_be_split(first_halves, candidates[place])
   }
 
-  steps_add_up(search.leads_of(candidates), queue, added, done)
+  steps_add_up(input.leads_of(candidates), queue, added, done)
   queue_is_short(queue, candidates.size)
 }
 
@@ -173,7 +173,7 @@ spec fn can_be_split(first_halves: [NodeId], pair: Candidate) -> Bool {
 
 // A lane that's given the two nodes of this pair, in either order, makes its candidate.
 proof fn lane_is_right<d>(
-  search: Search<d>,
+  input: PairingInput<d>,
   shapes: [Shape<d>],
   first_halves: [NodeId],
   plan: [[NodeId; 2]],
@@ -182,16 +182,16 @@ proof fn lane_is_right<d>(
   is_close: Bool,
   pair: NodePair,
 ) {
-  require search.is_shown_by(shapes, first_halves), is_taken(shapes, plan, lane, made, is_close)
-  require pairing.is_open(search.tree, pair), pair.left < pair.right, 0 <= lane < 2 * plan.size
+  require input.is_shown_by(shapes, first_halves), is_taken(shapes, plan, lane, made, is_close)
+  require pairing.is_open(input.tree, pair), pair.left < pair.right, 0 <= lane < 2 * plan.size
   require min(half_in(plan, lane), other_in(plan, lane)) == pair.left
   require max(half_in(plan, lane), other_in(plan, lane)) == pair.right
-  claim unpacked(made) == pair, search.has(made), is_close == (search.leads(made).size > 1)
+  claim unpacked(made) == pair, input.has(made), is_close == (input.leads(made).size > 1)
 
-  final_leads_to_itself(search, made)
+  final_leads_to_itself(input, made)
   pairing.limits_decide(
-    search.tree,
-    search.separation,
+    input.tree,
+    input.separation,
     pair,
     shapes[pair.left].size[1],
     shapes[pair.right].size[1],
@@ -199,16 +199,21 @@ proof fn lane_is_right<d>(
 }
 
 // The two candidates share out what `pair` leads to.
-spec fn Search.is_split<d>(self, pair: Candidate, first: Candidate, second: Candidate) -> Bool {
+spec fn PairingInput.is_split<d>(
+  self,
+  pair: Candidate,
+  first: Candidate,
+  second: Candidate,
+) -> Bool {
   @leads(pair) == @leads(first) + @leads(second)
 }
 
-spec fn Search.is_made<d>(self, pair: Candidate, is_close: Bool) -> Bool {
+spec fn PairingInput.is_made<d>(self, pair: Candidate, is_close: Bool) -> Bool {
   @has(pair) and @leads(pair).size >= 1 and is_close == (@leads(pair).size > 1)
 }
 
 proof fn step_is_right<d>(
-  search: Search<d>,
+  input: PairingInput<d>,
   shapes: [Shape<d>],
   first_halves: [NodeId],
   pair: Candidate,
@@ -217,22 +222,22 @@ proof fn step_is_right<d>(
   made: [Candidate],
   masks: [u8],
 ) {
-  require search.is_shown_by(shapes, first_halves), search.has(pair), search.leads(pair).size > 1
+  require input.is_shown_by(shapes, first_halves), input.has(pair), input.leads(pair).size > 1
   require 0 <= step < plan.size,
     2 * step + 1 < made.size,
     is_planned(first_halves, pair, plan[step])
   require is_taken(shapes, plan, 2 * step, made[2 * step], is_marked(masks, 2 * step))
   require is_taken(shapes, plan, 2 * step + 1, made[2 * step + 1], is_marked(masks, 2 * step + 1))
-  claim search.is_split(pair, made[2 * step], made[2 * step + 1])
-  claim search.is_made(made[2 * step], is_marked(masks, 2 * step))
-  claim search.is_made(made[2 * step + 1], is_marked(masks, 2 * step + 1))
+  claim input.is_split(pair, made[2 * step], made[2 * step + 1])
+  claim input.is_made(made[2 * step], is_marked(masks, 2 * step))
+  claim input.is_made(made[2 * step + 1], is_marked(masks, 2 * step + 1))
 
-  pairing.two_nodes_lead_to(search.tree, search.separation, unpacked(pair))
-  pairing.parts_are_in_order(search.tree, search.separation, unpacked(pair))
+  pairing.two_nodes_lead_to(input.tree, input.separation, unpacked(pair))
+  pairing.parts_are_in_order(input.tree, input.separation, unpacked(pair))
 
-  parts = pairing.parts_of(search.tree, unpacked(pair))
+  parts = pairing.parts_of(input.tree, unpacked(pair))
   lane_is_right(
-    search,
+    input,
     shapes,
     first_halves,
     plan,
@@ -242,7 +247,7 @@ proof fn step_is_right<d>(
     parts[0],
   )
   lane_is_right(
-    search,
+    input,
     shapes,
     first_halves,
     plan,
@@ -251,11 +256,11 @@ proof fn step_is_right<d>(
     is_marked(masks, 2 * step + 1),
     parts[1],
   )
-  final_leads_to_itself(search, made[2 * step])
-  final_leads_to_itself(search, made[2 * step + 1])
+  final_leads_to_itself(input, made[2 * step])
+  final_leads_to_itself(input, made[2 * step + 1])
 }
 
-spec fn Search.are_split<d>(
+spec fn PairingInput.are_split<d>(
   self,
   candidates: [Candidate],
   queue: [Place],
@@ -272,7 +277,7 @@ spec fn Search.are_split<d>(
 }
 
 proof fn steps_are_taken<d>(
-  search: Search<d>,
+  input: PairingInput<d>,
   shapes: [Shape<d>],
   first_halves: [NodeId],
   candidates: [Candidate],
@@ -284,13 +289,13 @@ proof fn steps_are_taken<d>(
 ) {
   spec count = made.size / 2
 
-  require search.is_shown_by(shapes, first_halves),
+  require input.is_shown_by(shapes, first_halves),
     made.size % 2 == 0,
     count <= plan.size,
     0 <= done,
     done + count <= queue.size
   require every place in queue {
-    place < candidates.size and search.is_made(candidates[place], true)
+    place < candidates.size and input.is_made(candidates[place], true)
   }
 
   require every step in 0..count {
@@ -301,10 +306,10 @@ proof fn steps_are_taken<d>(
     is_taken(shapes, plan, lane, made[lane], is_marked(masks, lane))
   }
 
-  claim search.are_split(candidates, queue, done, made)
-  claim every lane in 0..made.size { search.is_made(made[lane], is_marked(masks, lane)) } by {
+  claim input.are_split(candidates, queue, done, made)
+  claim every lane in 0..made.size { input.is_made(made[lane], is_marked(masks, lane)) } by {
     step_is_right(
-      search,
+      input,
       shapes,
       first_halves,
       candidates[queue[done + lane / 2]],
@@ -316,10 +321,10 @@ proof fn steps_are_taken<d>(
   }
 
   prove every step in 0..count {
-    search.is_split(candidates[queue[done + step]], made[2 * step], made[2 * step + 1])
+    input.is_split(candidates[queue[done + step]], made[2 * step], made[2 * step + 1])
   } by {
     step_is_right(
-      search,
+      input,
       shapes,
       first_halves,
       candidates[queue[done + step]],
@@ -332,20 +337,20 @@ proof fn steps_are_taken<d>(
 }
 
 proof fn lanes_are_queued<d>(
-  search: Search<d>,
+  input: PairingInput<d>,
   made: [Candidate],
   masks: [u8],
   start: Int,
   places: [Place],
 ) {
   require are_listed(masks, masks.size, start, places)
-  require every lane in 0..made.size { search.is_made(made[lane], is_marked(masks, lane)) }
+  require every lane in 0..made.size { input.is_made(made[lane], is_marked(masks, lane)) }
   require every lane in made.size..masks.size * lane_count { not is_marked(masks, lane) }
-  claim are_queued(search.leads_of(made), start, places)
+  claim are_queued(input.leads_of(made), start, places)
 }
 
 proof fn forest_grows<d>(
-  search: Search<d>,
+  input: PairingInput<d>,
   candidates: [Candidate],
   queue: [Place],
   added: Int,
@@ -354,27 +359,27 @@ proof fn forest_grows<d>(
   made: [Candidate],
   places: [Place],
 ) {
-  require search.is_at(candidates, queue, added, done, wanted),
-    search.are_split(candidates, queue, done, made)
-  require are_queued(search.leads_of(made), candidates.size, places),
-    every pair in made { search.has(pair) }
-  claim search.is_at(candidates + made, queue + places, added, done + made.size / 2, wanted)
+  require input.is_at(candidates, queue, added, done, wanted),
+    input.are_split(candidates, queue, done, made)
+  require are_queued(input.leads_of(made), candidates.size, places),
+    every pair in made { input.has(pair) }
+  claim input.is_at(candidates + made, queue + places, added, done + made.size / 2, wanted)
 
-  (leads, longer) = (search.leads_of(candidates), search.leads_of(candidates + made))
-  prove longer == leads + search.leads_of(made)
+  (leads, longer) = (input.leads_of(candidates), input.leads_of(candidates + made))
+  prove longer == leads + input.leads_of(made)
 }
 
 proof fn all_are_split<d>(
-  search: Search<d>,
+  input: PairingInput<d>,
   candidates: [Candidate],
   queue: [Place],
   added: Int,
   done: Int,
   wanted: [NodePair],
 ) {
-  spec leads = search.leads_of(candidates)
+  spec leads = input.leads_of(candidates)
 
-  require search.is_at(candidates, queue, added, done, wanted), done == queue.size
+  require input.is_at(candidates, queue, added, done, wanted), done == queue.size
 
   claim is_forest(leads, queue, added, done), are_leaves(leads, candidates)
   claim joined(leads, added) == wanted, added + done == wanted.size <= most_pairs
@@ -383,6 +388,6 @@ proof fn all_are_split<d>(
   prove every at in 0..leads.size {
     if leads[at].size == 1 { leads[at][0] == unpacked(candidates[at]) }
   } by {
-    final_leads_to_itself(search, candidates[at])
+    final_leads_to_itself(input, candidates[at])
   }
 }
