@@ -1,5 +1,5 @@
-// Times lean networks and their routes, and panics if a size that README.md promises takes half a
-// minute. It runs for about five minutes.
+// Times lean networks and their routes, for the tables in bench/README.md. It runs for about five
+// minutes. The first group of inputs should take seconds, so it panics if one takes half a minute.
 
 import allpairs { BarProblem, Cover }
 import random
@@ -10,7 +10,7 @@ const many = 100_000
 
 fn main() {
   even = shapes.even<2>(many)
-  promised = [
+  quick = [
     measure("evenly spread", even),
     measure("200 towns of all sizes", loads.towns(many)),
     measure("10 square towns", shapes.square_towns(many, 10, 0.05)),
@@ -28,7 +28,7 @@ fn main() {
     measure_bars("on one point", even, List.filled_by(1000, at => (0, at + 1))),
   ]
 
-  if promised.any(time => time >= 30s) { panic("a promised size took half a minute") }
+  if quick.any(time => time >= 30s) { panic("an input that should be quick took half a minute") }
 
   _ = measure("a ring", shapes.ring(many))
   _ = measure("a square's outline", shapes.outline(many))
