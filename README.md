@@ -1,22 +1,30 @@
 # allpairs
-Covers every pair of points with a short list of well-separated cluster pairs, and uses it to build a
-sparse network, find the closest pair, and bracket the diameter and the number of nearby pairs. It
-also plans a lean network around the links that you already have, and finds routes through it. It's
-for many thousands of points in a few dimensions, where looking at every pair is too slow.
+This Stet package answers questions about the distances between many thousands of points in a few
+dimensions, where looking at every pair is too slow. It joins the points with a sparse network, finds
+the closest pair, and brackets the diameter and the number of pairs within a radius.
 
-Add it with `stet add PATH/TO/THIS/FOLDER geometry/allpairs`.
+It starts by making a *cover*, which is a short list of pairs of clusters that stands for every pair
+of points. You choose its *separation*: the gap between two paired clusters is more than that many
+times the width of either. A larger separation gives tighter answers, and takes more pairs.
+
+A network's *stretch* limits its detours. At stretch 2, any two points have a route of at most twice
+their straight distance. There are two networks:
+- **Use `network()` if links are cheap,** and you want a quick answer or a proved stretch. For 1,000
+  evenly spread points at stretch 2, it has about 65,000 links.
+- **Use `lean_network` if you pay for each link.** It needs about 1,400 for the same points, but is
+  slower, and its stretch is only tested. It can also build on the links that you have, avoid those
+  that you can't lay, and give you routes.
+
+## Getting started
+In your project, run `stet add PATH/TO/THIS/FOLDER geometry/allpairs`. Then put this in src/main.stet,
+and run `stet run`.
 
 ```stet
 import geometry/allpairs { Cover }
 
 fn main() {
   points: List<[F64; 2]> = [[0.0, 0.0], [3.0, 4.0], [100.0, 0.0], [100.0, 1.0]]
-  cover = Cover.new(points, 6.0)
-
-  for at in 0..cover.pair_count() {
-    pair = cover.pair(at)
-    Console.print("{pair.left} and {pair.right}")  // [0] and [1], [0, 1] and [2, 3], [2] and [3]
-  }
+  cover = Cover.new(points, allpairs.separation_for_stretch(2.0))
 
   network = cover.network()
   Console.print("{network.links.size} links, stretch {network.stretch}")  // 3 links, stretch 2
@@ -28,33 +36,45 @@ fn main() {
 }
 ```
 
-A point is an array of any finite F64s, and results name it by its index. Points may repeat.
-demo/main.stet is a larger example, which `stet build demo/main.stet -o tmp/demo` builds.
+A point is an array of finite F64s, and results name it by its index. Points may repeat.
+demo/main.stet is a larger example.
 
-| Call | What it gives, at separation s |
-|-|-|
-| `Cover.new(points, s)` | Cluster pairs whose gap is more than s times the width of either cluster. Gaps and widths are those of bounding boxes. It fails unless s is at least 1, every number is finite and there are at most 2^31 points. |
-| `pair_count()`, `pair(at)` | Each pair's two lists of points, and bounds on the distances between them. |
-| `network()` | Links whose routes are at most (s + 2) / (s - 2) times the straight distance. It fails unless s is above 2. |
-| `lean_network(t, existing)` | Your existing links, and new ones so that routes are at most t times the straight distance, with none to spare. It fails unless t is finite and above 1, and each existing link joins two of the points. |
-| `lean_network_with_bars(t, existing, barred)` | The same, with no new link for any barred pair. It also fails unless each barred pair is two of the points, and still gets a route within the stretch. |
-| `lean_draft(t, existing, barred)` | The new links that call would choose, and the barred pairs that they leave with no route within the stretch. It fails on the same wrong input, or if two points at one position are left with no route of length 0. |
-| `route(from, to)`, on a lean network | The shortest route's points and length. It fails if either end is out of range. |
-| `closest_pair()` | The closest two points, exactly. |
-| `diameter()` | Two far-apart points, and an upper bound that's at most 1 + 2/s times their distance. |
-| `count_within(radius)` | Two integers around the number of pairs at that distance or less. Only pairs within a factor of 1 + 2/s of the radius are in doubt. It fails if the radius is NaN. |
-| `points()`, `separation` | What the cover was made from. |
-| `separation_for_stretch(t)` | The s that gives a network of stretch t. It fails unless t is above 1. |
-| `distance(a, b)` | The Euclidean distance that all of these go by. |
+Use the least separation that will do, since the number of cluster pairs grows roughly as the
+separation to the power of the dimensions. `network()` needs 6 for a stretch of 2, and a lean network
+only needs 1. Reuse one cover for all of your questions.
+
+## What you can rely on
+It's **proved** that a cover represents every two points at different positions exactly once, that
+the closest pair is exact, and that the true count and diameter are inside their brackets. The stretch
+of `network()` is proved too, up to rounding and within some limits on the input.
+
+It's **only tested** that a lean network keeps its stretch and has no needless link, and that a draft
+lists the right pairs. Times and memory are only tested too. The [fine print](#the-fine-print) has
+the rest.
+
+## The calls
+Here s is the separation, and t is a stretch.
+
+| Call | What it gives | It fails if |
+|-|-|-|
+| `Cover.new(points, s)` | A cover. Gaps and widths are those of bounding boxes. | s is below 1, a number isn't finite, or there are over 2^31 points. |
+| `pair_count()`, `pair(at)` | Each pair's two lists of points, and bounds on the distances between them. | |
+| `points()`, `separation` | What the cover was made from. | |
+| `closest_pair()` | The closest two points. | |
+| `diameter()` | Two far-apart points, and an upper bound of at most 1 + 2/s times their distance. | |
+| `count_within(radius)` | Two integers around the number of pairs at that distance or less. Only pairs within a factor of 1 + 2/s of it are in doubt. | The radius is NaN. |
+| `network()` | Links with a stretch of (s + 2) / (s - 2). | s isn't above 2. |
+| `separation_for_stretch(t)` | The s at which `network()` has stretch t. | t isn't above 1. |
+| `lean_network(t, existing)` | Your existing links, and new ones that give a stretch of t. | t isn't finite and above 1, or a link doesn't join two of the points. |
+| `lean_network_with_bars(t, existing, barred)` | The same, with no new link for a barred pair. | The input is wrong in one of those ways, or a [bar is refused](#barring-a-pair). |
+| `lean_draft(t, existing, barred)` | That call's new links, and the barred pairs that they leave with no route within the stretch. | The input is wrong in one of those ways, or the bars keep two points at one position apart. |
+| `route(from, to)`, on a lean network | The shortest route's points and length. | An end is out of range. The start is checked first. |
+| `distance(a, b)` | The Euclidean distance that all of these go by. | |
 
 The brackets and the closest pair hold exactly for what `distance` returns. The factors hold for
-exact lengths, so allow for rounding if you check one by adding up or dividing F64s. The last section
-says how much is proved to be enough.
+exact lengths, so allow for rounding if you check one.
 
 ## Lean networks
-`network()` takes milliseconds, but has many links: about 65,000 for 1,000 evenly spread points at
-stretch 2. If you pay for each link, use `lean_network`, which keeps that promise with about 1,400.
-
 ```stet
 import geometry/allpairs { Cover }
 
@@ -72,60 +92,15 @@ fn main() {
 }
 ```
 
-Every existing link stays, and one that's listed again counts once. Pairs of points are ranked by
-distance, then by lower index, then by higher. Each in turn gets a new link unless the links so far
-give it a route of at most the stretch times its distance. Both lists are in that order. So no new
+Every existing link stays, and one that's listed again, either way round, counts once. Pairs of
+points are ranked by distance, then by lower index, then by higher. Each in turn gets a new link
+unless the links so far give it a route within the stretch. Both lists are in that order. So no new
 link can be dropped, though some other choice of links may be shorter in all. Rounding may decide a
 comparison that's within a millionth, and where the limit overflows, any route is good enough.
 
-Both calls use one core. bench/lean/main.stet gave these times, at stretch 2 and in two dimensions
-unless a row says otherwise:
-
-| Shape | Points | New links | `lean_network` | 1,000 routes |
-|-|-:|-:|-:|-:|
-| Evenly spread | 100,000 | 143,795 | 2.5 s | 4.5 s |
-| 200 towns of all sizes | 100,000 | 141,844 | 2.5 s | 5.5 s |
-| 10 towns | 100,000 | 143,104 | 2.5 s | 5.5 s |
-| Repeats of 100 positions | 100,000 | 100,080 | 0.02 s | 2 s |
-| Evenly spread, with 100,000 long existing links | 100,000 | 143,784 | 2.5 s | 13 s |
-| Evenly spread, at a stretch of a million | 100,000 | 99,999 | 2.5 s | 3.5 s |
-| Evenly spread in three dimensions | 20,000 | 43,623 | 2 s | 0.8 s |
-| A square's outline | 100,000 | 100,000 | 0.8 s | 1.5 s |
-| A ring | 100,000 | 100,000 | 2 s | 5.5 s |
-| A ring at stretch 1.5 | 100,000 | 100,006 | 7 s | 1 s |
-| Two parallel roads at stretch 1.2 | 100,000 | 100,032 | 3 s | 0.9 s |
-
-These are slower for their size:
-
-| Shape | Points | New links | `lean_network` | 1,000 routes |
-|-|-:|-:|-:|-:|
-| A hollow surface in three dimensions | 20,000 | 28,839 | 8 s | 0.5 s |
-| A spiral that closes in on one spot | 100,000 | 199,936 | 8 s | 3.5 s |
-| Four dimensions | 5,000 | 15,497 | 2.5 s | 0.2 s |
-| Eight dimensions | 500 | 3,280 | 3 s | 0.02 s |
-| Evenly spread, at stretch 1.1 | 100,000 | 453,279 | 9 s | 13 s |
-| A ring at stretch 1.1 | 100,000 | 100,349 | 25 s | 3 s |
-
-**These can take minutes or hours at larger sizes,** since twice the points take three to seven times
-as long. Try a sample of your points first.
-
-| Shape | Points | New links | `lean_network` | 1,000 routes |
-|-|-:|-:|-:|-:|
-| A hollow surface at a low stretch, here a sphere at 1.1 | 2,000 | 38,873 | 23 s | 0.2 s |
-| Three dimensions at a stretch near 1, here a cube at 1.01 | 1,000 | 104,818 | 10 s | 0.2 s |
-| A ring at stretch 1.5, and half of the points in a town on it | 20,000 | 28,974 | 7 s | 0.5 s |
-| Many routes near the limit, as on two roads that meet at 60° | 20,000 | 19,999 | 6 s | 0.07 s |
-| Many routes right at the limit, as in a grid at stretch √2 | 10,000 | 19,800 | 37 s | 0.2 s |
-| Distances below 1e-305, here in a square of side 1e-310 | 1,000 | 1,411 | 6 s | 0.02 s |
-
-The last also depends on the processor, since some are far slower with such tiny numbers. It has
-taken six times as long on another machine. Scaling the points up avoids it.
-
-If you limit memory, allow 1,000 bytes for each link and 1 MB more, besides the cover. That's for any
-points in up to three dimensions at stretch 2, and four took up to 1,500.
-
 ### Barring a pair
-If there's a link that you can't lay, bar its pair of indexes, in either order.
+If there's a link that you can't lay, bar its two indexes, in either order. If that's refused, ask for
+the *draft* to see the whole plan.
 
 ```stet
 import geometry/allpairs { BarProblem, Cover }
@@ -134,100 +109,61 @@ fn main() {
   sites: List<[F64; 2]> = [[0.0, 0.0], [3.0, 0.0], [3.0, 4.0], [0.0, 4.0]]
   cover = Cover.new(sites, 1.0)
 
-  // There are no existing links, and a railway lies between 3 and 0.
-  network = cover.lean_network_with_bars(2.5, [], [(3, 0)])
-  for link in network.new_links { Console.print("lay {link.from}-{link.to}") }  // 0-1, 2-3, 1-2
-
-  // The way round is 10, which is too long at stretch 2.
+  // A railway lies between 3 and 0. The way round is 10, which is too long at stretch 2.
   _ = cover.lean_network_with_bars(2.0, [], [(3, 0)]) catch BarProblem.no_detour(a, b) {
     Console.print("no detour for {a}-{b}")  // 3-0
   }
+
+  draft = cover.lean_draft(2.0, [], [(3, 0)])
+  for link in draft.new_links { Console.print("lay {link.from}-{link.to}") }  // 0-1, 2-3, 1-2
+  for (a, b) in draft.stranded_pairs { Console.print("stranded {a}-{b}") }  // 3-0
 }
 ```
 
-A barred pair is passed over when its turn comes, and every other pair goes by the usual rule. So
-barring only pairs that would have got no new link changes nothing. A bar is on those two points
-alone, and not on others at their positions. An existing link between the two stays, and routes use
-it. A pair that's listed again counts once.
+A barred pair is passed over at its turn, and every other pair goes by the usual rule. A bar counts
+once however often it's listed. It doesn't affect other points at the same positions, or an existing
+link between the two.
 
-The stretch and the existing links are checked first, and fail with a `Problem` as usual. The bars
-fail with a `BarProblem`, which has the pair as you wrote it:
+The stretch is checked first and then the existing links, which fail with a `Problem`. The bars come
+last, and fail with a `BarProblem`. A link or a pair is reported as you first wrote it.
 - `bad_pair` is the first that you listed with an index out of range, or the same point twice.
-- `no_detour` is the first-ranked that the finished network would leave with no route within the
-  stretch. The stretch is promised for barred pairs too, so you don't get that network. Raise the
-  stretch, or give links for a way round as existing ones. A draft, below, shows where.
+- `no_detour` is the first-ranked *stranded* pair, which is one that the finished network leaves with
+  no route within the stretch. Raise the stretch, or give a way round as existing links. Expect to
+  meet this. Among evenly spread points, barring one new link was refused half of the time at
+  stretch 2, and 15% of the time at 5.
 
-Expect to meet `no_detour`. Among 1,000 evenly spread points, barring one of the new links was
-refused half of the time at stretch 2, 28% at 3 and 15% at 5.
+A draft lists every stranded pair once, in ranked order. **It isn't a lean network,** since those
+pairs may have a long way round, or none. Every other pair has its route within the stretch, and if it
+lists none, its links are the lean network's. It only fails with `no_detour` if the bars leave two
+points at one position with no route of length 0.
 
-With a thousand bars, 100,000 evenly spread points take about as long as with none, whether or not
-they're refused. Bars on pairs that have a route by their turn cost little, however many there are.
-So you can say "no cable longer than this" by barring every longer pair: a 40 by 40 grid with its
-1.3 million such bars takes 0.05 s. But each barred pair that has no route by its turn takes a
-search. At stretch 1.2, where 900,000 of that grid's have none, it takes 26 s. If you limit memory,
-count each barred pair as a link.
+## Time and memory
+For 100,000 evenly spread points in a plane, a cover and its `network()` take about 0.1 s, and a lean
+network about 3 s. `new`, `network` and `count_within` use several cores, except in a server's request
+or `tasks.isolated`, and give the same answers on any number.
 
-### Seeing a refused draft
-A refusal names one pair. To see the whole plan that was refused, ask for its draft.
+**Some lean networks take minutes or hours,** so try a sample of your points first. The slow inputs
+are:
+- a hollow surface at a low stretch, three dimensions at a stretch near 1, or many dimensions;
+- a ring that passes through a large town;
+- many routes at or near their limit, as in a grid at stretch √2 or two roads that meet at 60°;
+- distances below 1e-305;
+- a great many barred pairs that have no route by their turn.
 
-```stet
-import geometry/allpairs { Cover }
+A cover is slower if its clusters' widths are extremely large or small, even from one stray point, or
+if the points close in on a spot through many scales. [SPEED.md](SPEED.md) has times for all of these.
 
-fn main() {
-  sites: List<[F64; 2]> = [[0.0, 0.0], [3.0, 0.0], [3.0, 4.0], [0.0, 4.0]]
-  draft = Cover.new(sites, 1.0).lean_draft(1.5, [], [(2, 1), (3, 0), (0, 3)])
+If you limit memory, allow this much:
+- For a cover and its `network()`, allow 40 bytes for each cluster pair, 24 for each link,
+  100 × (dimensions + 1) for each point, and 16 MB more.
+- For a lean network, allow 1,000 bytes for each link or barred pair, and 1 MB more, besides the cover.
+  That's for any points in up to three dimensions at stretch 2, and four took up to 1,500.
 
-  for link in draft.new_links { Console.print("lay {link.from}-{link.to}") }  // 0-1, 2-3, 0-2, 1-3
-  for (a, b) in draft.stranded_pairs { Console.print("no detour for {a}-{b}") }  // 3-0, 2-1
-}
-```
-
-`new_links` are those that the usual rule gives. `stranded_pairs` has every barred pair that those
-and the existing links leave with no route within the stretch, once each, as you first wrote it. Both
-lists are in ranked order, so the first pair is the refusal's.
-
-**A draft isn't a lean network.** The pairs that it lists may have a long way round, or none at all.
-Every other pair has its route within the stretch. If it lists none, its links are the lean network's.
-There's no draft if the bars leave two points at one position with no route of length 0, and that
-call fails with `no_detour` too.
-
-A draft takes about as long as the refusal, which is 3 s for a thousand bars among 100,000 evenly
-spread points.
-
-## Choosing a separation
-A larger separation gives tighter answers. The number of pairs grows in step with the points, but
-also roughly as s to the power of the dimensions, so use the least that will do. A cover takes about
-30 bytes for each pair, and a network 24 more while you keep it. A cover stores each pair's bounds,
-which makes reading and counting quick, so reuse one for all of your questions.
-
-If you limit the memory of a server's request or of `tasks.isolated`, allow 40 bytes for each pair,
-24 for each link, 100 × (dimensions + 1) for each point, and 16 MB more.
-
-`new`, `network` and `count_within` use several cores, and give the same answers on any number of
-them. Inside a server's request or `tasks.isolated`, they get one. bench/main.stet gave these times
-on four, for evenly spread points:
-
-| Points | Dimensions | s | Cluster pairs | `new` | `network` | Each other answer |
-|-:|-:|-:|-:|-:|-:|-:|
-| 10,000 | 2 | 6 | 1.1 million | 15 ms | 2 ms | under 1 ms |
-| 100,000 | 2 | 6 | 13 million | 85 ms | 20 ms | under 1 ms |
-| 1,000,000 | 2 | 3 | 42 million | 0.3 s | 0.1 s | up to 2 ms |
-| 100,000 | 3 | 3 | 31 million | 0.17 s | 45 ms | up to 3 ms |
-
-Two kinds of input are slower:
-- `new` takes up to ten times as long if some cluster's width times s is below 1e-135 or near or
-  above 1e135. One stray point is enough, such as `F64.max_value()` for a missing reading.
-- `new` and `network` take time for each scale at which points close in on a spot, times the number
-  of points there. A million samples of a spiral that decays all the way to 0 took 6 s and 2 s.
-  Rounding such points to the precision that you care about avoids this.
-
-bench/unusual times odd inputs, and bench/surveys a realistic mix of calls.
-
-## What's proved and what's tested
+## The fine print
 The proofs are of the code that you run, in one to four dimensions, with F64 rounding included. A
-distance in them is what `distance` returns. If you put a claim on your own call of the package,
-they are made again for your number of dimensions. slow/caller.sh, which is run by hand, does that
-in six.
+distance in them is what `distance` returns. If you put a claim on your own call of the package, they
+are made again for your number of dimensions. laws.stet has lemmas about cluster pairs for your own
+proofs to cite.
 
 **Proved for any points and any separation:**
 - `Cover.new` keeps your points.
@@ -257,28 +193,16 @@ length here means multiplying it by 1 + 2/s, and adding a billionth of that and 
   positions to be at least 1e-15 apart. The route's links are added up as F64s, in an order that the
   proof picks.
 
-laws.stet has the rules about cluster pairs as lemmas that your own proofs can cite, for any cover.
-
-**Proved of a lean network, with or without bars.** Its main promises aren't proved: that every two
-points have a route within the stretch, and that no new link is needless. Those are only tested, and
-so is that its calls end and don't panic. For the calls that return:
+**Proved of lean networks and drafts,** for the calls that return:
 - A wrong stretch, existing link or barred pair is refused, in that order, and the first is named.
-  The only other refusal is `no_detour`, and only if you gave bars. That it comes just when it
-  should is only tested.
+  The only other refusal is `no_detour`, and only if you gave bars.
 - A pair that you barred has no new link.
-- Its `existing_links` are just the ones that you gave, and its `stretch` is the one you asked for.
-- Each of its two lists is in ranked order with no link twice, and each link has its points' distance.
+- Each list of links is in ranked order with none twice, and each link has its points' distance.
+- A lean network's `existing_links` and `stretch` are just the ones that you gave.
+- A draft's pairs are in ranked order with none twice, and each is as you first wrote it.
 - `route` only refuses an end that's out of range, and names the first.
-- A route goes between your two ends along the lean network's links, has no point twice, and has the
-  length of those links. No other route is shorter. Lengths are added up as F64s, from the start.
-
-**Proved of a draft,** for the calls that return. Its main promise, that it lists just the pairs that
-have no route within the stretch, is only tested.
-- It refuses a wrong stretch, existing link or barred pair as a lean network does. The only other
-  refusal is `no_detour`, and only if you gave bars.
-- A pair that you barred has no new link.
-- Its links are in ranked order with none twice, and each has its points' distance.
-- The pairs that it lists are in ranked order with none twice, and each is as you first wrote it.
+- A route goes between your two ends along the network's links, has no point twice, and has the length
+  of those links. No other route is shorter. Lengths are added up as F64s, from the start.
 
 Three things are checked on every call, which panics if one is false: a new link joins two of your
 points, a pair that `no_detour` names or a draft lists is one that you barred, and `route` finds a
@@ -287,37 +211,24 @@ route.
 **Panics.** `Cover.new`, `pair`, `network`, `closest_pair`, `diameter`, `count_within`,
 `separation_for_stretch` and `distance` are proved never to panic, given at least one dimension and
 a pair's index that's in range. Their loops are proved to end. That leaves out running out of
-memory, and out of stack in `Cover.new`, whose recursion stops at a depth of 32.
-
-`stet add` doesn't use those proofs, so it still reports about 225 unproved guards, which are checks
-at run time, 6 calls of `panic` and 12 loops that may not end. About 115 of the guards, 5 of the
-panics and 9 of the loops belong to lean networks, their drafts and their routes. The rest can't fail.
+memory, and out of stack in `Cover.new`, whose recursion stops at a depth of 32. `stet add` doesn't
+use those proofs, so it still reports about 220 unproved guards, 4 calls of `panic` and 12 loops. Only
+those of lean networks, drafts and routes aren't ruled out.
 
 **Only tested,** mostly against brute force, on points that include ties, repeats, and the largest and
 smallest floats:
-- That `distance` is accurate.
-- Which new links a lean network gets: that they give every two points a route within the stretch,
-  that none is needless, and that they are exactly those of the plain version in
-  tests/plain_lean.tests. test/lean_plain.stet compares 900 points of many shapes. On 100,000,
-  test/lean_large.stet checks every new link, and all the routes from 20 points.
-- The same with barred pairs, on up to 900 points: that the links and each `no_detour` are exactly
-  the plain version's, and that bars on pairs with no new link change nothing. test/lean_bars.stet
-  checks a thousand bars among 100,000 points.
-- That a draft's links and pairs are exactly the plain version's, on up to 900 points.
-  test/lean_drafts.stet checks what it lists on 1,000 points, and for a thousand bars on 100,000.
-- The stretch of `network()`'s routes and how narrow the brackets are, outside the limits above.
-- How few the pairs and the links are, and that `separation_for_stretch` isn't larger than it needs
+- That `distance` is accurate, and that clusters are also separated in exact arithmetic.
+- That a lean network keeps its stretch, that no new link is needless, that `no_detour` comes just when
+  it should, that a draft lists just the stranded pairs, and that those calls end and don't panic.
+  They are compared with a plain version on up to 900 points, and spot-checked on 100,000.
+- The stretch of `network()` and how narrow the brackets are, outside the limits above.
+- How few the pairs and the links are, and that `separation_for_stretch` is no larger than it needs
   to be.
-- That each call fits in the memory that this page says to allow. test/lean_memory.stet tries the
-  shapes on which a lean network needs the most.
-- How long lean networks take for rings and roads, and with most pairs barred.
-- That clusters are also separated by their bounding boxes in exact arithmetic.
-- That every answer, and the order of the pairs, members and links, is exactly that of the plain
-  version in tests/plain.tests.
+- The memory allowances, and the times for rings, roads and many bars.
+- That a cover's answers, and their order, are exactly those of a plain version.
 - That the answers are the same on any number of cores. The proofs take it that Stet's parallel loops
-  give what plain ones would. test/cores.sh compares one core with several.
-- More than four dimensions. The cluster pairs are tested in six, and the other answers in five, but
-  not with bars.
+  give what plain ones would.
+- More than four dimensions. The cluster pairs are tested in six, and the other answers in five,
+  where bars have just one case.
 
-test/large.stet also checks the rules on 100,000 points. test/surveys.stet checks every answer for up
-to 200,000 points against recorded ones, on real threads.
+To work on the package itself, start with [AGENTS.md](AGENTS.md).

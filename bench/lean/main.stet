@@ -1,4 +1,4 @@
-// Times lean networks and their routes, for the tables in bench/README.md. It runs for about five
+// Times lean networks and their routes, for the tables in SPEED.md. It runs for about five
 // minutes. The first group of inputs should take seconds, so it panics if one takes half a minute.
 
 import allpairs { BarProblem, Cover }
